@@ -1,0 +1,72 @@
+// A joint, with all that's been planned and done in it. Other modules can read one, but can change
+// it only through the functions in this module's parts, which all have to keep its claims.
+import json { Json }
+import ./cable { Cable, End }
+import ./color_code { Pair }
+import ./refusal { Refusal }
+import ./route { Route }
+import ./splice { Slot, Splice, TrayNumber, TraySize }
+
+part joint/cables, joint/plan
+
+pub data Settings { name: Text = "", tray_size: TraySize = 12 }
+
+pub type Joint {
+  pub readonly settings: Settings = Settings {},
+  pub readonly cables: Map<Int, Cable> = Map(),
+  pub readonly live_ends: Set<End> = Set(),
+  pub readonly routes: Map<Int, Route> = Map(),
+  pub readonly splices: Map<Slot, Splice> = Map(),
+}
+  // No strand end belongs to more than one splice, or to both sides of one.
+  claim every _, splice in @splices { splice.left != splice.right }
+  // allow(slow-guard): A closure holds hundreds of splices, not thousands.
+  claim every slot, one in @splices {
+    every other_slot, other in @splices {
+      slot == other_slot
+        or (one.left != other.left and one.left != other.right and one.right != other.right)
+    }
+  }
+  // Every strand and route that's named is really there.
+  claim every _, splice in @splices {
+    has_strand(@cables, splice.left)
+      and has_strand(@cables, splice.right)
+      and @routes.has(splice.route)
+  }
+  claim every end in @live_ends { has_strand(@cables, end) }
+
+pub Joint is Json
+
+pub fn Joint.new() -> Joint { Joint {} }
+
+fn has_strand(cables: Map<Int, Cable>, end: End) -> Bool {
+  cables.get(end.cable) is some(cable) and 1 <= end.number <= cable.code.count
+}
+
+fn unused_id<T>(rows: Map<Int, T>) -> Int {
+  claim not rows.has(result)
+
+  (rows.keys().max() else 0) + 1
+}
+
+pub fn Joint.colors_of(self, end: End) -> Pair? {
+  (try @cables.get(end.cable)).code.pair_of(end.number)
+}
+
+pub fn Joint.slot_of(self, end: End) -> Slot? {
+  claim (result is none) == every _, splice in @splices { not splice.has_end(end) }
+
+  for slot, splice in @splices {
+    if splice.has_end(end) { return slot }
+  }
+
+  none
+}
+
+// The slots that hold a splice, tray by tray.
+pub fn Joint.slots(self) -> List<Slot> { @splices.keys().sorted() }
+
+pub fn Joint.change_settings(edit self, settings: Settings) {
+  if @splices.any((slot, _) => slot.position > settings.tray_size) { fail Refusal.no_room }
+  @settings = settings
+}

@@ -1,0 +1,57 @@
+part of joint
+
+// The joint's cables, and which of their strands are live.
+
+pub fn Joint.add_cable(edit self, cable: Cable) -> ignorable Int {
+  id = unused_id(@cables)
+  @cables[id] = cable
+  id
+}
+
+// Strands are kept by number, so another color order could move a live mark onto the wrong glass.
+pub fn Joint.change_cable(edit self, id: Int, cable: Cable) {
+  claim every end in old @live_ends {
+    @live_ends.has(end) and @colors_of(end) == (old self).colors_of(end)
+  }
+
+  if not @cables.has(id) { fail Refusal.gone }
+  for end in @live_ends {
+    if end.cable == id and cable.code.pair_of(end.number) != @colors_of(end) {
+      fail Refusal.would_recolor(end)
+    }
+  }
+
+  for slot, splice in @splices {
+    if splice.left.cable == id and splice.left.number > cable.code.count {
+      fail Refusal.is_taken(splice.left, slot)
+    }
+
+    if splice.right.cable == id and splice.right.number > cable.code.count {
+      fail Refusal.is_taken(splice.right, slot)
+    }
+  }
+
+  @cables[id] = cable
+}
+
+pub fn Joint.remove_cable(edit self, id: Int) {
+  is_spliced = @splices.any((_, splice) => splice.left.cable == id or splice.right.cable == id)
+  if is_spliced or @live_ends.any(end => end.cable == id) { fail Refusal.still_needed }
+  @cables.retain((other, _) => other != id)
+}
+
+// Any strand can be marked, even one that the plan says to cut, since plans are sometimes wrong.
+pub fn Joint.mark_live(edit self, end: End) {
+  claim succeeds == has_strand(@cables, end)
+  claim if succeeds { @live_ends.has(end) }
+  claim every other in old @live_ends { @live_ends.has(other) }
+
+  if not has_strand(@cables, end) { fail Refusal.no_such_strand(end) }
+  @live_ends.add(end)
+}
+
+pub fn Joint.mark_dark(edit self, end: End) {
+  claim every other in old @live_ends { @live_ends.has(other) == (other != end) }
+
+  @live_ends.swap_remove(end)
+}

@@ -1,0 +1,14 @@
+import ./cable { End }
+import ./splice { Slot }
+
+// Why a change to the joint wasn't made.
+pub type Refusal =
+  | is_live(End)
+  | is_taken(End, Slot)
+  | no_such_strand(End)
+  | joins_itself(End)
+  | would_recolor(End)
+  | no_room
+  | still_needed
+  // The cable, route or splice isn't there, as when another tab has just removed it.
+  | gone
