@@ -1,15 +1,21 @@
 // A joint, with all that's been planned and done in it. Other modules can read one, but can change
 // it only through the functions in this module's parts, which all have to keep its claims.
 import json { Json }
-import ./cable { Cable, End }
+import ./cable { Cable, Centimeters, End }
 import ./color_code { Pair }
 import ./refusal { Refusal }
-import ./route { Route }
-import ./splice { Slot, Splice, TrayNumber, TraySize }
+import ./route { Loss, Route }
+import ./splice { Move, Obstacle, Side, Slot, Splice, TrayNumber, TraySize }
 
-part joint/cables, joint/plan
+part joint/cables, joint/plan, joint/work, joint/spares
 
-pub data Settings { name: Text = "", tray_size: TraySize = 12 }
+pub data Settings {
+  name: Text = "",
+  tray_size: TraySize = 12,
+  cut_length: Centimeters = 4,  // What stripping and cleaving takes off an end, at each try.
+  // What has to be left, to reach the splicer and coil in the tray.
+  least_length: Centimeters = 60,
+}
 
 pub type Joint {
   pub readonly settings: Settings = Settings {},
@@ -17,6 +23,7 @@ pub type Joint {
   pub readonly live_ends: Set<End> = Set(),
   pub readonly routes: Map<Int, Route> = Map(),
   pub readonly splices: Map<Slot, Splice> = Map(),
+  pub readonly lengths: Map<End, Centimeters> = Map(),  // What's left of each end that's been cut.
 }
   // No strand end belongs to more than one splice, or to both sides of one.
   claim every _, splice in @splices { splice.left != splice.right }

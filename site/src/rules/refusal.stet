@@ -4,6 +4,13 @@ import ./splice { Slot }
 // Why a change to the joint wasn't made.
 pub type Refusal =
   | is_live(End)
+  | too_short(End)
+  | cannot_cut
+  | would_grow(End)
+  | not_a_spare(End)
+  | needs_no_spare(End)
+  | already_begun
+  | not_joined
   | is_taken(End, Slot)
   | no_such_strand(End)
   | joins_itself(End)

@@ -1,6 +1,7 @@
 // One splice, and its place in a tray.
 import json { Json }
-import ./cable { End }
+import ./cable { Centimeters, End }
+import ./route { Loss }
 
 pub type TrayNumber = Int where 1 <= it <= 999, "Enter a tray from 1 to 999."
 pub type TraySize = Int where 1 <= it <= 144, "Enter from 1 to 144."
@@ -8,7 +9,44 @@ pub type TraySize = Int where 1 <= it <= 144, "Enter from 1 to 144."
 pub data Slot { tray: TrayNumber, position: TraySize }
 pub Slot is Json, Ordered
 
-pub data Splice { route: Int, left: End, right: End }
+pub type Side = left | right
+
+// Why an end can't be cut.
+pub type Obstacle = is_live | too_short
+
+pub data Move { side: Side, from: End, to: End, reason: Obstacle }
+
+pub type Event = fused(Loss) | corrected(Loss) | broke(End, Centimeters) | moved(Move)
+
+// `loss` is none while the two ends aren't joined. `log` has all that's been done, oldest first.
+pub data Splice { route: Int, left: End, right: End, loss: Loss? = none, log: List<Event> = [] }
 pub Splice is Json
 
+pub fn Splice.record(edit self, event: Event) {
+  match event {
+    :fused(loss) | :corrected(loss) => @loss = loss
+    :broke(_, _) => @loss = none
+    :moved(move) => {
+      if move.side == :left { @left = move.to } else { @right = move.to }
+      @loss = none
+    }
+  }
+
+  @log.push(event)
+}
+
 pub fn Splice.has_end(self, end: End) -> Bool { @left == end or @right == end }
+
+pub fn Splice.end(self, side: Side) -> End {
+  if side == :left { @left } else { @right }
+}
+
+pub fn Splice.is_joined(self) -> Bool { @loss is not none }
+
+pub fn Splice.is_begun(self) -> Bool { @is_joined() or not @log.is_empty() }
+
+pub fn Splice.tries(self) -> Int { @log.count(event => event is :fused(_)) }
+
+pub fn Splice.moves(self) -> List<Move> {
+  @log.filter_map(event => if event is :moved(move) { move } else { none })
+}

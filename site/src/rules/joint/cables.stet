@@ -8,7 +8,8 @@ pub fn Joint.add_cable(edit self, cable: Cable) -> ignorable Int {
   id
 }
 
-// Strands are kept by number, so another color order could move a live mark onto the wrong glass.
+// Strands are kept by number, so another color order could move a live mark, or the record of a
+// cut, onto the wrong glass.
 pub fn Joint.change_cable(edit self, id: Int, cable: Cable) {
   claim every end in old @live_ends {
     @live_ends.has(end) and @colors_of(end) == (old self).colors_of(end)
@@ -16,9 +17,11 @@ pub fn Joint.change_cable(edit self, id: Int, cable: Cable) {
 
   if not @cables.has(id) { fail Refusal.gone }
   for end in @live_ends {
-    if end.cable == id and cable.code.pair_of(end.number) != @colors_of(end) {
-      fail Refusal.would_recolor(end)
-    }
+    if end.cable == id { @check_same_colors(end, cable) }
+  }
+
+  for end, _ in @lengths {
+    if end.cable == id { @check_same_colors(end, cable) }
   }
 
   for slot, splice in @splices {
@@ -32,6 +35,10 @@ pub fn Joint.change_cable(edit self, id: Int, cable: Cable) {
   }
 
   @cables[id] = cable
+}
+
+fn Joint.check_same_colors(self, end: End, cable: Cable) {
+  if cable.code.pair_of(end.number) != @colors_of(end) { fail Refusal.would_recolor(end) }
 }
 
 pub fn Joint.remove_cable(edit self, id: Int) {

@@ -23,6 +23,7 @@ pub fn Joint.why_unusable(self, end: End) -> Refusal? {
   if not has_strand(@cables, end) { return :no_such_strand(end) }
   if @live_ends.has(end) { return :is_live(end) }
   if @slot_of(end) is some(slot) { return :is_taken(end, slot) }
+  if @is_short(end) { return :too_short(end) }
   none
 }
 
@@ -79,6 +80,7 @@ pub fn Joint.plan_run(edit self, run: Run) -> ignorable List<Slot> {
 
 // The other splices keep their slots, since some may already be lying in them.
 pub fn Joint.unplan(edit self, slot: Slot) {
-  if not @splices.has(slot) { fail Refusal.gone }
+  splice = @splices.get(slot) else fail Refusal.gone
+  if splice.is_begun() { fail Refusal.already_begun }
   @splices.swap_remove(slot)
 }

@@ -1,0 +1,93 @@
+part of joint
+
+// Cutting and fusing: which ends may be cut, and what each try costs them.
+
+pub fn Joint.length_of(self, end: End) -> Centimeters {
+  cable = @cables.get(end.cable) else return 0
+  @lengths.get(end) else cable.slack
+}
+
+// Whether one more try would leave less than the least length.
+pub fn Joint.is_short(self, end: End) -> Bool {
+  @length_of(end) - @settings.cut_length < @settings.least_length
+}
+
+pub fn Joint.obstacle(self, end: End) -> Obstacle? {
+  if @live_ends.has(end) { :is_live } else if @is_short(end) { :too_short } else { none }
+}
+
+fn Joint.is_in_series(self, splice: Splice) -> Bool { @routes.get(splice.route)?.layout == :series }
+
+fn Joint.joins_live_end(self, splice: Splice) -> Bool {
+  splice.is_joined() and (@live_ends.has(splice.left) or @live_ends.has(splice.right))
+}
+
+// Whether breaking this splice could cut off a customer. In series, light from one live strand
+// reaches the route's other splices, though nobody has marked their strands.
+pub fn Joint.is_in_service(self, splice: Splice) -> Bool {
+  if @joins_live_end(splice) { return true }
+  splice.is_joined()
+    and @is_in_series(splice)
+    and @splices.any((_, other) => other.route == splice.route and @joins_live_end(other))
+}
+
+// The page offers a cut only where this is true.
+pub fn Joint.can_cut(self, slot: Slot) -> Bool {
+  claim if result {
+    every end in @live_ends { not @splices[slot].has_end(end) }
+  }
+
+  splice = @splices.get(slot) else return false
+  @obstacle(splice.left) is none and @obstacle(splice.right) is none and not @is_in_service(splice)
+}
+
+// What a customer relies on: a live strand stays marked, gets no shorter, and stays joined to
+// whatever it was joined to.
+spec fn spares_customers(earlier: Joint, later: Joint) -> Bool {
+  every end in earlier.live_ends {
+    later.live_ends.has(end)
+      and later.length_of(end) == earlier.length_of(end)
+      and every slot, splice in earlier.splices {
+        if splice.has_end(end) and splice.loss is not none { later.splices.get(slot) == splice }
+      }
+  }
+}
+
+// Records a first try or a redo, which cuts both ends back.
+pub fn Joint.fuse(edit self, slot: Slot, loss: Loss) {
+  claim spares_customers(old self, self)
+  claim succeeds == (old self).can_cut(slot)
+  claim if fails { identical(self, old self) } else { @splices[slot].loss == loss }
+  claim if succeeds {
+    every end in [@splices[slot].left, @splices[slot].right] {
+      @length_of(end) == (old self).length_of(end) - @settings.cut_length
+        and @length_of(end) >= @settings.least_length
+    }
+  }
+
+  if not @can_cut(slot) { fail Refusal.cannot_cut }
+  splice = @splices[slot]
+  @lengths[splice.left] = @length_of(splice.left) - @settings.cut_length
+  @lengths[splice.right] = @length_of(splice.right) - @settings.cut_length
+  @splices[slot].record(:fused(loss))
+}
+
+// Replaces a reading that was mistyped or taken again. Nothing is cut.
+pub fn Joint.correct(edit self, slot: Slot, loss: Loss) {
+  splice = @splices.get(slot) else fail Refusal.gone
+  if not splice.is_joined() { fail Refusal.not_joined }
+  @splices[slot].record(:corrected(loss))
+}
+
+// Records that an end has snapped, with `length` left. The splice then has to be made again.
+pub fn Joint.snap(edit self, slot: Slot, side: Side, length: Centimeters) {
+  claim spares_customers(old self, self)
+
+  splice = @splices.get(slot) else fail Refusal.gone
+  end = splice.end(side)
+  if @live_ends.has(end) { fail Refusal.is_live(end) }
+  if @is_in_service(splice) { fail Refusal.cannot_cut }
+  if length > @length_of(end) { fail Refusal.would_grow(end) }
+  @lengths[end] = length
+  @splices[slot].record(:broke(end, length))
+}

@@ -1,0 +1,69 @@
+import ./fixtures { cable_of, east, ring, slot_at, small_joint, trunk, west }
+import ./joint { Run }
+import ./splice { Move }
+
+test "72 cm is enough for three tries, and no more" {
+  var joint = small_joint()
+  slot = joint.plan(trunk, west(1), east(1), 1)
+  for _ in 0..3 { joint.fuse(slot, 0.4) }
+  expect joint.length_of(west(1)) == 60 and joint.length_of(east(1)) == 60
+  expect joint.fuse(slot, 0.02) fails :cannot_cut
+
+  joint.correct(slot, 0.04)
+  expect joint.splices[slot].loss == 0.04 and joint.splices[slot].tries() == 3
+  expect joint.length_of(west(1)) == 60
+}
+
+test "a strand that's found live after it was planned isn't cut" {
+  var joint = small_joint()
+  slot = joint.plan(trunk, west(1), east(1), 1)
+  joint.mark_live(east(1))
+  expect joint.fuse(slot, 0.02) fails :cannot_cut
+  expect joint.snap(slot, :right, 10) fails :is_live(_)
+
+  joint.move_to_spare(slot, :right, east(2))
+  joint.fuse(slot, 0.02)
+  expect joint.splices[slot].moves()
+    == [Move { side: :right, from: east(1), to: east(2), reason: :is_live }]
+  expect joint.length_of(east(1)) == 72
+}
+
+test "one live strand protects every joined splice in series with it, and none in parallel" {
+  route = each(trunk, ring)
+  var joint = small_joint()
+  for slot in joint.plan_run(Run { route, left: west(1), right: east(1), count: 2 }) {
+    joint.fuse(slot, 0.02)
+  }
+
+  joint.mark_live(west(1))
+  expect joint.move_to_spare(slot_at(1), :left, west(5)) fails :cannot_cut
+  expect joint.can_cut(slot_at(2)) == (route == trunk)
+}
+
+test "spares are dark, unused and long enough, and the same tube's come first" {
+  var joint = small_joint()
+  joint.plan_run(Run { route: trunk, left: west(3), right: east(1), count: 7 })
+  slot = slot_at(7)
+  expect joint.move_to_spare(slot, :left, west(10)) fails :needs_no_spare(_)
+
+  joint.snap(slot, :left, 63)
+  expect joint.spares_for(west(9)) == [west(10), west(11), west(1), west(2)]
+  expect joint.move_to_spare(slot, :left, west(12)) fails :is_live(_)
+  expect joint.move_to_spare(slot, :left, west(3)) fails :is_taken(_, _)
+  expect joint.move_to_spare(slot, :left, east(12)) fails :not_a_spare(_)
+
+  joint.move_to_spare(slot, :left, west(10))
+  expect joint.spares_for(west(10)) == [west(11), west(1), west(2)]
+  expect joint.plan(trunk, west(9), east(12), 1) fails :too_short(_)
+}
+
+test "a break undoes a splice, but not the record that it was begun" {
+  var joint = small_joint()
+  slot = joint.plan(trunk, west(1), east(5), 1)
+  joint.fuse(slot, 0.02)
+  expect joint.snap(slot, :left, 69) fails :would_grow(_)
+  joint.snap(slot, :left, 66)
+  expect joint.correct(slot, 0.01) fails :not_joined
+  expect joint.unplan(slot) fails :already_begun
+  expect joint.change_cable(2, cable_of(12, 6)) fails :would_recolor(_)
+}
