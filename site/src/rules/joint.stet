@@ -12,6 +12,7 @@ part joint/cables, joint/plan, joint/work, joint/spares
 pub data Settings {
   name: Text = "",
   tray_size: TraySize = 12,
+  usual_loss: Loss = 0.05,
   cut_length: Centimeters = 4,  // What stripping and cleaving takes off an end, at each try.
   // What has to be left, to reach the splicer and coil in the tray.
   least_length: Centimeters = 60,

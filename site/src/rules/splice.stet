@@ -16,7 +16,7 @@ pub type Obstacle = is_live | too_short
 
 pub data Move { side: Side, from: End, to: End, reason: Obstacle }
 
-pub type Event = fused(Loss) | corrected(Loss) | broke(End, Centimeters) | moved(Move)
+pub type Event = fused(Loss) | corrected(Loss) | broke(End, Centimeters) | moved(Move) | kept
 
 // `loss` is none while the two ends aren't joined. `log` has all that's been done, oldest first.
 pub data Splice { route: Int, left: End, right: End, loss: Loss? = none, log: List<Event> = [] }
@@ -25,6 +25,7 @@ pub Splice is Json
 pub fn Splice.record(edit self, event: Event) {
   match event {
     :fused(loss) | :corrected(loss) => @loss = loss
+    :kept => {}
     :broke(_, _) => @loss = none
     :moved(move) => {
       if move.side == :left { @left = move.to } else { @right = move.to }
@@ -44,6 +45,9 @@ pub fn Splice.end(self, side: Side) -> End {
 pub fn Splice.is_joined(self) -> Bool { @loss is not none }
 
 pub fn Splice.is_begun(self) -> Bool { @is_joined() or not @log.is_empty() }
+
+// Whether the technician has chosen to keep this reading, in spite of a call for a redo.
+pub fn Splice.is_kept(self) -> Bool { @log.last() is some(:kept) }
 
 pub fn Splice.tries(self) -> Int { @log.count(event => event is :fused(_)) }
 

@@ -16,7 +16,9 @@ pub fn Joint.obstacle(self, end: End) -> Obstacle? {
   if @live_ends.has(end) { :is_live } else if @is_short(end) { :too_short } else { none }
 }
 
-fn Joint.is_in_series(self, splice: Splice) -> Bool { @routes.get(splice.route)?.layout == :series }
+pub fn Joint.is_in_series(self, splice: Splice) -> Bool {
+  @routes.get(splice.route)?.layout == :series
+}
 
 fn Joint.joins_live_end(self, splice: Splice) -> Bool {
   splice.is_joined() and (@live_ends.has(splice.left) or @live_ends.has(splice.right))
@@ -77,6 +79,12 @@ pub fn Joint.correct(edit self, slot: Slot, loss: Loss) {
   splice = @splices.get(slot) else fail Refusal.gone
   if not splice.is_joined() { fail Refusal.not_joined }
   @splices[slot].record(:corrected(loss))
+}
+
+pub fn Joint.keep(edit self, slot: Slot) {
+  splice = @splices.get(slot) else fail Refusal.gone
+  if not splice.is_joined() { fail Refusal.not_joined }
+  @splices[slot].record(:kept)
 }
 
 // Records that an end has snapped, with `length` left. The splice then has to be made again.

@@ -1,0 +1,57 @@
+// Says what each splice needs, and which one to turn to next.
+import ./budget { redo_for }
+import ./joint { Joint }
+import ./splice { Side, Slot, Splice }
+
+pub table Status | label: Str      | is_finished: Bool {
+  to_splice      | "To splice"     | false
+  redo           | "Redo"          | false
+  needs_spare    | "Needs a spare" | false
+  no_spare       | "No spare left" | false
+  done           | "Done"          | true
+  kept           | "Kept anyway"   | true
+  in_service     | "In service"    | true
+}
+
+// The sides whose strand is live, or too short for another try.
+pub fn blocked_sides(joint: Joint, splice: Splice) -> List<Side> {
+  Side.all.filter(side => joint.obstacle(splice.end(side)) is not none)
+}
+
+// Moving one end breaks the splice, which is pointless unless the other can be cut or moved too.
+fn has_spares(joint: Joint, splice: Splice) -> Bool {
+  ends = blocked_sides(joint, splice).map(side => splice.end(side))
+  ends.all(end => joint.spares_for(end).size >= ends.count(other => other.cable == end.cable))
+}
+
+pub fn status_of(joint: Joint, slot: Slot) -> Status {
+  require joint.splices.has(slot)
+
+  // The guide never asks for a live strand to be cut.
+  claim if result is :to_splice | :redo {
+    joint.can_cut(slot) and every end in joint.live_ends { not joint.splices[slot].has_end(end) }
+  }
+
+  splice = joint.splices[slot]
+  if joint.is_in_service(splice) { return :in_service }
+  if splice.is_joined() and redo_for(joint, slot) != slot {
+    return if splice.is_kept() { :kept } else { :done }
+  }
+
+  if not joint.can_cut(slot) {
+    return if has_spares(joint, splice) { :needs_spare } else { :no_spare }
+  }
+
+  if splice.is_joined() { :redo } else { :to_splice }
+}
+
+// A call for a redo comes first. Otherwise the work goes on from `start`, tray by tray, and then
+// returns for what was skipped. A splice that can't be made for want of a spare is left out.
+pub fn next_slot(joint: Joint, start: Slot) -> Slot? {
+  slots = joint.slots().sorted_by(slot => slot < start)
+  redo = slots.first_where(
+    slot => joint.splices[slot].is_joined() and not status_of(joint, slot).is_finished
+  )
+  if redo is not none { return redo }
+  slots.first_where(slot => status_of(joint, slot) is :to_splice | :needs_spare)
+}
