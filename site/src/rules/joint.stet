@@ -2,6 +2,7 @@
 // it only through the functions in this module's parts, which all have to keep its claims.
 import json { Json }
 import ./cable { Cable, Centimeters, End }
+import ./color { Color }
 import ./color_code { Pair }
 import ./refusal { Refusal }
 import ./route { Loss, Route }

@@ -62,3 +62,11 @@ pub fn Joint.mark_dark(edit self, end: End) {
 
   @live_ends.swap_remove(end)
 }
+
+// The colors of the live strands in this strand's tube.
+pub fn Joint.live_colors_beside(self, end: End) -> List<Color> {
+  code = (@cables.get(end.cable) else return []).code
+  code.numbers_in(code.tube_of(end.number))
+    .filter(number => @live_ends.has(End { ..end, number }))
+    .filter_map(number => code.pair_of(number)?.strand)
+}

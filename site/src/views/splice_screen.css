@@ -1,0 +1,2 @@
+h2 { font-size: 1.35rem; }
+.ends { display: grid; grid-template-columns: 1fr 1fr; gap: clamp(0.75rem, 3vw, 2.5rem); }
