@@ -14,7 +14,7 @@
 }
 
 @media screen {
-  body { background: var(--desk); }
+  html, body { background: var(--desk); }
 }
 
 /* These are the colors of the glass, so they're the same in light and dark. */
@@ -35,3 +35,18 @@
 .tone-success { --tone: var(--good); }
 .tone-warning { --tone: var(--warn); }
 .tone-danger { --tone: var(--bad); }
+
+/* A call for the technician to do something, in the color of its tone. */
+.call {
+  display: flex;
+  flex-wrap: wrap;
+  gap: 0.5rem 1rem;
+  align-items: center;
+  padding: 0.7rem 0.9rem;
+  border: 1px solid var(--tone);
+  border-radius: var(--radius);
+  background: color-mix(in srgb, var(--tone) 9%, var(--card));
+}
+
+.call p { flex: 1 1 15rem; margin: 0; }
+.call strong { color: var(--tone); }

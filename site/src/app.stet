@@ -1,3 +1,4 @@
+import widgets/toasts
 import ./job
 import ./views/splice_screen { SpliceScreen }
 
@@ -11,5 +12,6 @@ view Page() {
       </hgroup>
     </header>
     <main><SpliceScreen/></main>
+    <toasts.ToastList/>
   </div>
 }

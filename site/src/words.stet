@@ -2,6 +2,8 @@
 import ./rules/cable { End }
 import ./rules/color_code { Pair }
 import ./rules/joint { Joint }
+import ./rules/guide { Status }
+import ./rules/refusal { Refusal }
 import ./rules/route { Decibels }
 import ./rules/splice { Slot }
 
@@ -28,4 +30,36 @@ pub fn numbered(joint: Joint, end: End) -> Text {
 pub fn strand(joint: Joint, end: End) -> Text {
   pair = joint.colors_of(end) else return numbered(joint, end)
   "{numbered(joint, end)} ({colors(pair)})"
+}
+
+pub fn refusal(joint: Joint, reason: Refusal) -> Text {
+  match reason {
+    :is_live(end) => "{strand(joint, end)} is live."
+    :too_short(end) => "{strand(joint, end)} is too short to splice."
+    :is_taken(end, slot) => if joint.splices.has(slot) {
+      "{numbered(joint, end)} already belongs to {place(slot)}."
+    } else {
+      "{numbered(joint, end)} would be in two splices."
+    }
+    :joins_itself(end) => "{numbered(joint, end)} can't be joined to itself."
+    :no_such_strand(end) => "There's no {numbered(joint, end)}."
+    :would_recolor(end) =>
+      "{strand(joint, end)} is live or has been cut, so it has to keep its colors."
+    :would_grow(end) => "{numbered(joint, end)} had only {joint.length_of(end)} cm before it broke."
+    :not_a_spare(end) => "{numbered(joint, end)} is in another cable."
+    :needs_no_spare(end) => "{numbered(joint, end)} can still be spliced."
+    :cannot_cut => "That splice has a strand that's live or too short, so it can't be cut."
+    :already_begun => "Work on that splice has begun, so it stays on the record."
+    :not_joined => "That splice hasn't been made."
+    :no_room => "The splices wouldn't fit in their trays."
+    :still_needed => "That can't be removed while it has splices or live strands."
+    :gone => "That has been removed."
+  }
+}
+
+pub table tone(status: Status) -> Literal {
+  :to_splice                        => "plain"
+  :done                             => "success"
+  :kept or :needs_spare             => "warning"
+  :redo or :no_spare or :in_service => "danger"
 }

@@ -14,6 +14,8 @@ pub fn Budget.new(allowance: Loss, usual_loss: Loss, losses: [Loss?]) -> Budget 
   Budget { allowance, reserve: min(usual_loss, share), losses }
 }
 
+pub fn Budget.waiting(self) -> Int { @losses.count(loss => loss is none) }
+
 pub fn Budget.measured(self) -> Decibels { @losses.sum(loss => loss else 0) }
 
 pub fn Budget.forecast(self) -> Decibels { @losses.sum(loss => loss else @reserve) }

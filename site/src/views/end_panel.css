@@ -21,4 +21,4 @@ h3 { font-size: 1rem; overflow-wrap: anywhere; }
 }
 
 .length:not(.danger) { color: var(--muted-foreground); }
-.live-warning { display: flex; gap: 0.35rem; align-items: baseline; color: var(--bad); font-weight: 600; }
+.live-warning { display: flex; gap: 0.35rem; align-items: center; color: var(--bad); font-weight: 600; }

@@ -1,0 +1,52 @@
+import test_tabs { css, open_tab }
+import ./steps { in_hand, record }
+
+with test_tabs
+
+test "a good reading leads to the next splice, and a second Enter records nothing" {
+  tab = open_tab("/")
+  expect tab.is_visible("Up to 0.15 dB passes")
+  tab.type("Measured loss", "0.15")
+  tab.press("enter")
+  expect tab.is_focused("Measured loss")
+  tab.press("enter")
+  expect in_hand(tab) == "Tray 1, slot 6: To splice"
+  tab.reload()
+  expect in_hand(tab) == "Tray 1, slot 6: To splice"
+}
+
+test "what isn't a loss isn't recorded" {
+  tab = open_tab("/")
+  record(tab, ["-0.02", "low", "100"])
+  expect in_hand(tab) == "Tray 1, slot 5: To splice"
+  expect tab.texts(css(".length")) == ["72 cm left", "96 cm left"]
+}
+
+test "a bad reading calls for a redo, and costs both strands some length" {
+  tab = open_tab("/")
+  record(tab, [".2"])
+  expect in_hand(tab) == "Tray 1, slot 5: Redo"
+  expect tab.has_text(css("#splice .call"), "Its route loses 0.20 dB, and is allowed 0.15 dB.")
+  expect tab.texts(css(".length")) == ["68 cm left", "92 cm left"]
+  expect tab.attribute(css(".meter .limit"), "style")?.contains("75%") == true
+  record(tab, ["0.01"])
+  expect in_hand(tab) == "Tray 1, slot 6: To splice"
+}
+
+test "a ring's splices share one allowance, and the redo goes back to the worse" {
+  tab = open_tab("/")
+  record(tab, ["0.02"; 8])
+  expect in_hand(tab) == "Tray 2, slot 1: To splice"
+  record(tab, ["0.17"])
+  expect tab.has_text(css("#splice .call"), "is heading for 0.22 dB, and is allowed 0.20 dB.")
+
+  record(tab, ["0.13"])
+  expect tab.is_visible("0.13 of 0.20 dB used by 2 splices in series, 1 still to make")
+  expect tab.is_visible("Up to 0.07 dB passes")
+  expect tab.attribute(css(".meter .measured"), "style")?.contains("65%") == true
+
+  record(tab, ["0.08"])
+  expect in_hand(tab) == "Tray 2, slot 1: Redo" and tab.is_visible("Up to 0.12 dB passes")
+  tab.click("Keep it anyway")
+  expect in_hand(tab) == "Tray 2, slot 2: Redo"
+}

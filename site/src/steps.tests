@@ -1,0 +1,14 @@
+// Steps that the page tests share.
+import test_tabs { BrowserTab, css }
+
+pub fn record(tab: BrowserTab, losses: [Str]) {
+  for loss in losses {
+    tab.type(css("#loss"), loss)
+    tab.click("Record")
+  }
+}
+
+// The place and the status of the splice in hand.
+pub fn in_hand(tab: BrowserTab) -> Text {
+  tab.texts(css("#splice h2, #splice header .badge")).join(": ")
+}
