@@ -50,3 +50,9 @@ pub fn work_on(slot: Slot, summary: Str, work: fn(edit Joint) fails Refusal) {
   job.is_held = not status_of(job.joint, slot).is_finished
   save(summary, job)
 }
+
+pub fn hold(slot: Slot) {
+  @store.set(Job { ..@store.value, place: slot, is_held: true })
+}
+
+pub fn move_on() { @store.change(job => job.is_held = false) }

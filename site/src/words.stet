@@ -5,7 +5,7 @@ import ./rules/joint { Joint }
 import ./rules/guide { Status }
 import ./rules/refusal { Refusal }
 import ./rules/route { Decibels }
-import ./rules/splice { Slot }
+import ./rules/splice { Event, Obstacle, Slot }
 
 // Splicers show two places, so the third is written only if it's needed.
 pub fn figure(loss: Decibels) -> Text {
@@ -30,6 +30,22 @@ pub fn numbered(joint: Joint, end: End) -> Text {
 pub fn strand(joint: Joint, end: End) -> Text {
   pair = joint.colors_of(end) else return numbered(joint, end)
   "{numbered(joint, end)} ({colors(pair)})"
+}
+
+pub table obstacle(reason: Obstacle) -> Str {
+  :is_live   => "live"
+  :too_short => "too short"
+}
+
+pub fn event(joint: Joint, happened: Event) -> Text {
+  match happened {
+    :fused(loss) => "Spliced at {decibels(loss)}"
+    :corrected(loss) => "Reading corrected to {decibels(loss)}"
+    :broke(end, length) => "{numbered(joint, end)} broke, with {length} cm left"
+    :moved(move) =>
+      "Moved to {numbered(joint, move.to)}, as #{move.from.number} was {obstacle(move.reason)}"
+    :kept => "Kept in spite of a call for a redo"
+  }
 }
 
 pub fn refusal(joint: Joint, reason: Refusal) -> Text {

@@ -20,6 +20,8 @@ pub fn Budget.measured(self) -> Decibels { @losses.sum(loss => loss else 0) }
 
 pub fn Budget.forecast(self) -> Decibels { @losses.sum(loss => loss else @reserve) }
 
+pub fn Budget.is_over(self) -> Bool { @measured() > @allowance }
+
 pub fn Budget.is_threatened(self) -> Bool { @forecast() > @allowance }
 
 pub proof fn an_overrun_is_always_a_threat(budget: Budget) {

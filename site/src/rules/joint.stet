@@ -75,6 +75,10 @@ pub fn Joint.slot_of(self, end: End) -> Slot? {
 // The slots that hold a splice, tray by tray.
 pub fn Joint.slots(self) -> List<Slot> { @splices.keys().sorted() }
 
+pub fn Joint.trays(self) -> List<Int> { Set.of(@slots().map(slot => Int(slot.tray))).keys() }
+
+pub fn Joint.slots_in(self, tray: Int) -> List<Slot> { @slots().filter(slot => slot.tray == tray) }
+
 pub fn Joint.change_settings(edit self, settings: Settings) {
   if @splices.any((slot, _) => slot.position > settings.tray_size) { fail Refusal.no_room }
   @settings = settings

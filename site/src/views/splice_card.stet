@@ -33,6 +33,10 @@ pub view SpliceCard(slot: Slot) {
       />
     }
     <Allowance slot={slot}/>
+    if status.is_finished {
+      <button class="primary" on.click={job.move_on()}>"Go on with the work"</button>
+    }
+    if splice.is_begun() { <History slot={slot}/> }
   </section>
 }
 
@@ -49,6 +53,44 @@ view RedoCall(slot: Slot) {
     </p>
     <button on.click={keep(slot)}>"Keep it anyway"</button>
   </div>
+}
+
+view History(slot: Slot) {
+  splice = job.joint.splices.get(slot) else return
+
+  <ol class="history" aria-label="History">
+    for at, entry in splice.log key at { <li>{words.event(job.joint, entry)}</li> }
+  </ol>
+  <div key={splice.log.size}>
+    if splice.is_joined() {
+      <details>
+        <summary>"Correct the reading, without cutting"</summary>
+        <LossForm
+          id="correction"
+          label="Corrected loss"
+          verb="Correct"
+          on.enter={correct(slot, value)}
+        />
+      </details>
+    }
+    if job.statuses[slot].is_finished and job.joint.can_cut(slot) {
+      <details>
+        <summary>"Splice it again"</summary>
+        <LossForm
+          id="loss"
+          label="Loss after the redo"
+          verb="Record"
+          on.enter={record(slot, value)}
+        />
+      </details>
+    }
+  </div>
+}
+
+fn correct(slot: Slot, loss: Loss) {
+  summary = "Corrected {words.place(slot)} to {words.decibels(loss)}"
+  job.work_on(slot, summary, it => it.correct(slot, loss))
+  turn_to_card()
 }
 
 fn record(slot: Slot, loss: Loss) {
