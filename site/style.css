@@ -50,3 +50,5 @@
 
 .call p { flex: 1 1 15rem; margin: 0; }
 .call strong { color: var(--tone); }
+
+#splice { outline: none; }

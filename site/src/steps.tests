@@ -12,3 +12,9 @@ pub fn record(tab: BrowserTab, losses: [Str]) {
 pub fn in_hand(tab: BrowserTab) -> Text {
   tab.texts(css("#splice h2, #splice header .badge")).join(": ")
 }
+
+pub fn report_break(tab: BrowserTab, strand: Str, length: Int) {
+  tab.click("It broke: {strand}")
+  tab.type("Length left, in cm", "{length}")
+  tab.click("Record the break")
+}

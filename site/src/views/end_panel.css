@@ -20,5 +20,7 @@ h3 { font-size: 1rem; overflow-wrap: anywhere; }
   background: linear-gradient(270deg, var(--ink) 0.6rem, var(--on-ink) 0 1rem, var(--ink) 0);
 }
 
+.reports { display: flex; flex-wrap: wrap; gap: 0.3rem; align-items: center; }
+.length { flex: 1 0 5rem; }
 .length:not(.danger) { color: var(--muted-foreground); }
 .live-warning { display: flex; gap: 0.35rem; align-items: center; color: var(--bad); font-weight: 600; }

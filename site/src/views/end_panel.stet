@@ -1,13 +1,17 @@
 // Names one end of the splice in hand.
 import icons { Icon }
 import locale
+import widgets/dialog
 import ../job
-import ../rules/cable { End }
+import ../rules/cable { Centimeters, End }
 import ../rules/color { Color }
-import ../rules/splice { Side, Splice }
+import ../rules/splice { Side, Slot, Splice }
 import ../words
+import ../work
 
-pub view EndPanel(splice: Splice, side: Side) {
+pub view EndPanel(slot: Slot, splice: Splice, side: Side) {
+  var is_reporting_break = false
+
   end = splice.end(side)
   pair = job.joint.colors_of(end) else return
 
@@ -17,11 +21,52 @@ pub view EndPanel(splice: Splice, side: Side) {
       <Tile color={pair.tube} noun="tube"/>
       <Tile color={pair.strand} noun="strand"/>
     </div>
-    <p class="length" class.danger={job.joint.is_short(end)}>
-      "{job.joint.length_of(end)} cm left"
-    </p>
+    <div class="reports">
+      <p class="length" class.danger={job.joint.is_short(end)}>
+        "{job.joint.length_of(end)} cm left"
+      </p>
+      if not job.joint.carries_light(end) {
+        name = words.numbered(job.joint, end)
+        <button class="small" aria-label="It broke: {name}" on.click={@is_reporting_break = true}>
+          "It broke"
+        </button>
+        <button class="small" aria-label="It's live: {name}" on.click={work.mark_live(slot, end)}>
+          "It's live"
+        </button>
+      }
+    </div>
     <LiveWarning end={end}/>
+    if @is_reporting_break {
+      <BreakDialog
+        end={end}
+        on.enter={work.snap(slot, side, value)}
+        on.close={@is_reporting_break = false}
+      />
+    }
   </div>
+}
+
+view BreakDialog(end: End, on.enter: Centimeters, on.close) {
+  var length: Centimeters? = none
+
+  fn enter() {
+    on.enter(@length else return)
+    on.close()
+  }
+
+  <dialog.Dialog aria-label="A broken strand" on.close={on.close()}>
+    <form on.submit={enter()}>
+      <h2>"{words.numbered(job.joint, end)} broke"</h2>
+      <label>
+        "Length left, in cm"
+        <input type="number" min="0" max={job.joint.length_of(end)} required value={edit @length}/>
+      </label>
+      <footer>
+        <button type="button" on.click={on.close()}>"Cancel"</button>
+        <button class="primary">"Record the break"</button>
+      </footer>
+    </form>
+  </dialog.Dialog>
 }
 
 view Tile(color: Color, noun: Str) {

@@ -1,35 +1,45 @@
 // The splice in hand, and what to do about it.
 import ../job
 import ../rules/budget { budget_of }
+import ../rules/guide { blocked_sides }
 import ../rules/splice { Side, Slot }
 import ../words
+import ../work
 import ./allowance { Allowance }
 import ./bench { Bench }
 import ./end_panel { EndPanel }
 import ./loss_form { LossForm }
-import ../rules/route { Loss }
+import ./spare_call { SpareCall }
 
 pub view SpliceCard(slot: Slot) {
   splice = job.joint.splices.get(slot) else return
   status = job.statuses[slot]
 
-  <section id="splice" class="splice-card card stack">
+  <section id="splice" tabindex="-1" class="splice-card card stack">
     <header class="row">
       <h2>"Tray {slot.tray}, slot {slot.position}"</h2>
       <span class="badge {words.tone(status)}">{status.label}</span>
       <p class="end muted">{job.joint.routes[splice.route].name}</p>
     </header>
-    <Bench splice={splice}/>
+    <Bench slot={slot} splice={splice}/>
     <div class="ends">
-      for side in Side.all { <EndPanel splice={splice} side={side}/> }
+      for side in Side.all { <EndPanel slot={slot} splice={splice} side={side}/> }
     </div>
     if splice.is_joined() and not status.is_finished { <RedoCall slot={slot}/> }
+    if status is :needs_spare | :no_spare {
+      for side in blocked_sides(job.joint, splice) { <SpareCall slot={slot} side={side}/> }
+    }
+    if status == :in_service {
+      <div class="call tone-danger">
+        <p><strong>"Don't touch. "</strong>"This splice is carrying customers' light."</p>
+      </div>
+    }
     if status is :to_splice | :redo {
       <LossForm
         id="loss"
         label={if status == :redo { "Loss after the redo" } else { "Measured loss" }}
         verb="Record"
-        on.enter={record(slot, value)}
+        on.enter={work.record(slot, value)}
       />
     }
     <Allowance slot={slot}/>
@@ -51,7 +61,7 @@ view RedoCall(slot: Slot) {
       <strong>"This splice needs a redo. "</strong>
       "Its route {verb} {words.decibels(budget.forecast())}, and is allowed {words.decibels(budget.allowance)}."
     </p>
-    <button on.click={keep(slot)}>"Keep it anyway"</button>
+    <button on.click={work.keep(slot)}>"Keep it anyway"</button>
   </div>
 }
 
@@ -69,7 +79,7 @@ view History(slot: Slot) {
           id="correction"
           label="Corrected loss"
           verb="Correct"
-          on.enter={correct(slot, value)}
+          on.enter={work.correct(slot, value)}
         />
       </details>
     }
@@ -80,38 +90,9 @@ view History(slot: Slot) {
           id="loss"
           label="Loss after the redo"
           verb="Record"
-          on.enter={record(slot, value)}
+          on.enter={work.record(slot, value)}
         />
       </details>
     }
   </div>
-}
-
-fn correct(slot: Slot, loss: Loss) {
-  summary = "Corrected {words.place(slot)} to {words.decibels(loss)}"
-  job.work_on(slot, summary, it => it.correct(slot, loss))
-  turn_to_card()
-}
-
-fn record(slot: Slot, loss: Loss) {
-  job.work_on(
-    slot,
-    "Recorded {words.decibels(loss)} in {words.place(slot)}",
-    it => it.fuse(slot, loss),
-  )
-  turn_to_card()
-}
-
-fn keep(slot: Slot) {
-  job.work_on(slot, "Kept {words.place(slot)} as it is", it => it.keep(slot))
-  turn_to_card()
-}
-
-// On a phone, focusing the field would put the keyboard over the next strands' colors.
-fn turn_to_card() {
-  if Window.matches_media("(pointer: coarse)") {
-    Window.scroll_to("splice")
-  } else {
-    Window.focus("loss")
-  }
 }

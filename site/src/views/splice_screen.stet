@@ -19,7 +19,7 @@ view Finished() {
   )
   live is_clean = @unmade == 0 and @over == 0
 
-  <section id="splice" class="finished card stack" class.clean={@is_clean}>
+  <section id="splice" tabindex="-1" class="finished card stack" class.clean={@is_clean}>
     <Icon name={if @is_clean { icons.circle_check } else { icons.triangle_alert }}/>
     <h2>
       if @unmade == 0 { "Every splice is made" } else { "That's all that can be spliced" }

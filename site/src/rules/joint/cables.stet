@@ -67,6 +67,6 @@ pub fn Joint.mark_dark(edit self, end: End) {
 pub fn Joint.live_colors_beside(self, end: End) -> List<Color> {
   code = (@cables.get(end.cable) else return []).code
   code.numbers_in(code.tube_of(end.number))
-    .filter(number => @live_ends.has(End { ..end, number }))
+    .filter(number => @carries_light(End { ..end, number }))
     .filter_map(number => code.pair_of(number)?.strand)
 }

@@ -33,6 +33,11 @@ pub fn Joint.is_in_service(self, splice: Splice) -> Bool {
     and @splices.any((_, other) => other.route == splice.route and @joins_live_end(other))
 }
 
+// Whether a strand is marked live, or is joined to one that is.
+pub fn Joint.carries_light(self, end: End) -> Bool {
+  @live_ends.has(end) or (@slot_of(end) is some(slot) and @is_in_service(@splices[slot]))
+}
+
 // The page offers a cut only where this is true.
 pub fn Joint.can_cut(self, slot: Slot) -> Bool {
   claim if result {

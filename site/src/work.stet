@@ -1,0 +1,42 @@
+// What the technician can do to the splice in hand.
+import ./job
+import ./rules/cable { Centimeters, End }
+import ./rules/joint { Joint }
+import ./rules/refusal { Refusal }
+import ./rules/route { Loss }
+import ./rules/splice { Side, Slot }
+import ./words { decibels, numbered, place }
+
+pub fn record(slot: Slot, loss: Loss) {
+  apply(slot, "Recorded {decibels(loss)} in {place(slot)}", it => it.fuse(slot, loss))
+}
+
+pub fn correct(slot: Slot, loss: Loss) {
+  apply(slot, "Corrected {place(slot)} to {decibels(loss)}", it => it.correct(slot, loss))
+}
+
+pub fn keep(slot: Slot) {
+  apply(slot, "Kept {place(slot)} as it is", it => it.keep(slot))
+}
+
+pub fn snap(slot: Slot, side: Side, length: Centimeters) {
+  apply(slot, "Recorded a break in {place(slot)}", it => it.snap(slot, side, length))
+}
+
+pub fn mark_live(slot: Slot, end: End) {
+  apply(slot, "Marked {numbered(job.joint, end)} live", it => it.mark_live(end))
+}
+
+pub fn move_to_spare(slot: Slot, side: Side, spare: End) {
+  summary = "Moved {place(slot)} to {numbered(job.joint, spare)}"
+  apply(slot, summary, it => it.move_to_spare(slot, side, spare))
+}
+
+fn apply(slot: Slot, summary: Str, change: fn(edit Joint) fails Refusal) {
+  job.work_on(slot, summary, change)
+
+  // On a phone, focusing the field would put the keyboard over the next strands' colors.
+  if Window.matches_media("(pointer: coarse)") { return Window.scroll_to("splice") }
+  wants_reading = job.current is some(next) and job.statuses[next] is :to_splice | :redo
+  Window.focus(if wants_reading { "loss" } else { "splice" })
+}
