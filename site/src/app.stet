@@ -1,4 +1,7 @@
+import icons { Icon }
+import widgets/dialog
 import widgets/toasts
+import widgets/tooltips
 import ./job
 import ./views/splice_screen { SpliceScreen }
 
@@ -10,8 +13,29 @@ view Page() {
         <p>"Fiber Splicing Guide"</p>
         <h1>{job.joint.settings.name}</h1>
       </hgroup>
+      <button
+        class="ghost icon"
+        aria-label="Undo"
+        data-tip="Undo"
+        disabled={not job.can_undo}
+        on.click={job.travel(:back)}
+      >
+        <Icon name={icons.undo_2}/>
+      </button>
+      // It isn't called Redo, which here means making a splice again.
+      <button
+        class="ghost icon"
+        aria-label="Restore"
+        data-tip="Restore what was undone"
+        disabled={not job.can_redo}
+        on.click={job.travel(:forward)}
+      >
+        <Icon name={icons.redo_2}/>
+      </button>
     </header>
     <main><SpliceScreen/></main>
+    <dialog.ConfirmDialog/>
+    <tooltips.Tooltips/>
     <toasts.ToastList/>
   </div>
 }

@@ -1,8 +1,11 @@
 // The joint that's being worked on, which is saved in the browser at every change.
 import json { Json }
 import storage
+import extra/undo
+import widgets/dialog
 import widgets/toasts
 import ./example { example_joint }
+import ./rules/cable { End }
 import ./rules/guide { next_slot, status_of }
 import ./rules/joint { Joint }
 import ./rules/refusal { Refusal }
@@ -21,19 +24,36 @@ data Job {
 
 Job is Json
 
+// `summary` describes the change that led to this version.
+data Version { job: Job, summary: Text }
+
+var history = undo.History<Version>.new(max_steps: 100)
+var last_summary = ""
+
 // A reading can't be taken again once the joint is closed, so it's kept in the area that outlasts a
 // flat battery.
-live store = storage.slot("job", Job { joint: example_joint(), is_example: true }, area: :unsent)
+live store = storage.slot(
+  "job",
+  Job { joint: example_joint(), is_example: true },
+  area: :unsent,
+  on.outside_change: @history.clear(),
+)
 
 pub live joint = @store.value.joint
 pub live statuses = Map.of(@joint.slots(), slot => (slot, status_of(@joint, slot)))
 pub live current: Slot? = @store.value.current()
+pub live can_undo = @history.can_undo()
+pub live can_redo = @history.can_redo()
 
 fn Job.current(self) -> Slot? {
   if @is_held and @joint.splices.has(@place) { @place } else { next_slot(@joint, @place) }
 }
 
+fn present() -> Version { Version { job: @store.value, summary: @last_summary } }
+
 fn save(summary: Str, take job: Job) {
+  @history.record(present())
+  @last_summary = summary
   @store.set(job)
   toasts.show("{summary}.", duration: 3s)
 }
@@ -56,3 +76,48 @@ pub fn hold(slot: Slot) {
 }
 
 pub fn move_on() { @store.change(job => job.is_held = false) }
+
+pub type Direction = back | forward
+
+fn step(direction: Direction, edit version: Version) -> ignorable Bool {
+  if direction == :back { @history.undo(edit version) } else { @history.redo(edit version) }
+}
+
+// Undoes a change, or restores one. Like any other way to lose a live mark, it asks first.
+pub action travel(direction: Direction) {
+  skip if running
+
+  var version = present()
+  if not step(direction, edit version) { return }
+  darkened = @joint.live_ends.difference(version.job.joint.live_ends).keys()
+  step(if direction == :back { :forward } else { :back }, edit version)
+  if not await confirm_dark(darkened) { return }
+
+  // Another tab may have saved meanwhile, which leaves no step to take.
+  if not step(direction, edit version) { return }
+  notice = if direction == :back {
+    "Undone: {@last_summary}."
+  } else {
+    "Restored: {version.summary}."
+  }
+
+  toasts.show(notice)
+  @last_summary = version.summary
+  @store.set(version.job)
+}
+
+pub fn confirm_dark(ends: [End]) -> Bool {
+  name = match ends {
+    [] => return true
+    [only] => words.strand(@joint, only)
+    else => "{ends.size} live strands"
+  }
+
+  detail = "The guide will offer a dark strand for cutting. Test for light first."
+  await dialog.confirm(
+    "Mark {name} dark?",
+    detail: detail,
+    accept: "Yes, mark dark",
+    is_destructive: true,
+  )
+}
