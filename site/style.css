@@ -52,3 +52,6 @@
 .call strong { color: var(--tone); }
 
 #splice { outline: none; }
+
+.card h2, .card hgroup p, .lede { margin: 0; }
+.lede { flex: 1 1 18rem; color: var(--muted-foreground); }

@@ -11,3 +11,6 @@
 hgroup { flex: 1; min-width: 0; }
 hgroup p { margin: 0; font-size: 0.8rem; }
 h1 { margin: 0; font-size: clamp(1rem, 3vw, 1.25rem); line-height: 1.2; overflow-wrap: anywhere; }
+
+nav :global([role=tab]) { min-height: 2.75rem; font-size: 1rem; }
+.screen { padding: 0; margin: 0; }

@@ -1,8 +1,11 @@
 import icons { Icon }
 import widgets/dialog
+import widgets/tabs
 import widgets/toasts
 import widgets/tooltips
 import ./job
+import ./screens { Screen }
+import ./views/cables_screen { CablesScreen }
 import ./views/splice_screen { SpliceScreen }
 
 view Page() {
@@ -33,7 +36,25 @@ view Page() {
         <Icon name={icons.redo_2}/>
       </button>
     </header>
-    <main><SpliceScreen/></main>
+    <nav>
+      <tabs.Tabs
+        id="screens"
+        aria-label="Steps"
+        items={Screen.all}
+        selected={screens.shown}
+        on.select={screens.show(value)}
+      >
+        view label(screen) { {screen.label} }
+      </tabs.Tabs>
+    </nav>
+    <main>
+      <tabs.Panel id="screens" class="screen">
+        match screens.shown {
+          :cables => <CablesScreen/>
+          :splice => <SpliceScreen/>
+        }
+      </tabs.Panel>
+    </main>
     <dialog.ConfirmDialog/>
     <tooltips.Tooltips/>
     <toasts.ToastList/>

@@ -58,6 +58,19 @@ fn save(summary: Str, take job: Job) {
   toasts.show("{summary}.", duration: 3s)
 }
 
+// Changes the joint, or returns why that was refused.
+pub fn change(summary: Str, make_change: fn(edit Joint) fails Refusal) -> Text? {
+  var job = @store.value
+  make_change(edit job.joint) catch refusal { return words.refusal(@joint, refusal) }
+  save(summary, job)
+  none
+}
+
+// The same, for a button that has no form to show a refusal in.
+pub fn change_or_warn(summary: Str, make_change: fn(edit Joint) fails Refusal) {
+  if change(summary, make_change) is some(problem) { toasts.show(problem, kind: :error) }
+}
+
 // Works on one splice. The guide stays on it until it's finished, and then moves on.
 pub fn work_on(slot: Slot, summary: Str, work: fn(edit Joint) fails Refusal) {
   var job = @store.value

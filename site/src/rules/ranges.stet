@@ -1,0 +1,40 @@
+// Lists of strand numbers as a work order writes them, such as "1-4, 21".
+
+// Returns none unless the text names some strands, and only those from 1 to `count`.
+pub fn parse(text: Str, count: Int) -> List<Int>? {
+  var numbers = Set<Int>()
+  for piece in text.replace("–", "-").split(',') {
+    if piece.is_blank() { continue }
+    (start, stop) = piece.cut('-')
+    first = try start.trim().to_int()
+    last = try (stop else start).trim().to_int()
+    if not (1 <= first <= last <= count) { return none }
+    for number in first..=last { numbers.add(number) }
+  }
+
+  if numbers.is_empty() { none } else { numbers.keys().sorted() }
+}
+
+pub fn write(numbers: [Int]) -> Text {
+  var runs = List<(Int, Int)>()
+  for number in numbers.sorted() {
+    if edit runs.last() is some(run) and number <= run.1 + 1 {
+      run.1 = number
+    } else {
+      runs.push((number, number))
+    }
+  }
+
+  runs.map(((first, last)) => if first == last { "{first}" } else { "{first}–{last}" }).join(", ")
+}
+
+expect write([21, 3, 1, 2, 9, 22]) == "1–3, 9, 21–22"
+expect parse(" 7, 1 - 3,2,", 7) == [1, 2, 3, 7]
+expect parse(each("", "0", "13", "4-2", "1-", "-1", "1-2-3", "1 2", "blue"), 12) is none
+
+type StrandNumber = Int where 1 <= it <= 576
+
+test "what's written reads back" (first: StrandNumber, rest: List<StrandNumber>) {
+  numbers = ([first] + rest).map(number => Int(number))
+  expect parse(write(numbers), 576) == Set.of(numbers).keys().sorted()
+}

@@ -1,0 +1,15 @@
+// Which step of the job is showing. Each tab remembers its own.
+import json { Json }
+import storage
+
+pub table Screen | label: Str {
+  cables         | "Cables"
+  splice         | "Splice"
+}
+
+Screen is Json
+
+live choice = storage.slot("screen", Screen.splice, area: :session)
+pub live shown = @choice.value
+
+pub fn show(screen: Screen) { @choice.set(screen) }
