@@ -55,3 +55,5 @@
 
 .card h2, .card hgroup p, .lede { margin: 0; }
 .lede { flex: 1 1 18rem; color: var(--muted-foreground); }
+
+.fields { display: grid; grid-template-columns: repeat(auto-fit, minmax(8.5rem, 1fr)); gap: 0.75rem; align-items: start; }

@@ -18,3 +18,7 @@ pub fn report_break(tab: BrowserTab, strand: Str, length: Int) {
   tab.type("Length left, in cm", "{length}")
   tab.click("Record the break")
 }
+
+pub fn fill(tab: BrowserTab, fields: [(Str, Str)]) {
+  for (label, text) in fields { tab.type(label, text) }
+}

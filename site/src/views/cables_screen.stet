@@ -1,22 +1,34 @@
 // The cables, with a map of each one's strands on which the live ones are marked.
+import icons { Icon }
 import ../job
 import ../rules/cable { Cable, End }
 import ../rules/ranges
+import ./cable_dialog { CableDialog }
 import ./strand_map { Legend, StrandMap }
 
 pub view CablesScreen() {
+  var is_adding = false
+
   <div class="stack">
     <header class="row">
       <p class="lede">
         "Press each strand that's carrying customers. The guide never offers a live strand for cutting, or as a spare."
       </p>
       <Legend/>
+      <button class="primary" on.click={@is_adding = true}>
+        <Icon name={icons.plus}/>"Add a cable"
+      </button>
     </header>
+    if @is_adding { <CableDialog id={none} on.close={@is_adding = false}/> }
+    if job.joint.cables.is_empty() {
+      <p class="empty">"Begin by adding each cable that comes into the joint."</p>
+    }
     for id, cable in job.joint.cables { <CableCard id={id} cable={cable}/> }
   </div>
 }
 
 view CableCard(id: Int, cable: Cable) {
+  var is_editing = false
   live tubes = cable.code.tubes.colors.size.with_noun("tube", "tubes")
   live lit = job.joint.live_ends.keys().filter(end => end.cable == id).map(end => end.number)
 
@@ -28,7 +40,16 @@ view CableCard(id: Int, cable: Cable) {
           "{cable.code.count.with_noun("strand", "strands")} in {@tubes} of {cable.code.tube_size()}, with {cable.slack} cm of slack"
         </p>
       </hgroup>
+      <button aria-label="Edit {cable.name}" on.click={@is_editing = true}>"Edit"</button>
+      <button
+        class="ghost icon"
+        aria-label="Remove {cable.name}"
+        on.click={job.change_or_warn("Removed {cable.name}", it => it.remove_cable(id))}
+      >
+        <Icon name={icons.trash_2}/>
+      </button>
     </header>
+    if @is_editing { <CableDialog id={id} on.close={@is_editing = false}/> }
     <StrandMap id={id} code={cable.code}/>
     <footer class="row">
       <p class="lit" class.danger={not @lit.is_empty()}>

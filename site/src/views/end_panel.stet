@@ -1,13 +1,13 @@
 // Names one end of the splice in hand.
 import icons { Icon }
 import locale
-import widgets/dialog
 import ../job
 import ../rules/cable { Centimeters, End }
 import ../rules/color { Color }
 import ../rules/splice { Side, Slot, Splice }
 import ../words
 import ../work
+import ./form_dialog { FormDialog }
 
 pub view EndPanel(slot: Slot, splice: Splice, side: Side) {
   var is_reporting_break = false
@@ -54,19 +54,17 @@ view BreakDialog(end: End, on.enter: Centimeters, on.close) {
     on.close()
   }
 
-  <dialog.Dialog aria-label="A broken strand" on.close={on.close()}>
-    <form on.submit={enter()}>
-      <h2>"{words.numbered(job.joint, end)} broke"</h2>
-      <label>
-        "Length left, in cm"
-        <input type="number" min="0" max={job.joint.length_of(end)} required value={edit @length}/>
-      </label>
-      <footer>
-        <button type="button" on.click={on.close()}>"Cancel"</button>
-        <button class="primary">"Record the break"</button>
-      </footer>
-    </form>
-  </dialog.Dialog>
+  <FormDialog
+    title="{words.numbered(job.joint, end)} broke"
+    verb="Record the break"
+    on.save={enter()}
+    on.close={on.close()}
+  >
+    <label>
+      "Length left, in cm"
+      <input type="number" min="0" max={job.joint.length_of(end)} required value={edit @length}/>
+    </label>
+  </FormDialog>
 }
 
 view Tile(color: Color, noun: Str) {

@@ -1,0 +1,66 @@
+import test_tabs { BrowserTab, css, open_tab }
+import ./steps { fill }
+
+with test_tabs
+
+fn open_cables() -> BrowserTab {
+  tab = open_tab("/")
+  tab.click("Cables")
+  tab
+}
+
+test "a new cable takes a standard's colors, and keeps to them when it grows" {
+  tab = open_cables()
+  tab.click("Add a cable")
+  fill(tab, [("Name", "Farm drop"), ("Strands", "10"), ("Strands per tube", "4")])
+  tab.click("S12")
+  tab.click("Save")
+  expect tab.is_visible("10 strands in 3 tubes of 4, with 120 cm of slack")
+  expect tab.is_visible("Farm drop #10 (white tube, blue strand)")
+
+  tab.click("Edit Farm drop")
+  tab.type("Strands", "16")
+  tab.click("Save")
+  expect tab.is_visible("Farm drop #13 (green tube, red strand)")
+}
+
+test "colors can be put in any order, which the dialog shows again" {
+  tab = open_cables()
+  tab.click("Edit Ngata spur")
+  tab.focus(css("[aria-label='Tube order'] li:first-child button"))
+  for key in ["space", "right", "right", "space"] { tab.press(key) }
+  tab.click("Save")
+  expect tab.is_visible("Ngata spur #7 (green tube, blue strand)")
+  tab.click("Edit Ngata spur")
+  expect tab.texts(css("[aria-label='Tube order'] .choice"))[..3]
+    == ["1. Orange", "2. Green", "Blue"]
+}
+
+test "a cable that can't be saved says why, and changes nothing" {
+  (label, text, problem) = each(
+    ("Name", " ", "Give the cable a name."),
+    ("Name", "njoro TRUNK", "Another cable has that name."),
+    ("Strands per tube", "1", "That makes 48 tubes, and colors can tell only 24 apart."),
+    ("Strands", "26", "Nakuru feeder #27 already belongs to tray 2, slot 5."),
+    (
+      "Strands per tube",
+      "8",
+      "Nakuru feeder #21 (orange tube, yellow strand) is live or has been cut, so it has to keep its colors.",
+    ),
+  )
+
+  tab = open_cables()
+  tab.click("Edit Nakuru feeder")
+  tab.type(label, text)
+  tab.click("Save")
+  expect tab.texts(css(".problem")) == [problem]
+  tab.click("Cancel")
+  expect tab.is_disabled("Undo")
+}
+
+test "a cable that has splices isn't removed" {
+  tab = open_cables()
+  tab.click("Remove Ngata spur")
+  expect tab.is_visible("That can't be removed while it has splices or live strands.")
+  expect tab.count(css(".cable")) == 3
+}

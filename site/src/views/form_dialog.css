@@ -1,0 +1,3 @@
+.form-dialog { width: 40rem; max-width: calc(100vw - 1rem); }
+form { max-width: none; }
+h2, .problem { margin: 0; }
