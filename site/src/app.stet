@@ -6,6 +6,7 @@ import widgets/tooltips
 import ./job
 import ./screens { Screen }
 import ./views/cables_screen { CablesScreen }
+import ./views/plan_screen { PlanScreen }
 import ./views/splice_screen { SpliceScreen }
 
 view Page() {
@@ -51,6 +52,7 @@ view Page() {
       <tabs.Panel id="screens" class="screen">
         match screens.shown {
           :cables => <CablesScreen/>
+          :plan => <PlanScreen/>
           :splice => <SpliceScreen/>
         }
       </tabs.Panel>

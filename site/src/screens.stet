@@ -4,6 +4,7 @@ import storage
 
 pub table Screen | label: Str {
   cables         | "Cables"
+  plan           | "Plan"
   splice         | "Splice"
 }
 

@@ -57,6 +57,12 @@ pub fn budget_of(joint: Joint, slot: Slot) -> Budget {
   Budget(joint.routes[joint.splices[slot].route].allowance, joint.settings.usual_loss, losses)
 }
 
+// A route's budget, or its worst strand's if they're parallel. It's none if it has no splices.
+pub fn route_budget(joint: Joint, route: Int) -> Budget? {
+  slots = joint.splices.keys().filter(slot => joint.splices[slot].route == route)
+  budget_of(joint, try slots.max_by(slot => joint.splices[slot].loss else 0))
+}
+
 // The highest reading for this splice that leaves its route unthreatened. It's negative if the
 // route's other splices have taken too much already.
 pub fn highest_passing(joint: Joint, slot: Slot) -> Decibels {

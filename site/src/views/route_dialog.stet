@@ -1,0 +1,57 @@
+// Adds a route, or changes one.
+import unicode
+import ../job
+import ../rules/route { Layout, Loss, Route }
+import ./form_dialog { FormDialog }
+
+pub view RouteDialog(id: Int?, on.close) {
+  live saved: Route? = if id is some(known) { job.joint.routes.get(known) } else { none }
+  var name: Text = @saved?.name else ""
+  var allowance: Loss? = @saved?.allowance else 0.1
+  var layout = @saved?.layout else Layout.parallel
+  var problem: Text? = none
+
+  fn save() {
+    route = Route { name: unicode.trim(@name), allowance: @allowance else return, layout: @layout }
+    @problem = save_route(id, route)
+    if @problem is none { on.close() }
+  }
+
+  <FormDialog
+    title={if id is none { "New route" } else { "Edit the route" }}
+    problem={@problem}
+    on.save={save()}
+    on.close={on.close()}
+  >
+    <label>"Name" <input required value={edit @name}/></label>
+    <label>
+      "Allowance, in dB"
+      <input aria-label="Allowance, in dB" inputmode="decimal" required value={edit @allowance}/>
+      <small>"The most light that the route may lose in this joint."</small>
+    </label>
+    <label>
+      "Its splices are"
+      <select aria-label="Its splices are" value={edit @layout}>
+        <option value="parallel">"Parallel: each has the whole allowance"</option>
+        <option value="series">"In series: their losses add up"</option>
+      </select>
+      <small>
+        "Choose series if the same light crosses them all, as on a ring that goes down a spur and back."
+      </small>
+    </label>
+  </FormDialog>
+}
+
+fn save_route(id: Int?, route: Route) -> Text? {
+  if route.name.is_empty() { return "Give the route a name." }
+  key = unicode.name_key(route.name)
+  if job.joint.routes.any(
+    (other_id, other) => id != other_id and unicode.name_key(other.name) == key
+  ) {
+    return "Another route has that name."
+  }
+
+  job.change("Saved {route.name}", joint => {
+    if id is some(known) { joint.change_route(known, route) } else { joint.add_route(route) }
+  })
+}
