@@ -1,4 +1,4 @@
-import test_tabs { css, open_tab }
+import test_tabs { css, in_row, open_tab }
 import ./steps { fill, in_hand, record }
 
 with test_tabs
@@ -41,4 +41,55 @@ test "the settings decide when a strand is too short, and what's set aside" {
   expect tab.is_visible("Nakuru feeder #9 is too short. Another try needs 65 cm.")
   tab.click("Tray 2 0/6")
   expect tab.is_visible("Up to 0.12 dB passes")
+}
+
+test "a run is previewed in colors, and then listed" {
+  tab = open_tab("/")
+  tab.click("Plan")
+  tab.click("Add splices")
+  fill(tab, [
+    ("From strand number", "35"),
+    ("To strand number", "24"),
+    ("How many, counting up", "7"),
+  ])
+  expect tab.texts(css(".preview small")) == ["First, in tray 2, slot 7", "Last, in tray 3, slot 1"]
+  last: List<Text> = ["Nakuru feeder #41 Brown / Slate", "Njoro trunk #30 Yellow / Slate"]
+  expect tab.texts(css(".preview .strand-name"))[2..] == last
+
+  tab.click("Add to the plan")
+  expect tab.texts(css("tbody .strand-name"))[48..] == last
+}
+
+test "a run that meets a strand it can't have says which, and adds nothing" {
+  (first, problem) = each(
+    ("19", "Nakuru feeder #21 (orange tube, yellow strand) is live."),
+    ("23", "Nakuru feeder #25 already belongs to tray 2, slot 3."),
+    ("7", "Nakuru feeder #7 (blue tube, red strand) is too short to splice."),
+    ("47", "There's no Nakuru feeder #49."),
+  )
+
+  tab = open_tab("/")
+  tab.click("Plan")
+  tab.click("Add splices")
+  fill(tab, [
+    ("From strand number", first),
+    ("To strand number", "30"),
+    ("How many, counting up", "3"),
+  ])
+  tab.click("Add to the plan")
+  expect tab.texts(css(".problem")) == [problem]
+  tab.click("Cancel")
+  expect tab.is_disabled("Undo")
+}
+
+test "a splice can be removed only until work on it begins" {
+  tab = open_tab("/")
+  tab.click("Plan")
+  tab.click(in_row("Tray 1, slot 4", css("input")))
+  tab.click("Remove selected")
+  expect tab.is_visible("Work on that splice has begun, so it stays on the record.")
+  tab.click(in_row("Tray 1, slot 5", css("input")))
+  tab.click("Remove selected")
+  tab.click("Splice")
+  expect in_hand(tab) == "Tray 1, slot 6: To splice" and tab.is_visible("4 of 17 splices finished")
 }

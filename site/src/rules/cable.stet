@@ -11,3 +11,5 @@ pub Cable is Json
 // One strand of one cable, where it ends in the joint.
 pub data End { cable: Int, number: Int }
 pub End is Json
+
+pub fn End.plus(self, steps: Int) -> End { End { cable: @cable, number: @number + steps } }

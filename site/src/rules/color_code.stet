@@ -3,6 +3,9 @@
 import json { Json }
 import ./color { Color, ColorOrder }
 
+// There are 24 colors for a tube, and 24 for a strand.
+pub type StrandCount = Int where 1 <= it <= 576, "Enter from 1 to 576."
+
 pub data Pair { tube: Color, strand: Color }
 
 // Strands are numbered from 1, tube after tube. Only the last tube may be partly filled.

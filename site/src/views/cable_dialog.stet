@@ -4,11 +4,10 @@ import extra/sortable { Sortable }
 import ../job
 import ../rules/cable { Cable, Centimeters }
 import ../rules/color { Color, Standard }
-import ../rules/color_code { ColorCode }
+import ../rules/color_code { ColorCode, StrandCount }
 import ./form_dialog { FormDialog }
 import ./paint { Swatch }
 
-type StrandCount = Int where 1 <= it <= 576, "Enter from 1 to 576."
 type TubeSize = Int where 1 <= it <= 24, "Enter from 1 to 24."
 
 pub view CableDialog(id: Int?, on.close) {

@@ -3,12 +3,15 @@ import icons { Icon }
 import ../job
 import ./route_dialog { RouteDialog }
 import ./route_list { RouteList }
+import ./run_dialog { RunDialog }
 import ./settings_dialog { SettingsDialog }
+import ./splice_table { SpliceTable }
 
-type Editing = nothing | settings | route(Int?)
+type Editing = nothing | settings | route(Int?) | run
 
 pub view PlanScreen() {
   var editing = Editing.nothing
+  live can_plan = not job.joint.cables.is_empty() and not job.joint.routes.is_empty()
   live settings = job.joint.settings
 
   <div class="stack">
@@ -44,9 +47,25 @@ pub view PlanScreen() {
         }
       </RouteList>
     </section>
+    <section class="card stack">
+      <header class="row">
+        <h2>"Splices"</h2>
+        <button class="end primary" disabled={not @can_plan} on.click={@editing = :run}>
+          <Icon name={icons.plus}/>"Add splices"
+        </button>
+      </header>
+      if not @can_plan {
+        <p class="empty">"Add a cable and a route first."</p>
+      } else if job.joint.splices.is_empty() {
+        <p class="empty">"Nothing is planned yet. A whole run of strands can be added at once."</p>
+      } else {
+        <SpliceTable/>
+      }
+    </section>
     match @editing {
       :nothing => {}
       :settings => <SettingsDialog on.close={@editing = :nothing}/>
+      :run => <RunDialog on.close={@editing = :nothing}/>
       :route(id) => <RouteDialog id={id} on.close={@editing = :nothing}/>
     }
   </div>

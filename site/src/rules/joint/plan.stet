@@ -69,9 +69,7 @@ pub fn Joint.plan_run(edit self, run: Run) -> ignorable List<Slot> {
 
   var planned = self, slots = List<Slot>()
   for step in 0..run.count {
-    left = End { ..run.left, number: run.left.number + step }
-    right = End { ..run.right, number: run.right.number + step }
-    slots.push(planned.plan(run.route, left, right, run.tray))
+    slots.push(planned.plan(run.route, run.left.plus(step), run.right.plus(step), run.tray))
   }
 
   self = planned

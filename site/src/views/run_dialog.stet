@@ -1,0 +1,93 @@
+// Plans a run of splices, and shows where it would begin and end before it's added.
+import ../job
+import ../rules/cable { End }
+import ../rules/color_code { StrandCount }
+import ../rules/joint { Run }
+import ../rules/splice { Slot, TrayNumber }
+import ../words
+import ./form_dialog { FormDialog }
+import ./strand_name { StrandName }
+
+pub view RunDialog(on.close) {
+  var route = job.joint.routes.keys().last() else 0
+  var left_cable = job.joint.cables.keys().first() else 0
+  var right_cable = job.joint.cables.keys().get(1) else @left_cable
+  var left_number: StrandCount? = none
+  var right_number: StrandCount? = none
+  var count: StrandCount? = 1
+  var tray: TrayNumber? = job.joint.slots().last()?.tray else 1
+
+  live run = entered()
+  live trial = @run.map(run => try_out(run))
+  live problem: Text? = if @trial is some(:refused(why)) { why } else { none }
+
+  fn entered() -> Run? {
+    left = End { cable: @left_cable, number: try @left_number }
+    right = End { cable: @right_cable, number: try @right_number }
+    Run { route: @route, left, right, count: try @count, tray: try @tray }
+  }
+
+  fn save() {
+    wanted = @run else return
+    summary = "Planned {wanted.count.with_noun("splice", "splices")}"
+    if job.change(summary, it => { it.plan_run(wanted) }) is none { on.close() }
+  }
+
+  <FormDialog
+    title="New splices"
+    verb="Add to the plan"
+    problem={@problem}
+    on.save={save()}
+    on.close={on.close()}
+  >
+    <label>
+      "For the route"
+      <select value={edit @route}>
+        for id, choice in job.joint.routes { <option value={id}>{choice.name}</option> }
+      </select>
+    </label>
+    <EndFields word="From" cable={edit @left_cable} number={edit @left_number}/>
+    <EndFields word="To" cable={edit @right_cable} number={edit @right_number}/>
+    <div class="fields">
+      <label>
+        "How many, counting up" <input inputmode="numeric" required value={edit @count}/>
+      </label>
+      <label>"Starting in tray" <input inputmode="numeric" required value={edit @tray}/></label>
+    </div>
+    if @run is some(run) and @trial is some(:fits(slots)) { <Preview run={run} slots={slots}/> }
+  </FormDialog>
+}
+
+type Trial = fits(List<Slot>) | refused(Text)
+
+fn try_out(run: Run) -> Trial {
+  var joint = copy job.joint
+  slots = joint.plan_run(run) catch refusal { return :refused(words.refusal(job.joint, refusal)) }
+  :fits(slots)
+}
+
+view EndFields(word: Str, edit cable: Int, edit number: StrandCount?) {
+  <div class="fields">
+    <label>
+      "{word} cable"
+      <select value={edit @cable}>
+        for id, choice in job.joint.cables { <option value={id}>{choice.name}</option> }
+      </select>
+    </label>
+    <label>"{word} strand number" <input inputmode="numeric" required value={edit @number}/></label>
+  </div>
+}
+
+view Preview(run: Run, slots: [Slot]) {
+  <ul class="preview list">
+    for step, slot in slots key slot {
+      if step > 0 and step < slots.size - 1 { continue }
+      <li>
+        <div>
+          <small>"{if step == 0 { "First" } else { "Last" }}, in {words.place(slot)}"</small>
+          <StrandName end={run.left.plus(step)}/>" → "<StrandName end={run.right.plus(step)}/>
+        </div>
+      </li>
+    }
+  </ul>
+}
