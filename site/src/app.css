@@ -14,3 +14,8 @@ h1 { margin: 0; font-size: clamp(1rem, 3vw, 1.25rem); line-height: 1.2; overflow
 
 nav :global([role=tab]) { min-height: 2.75rem; font-size: 1rem; }
 .screen { padding: 0; margin: 0; }
+
+@media print {
+  .page { display: block; padding: 0; }
+  .top :global(button), nav { display: none; }
+}

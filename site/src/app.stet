@@ -6,6 +6,7 @@ import widgets/tooltips
 import ./job
 import ./screens { Screen }
 import ./views/cables_screen { CablesScreen }
+import ./views/diagram_screen { DiagramScreen }
 import ./views/plan_screen { PlanScreen }
 import ./views/splice_screen { SpliceScreen }
 
@@ -54,6 +55,7 @@ view Page() {
           :cables => <CablesScreen/>
           :plan => <PlanScreen/>
           :splice => <SpliceScreen/>
+          :diagram => <DiagramScreen/>
         }
       </tabs.Panel>
     </main>

@@ -6,6 +6,7 @@ pub table Screen | label: Str {
   cables         | "Cables"
   plan           | "Plan"
   splice         | "Splice"
+  diagram        | "Diagram"
 }
 
 Screen is Json

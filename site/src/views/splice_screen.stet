@@ -2,6 +2,7 @@
 import icons { Icon }
 import ../job
 import ../rules/budget { budget_of }
+import ../screens
 import ./splice_card { SpliceCard }
 import ./tray_panel { TrayPanel }
 
@@ -33,5 +34,6 @@ view Finished() {
     if @is_clean {
       <p>"Every route is within its allowance. Close the trays, and seal the joint."</p>
     }
+    <button class="primary" on.click={screens.show(:diagram)}>"See the diagram"</button>
   </section>
 }

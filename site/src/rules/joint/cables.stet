@@ -70,3 +70,7 @@ pub fn Joint.live_colors_beside(self, end: End) -> List<Color> {
     .filter(number => @carries_light(End { ..end, number }))
     .filter_map(number => code.pair_of(number)?.strand)
 }
+
+pub fn Joint.live_numbers(self, cable: Int) -> List<Int> {
+  @live_ends.keys().filter(end => end.cable == cable).map(end => end.number)
+}

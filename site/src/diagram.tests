@@ -1,0 +1,48 @@
+import test_tabs { css, open_tab }
+import ./steps { record, report_break }
+
+with test_tabs
+
+const first_tray = "[aria-label='The splices of tray 1']"
+const second_tray = "[aria-label='The splices of tray 2']"
+
+test "a tray's strands come out of their own cables and tubes" {
+  tab = open_tab("/")
+  tab.click("Diagram")
+  expect tab.texts(css("{second_tray} .left .cable"))
+    == ["Nakuru feeder", "Ngata spur", "Nakuru feeder"]
+  expect tab.texts(css("{second_tray} .left .color")) == ["Orange tube", "Blue tube", "Green tube"]
+  expect tab.texts(css("{second_tray} .right .cable"))
+    == ["Ngata spur", "Njoro trunk", "Ngata spur"]
+  expect tab.texts(css("{second_tray} .left .strand")).join(", ")
+    == "#17 Slate, #2 Orange, #25 Blue, #26 Orange, #27 Green, #28 Brown"
+  expect tab.texts(css("{second_tray} .right .strand")).join(", ")
+    == "#1 Blue, #17 Red, #7 Blue, #8 Orange, #9 Green, #10 Brown"
+  expect tab.texts(css("{second_tray} .route"))[1..3] == ["Egerton ring", "Ngata cabinet"]
+}
+
+test "the diagram records each move, redo and overrun" {
+  tab = open_tab("/")
+  report_break(tab, "Njoro trunk #9", 20)
+  tab.click("Move to #18")
+  tab.click("It's live: Njoro trunk #18")
+  tab.click("Move to #19")
+  record(tab, ["0.5", "0.4", "0.2"])
+  tab.click("Keep it anyway")
+  tab.click("Diagram")
+
+  expect tab.texts(css(".totals dd")) == ["5 of 18", "0.20 dB", "3", "3"]
+  expect tab.texts(css(".sleeve"))[2..6] == ["0.04 dB", "0.03 dB", "0.20 dB, over", "Not spliced"]
+  expect tab.texts(css(".given-up.left")) == ["too short, moved to #18"]
+  expect tab.texts(css(".given-up.right")) == ["too short, moved to #18", "live, moved to #19"]
+  expect tab.texts(css("{first_tray} .right .strand"))[4..8]
+    == ["#9 Red", "#18 Green", "#19 Blue", "#10 Green"]
+  expect tab.texts(css(".moves li"))[2]
+    == "In tray 1, slot 5, Njoro trunk #18 (blue tube, green strand) was live, and was replaced by Njoro trunk #19 (blue tube, blue strand)."
+  expect tab.texts(css(".live-strands li"))[1..]
+    == ["Njoro trunk: 1–4, 18, 21–22", "Ngata spur: none marked"]
+
+  // Twelve strands on the right reach a sleeve, and the two that were given up stop short.
+  expect tab.count(css("{first_tray} .right .coat[d$='H572']")) == 12
+  expect tab.count(css("{first_tray} .right .coat[d$='H710']")) == 2
+}

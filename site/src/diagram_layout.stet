@@ -1,0 +1,45 @@
+// Lays out one tray of the diagram, as lines that are gathered into tubes at each side.
+import ./rules/cable { End }
+import ./rules/color { Color }
+import ./rules/joint { Joint }
+import ./rules/splice { Move, Side, Slot, Splice }
+
+// A strand that was given up has a line of its own, just above the splice that it was in.
+pub type Line = splice(Slot, Splice) | given_up(Move)
+
+pub data Strand { line: Int, number: Int, color: Color }
+
+// Neighboring lines that come out of the same tube.
+pub data Bundle { cable: Int, tube: Color, strands: List<Strand> }
+
+pub fn lines_in(joint: Joint, tray: Int) -> List<Line> {
+  joint.slots_in(tray).flat_map(slot => {
+    splice = joint.splices[slot]
+    splice.moves().map(move => Line.given_up(move)) + [Line.splice(slot, splice)]
+  })
+}
+
+fn Line.end(self, side: Side) -> End? {
+  match self {
+    :splice(_, splice) => splice.end(side)
+    :given_up(move) => if move.side == side { move.from } else { none }
+  }
+}
+
+pub fn bundles(joint: Joint, lines: [Line], side: Side) -> List<Bundle> {
+  var found = List<Bundle>()
+  for at, line in lines {
+    end = line.end(side) else continue
+    pair = joint.colors_of(end) else continue
+    strand = Strand { line: at, number: end.number, color: pair.strand }
+    if edit found.last() is some(bundle)
+        and bundle.cable == end.cable
+        and bundle.tube == pair.tube {
+      bundle.strands.push(strand)
+    } else {
+      found.push(Bundle { cable: end.cable, tube: pair.tube, strands: [strand] })
+    }
+  }
+
+  found
+}

@@ -1,0 +1,12 @@
+.totals { display: grid; grid-template-columns: repeat(auto-fit, minmax(8rem, 1fr)); gap: 1rem; margin: 0; }
+dt { color: var(--muted-foreground); font-weight: 400; }
+dd { margin: 0; font-size: 1.6rem; font-weight: 700; }
+.columns { --gap: 1.25rem; }
+ul { margin: 0; }
+
+@media print {
+  .diagram { display: block; }
+  header { display: none; }
+  .card { margin-top: 0.75rem; break-inside: avoid; }
+  .drawing :global(button) { display: none; }
+}

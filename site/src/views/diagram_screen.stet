@@ -1,0 +1,79 @@
+// The joint as it was built, to print or to send to the office.
+import icons { Icon }
+import extra/zoomable { Zoomable }
+import ../job
+import ../rules/ranges
+import ../words
+import ./route_list { RouteList }
+import ./tray_diagram { TrayDiagram }
+
+pub view DiagramScreen() {
+  <div class="diagram stack">
+    <header class="row">
+      <p class="lede">"The joint as it stands, with every change to the plan."</p>
+      <button class="primary" on.click={Window.print()}><Icon name={icons.printer}/>"Print"</button>
+    </header>
+    <Totals/>
+    for tray in job.joint.trays() {
+      <section class="card stack">
+        <h2>"Tray {tray}"</h2>
+        <Zoomable class="drawing" label="Tray {tray}"><TrayDiagram tray={tray}/></Zoomable>
+      </section>
+    }
+    <Moves/>
+    <div class="columns">
+      <section class="card stack"><h2>"Routes"</h2><RouteList/></section>
+      <LiveStrands/>
+    </div>
+  </div>
+}
+
+view Totals() {
+  live splices = job.joint.splices.values()
+  live losses = @splices.filter_map(splice => splice.loss)
+
+  <dl class="totals card">
+    <div><dt>"Spliced"</dt><dd>"{@losses.size} of {@splices.size}"</dd></div>
+    <div>
+      <dt>"Worst loss"</dt>
+      <dd>{@losses.max().map(loss => words.decibels(loss)) else "None yet"}</dd>
+    </div>
+    <div><dt>"Redos"</dt><dd>"{@splices.sum(splice => max(0, splice.tries() - 1))}"</dd></div>
+    <div><dt>"Moves to spares"</dt><dd>"{@splices.sum(splice => splice.moves().size)}"</dd></div>
+  </dl>
+}
+
+view Moves() {
+  if job.joint.splices.all((_, splice) => splice.moves().is_empty()) { return }
+
+  <section class="moves card stack">
+    <hgroup>
+      <h2>"Moved to spares"</h2>
+      <p>"The far end of each cable has to be moved to the same strand."</p>
+    </hgroup>
+    <ul>
+      for slot in job.joint.slots() key slot {
+        for at, move in job.joint.splices[slot].moves() key at {
+          <li>
+            "In {words.place(slot)}, {words.strand(job.joint, move.from)} was {words.obstacle(move.reason)}, and was replaced by "
+            <strong>{words.strand(job.joint, move.to)}</strong>"."
+          </li>
+        }
+      }
+    </ul>
+  </section>
+}
+
+view LiveStrands() {
+  <section class="live-strands card stack">
+    <h2>"Live strands"</h2>
+    <ul class="list">
+      for id, cable in job.joint.cables {
+        numbers = job.joint.live_numbers(id)
+        <li>
+          "{cable.name}: {if numbers.is_empty() { "none marked" } else { ranges.write(numbers) }}"
+        </li>
+      }
+    </ul>
+  </section>
+}
