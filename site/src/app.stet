@@ -7,6 +7,7 @@ import ./job
 import ./screens { Screen }
 import ./views/cables_screen { CablesScreen }
 import ./views/diagram_screen { DiagramScreen }
+import ./views/find_screen { FindScreen }
 import ./views/plan_screen { PlanScreen }
 import ./views/splice_screen { SpliceScreen }
 
@@ -56,6 +57,7 @@ view Page() {
           :plan => <PlanScreen/>
           :splice => <SpliceScreen/>
           :diagram => <DiagramScreen/>
+          :find => <FindScreen/>
         }
       </tabs.Panel>
     </main>

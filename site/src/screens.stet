@@ -7,6 +7,7 @@ pub table Screen | label: Str {
   plan           | "Plan"
   splice         | "Splice"
   diagram        | "Diagram"
+  find           | "Find"
 }
 
 Screen is Json

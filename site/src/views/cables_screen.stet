@@ -4,6 +4,7 @@ import ../job
 import ../rules/cable { Cable, End }
 import ../rules/ranges
 import ./cable_dialog { CableDialog }
+import ./cross_section { CrossSection }
 import ./strand_map { Legend, StrandMap }
 
 pub view CablesScreen() {
@@ -50,7 +51,10 @@ view CableCard(id: Int, cable: Cable) {
       </button>
     </header>
     if @is_editing { <CableDialog id={id} on.close={@is_editing = false}/> }
-    <StrandMap id={id} code={cable.code}/>
+    <div class="contents">
+      <StrandMap id={id} code={cable.code}/>
+      <div class="face"><CrossSection code={cable.code}/></div>
+    </div>
     <footer class="row">
       <p class="lit" class.danger={not @lit.is_empty()}>
         if @lit.is_empty() { "None marked live" } else { "Live: {ranges.write(@lit)}" }
