@@ -1,4 +1,5 @@
 import icons { Icon }
+import site
 import widgets/dialog
 import widgets/tabs
 import widgets/toasts
@@ -8,8 +9,13 @@ import ./screens { Screen }
 import ./views/cables_screen { CablesScreen }
 import ./views/diagram_screen { DiagramScreen }
 import ./views/find_screen { FindScreen }
+import ./views/joint_menu { ExampleNotice, JointMenu }
 import ./views/plan_screen { PlanScreen }
 import ./views/splice_screen { SpliceScreen }
+import ./words
+
+// There's often no signal beside the road.
+const config = site.Config { base: "./", offline: site.Offline { files: ["icon.svg"] } }
 
 view Page() {
   <div class="page">
@@ -17,7 +23,7 @@ view Page() {
       <img src="icon.svg" alt="" width="40" height="40"/>
       <hgroup>
         <p>"Fiber Splicing Guide"</p>
-        <h1>{job.joint.settings.name}</h1>
+        <h1>{words.title(job.joint)}</h1>
       </hgroup>
       <button
         class="ghost icon"
@@ -38,7 +44,9 @@ view Page() {
       >
         <Icon name={icons.redo_2}/>
       </button>
+      <JointMenu/>
     </header>
+    if job.is_example { <ExampleNotice/> }
     <nav>
       <tabs.Tabs
         id="screens"
@@ -53,6 +61,8 @@ view Page() {
     <main>
       <tabs.Panel id="screens" class="screen">
         match screens.shown {
+          :splice | :diagram if job.joint.splices.is_empty() => <NotReady/>
+          :find if job.joint.cables.is_empty() => <NotReady/>
           :cables => <CablesScreen/>
           :plan => <PlanScreen/>
           :splice => <SpliceScreen/>
@@ -64,5 +74,17 @@ view Page() {
     <dialog.ConfirmDialog/>
     <tooltips.Tooltips/>
     <toasts.ToastList/>
+  </div>
+}
+
+view NotReady() {
+  <div class="empty card">
+    if job.joint.cables.is_empty() {
+      <p>"This joint has no cables yet."</p>
+      <button class="primary" on.click={screens.show(:cables)}>"Enter the cables"</button>
+    } else {
+      <p>"No splices are planned yet."</p>
+      <button class="primary" on.click={screens.show(:plan)}>"Plan the splices"</button>
+    }
   </div>
 }

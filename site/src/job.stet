@@ -42,6 +42,8 @@ live store = storage.slot(
 pub live joint = @store.value.joint
 pub live statuses = Map.of(@joint.slots(), slot => (slot, status_of(@joint, slot)))
 pub live current: Slot? = @store.value.current()
+pub live is_example = @store.value.is_example
+pub live is_unreadable = @store.is_unreadable
 pub live can_undo = @history.can_undo()
 pub live can_redo = @history.can_redo()
 
@@ -82,6 +84,10 @@ pub fn work_on(slot: Slot, summary: Str, work: fn(edit Joint) fails Refusal) {
   job.place = slot
   job.is_held = not status_of(job.joint, slot).is_finished
   save(summary, job)
+}
+
+pub fn open(take joint: Joint, is_example: Bool = false) {
+  save("Opened {words.title(joint)}", Job { joint, is_example })
 }
 
 pub fn hold(slot: Slot) {

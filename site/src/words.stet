@@ -17,6 +17,10 @@ expect figure(0.1) == "0.10" and figure(0.042) == "0.042" and figure(0) == "0.00
 
 pub fn decibels(loss: Decibels) -> Text { "{figure(loss)} dB" }
 
+pub fn title(joint: Joint) -> Text {
+  if joint.settings.name.is_empty() { "New joint" } else { joint.settings.name }
+}
+
 pub fn place(slot: Slot) -> Text { "tray {slot.tray}, slot {slot.position}" }
 
 pub fn colors(pair: Pair) -> Text {

@@ -1,6 +1,7 @@
 // The joint as it was built, to print or to send to the office.
 import icons { Icon }
 import extra/zoomable { Zoomable }
+import ../files
 import ../job
 import ../rules/ranges
 import ../words
@@ -11,6 +12,7 @@ pub view DiagramScreen() {
   <div class="diagram stack">
     <header class="row">
       <p class="lede">"The joint as it stands, with every change to the plan."</p>
+      <button on.click={files.download_sheet()}><Icon name={icons.download}/>"Download CSV"</button>
       <button class="primary" on.click={Window.print()}><Icon name={icons.printer}/>"Print"</button>
     </header>
     <Totals/>

@@ -1,0 +1,81 @@
+// Moves a joint in and out of the browser.
+import browser
+import csv
+import json
+import widgets/dialog
+import widgets/toasts
+import ./job
+import ./rules/budget { budget_of }
+import ./rules/cable { End }
+import ./rules/joint { Joint }
+import ./rules/splice { Slot }
+import ./screens
+import ./words
+
+// The browser holds one joint, so opening another has to ask.
+pub action open_joint(joint: Joint, is_example: Bool = false) {
+  skip if running
+
+  if not job.is_example and not job.joint.cables.is_empty() {
+    question = "Close {words.title(job.joint)}?"
+    detail = "This browser keeps one joint at a time. To keep this one, save it to a file first."
+    if not await dialog.confirm(
+      question,
+      detail: detail,
+      accept: "Close it",
+      is_destructive: true,
+    ) {
+      return
+    }
+  }
+
+  screens.show(if joint.splices.is_empty() { :cables } else { :splice })
+  job.open(joint, is_example: is_example)
+}
+
+pub action open_file(file: File) {
+  queue if running
+
+  text = (await Files.read_text(file)) else ""
+  if json.try_decode<Joint>(text) is some(joint) and not joint.cables.is_empty() {
+    open_joint(joint)
+  } else {
+    toasts.show("That file isn't a saved joint, or it's been damaged.", kind: :error)
+  }
+}
+
+pub fn download_joint() {
+  Files.download(File([json.encode(job.joint)], "{words.title(job.joint)}.json"))
+}
+
+const headings: List<Text> = [
+  "Tray", "Slot", "Route", "From cable", "From number", "From tube", "From strand", "To cable",
+  "To number", "To tube", "To strand", "Loss (dB)", "Status", "Over allowance", "History",
+]
+
+pub fn download_sheet() {
+  var sheet = csv.Writer.for_people(',')
+  sheet.write_row(headings)
+  for slot in job.joint.slots() { sheet.write_row(splice_cells(slot)) }
+
+  // The mark at the start tells Excel that the file is UTF-8.
+  Files.download(File(["\u{feff}{sheet.take_text()}"], "{words.title(job.joint)}.csv"))
+}
+
+fn splice_cells(slot: Slot) -> List<Text> {
+  splice = job.joint.splices[slot]
+  place: List<Text> = ["{slot.tray}", "{slot.position}", job.joint.routes[splice.route].name]
+  outcome: List<Text> = [
+    splice.loss.map(loss => words.figure(loss)) else "",
+    job.statuses[slot].label,
+    if budget_of(job.joint, slot).is_over() { "Yes" } else { "No" },
+    splice.log.map(entry => words.event(job.joint, entry)).join(". "),
+  ]
+
+  place + end_cells(splice.left) + end_cells(splice.right) + outcome
+}
+
+fn end_cells(end: End) -> List<Text> {
+  pair = job.joint.colors_of(end) else panic("a splice's strands are always in their cables")
+  [job.joint.cables[end.cable].name, "{end.number}", pair.tube.label, pair.strand.label]
+}

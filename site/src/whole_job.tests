@@ -1,0 +1,98 @@
+import test_tabs { BrowserTab, css, open_tab }
+import ./steps { fill, in_hand, record }
+
+with test_tabs
+
+fn choose(tab: BrowserTab, item: Str) {
+  tab.click("Menu")
+  tab.click(item)
+}
+
+fn open_file(tab: BrowserTab, contents: [u8]) {
+  tab.add_file("joint.json", "application/json", contents)
+  choose(tab, "Open a file")
+  tab.drop_files(css(".drop-zone"), ["joint.json"])
+}
+
+test "a joint is entered from nothing, spliced and drawn" {
+  tab = open_tab("/")
+  tab.click("Start your own joint")
+  for screen in ["Splice", "Diagram", "Find"] {
+    tab.click(screen)
+    tab.click("Enter the cables")
+  }
+
+  for (name, tube_size) in [("West", "12"), ("East", "6")] {
+    tab.click("Add a cable")
+    fill(tab, [("Name", name), ("Strands per tube", tube_size)])
+    tab.click("Save")
+  }
+
+  tab.click("Splice")
+  tab.click("Plan the splices")
+  expect tab.is_disabled("Add splices")
+  tab.click("Add a route")
+  fill(tab, [("Name", "Clinic"), ("Its splices are", "series")])
+  tab.click("Save")
+  tab.click("Add splices")
+  fill(tab, [
+    ("From strand number", "12"),
+    ("To strand number", "12"),
+    ("How many, counting up", "2"),
+  ])
+  tab.click("Add to the plan")
+
+  tab.click("Splice")
+  expect tab.texts(css(".tile")) == ["Blue tube", "Aqua strand", "Orange tube", "White strand"]
+  record(tab, ["0.02", "0.035"])
+  tab.click("See the diagram")
+  expect tab.is_visible("Total in series: 0.055 of 0.10 dB")
+
+  choose(tab, "Open the example")
+  tab.click("Cancel")
+  tab.reload()
+  expect tab.texts(css(".sleeve")) == ["0.02 dB", "0.035 dB"]
+}
+
+test "a saved file opens on another device" {
+  tab = open_tab("/")
+  record(tab, ["0.02", "0.4"])
+  choose(tab, "Save to a file")
+  other = open_tab("/", browser: "phone")
+  open_file(other, tab.downloads()[0].body)
+  expect in_hand(other) == "Tray 1, slot 6: Redo" and other.count(css(".example")) == 0
+}
+
+test "a file that isn't a joint changes nothing" {
+  tab = open_tab("/")
+  open_file(tab, each("", "Tray,Slot", `{"name":"something else"}`))
+  expect tab.is_visible("That file isn't a saved joint, or it's been damaged.")
+  expect tab.is_disabled("Undo")
+}
+
+test "the page says so when what it saved can't be read" {
+  tab = open_tab("/")
+  tab.store(:unsent, "job", "damaged")
+  tab.reload()
+  expect tab.has_text(css(".example"), "can't be read")
+}
+
+test "the sheet has a row for each splice, with its colors and history" {
+  tab = open_tab("/")
+  record(tab, ["0.4"])
+  tab.click("Diagram")
+  tab.click("Download CSV")
+  rows = tab.downloads()[0].text().replace(`"`, "").lines()
+  expect rows.size == 19
+  expect rows[3].starts_with(
+    "1,3,Njoro exchange,Nakuru feeder,18,Orange,White,Njoro trunk,7,Red,Brown,0.04,Done,No,"
+  )
+  expect rows[3].contains("Moved to Nakuru feeder #18, as #7 was too short")
+  expect rows[5].ends_with("Green,Red,0.40,Redo,Yes,Spliced at 0.40 dB")
+}
+
+test "no screen panics under random use" {
+  tab = open_tab("/")
+  tab.click(each("Cables", "Plan", "Splice", "Find"))
+  tab.run_random_steps(60)
+}
