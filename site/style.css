@@ -57,3 +57,6 @@
 .lede { flex: 1 1 18rem; color: var(--muted-foreground); }
 
 .fields { display: grid; grid-template-columns: repeat(auto-fit, minmax(8.5rem, 1fr)); gap: 0.75rem; align-items: start; }
+
+.card > header, .card > footer { margin-block: 0; }
+.lede ~ button:not(.primary) { border: 1px solid var(--border); background: var(--card); }

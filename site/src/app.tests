@@ -18,3 +18,13 @@ test "the picture leads those two strands to the splicer, and lights the live on
   expect tab.count(css(".left .light")) == 4 and tab.count(css(".left .idle")) == 7
   expect tab.count(css(".right .light")) == 0 and tab.count(css(".right .idle")) == 7
 }
+
+test "every screen fits a small phone" {
+  set_time_limit(2m)
+  tab = open_tab("/")
+  tab.resize(360, 740)
+  for screen in ["Cables", "Plan", "Splice", "Diagram", "Find"] {
+    tab.click(screen)
+    expect not tab.overflows_horizontally(css("html"))
+  }
+}

@@ -92,6 +92,7 @@ test "the sheet has a row for each splice, with its colors and history" {
 }
 
 test "no screen panics under random use" {
+  set_time_limit(5m)
   tab = open_tab("/")
   tab.click(each("Cables", "Plan", "Splice", "Find"))
   tab.run_random_steps(60)

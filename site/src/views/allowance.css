@@ -15,5 +15,5 @@ p { margin: 0; }
 .threatened { color: var(--bad); }
 .meter span { position: absolute; inset: 0 auto 0 0; }
 .measured { background: currentColor; }
-.forecast { background: repeating-linear-gradient(135deg, currentColor 0 1px, transparent 0 5px); }
+.forecast { background: currentColor; opacity: 0.2; }
 .meter .limit { inset-block: -3px; border-right: 2px solid var(--foreground); }

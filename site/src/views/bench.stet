@@ -22,6 +22,7 @@ pub view Bench(slot: Slot, splice: Splice) {
     </g>
     <g transform="translate({width / 2} {middle})">
       if splice.loss is some(loss) {
+        <path class="bare" d="M-7 0H7"/>
         <rect class="sleeve" x="-56" y="-13" width="112" height="26" rx="13"/>
         <text y="-28">{words.decibels(loss)}</text>
       } else if @is_led {

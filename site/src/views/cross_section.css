@@ -5,3 +5,4 @@ svg { display: block; width: 100%; max-width: 17rem; margin-inline: auto; }
 .dot { fill: var(--ink); stroke: #a9b7c4; stroke-width: 0.4; }
 .faded { opacity: 0.3; }
 .pointer { fill: none; stroke: #fff; stroke-width: 1.6; stroke-linecap: round; }
+.rings { fill: none; stroke: var(--on-ink); stroke-dasharray: 1 3; }

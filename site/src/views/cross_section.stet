@@ -62,4 +62,14 @@ pub view CrossSection(code: ColorCode, found: Int? = none) {
 
 view Dot(disc: Disc, color: Color) {
   <circle class="dot ink-{color.name}" cx={disc.x} cy={disc.y} r={disc.radius}/>
+  if color.is_ringed {
+    <circle
+      class="rings ink-{color.name}"
+      cx={disc.x}
+      cy={disc.y}
+      r={disc.radius * 0.9}
+      stroke-width={disc.radius * 0.2}
+      pathLength="24"
+    />
+  }
 }

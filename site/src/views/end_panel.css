@@ -23,4 +23,8 @@ h3 { font-size: 1rem; overflow-wrap: anywhere; }
 .reports { display: flex; flex-wrap: wrap; gap: 0.3rem; align-items: center; }
 .length { flex: 1 0 5rem; }
 .length:not(.danger) { color: var(--muted-foreground); }
-.live-warning { display: flex; gap: 0.35rem; align-items: center; color: var(--bad); font-weight: 600; }
+.live-warning { display: flex; gap: 0.35rem; align-items: center; color: var(--bad); text-wrap: wrap; font-weight: 600; }
+
+@media (max-width: 36rem) {
+  .length { flex-basis: 100%; }
+}

@@ -3,3 +3,4 @@ label { grid-column: 1 / -1; }
 .input, button { min-height: 3.25rem; font-size: 1.15rem; }
 input { font-size: 1.6rem; font-weight: 700; }
 button { padding-inline: clamp(1rem, 5vw, 3rem); }
+.input { padding-right: 0.9rem; }

@@ -3,3 +3,4 @@ h2 { font-size: 1.35rem; }
 .splice-card { --gap: 0.85rem; scroll-margin-top: 0.5rem; }
 h2, p { margin: 0; }
 .history { margin: 0; color: var(--muted-foreground); }
+hgroup { flex: 1; min-width: 0; overflow-wrap: anywhere; }

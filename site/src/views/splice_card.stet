@@ -17,9 +17,11 @@ pub view SpliceCard(slot: Slot) {
 
   <section id="splice" tabindex="-1" class="splice-card card stack">
     <header class="row">
-      <h2>"Tray {slot.tray}, slot {slot.position}"</h2>
+      <hgroup>
+        <h2>"Tray {slot.tray}, slot {slot.position}"</h2>
+        <p>{job.joint.routes[splice.route].name}</p>
+      </hgroup>
       <span class="badge {words.tone(status)}">{status.label}</span>
-      <p class="end muted">{job.joint.routes[splice.route].name}</p>
     </header>
     <Bench slot={slot} splice={splice}/>
     <div class="ends">

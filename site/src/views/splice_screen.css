@@ -9,3 +9,4 @@
 .clean > :global(svg) { color: var(--good); }
 h2 { font-size: 1.6rem; }
 h2, p { margin: 0; }
+.finished button { margin-inline: auto; }

@@ -1,2 +1,4 @@
-.pair { display: inline-block; color: var(--muted-foreground); }
-.pair > :global(span) { margin-inline: 0.2em 0.3em; }
+.strand-name, .pair { display: inline-block; }
+.pair { color: var(--muted-foreground); }
+.color { white-space: nowrap; }
+.color > :global(span) { margin-inline: 0.2em 0.3em; }

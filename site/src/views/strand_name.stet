@@ -9,10 +9,9 @@ pub view StrandName(end: End) {
     "{words.numbered(job.joint, end)} "
     if job.joint.colors_of(end) is some(pair) {
       <span class="pair">
-        <Swatch color={pair.tube}/>
-        "{pair.tube.label} / "
-        <Swatch color={pair.strand}/>
-        {pair.strand.label}
+        <span class="color"><Swatch color={pair.tube}/>{pair.tube.label}</span>
+        " / "
+        <span class="color"><Swatch color={pair.strand}/>{pair.strand.label}</span>
       </span>
     }
   </span>

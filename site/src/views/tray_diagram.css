@@ -14,3 +14,8 @@ text { fill: var(--foreground); font-size: 13px; }
 
 .given-up path { stroke: var(--warn); stroke-width: 2.5; }
 .given-up text { fill: var(--warn); font-weight: 700; }
+
+/* This leaves room for the zoom buttons. */
+@media screen {
+  .tray-diagram { padding-bottom: 3rem; }
+}
