@@ -19,13 +19,17 @@ pub data Settings {
   least_length: Centimeters = 60,
 }
 
+// What has happened to an end. `cut` counts from its latest break, or else from the cable's slack,
+// so that a mistyped slack can still be corrected once the work has begun.
+pub data Wear { broke_at: Centimeters? = none, cut: Centimeters = 0 }
+
 pub type Joint {
   pub readonly settings: Settings = Settings {},
   pub readonly cables: Map<Int, Cable> = Map(),
   pub readonly live_ends: Set<End> = Set(),
   pub readonly routes: Map<Int, Route> = Map(),
   pub readonly splices: Map<Slot, Splice> = Map(),
-  pub readonly lengths: Map<End, Centimeters> = Map(),  // What's left of each end that's been cut.
+  pub readonly wear: Map<End, Wear> = Map(),
 }
   // No strand end belongs to more than one splice, or to both sides of one.
   claim every _, splice in @splices { splice.left != splice.right }

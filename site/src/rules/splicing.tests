@@ -67,3 +67,13 @@ test "a break undoes a splice, but not the record that it was begun" {
   expect joint.unplan(slot) fails :already_begun
   expect joint.change_cable(2, cable_of(12, 6)) fails :would_recolor(_)
 }
+
+test "correcting the slack changes a cut strand's length, but not one that was measured" {
+  var joint = small_joint()
+  slot = joint.plan(trunk, east(1), east(2), 1)
+  joint.fuse(slot, 0.4)
+  joint.snap(slot, :right, 65)
+  joint.fuse(slot, 0.4)
+  joint.change_cable(2, cable_of(12, 4, slack: 120))
+  expect joint.length_of(east(1)) == 112 and joint.length_of(east(2)) == 61
+}

@@ -20,7 +20,7 @@ pub fn Joint.change_cable(edit self, id: Int, cable: Cable) {
     if end.cable == id { @check_same_colors(end, cable) }
   }
 
-  for end, _ in @lengths {
+  for end, _ in @wear {
     if end.cable == id { @check_same_colors(end, cable) }
   }
 

@@ -4,7 +4,10 @@ part of joint
 
 pub fn Joint.length_of(self, end: End) -> Centimeters {
   cable = @cables.get(end.cable) else return 0
-  @lengths.get(end) else cable.slack
+  wear = @wear.get(end) else return cable.slack
+
+  // The slack may have been corrected to less than what's been cut.
+  max(0, (wear.broke_at else cable.slack) - wear.cut)
 }
 
 // Whether one more try would leave less than the least length.
@@ -74,8 +77,8 @@ pub fn Joint.fuse(edit self, slot: Slot, loss: Loss) {
 
   if not @can_cut(slot) { fail Refusal.cannot_cut }
   splice = @splices[slot]
-  @lengths[splice.left] = @length_of(splice.left) - @settings.cut_length
-  @lengths[splice.right] = @length_of(splice.right) - @settings.cut_length
+  @wear.get_or_insert(splice.left, Wear {}).cut += @settings.cut_length
+  @wear.get_or_insert(splice.right, Wear {}).cut += @settings.cut_length
   @splices[slot].record(:fused(loss))
 }
 
@@ -101,6 +104,6 @@ pub fn Joint.snap(edit self, slot: Slot, side: Side, length: Centimeters) {
   if @live_ends.has(end) { fail Refusal.is_live(end) }
   if @is_in_service(splice) { fail Refusal.cannot_cut }
   if length > @length_of(end) { fail Refusal.would_grow(end) }
-  @lengths[end] = length
+  @wear[end] = Wear { broke_at: length }
   @splices[slot].record(:broke(end, length))
 }
