@@ -77,3 +77,11 @@ test "correcting the slack changes a cut strand's length, but not one that was m
   joint.change_cable(2, cable_of(12, 4, slack: 120))
   expect joint.length_of(east(1)) == 112 and joint.length_of(east(2)) == 61
 }
+
+test "light at a ring's open end protects the splice that it came through" {
+  var joint = small_joint()
+  joint.plan_run(Run { route: ring, left: west(1), right: east(1), count: 2 })
+  joint.fuse(slot_at(1), 0.9)
+  joint.mark_live(east(2))
+  expect not joint.can_cut(slot_at(1))
+}

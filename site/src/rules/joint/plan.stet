@@ -42,7 +42,7 @@ fn Joint.first_free_slot(self, from_tray: TrayNumber) -> Slot? {
 
 // Plans a splice in the first free slot of this tray, or of a later one if it's full.
 pub fn Joint.plan(edit self, route: Int, left: End, right: End, tray: TrayNumber) -> Slot {
-  claim if @live_ends.has(left) or @live_ends.has(right) { fails }
+  claim if succeeds { is_spare(old self, left) and is_spare(old self, right) }
   claim if fails {
     identical(self, old self)
   } else {

@@ -34,7 +34,7 @@ pub fn Joint.spares_for(self, end: End) -> List<End> {
 }
 
 pub fn Joint.move_to_spare(edit self, slot: Slot, side: Side, spare: End) {
-  claim spares_customers(old self, self)
+  claim protects_customers(old self, self)
   claim if fails { identical(self, old self) } else { is_spare(old self, spare) }
   claim if succeeds {
     @splices[slot].end(side) == spare

@@ -23,17 +23,17 @@ pub fn Joint.is_in_series(self, splice: Splice) -> Bool {
   @routes.get(splice.route)?.layout == :series
 }
 
-fn Joint.joins_live_end(self, splice: Splice) -> Bool {
-  splice.is_joined() and (@live_ends.has(splice.left) or @live_ends.has(splice.right))
+fn Joint.has_live_end(self, splice: Splice) -> Bool {
+  @live_ends.has(splice.left) or @live_ends.has(splice.right)
 }
 
-// Whether breaking this splice could cut off a customer. In series, light from one live strand
-// reaches the route's other splices, though nobody has marked their strands.
+// Whether breaking this splice could cut off a customer. In series, light that's found in one
+// strand may have come through the route's other splices, though nobody has marked theirs.
 pub fn Joint.is_in_service(self, splice: Splice) -> Bool {
-  if @joins_live_end(splice) { return true }
-  splice.is_joined()
-    and @is_in_series(splice)
-    and @splices.any((_, other) => other.route == splice.route and @joins_live_end(other))
+  if not splice.is_joined() { return false }
+  if @has_live_end(splice) { return true }
+  @is_in_series(splice)
+    and @splices.any((_, other) => other.route == splice.route and @has_live_end(other))
 }
 
 // Whether a strand is marked live, or is joined to one that is.
@@ -44,7 +44,17 @@ pub fn Joint.carries_light(self, end: End) -> Bool {
 // The page offers a cut only where this is true.
 pub fn Joint.can_cut(self, slot: Slot) -> Bool {
   claim if result {
-    every end in @live_ends { not @splices[slot].has_end(end) }
+    every end in @live_ends { @splices[slot].left != end and @splices[slot].right != end }
+  }
+
+  claim if result
+      and @splices[slot].loss is not none
+      and @routes[@splices[slot].route].layout == :series {
+    every _, other in @splices {
+      if other.route == @splices[slot].route {
+        not @live_ends.has(other.left) and not @live_ends.has(other.right)
+      }
+    }
   }
 
   splice = @splices.get(slot) else return false
@@ -53,7 +63,7 @@ pub fn Joint.can_cut(self, slot: Slot) -> Bool {
 
 // What a customer relies on: a live strand stays marked, gets no shorter, and stays joined to
 // whatever it was joined to.
-spec fn spares_customers(earlier: Joint, later: Joint) -> Bool {
+spec fn protects_customers(earlier: Joint, later: Joint) -> Bool {
   every end in earlier.live_ends {
     later.live_ends.has(end)
       and later.length_of(end) == earlier.length_of(end)
@@ -65,7 +75,7 @@ spec fn spares_customers(earlier: Joint, later: Joint) -> Bool {
 
 // Records a first try or a redo, which cuts both ends back.
 pub fn Joint.fuse(edit self, slot: Slot, loss: Loss) {
-  claim spares_customers(old self, self)
+  claim protects_customers(old self, self)
   claim succeeds == (old self).can_cut(slot)
   claim if fails { identical(self, old self) } else { @splices[slot].loss == loss }
   claim if succeeds {
@@ -97,7 +107,7 @@ pub fn Joint.keep(edit self, slot: Slot) {
 
 // Records that an end has snapped, with `length` left. The splice then has to be made again.
 pub fn Joint.snap(edit self, slot: Slot, side: Side, length: Centimeters) {
-  claim spares_customers(old self, self)
+  claim protects_customers(old self, self)
 
   splice = @splices.get(slot) else fail Refusal.gone
   end = splice.end(side)
