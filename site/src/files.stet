@@ -4,6 +4,7 @@ import csv
 import json
 import widgets/dialog
 import widgets/toasts
+import ./example { example_joint }
 import ./job
 import ./rules/budget { budget_of }
 import ./rules/cable { End }
@@ -12,23 +13,20 @@ import ./rules/splice { Slot }
 import ./screens
 import ./words
 
-// The browser holds one joint, so opening another has to ask.
+fn confirm_close() -> Bool {
+  if job.joint == Joint() or job.joint == example_joint() { return true }
+  await dialog.confirm(
+    "Close {words.title(job.joint)}?",
+    detail: "This browser keeps one joint at a time. To keep this one, save it to a file first.",
+    accept: "Close it",
+    is_destructive: true,
+  )
+}
+
 pub action open_joint(joint: Joint, is_example: Bool = false) {
   skip if running
 
-  if not job.is_example and not job.joint.cables.is_empty() {
-    question = "Close {words.title(job.joint)}?"
-    detail = "This browser keeps one joint at a time. To keep this one, save it to a file first."
-    if not await dialog.confirm(
-      question,
-      detail: detail,
-      accept: "Close it",
-      is_destructive: true,
-    ) {
-      return
-    }
-  }
-
+  if not await confirm_close() { return }
   screens.show(if joint.splices.is_empty() { :cables } else { :splice })
   job.open(joint, is_example: is_example)
 }

@@ -88,6 +88,7 @@ pub fn work_on(slot: Slot, summary: Str, work: fn(edit Joint) fails Refusal) {
 
 pub fn open(take joint: Joint, is_example: Bool = false) {
   save("Opened {words.title(joint)}", Job { joint, is_example })
+  @history.clear()
 }
 
 pub fn hold(slot: Slot) {

@@ -97,3 +97,12 @@ test "no screen panics under random use" {
   tab.click(each("Cables", "Plan", "Splice", "Find"))
   tab.run_random_steps(60)
 }
+
+test "an example that's been worked on isn't closed without asking" {
+  tab = open_tab("/")
+  record(tab, ["0.02"])
+  tab.click("Start your own joint")
+  expect tab.is_visible("Close Nakuru–Njoro road, joint 14?")
+  tab.click("Close it")
+  expect tab.texts(css("h1")) == ["New joint"] and tab.is_disabled("Undo")
+}
