@@ -26,7 +26,9 @@ pub fn Joint.spares_for(self, end: End) -> List<End> {
     }
 
     spare = End { cable: end.cable, number }
-    if @why_unusable(spare) is none { spares.push(spare) }
+
+    // The search of every splice comes last, or a cable that's all too short would take seconds.
+    if @obstacle(spare) is none and @slot_of(spare) is none { spares.push(spare) }
   }
 
   spares.sort_by(spare => code.tube_of(spare.number) != code.tube_of(end.number))

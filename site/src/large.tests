@@ -1,0 +1,42 @@
+import json
+import test_tabs { BrowserTab, css, open_tab }
+import ./rules/fixtures { cable_of, east, west }
+import ./rules/joint { Joint, Run, Settings }
+import ./rules/route { Layout, Route }
+import ./steps { record }
+
+with test_tabs
+
+// Two of the largest cables, joined strand for strand in 48 trays.
+fn largest_joint(layout: Layout) -> Joint {
+  var joint = Joint()
+  for _ in 0..2 { joint.add_cable(cable_of(576, 24)) }
+  route = joint.add_route(Route { name: "Backbone", allowance: 30, layout })
+  joint.plan_run(Run { route, left: west(1), right: east(1), count: 576 })
+  joint
+}
+
+fn open_with(joint: Joint) -> BrowserTab {
+  tab = open_tab("/")
+  tab.store(:unsent, "job", "\{\"joint\":{json.encode(joint)}}")
+  tab
+}
+
+test "the largest joint can be finished and drawn" {
+  set_time_limit(2m)
+  var joint = largest_joint(each(Layout.parallel, Layout.series))
+  for slot in joint.slots()[..570] { joint.fuse(slot, 0.02) }
+  tab = open_with(joint)
+  expect tab.texts(css(".tile"))[..2] == ["Ringed aqua tube", "Ringed red strand"]
+  record(tab, ["0.03"; 6])
+  tab.click("See the diagram")
+  expect tab.texts(css(".totals dd"))[0] == "576 of 576" and tab.count(css(".tray-diagram")) == 48
+}
+
+test "a mistyped setting that makes every strand too short doesn't hang the page" {
+  set_time_limit(2m)
+  var joint = largest_joint(:parallel)
+  joint.change_settings(Settings { least_length: 600 })
+  tab = open_with(joint)
+  expect tab.is_visible("576 splices have no spare to move to.")
+}
