@@ -45,7 +45,7 @@ test "when every unused strand is live, none is offered, and the end says what's
   tab.click("Splice")
   report_break(tab, "Njoro trunk #9", 5)
   expect in_hand(tab) == "Tray 1, slot 5: No spare left" and tab.count(css("option")) == 0
-  tab.click("Slot 6: To splice")
+  tab.click("Go on with the work")
   record(tab, ["0.02"; 13])
   expect tab.is_visible("1 splice has no spare to move to.")
 }

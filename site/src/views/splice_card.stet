@@ -45,7 +45,7 @@ pub view SpliceCard(slot: Slot) {
       />
     }
     <Allowance slot={slot}/>
-    if status.is_finished {
+    if status.is_finished or (status == :no_spare and not splice.is_joined()) {
       <button class="primary" on.click={job.move_on()}>"Go on with the work"</button>
     }
     if splice.is_begun() { <History slot={slot}/> }
