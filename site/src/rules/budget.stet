@@ -85,6 +85,14 @@ pub fn redo_for(joint: Joint, slot: Slot) -> Slot? {
       and not joint.is_in_service(joint.splices[worst])
   }
 
+  claim if result is some(worst) {
+    every other in path_of(joint, slot) {
+      (joint.splices[other].loss else 0) <= (joint.splices[worst].loss else 0)
+        or joint.splices[other].is_kept()
+        or joint.is_in_service(joint.splices[other])
+    }
+  }
+
   // A threat is never passed over in silence.
   claim if result is none and budget_of(joint, slot).is_threatened() {
     any other in path_of(joint, slot) {

@@ -32,6 +32,10 @@ pub fn status_of(joint: Joint, slot: Slot) -> Status {
     joint.can_cut(slot) and every end in joint.live_ends { not joint.splices[slot].has_end(end) }
   }
 
+  claim if not joint.splices[slot].is_joined() or redo_for(joint, slot) == slot {
+    not result.is_finished
+  }
+
   splice = joint.splices[slot]
   if joint.is_in_service(splice) { return :in_service }
   if splice.is_joined() and redo_for(joint, slot) != slot {
