@@ -31,10 +31,6 @@ pub proof fn an_overrun_is_always_a_threat(budget: Budget) {
 proof fn a_threat_has_a_cause(budget: Budget) {
   require budget.is_threatened() and budget.reserve * budget.losses.size <= budget.allowance
   claim any at in 0..budget.losses.size { (budget.losses[at] else 0) > budget.reserve }
-
-  if every at in 0..budget.losses.size { (budget.losses[at] else 0) <= budget.reserve } {
-    sum_bounds(budget.losses, loss => (loss else budget.reserve).units, 0, budget.reserve.units)
-  }
 }
 
 // The slots whose splices the same light crosses, including this one.
