@@ -46,3 +46,21 @@ test "the diagram records each move, redo and overrun" {
   expect tab.count(css("{first_tray} .right .coat[d$='H572']")) == 12
   expect tab.count(css("{first_tray} .right .coat[d$='H710']")) == 2
 }
+
+test "each strand is drawn in its own color, and level with its own sleeve" {
+  tab = open_tab("/")
+  tab.click("Diagram")
+  for (slot, y, left, right) in [
+    (1, 24, "slate", "blue"), (2, 62, "orange", "red"), (6, 214, "brown", "brown"),
+  ] {
+    expect tab.texts(css("{second_tray} [transform='translate(0 {y})'] .slot")) == ["Slot {slot}"]
+    expect tab.count(css("{second_tray} .left .ink-{left} .coat[d$=' {y}H468']")) == 1
+    expect tab.count(css("{second_tray} .right .ink-{right} .coat[d$=' {y}H572']")) == 1
+  }
+}
+
+test "the worst loss is neither the latest nor one that was redone" {
+  tab = open_tab("/")
+  tab.click("Diagram")
+  expect tab.texts(css(".totals dd")) == ["4 of 18", "0.06 dB", "1", "1"]
+}

@@ -11,6 +11,7 @@ test "the map shows which strands are live, planned and used up" {
     == ["1", "2", "3", "4", "21", "22"]
   expect tab.texts(css("[aria-label='Ngata spur'] .strand.planned"))
     == ["1", "2", "7", "8", "9", "10"]
+  expect tab.texts(css("[aria-label='Ngata spur'] .strand.ink-brown")) == ["4", "10"]
   expect tab.texts(css(".strand.short")) == ["7"]
 }
 

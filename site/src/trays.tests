@@ -10,6 +10,7 @@ test "the tray shows each slot's colors and reading, and counts only finished sp
     == ["0.02", "0.06", "0.04", "0.03", "Redo", "To splice"]
   expect tab.texts(css("aside [role=tab]")) == ["Tray 1 4/12", "Tray 2 0/6"]
   expect tab.is_visible("4 of 18 splices finished")
+  expect tab.count(css("[aria-current] .position + .lead .ink-blue + .ink-yellow")) == 1
   expect tab.count(css("[aria-current] .right .stub.ink-green + .glass.ink-red")) == 1
 }
 
