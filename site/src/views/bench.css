@@ -16,7 +16,7 @@
 text { fill: #fff; font-size: 22px; font-weight: 700; text-anchor: middle; }
 
 @media (prefers-reduced-motion: no-preference) {
-  .light { animation: pulse 1.1s infinite alternate; }
+  .light { animation: pulse 0.7s 8 alternate; }
 }
 
 @keyframes pulse { to { fill: #ff3b3b; } }
