@@ -31,7 +31,7 @@ The claims are in site/src/rules. They cover calls that return, and the page kno
 
 - **No strand end belongs to more than one splice.** That's proved of every change to a joint, and checked whenever a saved one is read.
 - **A live strand is never offered for cutting.** It's proved that a splice with a live end is never one to make or to redo, and that no try, break or move shortens a live strand or undoes its splice. Nor can a joined splice be redone while any strand in series with it is live. Editing a cable can't change a live strand's colors.
-- **A live strand is never a spare.** It's proved that the spares are exactly the same cable's strands that are dark, in no splice and long enough, and that a plan or a move takes only such a strand. That a valid plan or move is accepted is only tested.
+- **A live strand is never a spare.** It's proved that the spares are exactly the same cable's strands that are dark, in no splice and long enough, and that a plan or a move takes only such a strand. That a valid plan, try or move is accepted is only tested.
 - **Numbers and color pairs convert back and forth exactly.** It's proved that strands are counted tube by tube, that each number in a cable has a pair, and that either comes back as itself, even by way of a cable with other tubes.
 - **A threat gets a redo.** It's proved that a redo is called only on a threatened route, for its worst splice that's neither kept nor in service, and that one is always called unless the route has a splice that's kept or in service. Adding up the losses, and choosing which splice is shown next, are only tested.
 - **A short strand is moved, and the move is recorded.** It's proved that a try takes the set length off both ends and leaves at least the least length, and that a move is logged with both strands. Drawing that log is only tested.
