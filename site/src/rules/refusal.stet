@@ -6,6 +6,7 @@ pub type Refusal =
   | is_live(End)
   | too_short(End)
   | cannot_cut
+  | would_end_service(Slot)
   | would_grow(End)
   | not_a_spare(End)
   | needs_no_spare(End)

@@ -1,5 +1,6 @@
 import ./fixtures { cable_of, east, ring, slot_at, small_joint, trunk, west }
 import ./joint { Run }
+import ./route { Route }
 import ./splice { Move }
 
 test "72 cm is enough for three tries, and no more" {
@@ -84,4 +85,19 @@ test "light at a ring's open end protects the splice that it came through" {
   joint.fuse(slot_at(1), 0.9)
   joint.mark_live(east(2))
   expect not joint.can_cut(slot_at(1))
+}
+
+test "a lit ring can be edited, and made parallel once each joined splice has a live strand" {
+  var joint = small_joint()
+  joint.plan_run(Run { route: ring, left: west(1), right: east(1), count: 3 })
+  for position in [1, 2] { joint.fuse(slot_at(position), 0.9) }
+  joint.mark_live(west(1))
+  parallel = Route { ..joint.routes[ring], layout: :parallel }
+  expect joint.change_route(ring, parallel) fails :would_end_service(_)
+
+  joint.change_route(ring, Route { name: "Loop", allowance: 0.1, layout: :series })
+  joint.change_route(trunk, Route { name: "Main", allowance: 0.1, layout: :parallel })
+  joint.mark_live(east(2))
+  joint.change_route(ring, parallel)
+  expect joint.routes[ring] == parallel and not joint.can_cut(slot_at(2))
 }

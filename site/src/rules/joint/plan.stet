@@ -8,8 +8,21 @@ pub fn Joint.add_route(edit self, route: Route) -> ignorable Int {
   id
 }
 
+// In parallel, only a live strand of its own keeps a splice in service.
 pub fn Joint.change_route(edit self, id: Int, route: Route) {
+  claim every _, splice in @splices {
+    if (old self).is_in_service(splice) { @is_in_service(splice) }
+  }
+
   if not @routes.has(id) { fail Refusal.gone }
+  if route.layout == :parallel and @is_route_lit(id) {
+    for slot, splice in @splices {
+      if splice.route == id and splice.is_joined() and not @has_live_end(splice) {
+        fail Refusal.would_end_service(slot)
+      }
+    }
+  }
+
   @routes[id] = route
 }
 

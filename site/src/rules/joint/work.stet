@@ -27,13 +27,23 @@ fn Joint.has_live_end(self, splice: Splice) -> Bool {
   @live_ends.has(splice.left) or @live_ends.has(splice.right)
 }
 
+fn Joint.is_route_lit(self, route: Int) -> Bool {
+  @splices.any((_, splice) => splice.route == route and @has_live_end(splice))
+}
+
 // Whether breaking this splice could cut off a customer. In series, light that's found in one
 // strand may have come through the route's other splices, though nobody has marked theirs.
 pub fn Joint.is_in_service(self, splice: Splice) -> Bool {
+  spec is_lit = @live_ends.has(splice.left) or @live_ends.has(splice.right)
+  spec is_series_lit = @routes.get(splice.route)?.layout == :series and any _, other in @splices {
+    other.route == splice.route and (@live_ends.has(other.left) or @live_ends.has(other.right))
+  }
+
+  claim result == (splice.loss is not none and (is_lit or is_series_lit))
+
   if not splice.is_joined() { return false }
   if @has_live_end(splice) { return true }
-  @is_in_series(splice)
-    and @splices.any((_, other) => other.route == splice.route and @has_live_end(other))
+  @is_in_series(splice) and @is_route_lit(splice.route)
 }
 
 // Whether a strand is marked live, or is joined to one that is.

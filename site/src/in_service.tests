@@ -1,0 +1,42 @@
+// The ways in which the page could come to offer a cut of a splice that's in service.
+import test_tabs { BrowserTab, css, open_tab }
+import ./steps { in_hand, record }
+
+with test_tabs
+
+fn mark_live(tab: BrowserTab, cable: Str, numbers: Str) {
+  tab.click("Cables")
+  tab.type("Strand numbers in {cable}", numbers)
+  tab.click("Mark live in {cable}")
+  tab.click("Splice")
+}
+
+fn lay_ring(tab: BrowserTab, layout: Str) {
+  tab.click("Plan")
+  tab.click("Edit Egerton ring")
+  tab.type("Its splices are", layout)
+  tab.click("Save")
+}
+
+// The example, with the first of the ring's two splices made, and the second in hand.
+fn open_half_ring() -> BrowserTab {
+  tab = open_tab("/")
+  tab.click("Tray 2 0/6")
+  record(tab, ["0.03"])
+  tab
+}
+
+test "a ring can't be made parallel while that would take a splice out of service" {
+  tab = open_half_ring()
+  mark_live(tab, "Nakuru feeder", "17")
+  record(tab, ["0.9"])
+  lay_ring(tab, "parallel")
+  expect tab.texts(css(".problem")) == [
+    "That would take tray 2, slot 2 out of service. If its route has no light, mark the route's strands dark first.",
+  ]
+
+  tab.click("Cancel")
+  tab.click("Splice")
+  tab.click("Slot 2: In service")
+  expect in_hand(tab) == "Tray 2, slot 2: In service" and tab.count(css("#loss")) == 0
+}
