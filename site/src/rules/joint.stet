@@ -56,6 +56,12 @@ fn has_strand(cables: Map<Int, Cable>, end: End) -> Bool {
   cables.get(end.cable) is some(cable) and 1 <= end.number <= cable.code.count
 }
 
+spec fn keeps_other_splices(earlier: Joint, later: Joint, changed: Slot) -> Bool {
+  every slot: Slot {
+    slot == changed or later.splices.get(slot) == earlier.splices.get(slot)
+  }
+}
+
 fn unused_id<T>(rows: Map<Int, T>) -> Int {
   claim not rows.has(result)
 

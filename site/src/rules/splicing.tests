@@ -101,3 +101,33 @@ test "a lit ring can be edited, and made parallel once each joined splice has a 
   joint.change_route(ring, parallel)
   expect joint.routes[ring] == parallel and not joint.can_cut(slot_at(2))
 }
+
+test "a parallel route can be edited while only some of its splices are in service" {
+  var joint = small_joint()
+  for slot in joint.plan_run(Run { route: trunk, left: west(1), right: east(1), count: 2 }) {
+    joint.fuse(slot, 0.02)
+  }
+
+  joint.mark_live(west(1))
+  expect joint.change_route(trunk, Route { ..joint.routes[trunk], allowance: 0.1 }) succeeds
+}
+
+test "neither a splice in service nor the last one that shows it to be lit can be removed" {
+  var joint = small_joint()
+  joint.plan_run(Run { route: ring, left: west(1), right: east(1), count: 3 })
+  joint.fuse(slot_at(1), 0.9)
+  for number in [2, 3] { joint.mark_live(east(number)) }
+  expect joint.unplan(slot_at(1)) fails :already_begun
+  joint.unplan(slot_at(3))
+  expect joint.unplan(slot_at(2)) fails :would_end_service(_)
+}
+
+test "a splice that was planned onto a live strand can be removed, if no other rests on it" {
+  route = each(trunk, ring)
+  var joint = small_joint()
+  joint.plan_run(Run { route, left: west(1), right: east(1), count: 2 })
+  if route == trunk { joint.fuse(slot_at(1), 0.02) }
+  joint.mark_live(east(2))
+  joint.unplan(slot_at(2))
+  expect joint.slots() == [slot_at(1)] and joint.live_ends.has(east(2))
+}

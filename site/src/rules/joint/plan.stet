@@ -10,20 +10,22 @@ pub fn Joint.add_route(edit self, route: Route) -> ignorable Int {
 
 // In parallel, only a live strand of its own keeps a splice in service.
 pub fn Joint.change_route(edit self, id: Int, route: Route) {
+  claim if fails { identical(self, old self) } else { @routes.get(id) == route }
+  claim if fails and @routes.has(id) {
+    route.layout == :parallel and any _, splice in @splices {
+      splice.route == id and @is_in_service(splice) and not @has_live_end(splice)
+    }
+  }
+
   claim every _, splice in @splices {
     if (old self).is_in_service(splice) { @is_in_service(splice) }
   }
 
-  if not @routes.has(id) { fail Refusal.gone }
-  if route.layout == :parallel and @is_route_lit(id) {
-    for slot, splice in @splices {
-      if splice.route == id and splice.is_joined() and not @has_live_end(splice) {
-        fail Refusal.would_end_service(slot)
-      }
-    }
-  }
-
+  was = @routes.get(id) else fail Refusal.gone
+  leaves_series = was.layout == :series and route.layout == :parallel
+  if leaves_series and @is_route_lit(id) { @check_each_is_lit(id) }
   @routes[id] = route
+  prove every other: Int { @is_route_lit(other) == (old self).is_route_lit(other) }
 }
 
 pub fn Joint.remove_route(edit self, id: Int) {
@@ -91,7 +93,43 @@ pub fn Joint.plan_run(edit self, run: Run) -> ignorable List<Slot> {
 
 // The other splices keep their slots, since some may already be lying in them.
 pub fn Joint.unplan(edit self, slot: Slot) {
+  spec planned = (old @splices).get(slot)
+  spec is_untouched = planned is some(it) and it.loss is none and it.log.is_empty()
+  claim if fails { identical(self, old self) } else { is_untouched and not @splices.has(slot) }
+  claim if is_untouched and planned is some(it) and not (old self).has_live_end(it) { succeeds }
+  claim keeps_other_splices(old self, self, slot)
+  claim every _, other in @splices {
+    if (old self).is_in_service(other) { @is_in_service(other) }
+  }
+
   splice = @splices.get(slot) else fail Refusal.gone
   if splice.is_begun() { fail Refusal.already_begun }
+  if @is_in_series(splice) and @is_only_light(slot, splice) { @check_each_is_lit(splice.route) }
   @splices.swap_remove(slot)
+  prove every at, other in old @splices {
+    if at != slot and @has_live_end(other) {
+      @splices.get(at) == other and @is_route_lit(other.route)
+    }
+  }
+}
+
+// Whether this is the one splice of its route that has a live strand.
+fn Joint.is_only_light(self, slot: Slot, splice: Splice) -> Bool {
+  @has_live_end(splice)
+    and @splices.all(
+      (at, other) => at == slot or other.route != splice.route or not @has_live_end(other)
+    )
+}
+
+// Refuses unless each of the route's joined splices has a live strand of its own.
+fn Joint.check_each_is_lit(self, route: Int) {
+  claim succeeds == every _, splice in @splices {
+    if splice.route == route and splice.is_joined() { @has_live_end(splice) }
+  }
+
+  for slot, splice in @splices {
+    if splice.route == route and splice.is_joined() and not @has_live_end(splice) {
+      fail Refusal.would_end_service(slot)
+    }
+  }
 }
