@@ -40,3 +40,17 @@ test "a ring can't be made parallel while that would take a splice out of servic
   tab.click("Slot 2: In service")
   expect in_hand(tab) == "Tray 2, slot 2: In service" and tab.count(css("#loss")) == 0
 }
+
+test "moving a ring off its one live strand leaves its joined splice in service" {
+  tab = open_half_ring()
+  tab.click("It's live: Ngata spur #2")
+  expect tab.is_visible(
+    "Its light may have come through Nakuru feeder #17 and Ngata spur #1, which a move will mark live."
+  )
+
+  tab.click("Move to #3")
+  tab.click("Slot 1: In service")
+  expect tab.count(css("#loss")) == 0
+  tab.click("Cables")
+  expect tab.texts(css("p.lit")) == ["Live: 1–4, 17, 21–22", "Live: 1–4, 21–22", "Live: 1–2"]
+}

@@ -6,7 +6,7 @@ import ./color { Color }
 import ./color_code { Pair }
 import ./refusal { Refusal }
 import ./route { Loss, Route }
-import ./splice { Move, Obstacle, Side, Slot, Splice, TrayNumber, TraySize }
+import ./splice { Event, Move, Obstacle, Side, Slot, Splice, TrayNumber, TraySize }
 
 part joint/cables, joint/plan, joint/work, joint/spares
 

@@ -1,7 +1,7 @@
 import ./fixtures { cable_of, east, ring, slot_at, small_joint, trunk, west }
 import ./joint { Run }
 import ./route { Route }
-import ./splice { Move }
+import ./splice { Move, Side }
 
 test "72 cm is enough for three tries, and no more" {
   var joint = small_joint()
@@ -130,4 +130,22 @@ test "a splice that was planned onto a live strand can be removed, if no other r
   joint.mark_live(east(2))
   joint.unplan(slot_at(2))
   expect joint.slots() == [slot_at(1)] and joint.live_ends.has(east(2))
+}
+
+test "a move off a live strand marks no other, in parallel or before the ring has a joined splice" {
+  route = each(trunk, ring)
+  var joint = small_joint()
+  joint.plan_run(Run { route, left: west(1), right: east(1), count: 2 })
+  if route == trunk { joint.fuse(slot_at(1), 0.02) }
+  joint.mark_live(east(2))
+  joint.move_to_spare(slot_at(2), :right, east(3))
+  expect joint.live_ends == Set.of([west(12), east(2)])
+}
+
+test "neither end can move to the other's cable" {
+  (side, spare) = each((Side.left, east(2)), (Side.right, west(2)))
+  var joint = small_joint()
+  slot = joint.plan(trunk, west(1), east(1), 1)
+  joint.snap(slot, side, 10)
+  expect joint.move_to_spare(slot, side, spare) fails :not_a_spare(_)
 }

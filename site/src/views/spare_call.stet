@@ -1,4 +1,5 @@
 // Says why an end can't be cut, and offers the strands that could take its place.
+import locale
 import ../job
 import ../rules/cable { End }
 import ../rules/splice { Side, Slot }
@@ -6,7 +7,8 @@ import ../words
 import ../work
 
 pub view SpareCall(slot: Slot, side: Side) {
-  end = (job.joint.splices.get(slot) else return).end(side)
+  splice = job.joint.splices.get(slot) else return
+  end = splice.end(side)
   name = words.numbered(job.joint, end)
   spares = job.joint.spares_for(end)
   is_live = job.joint.live_ends.has(end)
@@ -22,6 +24,11 @@ pub view SpareCall(slot: Slot, side: Side) {
       if spares.is_empty() { " Its cable has no spare left." }
     </p>
     if job.statuses[slot] == :needs_spare {
+      marked =
+        job.joint.marked_by_move(splice, side).keys().map(it => words.numbered(job.joint, it))
+      if not marked.is_empty() {
+        <p>"Its light may have come through {locale.list(marked)}, which a move will mark live."</p>
+      }
       <SparePicker
         label="Spare for {name}"
         spares={spares}

@@ -2,10 +2,14 @@ part of joint
 
 // Moving a splice off a strand that can't be cut, and onto a spare.
 
+spec fn is_cuttable(joint: Joint, end: End) -> Bool {
+  not joint.live_ends.has(end)
+    and joint.length_of(end) >= joint.settings.least_length + joint.settings.cut_length
+}
+
 spec fn is_spare(joint: Joint, end: End) -> Bool {
   has_strand(joint.cables, end)
-    and not joint.live_ends.has(end)
-    and joint.length_of(end) >= joint.settings.least_length + joint.settings.cut_length
+    and is_cuttable(joint, end)
     and every _, splice in joint.splices { splice.left != end and splice.right != end }
 }
 
@@ -35,14 +39,59 @@ pub fn Joint.spares_for(self, end: End) -> List<End> {
   spares
 }
 
+// The dark strands that moving this end would mark live. A live strand's light may have come
+// through the splices in series with it, which have to stay in service when it leaves their route.
+pub fn Joint.marked_by_move(self, splice: Splice, side: Side) -> Set<End> {
+  claim every end in result {
+    any _, other in @splices { other.has_end(end) and @is_in_service(other) }
+  }
+
+  claim if @live_ends.has(splice.end(side)) and @is_in_series(splice) {
+    every _, other in @splices {
+      if other.route == splice.route and @is_in_service(other) {
+        (@live_ends.has(other.left) or result.has(other.left))
+          and (@live_ends.has(other.right) or result.has(other.right))
+      }
+    }
+  }
+
+  var ends = Set<End>()
+  if not (@live_ends.has(splice.end(side)) and @is_in_series(splice)) { return ends }
+  for _, other in @splices {
+    invariant every slot, done in @splices {
+      if not _rest.has(slot) and done.route == splice.route and @is_in_service(done) {
+        ends.has(done.left) and ends.has(done.right)
+      }
+    }
+
+    if other.route == splice.route and @is_in_service(other) {
+      ends.add(other.left)
+      ends.add(other.right)
+    }
+  }
+
+  ends.difference(@live_ends)
+}
+
 pub fn Joint.move_to_spare(edit self, slot: Slot, side: Side, spare: End) {
   claim protects_customers(old self, self)
+  claim succeeds == may_move(old self, slot, side, spare)
   claim if fails { identical(self, old self) } else { is_spare(old self, spare) }
   claim if succeeds {
-    @splices[slot].end(side) == spare
-      and @splices[slot].log.last() is some(:moved(move))
-      and move.from == (old self).splices[slot].end(side)
-      and move.to == spare
+    spec was = (old @splices)[slot]
+    spec reason = if (old @live_ends).has(was.end(side)) { Obstacle.is_live } else { :too_short }
+    is_moved(was, @splices[slot], Move { side, from: was.end(side), to: spare, reason })
+  }
+
+  claim keeps_other_splices(old self, self, slot) and identical(@wear, old @wear)
+  claim every _, other in old @splices {
+    if (old self).is_in_service(other) { @is_in_service(other) }
+  }
+
+  // No strand is marked live but those that were in service already.
+  claim every end in @live_ends {
+    (old @live_ends).has(end)
+      or any _, other in old @splices { other.has_end(end) and (old self).is_in_service(other) }
   }
 
   splice = @splices.get(slot) else fail Refusal.gone
@@ -52,5 +101,34 @@ pub fn Joint.move_to_spare(edit self, slot: Slot, side: Side, spare: End) {
   if spare.cable != from.cable { fail Refusal.not_a_spare(spare) }
   reason = @obstacle(from) else fail Refusal.needs_no_spare(from)
 
+  marked = @marked_by_move(splice, side)
   @splices[slot].record(:moved(Move { side, from, to: spare, reason }))
+  @live_ends.add_all(marked)
+  prove every at, other in old @splices {
+    if (old self).has_live_end(other) and (at != slot or reason != :is_live) {
+      @splices.get(at) is some(now)
+        and now.route == other.route
+        and @has_live_end(now)
+        and @is_route_lit(other.route)
+    }
+  }
+}
+
+// Only a strand that can't be cut is moved, and only to a spare of its own cable.
+spec fn may_move(joint: Joint, slot: Slot, side: Side, spare: End) -> Bool {
+  splice = joint.splices.get(slot) else return false
+  from = if side == :left { splice.left } else { splice.right }
+  not joint.is_in_service(splice)
+    and not is_cuttable(joint, from)
+    and spare.cable == from.cable
+    and is_spare(joint, spare)
+}
+
+// The splice keeps its route, its other end and its log, and has to be made again.
+spec fn is_moved(was: Splice, now: Splice, move: Move) -> Bool {
+  now.route == was.route
+    and now.left == (if move.side == :left { move.to } else { was.left })
+    and now.right == (if move.side == :right { move.to } else { was.right })
+    and now.loss is none
+    and now.log == was.log + [Event.moved(move)]
 }
