@@ -8,7 +8,7 @@ import ./refusal { Refusal }
 import ./route { Loss, Route }
 import ./splice { Event, Move, Obstacle, Side, Slot, Splice, TrayNumber, TraySize }
 
-part joint/cables, joint/plan, joint/work, joint/spares
+part joint/cables, joint/plan, joint/work, joint/spares, joint/promises
 
 pub data Settings {
   name: Text = "",
@@ -47,6 +47,10 @@ pub type Joint {
       and @routes.has(splice.route)
   }
   claim every end in @live_ends { has_strand(@cables, end) }
+  // These cover every change, including one that's added later.
+  claim every method except [mark_dark] { keeps_live_strands(old self, self) }
+  claim every method except [mark_dark] { keeps_in_service(old self, self) }
+  claim every method { keeps_the_logs(old self, self) }
 
 pub Joint is Json
 

@@ -32,6 +32,9 @@ pub fn Joint.change_cable(edit self, id: Int, cable: Cable) {
     if splice.right.cable == id and splice.right.number > cable.code.count {
       fail Refusal.is_taken(splice.right, slot)
     }
+
+    if splice.is_joined() and splice.left.cable == id { @check_same_colors(splice.left, cable) }
+    if splice.is_joined() and splice.right.cable == id { @check_same_colors(splice.right, cable) }
   }
 
   @cables[id] = cable
@@ -59,6 +62,7 @@ pub fn Joint.mark_live(edit self, end: End) {
 
 pub fn Joint.mark_dark(edit self, end: End) {
   claim every other in old @live_ends { @live_ends.has(other) == (other != end) }
+  claim identical(self, Joint { ..old self, live_ends: @live_ends })
 
   @live_ends.swap_remove(end)
 }

@@ -1,0 +1,35 @@
+part of joint
+
+// What a change to a joint has to keep. These are claimed of every method, below the type.
+
+spec fn is_left_alone(earlier: Joint, later: Joint, end: End) -> Bool {
+  later.wear.get(end) == earlier.wear.get(end) and later.colors_of(end) == earlier.colors_of(end)
+}
+
+// A live strand stays marked, isn't cut, and keeps its colors.
+spec fn keeps_live_strands(earlier: Joint, later: Joint) -> Bool {
+  every end in earlier.live_ends {
+    later.live_ends.has(end) and is_left_alone(earlier, later, end)
+  }
+}
+
+// A splice in service stays in service between the same two strands, marked or not.
+spec fn keeps_in_service(earlier: Joint, later: Joint) -> Bool {
+  every slot, was in earlier.splices {
+    if earlier.is_in_service(was) {
+      later.splices.get(slot) is some(now)
+        and now.left == was.left
+        and now.right == was.right
+        and later.is_in_service(now)
+        and is_left_alone(earlier, later, was.left)
+        and is_left_alone(earlier, later, was.right)
+    }
+  }
+}
+
+// Nothing that's been logged is changed or lost.
+spec fn keeps_the_logs(earlier: Joint, later: Joint) -> Bool {
+  every slot, was in earlier.splices {
+    was.log.is_empty() or (later.splices.get(slot) is some(now) and was.log.is_prefix_of(now.log))
+  }
+}
