@@ -35,6 +35,9 @@ pub fn Joint.remove_route(edit self, id: Int) {
 
 // Why a strand can't go into a splice, whether as planned or as a spare.
 pub fn Joint.why_unusable(self, end: End) -> Refusal? {
+  claim (result is none) == is_spare(self, end)
+  claim (result is some(:is_live(_))) == @live_ends.has(end)
+
   if not has_strand(@cables, end) { return :no_such_strand(end) }
   if @live_ends.has(end) { return :is_live(end) }
   if @slot_of(end) is some(slot) { return :is_taken(end, slot) }
@@ -42,11 +45,28 @@ pub fn Joint.why_unusable(self, end: End) -> Refusal? {
   none
 }
 
+spec fn is_free(joint: Joint, slot: Slot, from_tray: TrayNumber) -> Bool {
+  slot.tray >= from_tray
+    and slot.position <= joint.settings.tray_size
+    and not joint.splices.has(slot)
+}
+
 fn Joint.first_free_slot(self, from_tray: TrayNumber) -> Slot? {
-  claim if result is some(slot) { not @splices.has(slot) }
+  claim if result is some(slot) { is_free(self, slot, from_tray) }
+  claim every other: Slot {
+    if is_free(self, other, from_tray) { result is some(slot) and slot <= other }
+  }
 
   for tray in from_tray..=999 {
+    invariant every other: Slot {
+      if is_free(self, other, from_tray) { other.tray >= tray }
+    }
+
     for position in 1..=@settings.tray_size {
+      invariant every other: Slot {
+        if is_free(self, other, from_tray) and other.tray == tray { other.position >= position }
+      }
+
       slot = Slot { tray, position }
       if not @splices.has(slot) { return slot }
     }
@@ -65,6 +85,20 @@ pub fn Joint.plan(edit self, route: Int, left: End, right: End, tray: TrayNumber
   }
 
   claim every slot, splice in old @splices { @splices.get(slot) == splice }
+  claim if succeeds {
+    is_free(old self, result, tray) and keeps_other_splices(old self, self, result)
+  }
+
+  claim identical(self, Joint { ..old self, splices: @splices })
+
+  // Two spares are refused only if every tray from this one on is full.
+  claim if fails
+      and @routes.has(route)
+      and left != right
+      and is_spare(self, left)
+      and is_spare(self, right) {
+    every slot: Slot { not is_free(self, slot, tray) }
+  }
 
   if not @routes.has(route) { fail Refusal.gone }
   if @why_unusable(left) is some(refusal) { fail refusal }
@@ -78,12 +112,38 @@ pub fn Joint.plan(edit self, route: Int, left: End, right: End, tray: TrayNumber
 // Strands that are joined one for one, counting up from `left` and `right`.
 pub data Run { route: Int, left: End, right: End, count: Size = 1, tray: TrayNumber = 1 }
 
+// These slots were free, and now hold the start of the run, on strands that were spares. Nothing
+// else has changed.
+spec fn has_planned(earlier: Joint, later: Joint, run: Run, slots: [Slot]) -> Bool {
+  is_filled = every step, slot in slots {
+    later.splices.get(slot) is some(splice)
+      and is_free(earlier, slot, run.tray)
+      and splice.route == run.route
+      and not splice.is_begun()
+      and splice.left.cable == run.left.cable
+      and splice.left.number == run.left.number + step
+      and splice.right.cable == run.right.cable
+      and splice.right.number == run.right.number + step
+      and is_spare(earlier, splice.left)
+      and is_spare(earlier, splice.right)
+  }
+
+  is_filled and identical(later, Joint { ..earlier, splices: later.splices }) and every slot: Slot {
+    slots.has(slot) or later.splices.get(slot) == earlier.splices.get(slot)
+  }
+}
+
 // Plans the whole run, or none of it.
 pub fn Joint.plan_run(edit self, run: Run) -> ignorable List<Slot> {
   claim if fails { identical(self, old self) }
+  claim if succeeds {
+    result.size == run.count and has_planned(old self, self, run, result)
+  }
 
   var planned = self, slots = List<Slot>()
   for step in 0..run.count {
+    invariant slots.size == step and has_planned(self, planned, run, slots)
+
     slots.push(planned.plan(run.route, run.left.plus(step), run.right.plus(step), run.tray))
   }
 
