@@ -51,6 +51,7 @@ pub type Joint {
   claim every method except [mark_dark] { keeps_live_strands(old self, self) }
   claim every method except [mark_dark] { keeps_in_service(old self, self) }
   claim every method { keeps_the_logs(old self, self) }
+  claim every method except [keep] { overrules_no_redo(old self, self) }
 
 pub Joint is Json
 
@@ -78,6 +79,7 @@ pub fn Joint.colors_of(self, end: End) -> Pair? {
 
 pub fn Joint.slot_of(self, end: End) -> Slot? {
   claim (result is none) == every _, splice in @splices { not splice.has_end(end) }
+  claim if result is some(slot) { @splices.get(slot) is some(splice) and splice.has_end(end) }
 
   for slot, splice in @splices {
     if splice.has_end(end) { return slot }

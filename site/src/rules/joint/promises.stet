@@ -33,3 +33,10 @@ spec fn keeps_the_logs(earlier: Joint, later: Joint) -> Bool {
     was.log.is_empty() or (later.splices.get(slot) is some(now) and was.log.is_prefix_of(now.log))
   }
 }
+
+// A splice counts as kept only until its next try, correction, break or move.
+spec fn overrules_no_redo(earlier: Joint, later: Joint) -> Bool {
+  every slot, now in later.splices {
+    if now.is_kept() { earlier.splices.get(slot) == now }
+  }
+}

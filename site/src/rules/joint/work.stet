@@ -48,6 +48,11 @@ pub fn Joint.is_in_service(self, splice: Splice) -> Bool {
 
 // Whether a strand is marked live, or is joined to one that is.
 pub fn Joint.carries_light(self, end: End) -> Bool {
+  claim result
+    == (@live_ends.has(end) or any _, splice in @splices {
+      (splice.left == end or splice.right == end) and @is_in_service(splice)
+    })
+
   @live_ends.has(end) or (@slot_of(end) is some(slot) and @is_in_service(@splices[slot]))
 }
 
@@ -67,6 +72,12 @@ pub fn Joint.can_cut(self, slot: Slot) -> Bool {
     }
   }
 
+  claim result
+    == (@splices.get(slot) is some(it)
+      and is_cuttable(self, it.left)
+      and is_cuttable(self, it.right)
+      and not @is_in_service(it))
+
   splice = @splices.get(slot) else return false
   @obstacle(splice.left) is none and @obstacle(splice.right) is none and not @is_in_service(splice)
 }
@@ -83,6 +94,15 @@ spec fn protects_customers(earlier: Joint, later: Joint) -> Bool {
   }
 }
 
+// This splice has logged the event and has this loss, and no other splice has changed.
+spec fn has_logged(earlier: Joint, later: Joint, slot: Slot, event: Event, loss: Loss?) -> Bool {
+  was = earlier.splices.get(slot) else return false
+  now = later.splices.get(slot) else return false
+  now.log == was.log + [event]
+    and now == Splice { ..was, loss, log: now.log }
+    and keeps_other_splices(earlier, later, slot)
+}
+
 // Records a first try or a redo, which cuts both ends back.
 pub fn Joint.fuse(edit self, slot: Slot, loss: Loss) {
   claim protects_customers(old self, self)
@@ -95,6 +115,13 @@ pub fn Joint.fuse(edit self, slot: Slot, loss: Loss) {
     }
   }
 
+  claim if succeeds { has_logged(old self, self, slot, :fused(loss), loss) }
+  claim if succeeds {
+    every end: End {
+      @splices[slot].has_end(end) or @length_of(end) == (old self).length_of(end)
+    }
+  }
+
   if not @can_cut(slot) { fail Refusal.cannot_cut }
   splice = @splices[slot]
   @wear.get_or_insert(splice.left, Wear {}).cut += @settings.cut_length
@@ -104,12 +131,24 @@ pub fn Joint.fuse(edit self, slot: Slot, loss: Loss) {
 
 // Replaces a reading that was mistyped or taken again. Nothing is cut.
 pub fn Joint.correct(edit self, slot: Slot, loss: Loss) {
+  claim succeeds == ((old @splices).get(slot)?.loss is not none)
+  claim if succeeds { has_logged(old self, self, slot, :corrected(loss), loss) }
+  claim identical(self, Joint { ..old self, splices: @splices })
+
   splice = @splices.get(slot) else fail Refusal.gone
   if not splice.is_joined() { fail Refusal.not_joined }
   @splices[slot].record(:corrected(loss))
 }
 
 pub fn Joint.keep(edit self, slot: Slot) {
+  spec loss = (old @splices).get(slot)?.loss
+  claim succeeds == (loss is not none)
+  claim if succeeds {
+    has_logged(old self, self, slot, :kept, loss) and @splices[slot].is_kept()
+  }
+
+  claim identical(self, Joint { ..old self, splices: @splices })
+
   splice = @splices.get(slot) else fail Refusal.gone
   if not splice.is_joined() { fail Refusal.not_joined }
   @splices[slot].record(:kept)
@@ -118,6 +157,15 @@ pub fn Joint.keep(edit self, slot: Slot) {
 // Records that an end has snapped, with `length` left. The splice then has to be made again.
 pub fn Joint.snap(edit self, slot: Slot, side: Side, length: Centimeters) {
   claim protects_customers(old self, self)
+  claim if fails { identical(self, old self) }
+  claim if succeeds {
+    spec broken = if side == :left { @splices[slot].left } else { @splices[slot].right }
+    has_logged(old self, self, slot, :broke(broken, length), none)
+      and length <= (old self).length_of(broken)
+      and every end: End {
+        @length_of(end) == if end == broken { length } else { (old self).length_of(end) }
+      }
+  }
 
   splice = @splices.get(slot) else fail Refusal.gone
   end = splice.end(side)
