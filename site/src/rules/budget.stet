@@ -9,6 +9,10 @@ pub data Budget { allowance: Loss, reserve: Loss, losses: List<Loss?> }
 // The reserve is never more than a fair share, so only a measured loss can threaten the allowance.
 pub fn Budget.new(allowance: Loss, usual_loss: Loss, losses: [Loss?]) -> Budget {
   claim result.reserve <= usual_loss and result.reserve * losses.size <= allowance
+  claim result.allowance == allowance and result.losses == losses
+  claim if result.reserve < usual_loss and not losses.is_empty() {
+    (result.reserve + 0.001) * losses.size > allowance
+  }
 
   share = allowance.div(max(1, losses.size), :down)
   Budget { allowance, reserve: min(usual_loss, share), losses }
@@ -48,13 +52,65 @@ pub fn path_of(joint: Joint, slot: Slot) -> List<Slot> {
   joint.splices.keys().filter(other => joint.splices[other].route == splice.route)
 }
 
+// What this splice's light loses in the joint, in thousandths of a dB, if each splice that isn't
+// joined yet loses `unmade`.
+spec fn total_loss(joint: Joint, slot: Slot, unmade: Loss) -> Int {
+  splice = joint.splices.get(slot) else return 0
+  if joint.routes[splice.route].layout == :parallel { return (splice.loss else unmade).units }
+  joint.splices.values()
+    .sum(other => if other.route == splice.route { (other.loss else unmade).units } else { 0 })
+}
+
+// How many splices share this one's allowance.
+spec fn sharers(joint: Joint, slot: Slot) -> Int {
+  splice = joint.splices.get(slot) else return 0
+  if joint.routes[splice.route].layout == :parallel { return 1 }
+  joint.splices.values().count(other => other.route == splice.route)
+}
+
 pub fn budget_of(joint: Joint, slot: Slot) -> Budget {
-  losses = path_of(joint, slot).map(other => joint.splices[other].loss)
-  Budget(joint.routes[joint.splices[slot].route].allowance, joint.settings.usual_loss, losses)
+  require joint.splices.has(slot)
+  spec allowance = joint.routes[joint.splices[slot].route].allowance.units
+  claim result.allowance.units == allowance and result.losses.size == sharers(joint, slot)
+  claim result.reserve.units
+    == min(joint.settings.usual_loss.units, allowance / max(1, result.losses.size))
+  claim result.measured().units == total_loss(joint, slot, 0)
+  claim result.forecast().units == total_loss(joint, slot, result.reserve)
+  claim result.is_over() == (total_loss(joint, slot, 0) > allowance)
+  claim result.is_threatened() == (total_loss(joint, slot, result.reserve) > allowance)
+  claim every loss in result.losses {
+    any other in path_of(joint, slot) { joint.splices[other].loss == loss }
+  }
+
+  splice = joint.splices[slot]
+  losses = if joint.is_in_series(splice) { losses_on(joint, splice.route) } else { [splice.loss] }
+  Budget(joint.routes[splice.route].allowance, joint.settings.usual_loss, losses)
+}
+
+fn losses_on(joint: Joint, route: Int) -> List<Loss?> {
+  claim result == joint.splices.values().filter(it => it.route == route).map(it => it.loss)
+
+  var losses = List<Loss?>()
+  for _, splice in joint.splices {
+    if splice.route == route { losses.push(splice.loss) }
+  }
+
+  losses
 }
 
 // A route's budget, or its worst strand's if they're parallel. It's none if it has no splices.
 pub fn route_budget(joint: Joint, route: Int) -> Budget? {
+  claim (result is none) == every _, splice in joint.splices { splice.route != route }
+  claim if result is some(budget) {
+    any slot, splice in joint.splices { splice.route == route and budget == budget_of(joint, slot) }
+  }
+
+  claim if result is some(budget) {
+    every slot, splice in joint.splices {
+      if splice.route == route { total_loss(joint, slot, 0) <= budget.measured().units }
+    }
+  }
+
   slots = joint.splices.keys().filter(slot => joint.splices[slot].route == route)
   budget_of(joint, try slots.max_by(slot => joint.splices[slot].loss else 0))
 }
@@ -64,6 +120,16 @@ pub fn route_budget(joint: Joint, route: Int) -> Budget? {
 pub fn highest_passing(joint: Joint, slot: Slot) -> Decibels {
   budget = budget_of(joint, slot)
   budget.allowance - budget.forecast() + (joint.splices[slot].loss else budget.reserve)
+}
+
+// The figure in "Up to 0.15 dB passes" is exact. Nothing calls this, which is here for its claim.
+pub fn passes_as_promised(joint: Joint, slot: Slot, reading: Loss) -> Bool {
+  require joint.splices.has(slot)
+  claim result
+
+  var tried = copy joint
+  tried.fuse(slot, reading) catch _ { return true }
+  budget_of(tried, slot).is_threatened() == (reading > highest_passing(joint, slot))
 }
 
 fn may_improve(joint: Joint, slot: Slot, reserve: Loss) -> Bool {
