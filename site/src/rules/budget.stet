@@ -145,6 +145,9 @@ pub fn redo_for(joint: Joint, slot: Slot) -> Slot? {
     budget_of(joint, slot).is_threatened()
       and path_of(joint, slot).has(worst)
       and not joint.is_in_service(joint.splices[worst])
+      and not joint.splices[worst].is_kept()
+      and joint.splices[worst].loss is some(loss)
+      and loss > budget_of(joint, slot).reserve
   }
 
   claim if result is some(worst) {
@@ -162,10 +165,26 @@ pub fn redo_for(joint: Joint, slot: Slot) -> Slot? {
     }
   }
 
+  // Nor does one such splice let off the others.
+  claim if result is none and budget_of(joint, slot).is_threatened() {
+    every other in path_of(joint, slot) {
+      (joint.splices[other].loss else 0) <= budget_of(joint, slot).reserve
+        or joint.splices[other].is_kept()
+        or joint.is_in_service(joint.splices[other])
+    }
+  }
+
   budget = budget_of(joint, slot)
   if not budget.is_threatened() { return none }
   proof a_threat_has_a_cause(budget)
   prove any other in path_of(joint, slot) { (joint.splices[other].loss else 0) > budget.reserve }
   candidates = path_of(joint, slot).filter(other => may_improve(joint, other, budget.reserve))
   candidates.max_by(other => joint.splices[other].loss else 0)
+}
+
+// A splice shows a call for a redo only if it names itself, so two that tie mustn't name each
+// other.
+pub proof fn the_worst_names_itself(joint: Joint, slot: Slot) {
+  require joint.splices.has(slot)
+  claim if redo_for(joint, slot) is some(worst) { redo_for(joint, worst) == worst }
 }

@@ -1,7 +1,10 @@
 // Says what each splice needs, and which one to turn to next.
 import ./budget { redo_for }
-import ./joint { Joint }
+import ./cable { End }
+import ./joint { Joint, is_cuttable, is_spare }
 import ./splice { Side, Slot, Splice }
+
+part guide/lemmas
 
 pub table Status | label: Str      | is_finished: Bool {
   to_splice      | "To splice"     | false
@@ -15,11 +18,36 @@ pub table Status | label: Str      | is_finished: Bool {
 
 // The sides whose strand is live, or too short for another try.
 pub fn blocked_sides(joint: Joint, splice: Splice) -> List<Side> {
+  claim every side: Side { result.has(side) == not is_cuttable(joint, splice.end(side)) }
+
   Side.all.filter(side => joint.obstacle(splice.end(side)) is not none)
+}
+
+// A strand that can be cut stays, and any other gives way to a spare of its own cable.
+spec fn can_stand_for(joint: Joint, strand: End, end: End) -> Bool {
+  if is_cuttable(joint, end) {
+    strand == end
+  } else {
+    strand.cable == end.cable and is_spare(joint, strand)
+  }
+}
+
+spec fn can_be_made(joint: Joint, splice: Splice) -> Bool {
+  any left: End {
+    any right: End {
+      left != right
+        and can_stand_for(joint, left, splice.left)
+        and can_stand_for(joint, right, splice.right)
+    }
+  }
 }
 
 // Moving one end breaks the splice, which is pointless unless the other can be cut or moved too.
 fn has_spares(joint: Joint, splice: Splice) -> Bool {
+  proved require any _, planned in joint.splices { planned == splice }
+  claim result == can_be_made(joint, splice)
+
+  proof counting_spares_is_enough(joint, splice)
   ends = blocked_sides(joint, splice).map(side => splice.end(side))
   ends.all(end => joint.spares_for(end).size >= ends.count(other => other.cable == end.cable))
 }
@@ -32,8 +60,17 @@ pub fn status_of(joint: Joint, slot: Slot) -> Status {
     joint.can_cut(slot) and every end in joint.live_ends { not joint.splices[slot].has_end(end) }
   }
 
-  claim if not joint.splices[slot].is_joined() or redo_for(joint, slot) == slot {
-    not result.is_finished
+  // When each status is shown.
+  spec is_joined = joint.splices[slot].loss is not none
+  spec is_called = redo_for(joint, slot) == slot
+  claim result.is_finished == (is_joined and not is_called)
+  claim (result == :in_service) == joint.is_in_service(joint.splices[slot])
+  claim (result == :to_splice) == (not is_joined and joint.can_cut(slot))
+  claim (result == :redo) == (is_called and joint.can_cut(slot))
+  claim if result is :done | :kept { (result == :kept) == joint.splices[slot].is_kept() }
+  claim (result is :needs_spare | :no_spare) == (not result.is_finished and not joint.can_cut(slot))
+  claim if result is :needs_spare | :no_spare {
+    (result == :needs_spare) == can_be_made(joint, joint.splices[slot])
   }
 
   splice = joint.splices[slot]

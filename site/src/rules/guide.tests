@@ -69,3 +69,25 @@ test "a splice is passed over when either of its short ends has no spare" {
   expect status_of(joint, slot_at(1)) == :no_spare
   expect next_slot(joint, slot_at(1)) == slot_at(2)
 }
+
+test "a good third try is done, though it leaves too little for a fourth" {
+  var joint = planned(trunk, 1)
+  for _ in 0..2 { joint.fuse(slot_at(1), 0.4) }
+  joint.fuse(slot_at(1), 0.02)
+  expect statuses(joint) == [:done] and next_slot(joint, slot_at(1)) is none
+}
+
+test "when a series' worst splices tie, one of them is redone" {
+  var joint = planned(ring, 2)
+  for slot in joint.slots() { joint.fuse(slot, 0.2) }
+  expect statuses(joint).count(status => status == :redo) == 1
+}
+
+test "two short ends in one cable need two spares between them" {
+  var joint = planned(trunk, 8)
+  slot = joint.plan(trunk, east(9), east(10), 1)
+  for side in Side.all { joint.snap(slot, side, 10) }
+  expect status_of(joint, slot) == :needs_spare
+  joint.mark_live(east(12))
+  expect status_of(joint, slot) == :no_spare
+}

@@ -2,12 +2,12 @@ part of joint
 
 // Moving a splice off a strand that can't be cut, and onto a spare.
 
-spec fn is_cuttable(joint: Joint, end: End) -> Bool {
+pub spec fn is_cuttable(joint: Joint, end: End) -> Bool {
   not joint.live_ends.has(end)
     and joint.length_of(end) >= joint.settings.least_length + joint.settings.cut_length
 }
 
-spec fn is_spare(joint: Joint, end: End) -> Bool {
+pub spec fn is_spare(joint: Joint, end: End) -> Bool {
   has_strand(joint.cables, end)
     and is_cuttable(joint, end)
     and every _, splice in joint.splices { splice.left != end and splice.right != end }
@@ -21,6 +21,8 @@ pub fn Joint.spares_for(self, end: End) -> List<End> {
     if spare.cable == end.cable and is_spare(self, spare) { result.has(spare) }
   }
 
+  claim result.all_distinct(spare => spare)
+
   code = (@cables.get(end.cable) else return []).code
   var spares = List<End>()
   for number in 1..=code.count {
@@ -28,6 +30,9 @@ pub fn Joint.spares_for(self, end: End) -> List<End> {
       spec strand = End { cable: end.cable, number: earlier }
       if is_spare(self, strand) { spares.has(strand) }
     }
+
+    invariant spares.all_distinct(spare => spare)
+      and every spare in spares { spare.number < number }
 
     spare = End { cable: end.cable, number }
 
