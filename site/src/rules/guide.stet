@@ -1,5 +1,5 @@
 // Says what each splice needs, and which one to turn to next.
-import ./budget { redo_for }
+import ./budget { budget_of, path_of, redo_for }
 import ./cable { End }
 import ./joint { Joint, is_cuttable, is_spare }
 import ./splice { Side, Slot, Splice }
@@ -69,8 +69,8 @@ pub fn status_of(joint: Joint, slot: Slot) -> Status {
   claim (result == :redo) == (is_called and joint.can_cut(slot))
   claim if result is :done | :kept { (result == :kept) == joint.splices[slot].is_kept() }
   claim (result is :needs_spare | :no_spare) == (not result.is_finished and not joint.can_cut(slot))
-  claim if result is :needs_spare | :no_spare {
-    (result == :needs_spare) == can_be_made(joint, joint.splices[slot])
+  claim if not result.is_finished {
+    (result != :no_spare) == can_be_made(joint, joint.splices[slot])
   }
 
   splice = joint.splices[slot]
@@ -83,16 +83,63 @@ pub fn status_of(joint: Joint, slot: Slot) -> Status {
     return if has_spares(joint, splice) { :needs_spare } else { :no_spare }
   }
 
+  proof counting_spares_is_enough(joint, splice)
   if splice.is_joined() { :redo } else { :to_splice }
+}
+
+spec fn awaits_redo(joint: Joint, slot: Slot) -> Bool {
+  joint.splices.has(slot) and redo_for(joint, slot) == slot
+}
+
+spec fn awaits_splicing(joint: Joint, slot: Slot) -> Bool {
+  joint.splices.get(slot) is some(splice) and splice.loss is none and can_be_made(joint, splice)
 }
 
 // A call for a redo comes first. Otherwise the work goes on from `start`, tray by tray, and then
 // returns for what was skipped. A splice that can't be made for want of a spare is left out.
 pub fn next_slot(joint: Joint, start: Slot) -> Slot? {
-  slots = joint.slots().sorted_by(slot => slot < start)
+  claim if result is some(next) { awaits_redo(joint, next) or awaits_splicing(joint, next) }
+  claim every slot, _ in joint.splices {
+    if awaits_redo(joint, slot) { result is some(next) and awaits_redo(joint, next) }
+  }
+
+  claim every slot, _ in joint.splices {
+    if awaits_splicing(joint, slot) {
+      result is some(next)
+        and (awaits_redo(joint, next) or (next < start, next) <= (slot < start, slot))
+    }
+  }
+
+  slots = joint.splices.keys().sorted_by(slot => (slot < start, slot))
+  prove every slot: Slot { slots.has(slot) == joint.splices.has(slot) }
+  prove every later in 0..slots.size {
+    every earlier in 0..=later {
+      (slots[earlier] < start, slots[earlier]) <= (slots[later] < start, slots[later])
+    }
+  }
+
   redo = slots.first_where(
     slot => joint.splices[slot].is_joined() and not status_of(joint, slot).is_finished
   )
   if redo is not none { return redo }
   slots.first_where(slot => status_of(joint, slot) is :to_splice | :needs_spare)
+}
+
+// The guide never ends on a route that loses too much, unless a splice of it is kept or in service.
+pub proof fn no_overrun_is_left_unasked(joint: Joint, start: Slot, slot: Slot) {
+  require joint.splices.has(slot)
+  require next_slot(joint, start) returns _
+  require every other, _ in joint.splices { redo_for(joint, other) returns _ }
+  claim if next_slot(joint, start) is none and budget_of(joint, slot).is_over() {
+    any other in path_of(joint, slot) {
+      joint.splices[other].is_kept() or joint.is_in_service(joint.splices[other])
+    }
+  }
+
+  budget.an_overrun_is_always_a_threat(budget_of(joint, slot))
+  if redo_for(joint, slot) is some(worst) {
+    budget.the_worst_names_itself(joint, slot)
+    prove awaits_redo(joint, worst)
+    prove next_slot(joint, start) is not none
+  }
 }
