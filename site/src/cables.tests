@@ -64,3 +64,20 @@ test "a cable that has splices isn't removed" {
   expect tab.is_visible("That can't be removed while it has splices or live strands.")
   expect tab.count(css(".cable")) == 3
 }
+
+test "a cable can't lose a strand that a move was logged from, even one that was never cut" {
+  tab = open_tab("/")
+  tab.click("Tray 2 0/6")
+  tab.click("Slot 6: To splice")
+  tab.click("It's live: Ngata spur #10")
+  tab.type("Spare for Ngata spur #10", "3")
+  tab.click("Move to #3")
+  tab.click("Cables")
+  tab.click("Ngata spur #10 (orange tube, brown strand)")
+  tab.click("Yes, mark dark")
+  tab.click("Edit Ngata spur")
+  tab.type("Strands", "9")
+  tab.click("Save")
+  expect tab.texts(css(".problem"))
+    == ["Ngata spur #10 is in the history of tray 2, slot 6, so it has to stay in its cable."]
+}

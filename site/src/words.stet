@@ -65,6 +65,8 @@ pub fn refusal(joint: Joint, reason: Refusal) -> Text {
     :no_such_strand(end) => "There's no {numbered(joint, end)}."
     :would_recolor(end) =>
       "{strand(joint, end)} is live or has been cut, so it has to keep its colors."
+    :is_logged(end, slot) =>
+      "{numbered(joint, end)} is in the history of {place(slot)}, so it has to stay in its cable."
     :would_grow(end) => "{numbered(joint, end)} had only {joint.length_of(end)} cm before it broke."
     :not_a_spare(end) => "{numbered(joint, end)} is in another cable."
     :needs_no_spare(end) => "{numbered(joint, end)} can still be spliced."

@@ -51,6 +51,12 @@ pub type Joint {
   claim every method except [mark_dark] { keeps_live_strands(old self, self) }
   claim every method except [mark_dark] { keeps_in_service(old self, self) }
   claim every method { keeps_the_logs(old self, self) }
+  claim every method {
+    if fits_its_trays(old self) { fits_its_trays(self) }
+  }
+  claim every method {
+    if records_real_strands(old self) { records_real_strands(self) }
+  }
   claim every method except [keep] { overrules_no_redo(old self, self) }
 
 pub Joint is Json

@@ -16,6 +16,7 @@ pub type Refusal =
   | no_such_strand(End)
   | joins_itself(End)
   | would_recolor(End)
+  | is_logged(End, Slot)
   | no_room
   | still_needed
   // The cable, route or splice isn't there, as when another tab has just removed it.

@@ -18,6 +18,17 @@ pub data Move { side: Side, from: End, to: End, reason: Obstacle }
 
 pub type Event = fused(Loss) | corrected(Loss) | broke(End, Centimeters) | moved(Move) | kept
 
+pub fn Event.strands(self) -> List<End> {
+  claim if self is :broke(end, _) { result.has(end) }
+  claim if self is :moved(move) { result.has(move.from) and result.has(move.to) }
+
+  match self {
+    :broke(end, _) => [end]
+    :moved(move) => [move.from, move.to]
+    :fused(_) | :corrected(_) | :kept => []
+  }
+}
+
 // `loss` is none while the two ends aren't joined. `log` has all that's been done, oldest first.
 pub data Splice { route: Int, left: End, right: End, loss: Loss? = none, log: List<Event> = [] }
 pub Splice is Json

@@ -35,12 +35,39 @@ pub fn Joint.change_cable(edit self, id: Int, cable: Cable) {
 
     if splice.is_joined() and splice.left.cable == id { @check_same_colors(splice.left, cable) }
     if splice.is_joined() and splice.right.cable == id { @check_same_colors(splice.right, cable) }
+    if logged_past(splice, id, cable.code.count) is some(end) { fail Refusal.is_logged(end, slot) }
   }
 
+  prove every end, _ in @wear {
+    if end.cable == id and has_strand(@cables, end) { end.number <= cable.code.count }
+  }
+
+  prove every _, splice in @splices { logs_none_past(splice, id, cable.code.count) }
   @cables[id] = cable
 }
 
+spec fn logs_none_past(splice: Splice, cable: Int, count: Int) -> Bool {
+  every event in splice.log {
+    every end in event.strands() { end.cable != cable or end.number <= count }
+  }
+}
+
+// A strand of this cable that the splice's log names, and whose number is over `count`.
+fn logged_past(splice: Splice, cable: Int, count: Int) -> End? {
+  claim (result is none) == logs_none_past(splice, cable, count)
+
+  for event in splice.log {
+    for end in event.strands() {
+      if end.cable == cable and end.number > count { return end }
+    }
+  }
+
+  none
+}
+
 fn Joint.check_same_colors(self, end: End, cable: Cable) {
+  claim if succeeds and has_strand(@cables, end) { end.number <= cable.code.count }
+
   if cable.code.pair_of(end.number) != @colors_of(end) { fail Refusal.would_recolor(end) }
 }
 
@@ -48,6 +75,9 @@ pub fn Joint.remove_cable(edit self, id: Int) {
   is_spliced = @splices.any((_, splice) => splice.left.cable == id or splice.right.cable == id)
   if is_spliced or @live_ends.any(end => end.cable == id) { fail Refusal.still_needed }
   @cables.retain((other, _) => other != id)
+  @wear.retain((end, _) => end.cable != id)
+  prove every end: End { end.cable == id or is_left_alone(old self, self, end) }
+  prove every route: Int { @is_route_lit(route) == (old self).is_route_lit(route) }
 }
 
 // Any strand can be marked, even one that the plan says to cut, since plans are sometimes wrong.

@@ -40,3 +40,21 @@ spec fn overrules_no_redo(earlier: Joint, later: Joint) -> Bool {
     if now.is_kept() { earlier.splices.get(slot) == now }
   }
 }
+
+// A file has to pass these two. They aren't claimed of every Joint, since a browser may hold one
+// from before they were checked, which would then be unreadable.
+pub spec fn fits_its_trays(joint: Joint) -> Bool {
+  every slot, _ in joint.splices { slot.position <= joint.settings.tray_size }
+}
+
+pub spec fn records_real_strands(joint: Joint) -> Bool {
+  is_wear_real = every end, _ in joint.wear { has_strand(joint.cables, end) }
+  is_wear_real and every _, splice in joint.splices {
+    every event in splice.log {
+      every end in event.strands() {
+        has_strand(joint.cables, end)
+          and (end.cable == splice.left.cable or end.cable == splice.right.cable)
+      }
+    }
+  }
+}
