@@ -9,6 +9,7 @@ import ./job
 import ./rules/budget { budget_of }
 import ./rules/cable { End }
 import ./rules/joint { Joint }
+import ./rules/joint_file { read_joint }
 import ./rules/splice { Slot }
 import ./screens
 import ./words
@@ -35,11 +36,12 @@ pub action open_file(file: File) {
   queue if running
 
   text = (await Files.read_text(file)) else ""
-  if json.try_decode<Joint>(text) is some(joint) and not joint.cables.is_empty() {
-    open_joint(joint)
-  } else {
-    toasts.show("That file isn't a saved joint, or it's been damaged.", kind: :error)
+  joint = read_joint(text) catch flaw {
+    toasts.show(words.flaw(flaw), kind: :error)
+    return
   }
+
+  open_joint(joint)
 }
 
 pub fn download_joint() {

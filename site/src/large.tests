@@ -1,7 +1,9 @@
 import json
 import test_tabs { BrowserTab, css, open_tab }
+import ./rules/cable { Cable }
 import ./rules/fixtures { cable_of, east, west }
 import ./rules/joint { Joint, Run, Settings }
+import ./rules/joint_file { read_joint }
 import ./rules/route { Layout, Route }
 import ./steps { record }
 
@@ -10,7 +12,7 @@ with test_tabs
 // Two of the largest cables, joined strand for strand in 48 trays.
 fn largest_joint(layout: Layout) -> Joint {
   var joint = Joint()
-  for _ in 0..2 { joint.add_cable(cable_of(576, 24)) }
+  for name in ["West", "East"] { joint.add_cable(Cable { ..cable_of(576, 24), name }) }
   route = joint.add_route(Route { name: "Backbone", allowance: 30, layout })
   joint.plan_run(Run { route, left: west(1), right: east(1), count: 576 })
   joint
@@ -39,4 +41,11 @@ test "a mistyped setting that makes every strand too short doesn't hang the page
   joint.change_settings(Settings { least_length: 600 })
   tab = open_with(joint)
   expect tab.is_visible("576 splices have no spare to move to.")
+}
+
+test "the largest joint is read back from its file" {
+  set_time_limit(2m)
+  var joint = largest_joint(:series)
+  for slot in joint.slots() { joint.fuse(slot, 0.02) }
+  expect read_joint(json.encode(joint)) == joint
 }

@@ -70,6 +70,33 @@ test "a file that isn't a joint changes nothing" {
   expect tab.is_disabled("Undo")
 }
 
+test "a file that's been spoiled isn't opened, and the page says why" {
+  set_time_limit(2m)
+  (from, to, problem) = each(
+    ("live_ends", "live_end", "That file isn't a saved joint, or it's been damaged."),
+    (
+      "Ngata spur",
+      "Njoro trunk",
+      "That file wasn't opened, since the name Njoro trunk is used twice.",
+    ),
+    (
+      `"position":12`,
+      `"position":13`,
+      "That file wasn't opened, since tray 1, slot 13 is past the end of its tray.",
+    ),
+    (
+      `"from":{"cable":1,"number":7}`,
+      `"from":{"cable":1,"number":49}`,
+      "That file wasn't opened, since the history of tray 1, slot 3 doesn't fit its strands or its reading.",
+    ),
+  )
+
+  tab = open_tab("/")
+  choose(tab, "Save to a file")
+  open_file(tab, tab.downloads()[0].text().replace(from, to))
+  expect tab.is_visible(problem) and tab.count(css(".example")) == 1
+}
+
 test "the page says so when what it saved can't be read" {
   tab = open_tab("/")
   tab.store(:unsent, "job", "damaged")

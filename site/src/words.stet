@@ -2,6 +2,7 @@
 import ./rules/cable { End }
 import ./rules/color_code { Pair }
 import ./rules/joint { Joint }
+import ./rules/joint_file { Flaw }
 import ./rules/guide { Status }
 import ./rules/refusal { Refusal }
 import ./rules/route { Decibels }
@@ -78,6 +79,19 @@ pub fn refusal(joint: Joint, reason: Refusal) -> Text {
     :still_needed => "That can't be removed while it has splices or live strands."
     :gone => "That has been removed."
   }
+}
+
+pub fn flaw(found: Flaw) -> Text {
+  reason: Text = match found {
+    :damaged => return "That file isn't a saved joint, or it's been damaged."
+    :unnamed => "a cable or a route has no name"
+    :same_name(name) => "the name {name} is used twice"
+    :past_its_tray(slot) => "{place(slot)} is past the end of its tray"
+    :no_such_strand(end) => "it records a cut of a strand #{end.number} that isn't there"
+    :wrong_history(slot) => "the history of {place(slot)} doesn't fit its strands or its reading"
+  }
+
+  "That file wasn't opened, since {reason}."
 }
 
 pub table tone(status: Status) -> Literal {
