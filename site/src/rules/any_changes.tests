@@ -1,0 +1,90 @@
+// Every kind of change, in any order, to a joint that's small enough for them to collide.
+import json
+import ./cable { Cable, End }
+import ./fixtures { cable_of, east, ring, slot_at, trunk, west }
+import ./joint { Joint, Run, Settings }
+import ./joint_file { read_joint }
+import ./route { Decibels, Layout, Route }
+import ./splice { Side }
+
+type Id = Int where 1 <= it <= 3
+type Number = Int where 1 <= it <= 6
+
+type Change =
+  | set_tray_size(Number)
+  | add_cable
+  | change_cable(Id, count: Number, tube_size: Id)
+  | remove_cable(Id)
+  | mark_live(Id, Number)
+  | mark_dark(Id, Number)
+  | add_route(Layout)
+  | change_route(Id, Layout)
+  | remove_route(Id)
+  | plan(route: Id, left: Number, cable: Id, right: Number)
+  | unplan(Id)
+  | fuse(Id, thousandths: u8)
+  | correct(Id, thousandths: u8)
+  | keep(Id)
+  | snap(Id, Side, length: u8)
+  | move(Id, Side)
+
+fn make(edit joint: Joint, change: Change, name: Str) {
+  match change {
+    :set_tray_size(tray_size) => joint.change_settings(Settings { tray_size })
+    :add_cable => joint.add_cable(Cable { ..cable_of(6, 3), name })
+    :change_cable(id, count, tube_size) =>
+      joint.change_cable(id, Cable { ..cable_of(count, tube_size), name })
+    :remove_cable(id) => joint.remove_cable(id)
+    :mark_live(cable, number) => joint.mark_live(End { cable, number })
+    :mark_dark(cable, number) => joint.mark_dark(End { cable, number })
+    :add_route(layout) => joint.add_route(Route { name, allowance: 0.1, layout })
+    :change_route(id, layout) => joint.change_route(id, Route { name, allowance: 0.1, layout })
+    :remove_route(id) => joint.remove_route(id)
+    :plan(route, left, cable, number) =>
+      joint.plan_run(Run { route, left: west(left), right: End { cable, number } })
+    :unplan(at) => joint.unplan(slot_at(at))
+    :fuse(at, thousandths) => joint.fuse(slot_at(at), Decibels.units(thousandths))
+    :correct(at, thousandths) => joint.correct(slot_at(at), Decibels.units(thousandths))
+    :keep(at) => joint.keep(slot_at(at))
+    :snap(at, side, length) => joint.snap(slot_at(at), side, length)
+    :move(at, side) => {
+      end = (joint.splices.get(slot_at(at)) else return).end(side)
+      joint.move_to_spare(
+        slot_at(at),
+        side,
+        joint.spares_for(end).min_by(it => it.number) else return,
+      )
+    }
+  }
+}
+
+// The splices are on the highest strands, which a shorter cable would lose.
+fn half_lit_ring() -> Joint {
+  var joint = Joint()
+  for name in ["West", "East"] { make(edit joint, :add_cable, name) }
+  make(edit joint, :add_route(:parallel), "Trunk")
+  make(edit joint, :add_route(:series), "Ring")
+  joint.plan_run(Run { route: trunk, left: west(4), right: east(4) })
+  joint.plan_run(Run { route: ring, left: west(5), right: east(5), count: 2 })
+  joint.fuse(slot_at(2), 0.9)
+  joint.mark_live(east(6))
+  joint
+}
+
+test "after any changes the file opens again, and only marking dark frees a splice in service" (
+  changes: List<Change>,
+) {
+  var joint = half_lit_ring()
+  for at, change in changes {
+    earlier = copy joint
+    make(edit joint, change, "Name {at}") catch _ { expect joint == earlier }
+    expect read_joint(json.encode(joint)) == joint
+    if change is :mark_dark(_, _) { continue }
+    for slot, splice in earlier.splices {
+      if earlier.is_in_service(splice) {
+        expect not joint.can_cut(slot)
+        expect joint.carries_light(splice.left) and joint.carries_light(splice.right)
+      }
+    }
+  }
+}
