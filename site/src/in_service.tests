@@ -54,3 +54,22 @@ test "moving a ring off its one live strand leaves its joined splice in service"
   tab.click("Cables")
   expect tab.texts(css("p.lit")) == ["Live: 1–4, 17, 21–22", "Live: 1–4, 21–22", "Live: 1–2"]
 }
+
+test "Undo asks before it takes a splice out of service, by its reading or by its route" {
+  is_route_last = each(false, true)
+  tab = open_half_ring()
+  mark_live(tab, "Nakuru feeder", "17")
+  if is_route_last { lay_ring(tab, "parallel") }
+  tab.click("Splice")
+  record(tab, ["0.9"])
+  if is_route_last { lay_ring(tab, "series") }
+  tab.click("Splice")
+
+  tab.click("Undo")
+  expect tab.is_visible("Take tray 2, slot 2 out of service?")
+  tab.click("Cancel")
+  expect tab.is_visible("Slot 2: In service")
+  tab.click("Undo")
+  tab.click("Yes, take out of service")
+  expect tab.is_visible(if is_route_last { "Slot 2: Redo" } else { "Slot 2: To splice" })
+}

@@ -103,15 +103,18 @@ fn step(direction: Direction, edit version: Version) -> ignorable Bool {
   if direction == :back { @history.undo(edit version) } else { @history.redo(edit version) }
 }
 
-// Undoes a change, or restores one. Like any other way to lose a live mark, it asks first.
+// Undoes a change, or restores one. It asks first if that would lose a live mark, or take a splice
+// out of service.
 pub action travel(direction: Direction) {
   skip if running
 
   var version = present()
   if not step(direction, edit version) { return }
   darkened = @joint.live_ends.difference(version.job.joint.live_ends).keys()
+  exposed = @joint.leaving_service(version.job.joint)
   step(if direction == :back { :forward } else { :back }, edit version)
   if not await confirm_dark(darkened) { return }
+  if darkened.is_empty() and not await confirm_out_of_service(exposed) { return }
 
   // Another tab may have saved meanwhile, which leaves no step to take.
   if not step(direction, edit version) { return }
@@ -138,6 +141,21 @@ pub fn confirm_dark(ends: [End]) -> Bool {
     "Mark {name} dark?",
     detail: detail,
     accept: "Yes, mark dark",
+    is_destructive: true,
+  )
+}
+
+fn confirm_out_of_service(slots: [Slot]) -> Bool {
+  name = match slots {
+    [] => return true
+    [only] => words.place(only)
+    else => "{slots.size} splices"
+  }
+
+  await dialog.confirm(
+    "Take {name} out of service?",
+    detail: "The guide may offer a splice for cutting once it's out of service. Test for light first.",
+    accept: "Yes, take out of service",
     is_destructive: true,
   )
 }

@@ -46,6 +46,21 @@ pub fn Joint.is_in_service(self, splice: Splice) -> Bool {
   @is_in_series(splice) and @is_route_lit(splice.route)
 }
 
+// The splices that are in service here, and wouldn't be in another version of the joint.
+pub fn Joint.leaving_service(self, other: Joint) -> List<Slot> {
+  claim every slot, splice in @splices {
+    result.has(slot)
+      == (@is_in_service(splice)
+        and not (other.splices.get(slot) is some(it) and other.is_in_service(it)))
+  }
+
+  @slots().filter(slot => @serves(slot) and not other.serves(slot))
+}
+
+fn Joint.serves(self, slot: Slot) -> Bool {
+  @splices.get(slot) is some(splice) and @is_in_service(splice)
+}
+
 // Whether a strand is marked live, or is joined to one that is.
 pub fn Joint.carries_light(self, end: End) -> Bool {
   claim result
