@@ -4,7 +4,9 @@ import widgets/dialog
 import widgets/tabs
 import widgets/toasts
 import widgets/tooltips
+import ./files
 import ./job
+import ./rules/joint { Joint }
 import ./screens { Screen }
 import ./views/cables_screen { CablesScreen }
 import ./views/diagram_screen { DiagramScreen }
@@ -16,6 +18,14 @@ import ./words
 
 // There's often no signal beside the road.
 const config = site.Config { base: "./", offline: site.Offline { files: ["icon.svg"] } }
+
+// On every screen, it takes a yes to mark a strand dark, or to put another joint in this one's
+// place.
+claim before Joint.mark_dark(_, end) {
+  any job.confirm_dark(ends) returned is_sure { is_sure and ends.has(end) }
+}
+
+claim before job.open(_, _) { files.confirm_close returned true }
 
 view Page() {
   <div class="page">

@@ -130,6 +130,8 @@ pub action travel(direction: Direction) {
 }
 
 pub fn confirm_dark(ends: [End]) -> Bool {
+  claim if result and not ends.is_empty() { dialog.confirm returned true }
+
   name = match ends {
     [] => return true
     [only] => words.strand(@joint, only)
@@ -146,6 +148,8 @@ pub fn confirm_dark(ends: [End]) -> Bool {
 }
 
 fn confirm_out_of_service(slots: [Slot]) -> Bool {
+  claim if result and not slots.is_empty() { dialog.confirm returned true }
+
   name = match slots {
     [] => return true
     [only] => words.place(only)

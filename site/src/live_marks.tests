@@ -50,3 +50,14 @@ test "when every unused strand is live, none is offered, and the end says what's
   record(tab, ["0.02"; 13])
   expect tab.is_visible("1 splice has no spare to move to.")
 }
+
+test "a yes doesn't darken a strand that another tab marked live while the question was open" {
+  first = open_tab("/")
+  second = open_tab("/")
+  first.click("Cables")
+  first.type("Strand numbers in Njoro trunk", "4-9")
+  first.click("Mark dark in Njoro trunk")
+  second.click("It's live: Njoro trunk #9")
+  first.click("Yes, mark dark")
+  expect first.texts(css("p.lit"))[1] == "Live: 1–3, 9, 21–22"
+}
