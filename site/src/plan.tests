@@ -93,3 +93,14 @@ test "a splice can be removed only until work on it begins" {
   tab.click("Splice")
   expect in_hand(tab) == "Tray 1, slot 6: To splice" and tab.is_visible("4 of 17 splices finished")
 }
+
+test "a route needs a name of its own" {
+  (name, problem) =
+    each((" ", "Give the route a name."), ("egerton RING", "Another route has that name."))
+  tab = open_tab("/")
+  tab.click("Plan")
+  tab.click("Edit Njoro exchange")
+  tab.type("Name", name)
+  tab.click("Save")
+  expect tab.texts(css(".problem")) == [problem]
+}

@@ -24,6 +24,13 @@ pub fn ColorCode.from(
   tubes: [Color],
   strands: [Color],
 ) -> ColorCode? {
+  claim if result is some(code) {
+    code.count == count
+      and code.tube_size() == tube_size
+      and code.tubes.colors.is_prefix_of(tubes)
+      and code.strands.colors.is_prefix_of(strands)
+  }
+
   if not (1 <= tube_size <= strands.size) { return none }
   tube_count = count.ceil_div(tube_size)
   if tube_count > tubes.size { return none }
@@ -55,11 +62,22 @@ pub fn ColorCode.number_of(self, pair: Pair) -> Int? {
 
 // The numbers of the strands in a tube. The first tube is 0.
 pub fn ColorCode.numbers_in(self, tube: Int) -> List<Int> {
+  // The map paints each strand by its place in this list, and that's where live marks are made.
+  claim if @tubes.colors.get(tube) is some(color) {
+    every at, strand in @strands.colors {
+      result.get(at) == @number_of(Pair { tube: color, strand })
+    }
+  }
+
   before = tube * @tube_size()
   List.filled_by(min(@tube_size(), @count - before), at => before + at + 1)
 }
 
-pub fn ColorCode.tube_of(self, number: Int) -> Int { (number - 1) / @tube_size() }
+pub fn ColorCode.tube_of(self, number: Int) -> Int {
+  claim if @pair_of(number) is some(pair) { @tubes.colors.get(result) == pair.tube }
+
+  (number - 1) / @tube_size()
+}
 
 pub proof fn counts_tube_by_tube(code: ColorCode, tube: Size, strand: Size) {
   require tube < code.tubes.colors.size and strand < code.strands.colors.size

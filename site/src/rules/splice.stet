@@ -63,5 +63,7 @@ pub fn Splice.is_kept(self) -> Bool { @log.last() is some(:kept) }
 pub fn Splice.tries(self) -> Int { @log.count(event => event is :fused(_)) }
 
 pub fn Splice.moves(self) -> List<Move> {
+  claim every move: Move { result.has(move) == @log.has(:moved(move)) }
+
   @log.filter_map(event => if event is :moved(move) { move } else { none })
 }
