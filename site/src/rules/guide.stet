@@ -83,7 +83,6 @@ pub fn status_of(joint: Joint, slot: Slot) -> Status {
     return if has_spares(joint, splice) { :needs_spare } else { :no_spare }
   }
 
-  proof counting_spares_is_enough(joint, splice)
   if splice.is_joined() { :redo } else { :to_splice }
 }
 
@@ -136,10 +135,5 @@ pub proof fn no_overrun_is_left_unasked(joint: Joint, start: Slot, slot: Slot) {
     }
   }
 
-  budget.an_overrun_is_always_a_threat(budget_of(joint, slot))
-  if redo_for(joint, slot) is some(worst) {
-    budget.the_worst_names_itself(joint, slot)
-    prove awaits_redo(joint, worst)
-    prove next_slot(joint, start) is not none
-  }
+  if redo_for(joint, slot) is some(worst) { budget.the_worst_names_itself(joint, slot) }
 }

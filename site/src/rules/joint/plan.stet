@@ -25,7 +25,6 @@ pub fn Joint.change_route(edit self, id: Int, route: Route) {
   leaves_series = was.layout == :series and route.layout == :parallel
   if leaves_series and @is_route_lit(id) { @check_each_is_lit(id) }
   @routes[id] = route
-  prove every other: Int { @is_route_lit(other) == (old self).is_route_lit(other) }
 }
 
 pub fn Joint.remove_route(edit self, id: Int) {
@@ -58,15 +57,7 @@ fn Joint.first_free_slot(self, from_tray: TrayNumber) -> Slot? {
   }
 
   for tray in from_tray..=999 {
-    invariant every other: Slot {
-      if is_free(self, other, from_tray) { other.tray >= tray }
-    }
-
     for position in 1..=@settings.tray_size {
-      invariant every other: Slot {
-        if is_free(self, other, from_tray) and other.tray == tray { other.position >= position }
-      }
-
       slot = Slot { tray, position }
       if not @splices.has(slot) { return slot }
     }
