@@ -23,26 +23,30 @@ The page opens on an example. Record 0.03 dB, and then 0.3 dB three times, to se
 - **What does an allowance cover?** Here it's what a route may lose in this joint alone. Parallel strands each have all of it. On a route that's marked *in series*, the same light crosses every splice, so their losses add up.
 - **When is it threatened?** When the measured losses, plus a reserve for each splice that's still to make, are over it. The reserve is the usual loss (0.05 dB), or an equal share of the allowance if that's less.
 - **When is a strand too short?** When one more try (4 cm) would leave less than the least length (60 cm). These figures and the usual loss are guesses, which **Joint settings** changes.
+- **May anything but marking a strand dark take a splice out of service?** Here no edit may. Making a series parallel, or removing the splice that has its only live strand, is refused if it would. Moving a series off a live strand marks the strands of its joined splices live, since the light may have come through them. If it didn't, mark them dark, or that route gets no redo.
 - **Are the presets right?** The four color standards were written from memory, and past the twelfth color they all repeat with a ring. Check them against the cable's data sheet. Any order can be dragged in.
 
 ## The rules, and what's proved
 
-The claims are in site/src/rules. They cover calls that return, and the page knows that a strand is live only if someone has marked it.
+The claims are in site/src/rules, apart from those about asking first, which are in app.stet and job.stet and rest on Stet's experimental model of a page. They cover calls that return, and the page knows that a strand is live only once it's been marked. A splice is *in service* if it's joined, and one of its strands, or any strand in series with it, is live.
 
 - **No strand end belongs to more than one splice.** That's proved of every change to a joint, and checked whenever a saved one is read.
-- **A live strand is never offered for cutting.** It's proved that a splice with a live end is never one to make or to redo, and that no try, break or move shortens a live strand or undoes its splice. Nor can a joined splice be redone while any strand in series with it is live. Editing a cable can't change a live strand's colors.
-- **A live strand is never a spare.** It's proved that the spares are exactly the same cable's strands that are dark, in no splice and long enough, and that a plan or a move takes only such a strand. That a valid plan, try or move is accepted is only tested.
-- **Numbers and color pairs convert back and forth exactly.** It's proved that strands are counted tube by tube, that each number in a cable has a pair, and that either comes back as itself, even by way of a cable with other tubes.
-- **A threat gets a redo.** It's proved that a redo is called only on a threatened route, for its worst splice that's neither kept nor in service, and that one is always called unless the route has a splice that's kept or in service. Adding up the losses, and choosing which splice is shown next, are only tested.
-- **A short strand is moved, and the move is recorded.** It's proved that a try takes the set length off both ends and leaves at least the least length, and that a move is logged with both strands. Drawing that log is only tested.
+- **A live strand is never offered for cutting.** It's proved that a try is accepted exactly when both strands are dark and long enough and the splice isn't in service, and that no other splice is one to make or to redo.
+- **What's live stays protected.** It's proved of every change but marking a strand dark, including any that's added later, that the live marks stay, that a splice in service stays in service between the same strands, and that none of those strands is cut or changes its colors. It's also proved that no screen marks a strand dark without a yes. Undo, Restore and opening another joint replace the whole joint, so these proofs stop there, and that they ask first is only tested.
+- **A live strand is never a spare.** It's proved that the spares are exactly the same cable's strands that are dark, in no splice and long enough, and that a move takes only such a strand. A run is proved to plan just the splices that were asked for, on such strands and in free slots, or else nothing. A single valid splice is proved to be refused only if the trays are full, but accepting a whole valid run is only tested.
+- **Numbers and color pairs convert back and forth exactly.** It's proved that strands are counted and listed tube by tube, that each number in a cable has a pair, and that either comes back as itself, even by way of a cable with other tubes.
+- **A threat gets a redo.** It's proved that the losses and the reserve add up as the open questions above say, and that the figure in "Up to 0.15 dB passes" is exactly the highest try that leaves the route unthreatened. It's proved that a redo is called only on a threatened route, for its worst splice that's over the reserve and neither kept nor in service, and that one is always called if there's such a splice. Only **Keep it anyway** makes a splice kept.
+- **The guide leads through all the work.** It's proved when a splice has each status, including that it has "No spare left" exactly when it has to be made or redone and no choice of spares allows that. It's proved that the guide moves on to a redo first, and otherwise to the next splice in tray order that can be made, and that it ends exactly when there's neither. A route that's then over its allowance has a splice that's kept or in service. Staying on a splice that you've chosen is only tested.
+- **A short strand is moved, and the move is recorded.** It's proved that a try takes the set length off its own two ends alone, and leaves at least the least length. A move to a spare is proved to be accepted exactly when the strand is live or too short and its splice isn't in service, to log both strands and the reason, to keep the other end, and to leave the splice unjoined. It's proved that no change alters or loses what's been logged, and that a splice that's begun can't be removed. That a strand starts with its cable's slack, and that a valid break is accepted, are only tested.
+- **A file is trusted no more than the forms.** That's checked each time one is opened. It's proved that a file that passes has every slot within its tray and records only strands that exist, and that every change keeps both true. It's only tested that a file is refused for a misspelled, missing or repeated key, a blank or shared name, or a log that couldn't have led to its splice, and that what the page saves opens again. The browser's own copy, which only the page writes, doesn't get these checks, since failing one would cost you the joint in hand.
 
-All that the page shows is only tested, as are Undo, files, two tabs at once and the largest joint, of 576 splices. Opening offline and the printed layout were tried by hand in Chromium. It hasn't been tried on a real phone, or at a real joint.
+All that the page shows is only tested, including the diagram's record of moves and the counts on the last screen. So are the forms, accepting a valid edit of a cable or the settings, Undo, two tabs at once and the largest joint, of 576 splices. Opening offline and the printed layout were tried by hand in Chromium. It hasn't been tried on a real phone, or at a real joint.
 
 ## Other things that you'd notice
 
-- Any strand can be marked live at any time, even one that the plan says to cut. Marking it dark asks first, and so does an Undo that would.
+- Any strand can be marked live at any time, even one that the plan says to cut. Marking it dark asks first, and so does an Undo that would, or that would take a splice out of service.
 - **Keep it anyway** overrules a call for a redo. A splice that goes live before its redo is left alone too. The diagram marks either if its route is over.
-- A splice can't be removed once it's begun, and a strand that's been cut has to keep its colors.
+- A splice can't be removed once it's begun, and a strand that's been cut has to keep its colors. A cable can't lose a strand that a splice's history names.
 - A splice that has no spare left is passed over, and reported at the end.
 - A cable has up to 24 tubes of up to 24 strands. No color may come twice in an order, so cables that are counted from a marker tube don't fit.
 - A loss is from 0 to 99 dB, with up to three decimals. Average an OTDR's two directions before you type it.

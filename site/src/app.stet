@@ -19,12 +19,12 @@ import ./words
 // There's often no signal beside the road.
 const config = site.Config { base: "./", offline: site.Offline { files: ["icon.svg"] } }
 
-// On every screen, it takes a yes to mark a strand dark, or to put another joint in this one's
-// place.
+// On every screen, it takes a yes to mark a strand dark.
 claim before Joint.mark_dark(_, end) {
   any job.confirm_dark(ends) returned is_sure { is_sure and ends.has(end) }
 }
 
+// Another joint never takes this one's place without the check for work that would be lost.
 claim before job.open(_, _) { files.confirm_close returned true }
 
 view Page() {
