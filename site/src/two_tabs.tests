@@ -8,8 +8,8 @@ with test_tabs
 fn miss_a_live_mark(tab: BrowserTab) {
   other = open_tab("/", browser: "other")
   other.store(:unsent, "job", tab.stored(:unsent, "job"))
-  other.click("Splice")
-  other.click("It's live: Njoro trunk #9")
+  other.click("Cables")
+  other.click(css("[aria-label^='Njoro trunk #9 ']"))
   tab.store(:unsent, "job", other.stored(:unsent, "job"), is_heard: false)
 }
 
@@ -28,4 +28,26 @@ test "a tab that wakes doesn't offer a strand that was marked live while it slep
   miss_a_live_mark(tab)
   tab.show()
   expect in_hand(tab) == "Tray 1, slot 5: Needs a spare"
+}
+
+table Control | presses: List<Text> {
+  slot        | ["Slot 2: Done"]
+  tray        | ["Tray 2 0/6"]
+  go_on       | ["Slot 2: Done", "Go on with the work"]
+  light       | ["It's live: Nakuru feeder #9"]
+  map         | ["Cables", "Ngata spur #3 (blue tube, green strand)"]
+  darken      | ["Cables", "Njoro trunk #1 (red tube, red strand)", "Yes, mark dark"]
+  form        | ["Plan", "Joint settings", "Save"]
+  undo        | ["It's live: Nakuru feeder #9", "Undo", "Yes, mark dark"]
+  new_joint   | ["Start your own joint"]
+}
+
+test "no control saves over work that its tab hasn't shown" {
+  presses = each(Control.all).presses
+  tab = open_tab("/")
+  for press in presses[..presses.size - 1] { tab.click(press) }
+  miss_a_live_mark(tab)
+  saved = tab.stored(:unsent, "job")
+  tab.click(presses[presses.size - 1])
+  expect tab.stored(:unsent, "job") == saved
 }
