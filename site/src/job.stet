@@ -27,6 +27,9 @@ Job is Json
 // `summary` describes the change that led to this version.
 data Version { job: Job, summary: Text }
 
+const changed_elsewhere =
+  "Another tab has changed the joint, so that wasn't done. Check it, and try again."
+
 var history = undo.History<Version>.new(max_steps: 100)
 var last_summary = ""
 
@@ -53,11 +56,34 @@ fn Job.current(self) -> Slot? {
 
 fn present() -> Version { Version { job: @store.value, summary: @last_summary } }
 
-fn save(summary: Str, take job: Job) {
-  @history.record(present())
-  @last_summary = summary
+// A tab that's frozen, or in the back/forward cache, misses what other tabs save.
+task catch_up_on_waking {
+  loop {
+    await Window.wait_for(["visibilitychange", "pageshow"])
+    @store.read_again()
+  }
+}
+
+// Saves the job, or returns why not. If this tab has missed a save, it takes that up instead.
+fn write(take job: Job) -> Text? {
+  shown = @store.value
+  @store.read_again()
+  if @store.value != shown { return changed_elsewhere }
   @store.set(job)
+  none
+}
+
+fn warn(problem: Text?) {
+  if problem is some(text) { toasts.show(text, kind: :error) }
+}
+
+fn save(summary: Str, take job: Job) -> Text? {
+  earlier = present()
+  if write(job) is some(problem) { return problem }
+  @history.record(earlier)
+  @last_summary = summary
   toasts.show("{summary}.", duration: 3s)
+  none
 }
 
 // Changes the joint, or returns why that was refused.
@@ -65,37 +91,32 @@ pub fn change(summary: Str, make_change: fn(edit Joint) fails Refusal) -> Text? 
   var job = @store.value
   make_change(edit job.joint) catch refusal { return words.refusal(@joint, refusal) }
   save(summary, job)
-  none
 }
 
 // The same, for a button that has no form to show a refusal in.
 pub fn change_or_warn(summary: Str, make_change: fn(edit Joint) fails Refusal) {
-  if change(summary, make_change) is some(problem) { toasts.show(problem, kind: :error) }
+  warn(change(summary, make_change))
 }
 
 // Works on one splice. The guide stays on it until it's finished, and then moves on.
 pub fn work_on(slot: Slot, summary: Str, work: fn(edit Joint) fails Refusal) {
   var job = @store.value
-  work(edit job.joint) catch refusal {
-    toasts.show(words.refusal(@joint, refusal), kind: :error)
-    return
-  }
-
+  work(edit job.joint) catch refusal { return warn(words.refusal(@joint, refusal)) }
   job.place = slot
   job.is_held = not status_of(job.joint, slot).is_finished
-  save(summary, job)
+  warn(save(summary, job))
 }
 
 pub fn open(take joint: Joint, is_example: Bool = false) {
-  save("Opened {words.title(joint)}", Job { joint, is_example })
+  warn(save("Opened {words.title(joint)}", Job { joint, is_example }))
   @history.clear()
 }
 
 pub fn hold(slot: Slot) {
-  @store.set(Job { ..@store.value, place: slot, is_held: true })
+  warn(write(Job { ..@store.value, place: slot, is_held: true }))
 }
 
-pub fn move_on() { @store.change(job => job.is_held = false) }
+pub fn move_on() { warn(write(Job { ..@store.value, is_held: false })) }
 
 pub type Direction = back | forward
 
@@ -118,6 +139,7 @@ pub action travel(direction: Direction) {
 
   // Another tab may have saved meanwhile, which leaves no step to take.
   if not step(direction, edit version) { return }
+  if write(version.job) is some(problem) { return warn(problem) }
   notice = if direction == :back {
     "Undone: {@last_summary}."
   } else {
@@ -126,7 +148,6 @@ pub action travel(direction: Direction) {
 
   toasts.show(notice)
   @last_summary = version.summary
-  @store.set(version.job)
 }
 
 pub fn confirm_dark(ends: [End]) -> Bool {

@@ -1,6 +1,6 @@
 // A phone freezes a tab that's out of sight, which then misses what another tab saves.
 import test_tabs { BrowserTab, css, open_tab }
-import ./steps { in_hand }
+import ./steps { fill, in_hand, record }
 
 with test_tabs
 
@@ -50,4 +50,40 @@ test "no control saves over work that its tab hasn't shown" {
   saved = tab.stored(:unsent, "job")
   tab.click(presses[presses.size - 1])
   expect tab.stored(:unsent, "job") == saved
+}
+
+test "a reading that's refused for a missed save says so, and the tab then goes on" {
+  tab = open_tab("/")
+  record(tab, ["0.01"])
+  miss_a_live_mark(tab)
+  record(tab, ["0.02"])
+  expect tab.has_text(css("body"), "Another tab has changed the joint, so that wasn't done.")
+  expect tab.is_visible("Slot 5: In service") and tab.is_disabled("Undo")
+  record(tab, ["0.02"])
+  expect tab.is_visible("Slot 6: Done")
+}
+
+test "a form that's refused for a missed save stays filled in" {
+  tab = open_tab("/")
+  for press in ["Plan", "Add splices"] { tab.click(press) }
+  fill(tab, [("From strand number", "35"), ("To strand number", "24")])
+  miss_a_live_mark(tab)
+  tab.click("Add to the plan")
+  expect tab.has_text(css(".problem"), "Another tab has changed the joint")
+  tab.click("Add to the plan")
+  expect tab.is_visible("0 of 5 spliced")
+}
+
+test "work that a full browser couldn't save isn't dropped for the older joint that it holds" {
+  tab = open_tab("/")
+  record(tab, ["0.01"])
+  tab.set_storage_full(true)
+  record(tab, ["0.02"])
+  tab.hide()
+  tab.show()
+  record(tab, ["0.03"])
+  tab.set_storage_full(false)
+  record(tab, ["0.04"])
+  tab.reload()
+  expect tab.texts(css(".slot .sleeve"))[4..8] == ["0.01", "0.02", "0.03", "0.04"]
 }

@@ -16,10 +16,11 @@ pub view RunDialog(on.close) {
   var right_number: StrandCount? = none
   var count: StrandCount? = 1
   var tray: TrayNumber? = job.joint.slots().last()?.tray else 1
+  var unsaved: Text? = none
 
   live run = entered()
   live trial = @run.map(run => try_out(run))
-  live problem: Text? = if @trial is some(:refused(why)) { why } else { none }
+  live problem: Text? = if @trial is some(:refused(why)) { why } else { @unsaved }
 
   fn entered() -> Run? {
     left = End { cable: @left_cable, number: try @left_number }
@@ -30,7 +31,9 @@ pub view RunDialog(on.close) {
   fn save() {
     wanted = @run else return
     summary = "Planned {wanted.count.with_noun("splice", "splices")}"
-    if job.change(summary, it => { it.plan_run(wanted) }) is none { on.close() }
+    if @trial is some(:refused(_)) { return }
+    @unsaved = job.change(summary, it => { it.plan_run(wanted) })
+    if @unsaved is none { on.close() }
   }
 
   <FormDialog
