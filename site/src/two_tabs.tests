@@ -87,3 +87,15 @@ test "work that a full browser couldn't save isn't dropped for the older joint t
   tab.reload()
   expect tab.texts(css(".slot .sleeve"))[4..8] == ["0.01", "0.02", "0.03", "0.04"]
 }
+
+test "a yes to closing one joint doesn't close another that's been opened meanwhile" {
+  first = open_tab("/")
+  second = open_tab("/")
+  record(first, ["0.01"])
+  first.click("Start your own joint")
+  for press in ["Start your own joint", "Close it", "Add a cable"] { second.click(press) }
+  second.type("Name", "Farm drop")
+  second.click("Save")
+  first.click("Close it")
+  expect second.count(css(".cable")) == 1
+}
