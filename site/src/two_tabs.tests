@@ -99,3 +99,22 @@ test "a yes to closing one joint doesn't close another that's been opened meanwh
   first.click("Close it")
   expect second.count(css(".cable")) == 1
 }
+
+table Question | presses: List<Text>                                 | yes: Str {
+  closing      | ["Start your own joint"]                            | "Close it"
+  marking_dark | ["Cables", "Njoro trunk #1 (red tube, red strand)"] | "Yes, mark dark"
+  undoing      | ["It's live: Nakuru feeder #10", "Undo"]            | "Yes, mark dark"
+}
+
+test "a yes counts only for the joint that it was asked about" {
+  question = each(Question.all)
+  first = open_tab("/")
+  second = open_tab("/")
+  record(first, ["0.01"])
+  for press in question.presses { first.click(press) }
+  for press in ["Menu", "Open the example", "Close it"] { second.click(press) }
+  saved = second.stored(:unsent, "job")
+  first.click(question.yes)
+  expect second.stored(:unsent, "job") == saved
+  expect first.has_text(css("body"), "Another tab has changed the joint")
+}
