@@ -27,6 +27,9 @@ claim before Joint.mark_dark(_, end) {
 // Another joint never takes this one's place without the check for work that would be lost.
 claim before job.open(_, _) { files.confirm_close returned true }
 
+// Every question is asked by the function that sees whether the joint has changed meanwhile.
+claim never uses dialog.confirm except [job.confirm]
+
 // The joint is saved only by the function that looks for a newer one first.
 claim never uses Storage.set except [job.write, screens.show]
 

@@ -2,7 +2,6 @@
 import browser
 import csv
 import json
-import widgets/dialog
 import widgets/toasts
 import ./example { example_joint }
 import ./job
@@ -16,12 +15,8 @@ import ./words
 
 fn confirm_close() -> Bool {
   if job.joint == Joint() or job.joint == example_joint() { return true }
-  await dialog.confirm(
-    "Close {words.title(job.joint)}?",
-    detail: "This browser keeps one joint at a time. To keep this one, save it to a file first.",
-    accept: "Close it",
-    is_destructive: true,
-  )
+  detail = "This browser keeps one joint at a time. To keep this one, save it to a file first."
+  await job.confirm("Close {words.title(job.joint)}?", detail, "Close it")
 }
 
 pub action open_joint(joint: Joint, is_example: Bool = false) {

@@ -137,7 +137,7 @@ pub action travel(direction: Direction) {
   if not await confirm_dark(darkened) { return }
   if darkened.is_empty() and not await confirm_out_of_service(exposed) { return }
 
-  // Another tab may have saved meanwhile, which leaves no step to take.
+  // Another tab may have chosen a slot meanwhile, which leaves no step to take.
   if not step(direction, edit version) { return }
   if write(version.job) is some(problem) { return warn(problem) }
   notice = if direction == :back {
@@ -150,6 +150,17 @@ pub action travel(direction: Direction) {
   @last_summary = version.summary
 }
 
+// Asks about the joint as it is now. A yes doesn't count if another tab has changed it meanwhile.
+pub fn confirm(question: Str, detail: Str, accept: Str) -> Bool {
+  claim if result { dialog.confirm returned true }
+
+  asked_about = copy @joint
+  is_sure = await dialog.confirm(question, detail: detail, accept: accept, is_destructive: true)
+  if not is_sure or @joint == asked_about { return is_sure }
+  warn(changed_elsewhere)
+  false
+}
+
 pub fn confirm_dark(ends: [End]) -> Bool {
   claim if result and not ends.is_empty() { dialog.confirm returned true }
 
@@ -160,12 +171,7 @@ pub fn confirm_dark(ends: [End]) -> Bool {
   }
 
   detail = "The guide will offer a dark strand for cutting. Test for light first."
-  await dialog.confirm(
-    "Mark {name} dark?",
-    detail: detail,
-    accept: "Yes, mark dark",
-    is_destructive: true,
-  )
+  await confirm("Mark {name} dark?", detail, "Yes, mark dark")
 }
 
 fn confirm_out_of_service(slots: [Slot]) -> Bool {
@@ -177,10 +183,6 @@ fn confirm_out_of_service(slots: [Slot]) -> Bool {
     else => "{slots.size} splices"
   }
 
-  await dialog.confirm(
-    "Take {name} out of service?",
-    detail: "The guide may offer a splice for cutting once it's out of service. Test for light first.",
-    accept: "Yes, take out of service",
-    is_destructive: true,
-  )
+  detail = "The guide may offer a splice for cutting once it's out of service. Test for light first."
+  await confirm("Take {name} out of service?", detail, "Yes, take out of service")
 }

@@ -59,5 +59,5 @@ test "a yes doesn't darken a strand that another tab marked live while the quest
   first.click("Mark dark in Njoro trunk")
   second.click("It's live: Njoro trunk #9")
   first.click("Yes, mark dark")
-  expect first.texts(css("p.lit"))[1] == "Live: 1–3, 9, 21–22"
+  expect first.texts(css("p.lit"))[1] == "Live: 1–4, 9, 21–22"
 }

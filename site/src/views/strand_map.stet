@@ -84,7 +84,6 @@ pub fn mark_live(ends: [End]) {
 pub action mark_dark(ends: List<End>) {
   skip if running
 
-  // Another tab may mark more of them live meanwhile, and the answer isn't about those.
   lit = ends.filter(end => job.joint.live_ends.has(end))
   if lit.is_empty() or not await job.confirm_dark(lit) { return }
   job.change_or_warn("Marked {name_of(lit)} dark", joint => {
