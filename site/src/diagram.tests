@@ -64,3 +64,15 @@ test "the worst loss is neither the latest nor one that was redone" {
   tab.click("Diagram")
   expect tab.texts(css(".totals dd")) == ["4 of 18", "0.06 dB", "1", "1"]
 }
+
+test "the list of live strands has those that a splice in service joins to a marked one" {
+  tab = open_tab("/")
+  record(tab, ["0.9"])
+  tab.click("It's live: Nakuru feeder #9")
+  tab.click("Tray 2 0/6")
+  record(tab, ["0.03"])
+  tab.click("It's live: Njoro trunk #17")
+  tab.click("Diagram")
+  expect tab.texts(css(".live-strands li"))
+    == ["Nakuru feeder: 1–4, 9, 17, 21–22", "Njoro trunk: 1–4, 9, 17, 21–22", "Ngata spur: 1"]
+}
