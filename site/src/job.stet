@@ -183,6 +183,7 @@ fn confirm_out_of_service(slots: [Slot]) -> Bool {
     else => "{slots.size} splices"
   }
 
-  detail = "The guide may offer a splice for cutting once it's out of service. Test for light first."
+  detail =
+    "The guide may offer a splice for cutting once it's out of service. Test for light first."
   await confirm("Take {name} out of service?", detail, "Yes, take out of service")
 }

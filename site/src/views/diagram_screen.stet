@@ -71,7 +71,7 @@ view LiveStrands() {
     <h2>"Live strands"</h2>
     <ul class="list">
       for id, cable in job.joint.cables {
-        numbers = job.joint.live_numbers(id)
+        numbers = job.joint.lit_numbers(id)
         <li>
           "{cable.name}: {if numbers.is_empty() { "none marked" } else { ranges.write(numbers) }}"
         </li>

@@ -108,3 +108,10 @@ pub fn Joint.live_colors_beside(self, end: End) -> List<Color> {
 pub fn Joint.live_numbers(self, cable: Int) -> List<Int> {
   @live_ends.keys().filter(end => end.cable == cable).map(end => end.number)
 }
+
+// The strands of a cable that mustn't be cut, whether they're marked or only in service.
+pub fn Joint.lit_numbers(self, cable: Int) -> List<Int> {
+  claim every number: Int { result.has(number) == @carries_light(End { cable, number }) }
+
+  @live_numbers(cable)
+}
