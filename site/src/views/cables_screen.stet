@@ -31,7 +31,7 @@ pub view CablesScreen() {
 view CableCard(id: Int, cable: Cable) {
   var is_editing = false
   live tubes = cable.code.tubes.colors.size.with_noun("tube", "tubes")
-  live lit = job.joint.live_numbers(id)
+  live lit = job.joint.marked_numbers(id)
 
   <section class="cable card stack" aria-label={cable.name}>
     <header class="row">

@@ -105,7 +105,7 @@ pub fn Joint.live_colors_beside(self, end: End) -> List<Color> {
     .filter_map(number => code.pair_of(number)?.strand)
 }
 
-pub fn Joint.live_numbers(self, cable: Int) -> List<Int> {
+pub fn Joint.marked_numbers(self, cable: Int) -> List<Int> {
   @live_ends.keys().filter(end => end.cable == cable).map(end => end.number)
 }
 
@@ -113,5 +113,15 @@ pub fn Joint.live_numbers(self, cable: Int) -> List<Int> {
 pub fn Joint.lit_numbers(self, cable: Int) -> List<Int> {
   claim every number: Int { result.has(number) == @carries_light(End { cable, number }) }
 
-  @live_numbers(cable)
+  code = (@cables.get(cable) else return []).code
+  var numbers = List<Int>()
+  for next in 1..=code.count {
+    invariant every number: Int {
+      numbers.has(number) == (1 <= number < next and @carries_light(End { cable, number }))
+    }
+
+    if @carries_light(End { cable, number: next }) { numbers.push(next) }
+  }
+
+  numbers
 }
