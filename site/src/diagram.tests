@@ -1,4 +1,4 @@
-import test_tabs { css, open_tab }
+import test_tabs { css, open_tab, wait }
 import ./steps { record, report_break }
 
 with test_tabs
@@ -75,4 +75,14 @@ test "the list of live strands has those that a splice in service joins to a mar
   tab.click("Diagram")
   expect tab.texts(css(".live-strands li"))
     == ["Nakuru feeder: 1–4, 9, 17, 21–22", "Njoro trunk: 1–4, 9, 17, 21–22", "Ngata spur: 1"]
+}
+
+test "a tray that's been zoomed in on is printed whole" {
+  tab = open_tab("/")
+  tab.click("Diagram")
+  tab.click(css(".card:has({first_tray}) [aria-label='Zoom in']"))
+  wait(1s)
+  tab.set_printing(true)
+  frame = tab.bounding_box(css(".card:has({first_tray})"))
+  expect tab.bounding_box(css(first_tray)).width <= frame.width
 }
