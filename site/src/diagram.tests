@@ -86,3 +86,24 @@ test "a tray that's been zoomed in on is printed whole" {
   frame = tab.bounding_box(css(".card:has({first_tray})"))
   expect tab.bounding_box(css(first_tray)).width <= frame.width
 }
+
+test "however the diagram has been zoomed and moved, all of each tray is on the paper" {
+  set_time_limit(2m)
+  (width, keys) = each((1280, "0"), (1280, "+ left up"), (390, "+"), (390, "+ + + right down"))
+  tab = open_tab("/")
+  tab.resize(width, 800)
+  tab.click("Diagram")
+  for tray in [first_tray, second_tray] {
+    for key in keys.split(' ') { tab.press_in(css(".zoomable-frame:has({tray})"), key) }
+  }
+
+  wait(1s)
+  tab.set_printing(true)
+  for tray in [first_tray, second_tray] {
+    card = tab.bounding_box(css(".card:has({tray})"))
+    for label in tab.bounding_boxes(css("{tray} text")) {
+      expect card.x <= label.x and label.x + label.width <= card.x + card.width
+      expect card.y <= label.y and label.y + label.height <= card.y + card.height
+    }
+  }
+}
