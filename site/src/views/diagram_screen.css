@@ -9,4 +9,7 @@ ul { margin: 0; }
   header { display: none; }
   .card { margin-top: 0.75rem; break-inside: avoid; }
   .drawing :global(button) { display: none; }
+
+  /* Paper gets the whole tray, however far the screen is zoomed in. */
+  .drawing :global(.zoomable-picture) { translate: none !important; scale: none !important; transition: none; }
 }
