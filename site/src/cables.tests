@@ -81,3 +81,13 @@ test "a cable can't lose a strand that a move was logged from, even one that was
   expect tab.texts(css(".problem"))
     == ["Ngata spur #10 is in the history of tray 2, slot 6, so it has to stay in its cable."]
 }
+
+test "an S12 cable of one tube gets S12's second tube when its size is corrected" {
+  tab = open_cables()
+  tab.click("Add a cable")
+  fill(tab, [("Name", "Farm drop"), ("Strands", "12")])
+  for press in ["S12", "Save", "Edit Farm drop"] { tab.click(press) }
+  tab.type("Strands", "24")
+  tab.click("Save")
+  expect tab.texts(css("[aria-label='Farm drop'] .tube-name")) == ["Red tube", "Blue tube"]
+}
