@@ -1,4 +1,5 @@
 import test_tabs { BrowserTab, css, open_tab }
+import ./rules/color { Standard }
 import ./steps { fill }
 
 with test_tabs
@@ -90,4 +91,17 @@ test "an S12 cable of one tube gets S12's second tube when its size is corrected
   tab.type("Strands", "24")
   tab.click("Save")
   expect tab.texts(css("[aria-label='Farm drop'] .tube-name")) == ["Red tube", "Blue tube"]
+}
+
+test "a cable of any standard and shape keeps that standard when it grows" {
+  set_time_limit(2m)
+  standard = each(Standard.all)
+  (count, tube_size) = each(("2", "2"), ("2", "1"), ("13", "13"))
+  tab = open_cables()
+  tab.click("Add a cable")
+  fill(tab, [("Name", "Farm drop"), ("Strands", count), ("Strands per tube", tube_size)])
+  for press in [standard.label, "Save", "Edit Farm drop"] { tab.click(press) }
+  fill(tab, [("Strands", "576"), ("Strands per tube", "24")])
+  order = List.filled_by(24, at => "{at + 1}. {standard.colors()[at].label}")
+  expect tab.texts(css(".choice")) == order + order
 }
