@@ -16,8 +16,8 @@ pub view CableDialog(id: Int?, on.close) {
   var count = StrandCount.of(@saved?.code.count else 48)
   var tube_size = TubeSize.of(@saved?.code.tube_size() else 12)
   var slack: Centimeters? = @saved?.slack else 120
-  var tubes = completed(@saved?.code.tubes.colors else [])
-  var strands = completed(@saved?.code.strands.colors else [])
+  var tubes = completed(@saved?.code.tubes.colors else [], @saved?.code.strands.colors else [])
+  var strands = completed(@saved?.code.strands.colors else [], @saved?.code.tubes.colors else [])
   var problem: Text? = none
 
   live tube_count = Int(@count else 0).ceil_div(@tube_size else 24)
@@ -83,9 +83,12 @@ fn save_cable(id: Int?, cable: Cable) -> Text? {
   })
 }
 
-// These colors, and then all the others, in a standard's order if they begin like one.
-fn completed(first: [Color]) -> List<Color> {
-  standard = Standard.all.first_where(it => it.colors()[..first.size] == first) else Standard.tia
+// These colors, and then all the others, in a standard's order if they begin like one. Two
+// standards begin with red, and then the cable's other order tells them apart.
+fn completed(first: [Color], other_order: [Color]) -> List<Color> {
+  fitting = Standard.all.filter(it => it.colors()[..first.size] == first)
+  standard = fitting.first_where(it => it.colors()[..other_order.size] == other_order)
+    else (fitting.first() else Standard.tia)
   first + standard.colors().filter(color => not first.has(color))
 }
 
