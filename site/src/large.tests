@@ -49,3 +49,16 @@ test "the largest joint is read back from its file" {
   for slot in joint.slots() { joint.fuse(slot, 0.02) }
   expect read_joint(json.encode(joint)) == joint
 }
+
+test "a long route that's put in series by mistake doesn't hang the page" {
+  set_time_limit(30s)
+  var joint = largest_joint(:parallel)
+  for slot in joint.slots() { joint.fuse(slot, 0.06) }
+  tab = open_with(joint)
+  for press in ["Plan", "Edit Backbone"] { tab.click(press) }
+  tab.type("Its splices are", "series")
+  tab.click("Save")
+  tab.click("Splice")
+  record(tab, ["0.01"])
+  expect tab.is_visible("575 of 576 splices finished")
+}
