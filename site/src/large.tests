@@ -62,3 +62,12 @@ test "a long route that's put in series by mistake doesn't hang the page" {
   record(tab, ["0.01"])
   expect tab.is_visible("575 of 576 splices finished")
 }
+
+test "a plan that's half on live strands doesn't hang the page" {
+  set_time_limit(30s)
+  var joint = largest_joint(:parallel)
+  for number in 1..=288 { joint.mark_live(west(number)) }
+  tab = open_with(joint)
+  record(tab, ["0.03"; 12])
+  expect tab.is_visible("12 of 576 splices finished")
+}

@@ -135,7 +135,7 @@ pub fn passes_as_promised(joint: Joint, slot: Slot, reading: Loss) -> Bool {
 
 fn may_improve(joint: Joint, slot: Slot, reserve: Loss) -> Bool {
   splice = joint.splices[slot]
-  (splice.loss else 0) > reserve and not splice.is_kept() and not joint.is_in_service(splice)
+  (splice.loss else 0) > reserve and not splice.is_kept()
 }
 
 // The splice to make again for the sake of this one's route. That's the worst, which may not be the
@@ -182,7 +182,10 @@ pub fn redo_for(joint: Joint, slot: Slot) -> Slot? {
   proof a_threat_has_a_cause(budget)
   prove any other in path_of(joint, slot) { (joint.splices[other].loss else 0) > budget.reserve }
   candidates = path_of(joint, slot).filter(other => may_improve(joint, other, budget.reserve))
-  candidates.max_by(other => joint.splices[other].loss else 0)
+  worst = try candidates.max_by(other => joint.splices[other].loss else 0)
+
+  // A path's joined splices are in service all together, so one search of the route does for all.
+  if joint.is_in_service(joint.splices[worst]) { none } else { worst }
 }
 
 // A splice shows a call for a redo only if it names itself, so two that tie mustn't name each

@@ -25,6 +25,7 @@ pub fn Joint.spares_for(self, end: End) -> List<End> {
   claim cost.steps() <= 5 * @splices.size + 150_000  // Most of that is for sorting 576 spares.
 
   code = (@cables.get(end.cable) else return []).code
+  taken = @spliced_ends()
   var spares = List<End>()
   for number in 1..=code.count {
     invariant every earlier in 1..number {
@@ -36,13 +37,25 @@ pub fn Joint.spares_for(self, end: End) -> List<End> {
       and every spare in spares { spare.number < number }
 
     spare = End { cable: end.cable, number }
-
-    // The search of every splice comes last, or a cable that's all too short would take seconds.
-    if @obstacle(spare) is none and @slot_of(spare) is none { spares.push(spare) }
+    if @obstacle(spare) is none and not taken.has(spare) { spares.push(spare) }
   }
 
   spares.sort_by(spare => code.tube_of(spare.number) != code.tube_of(end.number))
   spares
+}
+
+fn Joint.spliced_ends(self) -> Set<End> {
+  claim every end: End {
+    result.has(end) == any _, splice in @splices { splice.has_end(end) }
+  }
+
+  var ends = Set<End>()
+  for _, splice in @splices {
+    ends.add(splice.left)
+    ends.add(splice.right)
+  }
+
+  ends
 }
 
 // The dark strands that moving this end would mark live. A live strand's light may have come
