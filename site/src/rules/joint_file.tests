@@ -66,3 +66,7 @@ test "a file is refused if a splice's log couldn't have led to it" {
 
   expect flaw_after(from, to) is some(:wrong_history(_))
 }
+
+test "a file is refused if a strand is longer than its log says that it broke" {
+  expect flaw_after(`"broke_at":3`, `"broke_at":300`) == :wrong_history(slot_at(1))
+}
