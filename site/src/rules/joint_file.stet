@@ -13,8 +13,17 @@ pub type Flaw =
   | no_such_strand(End)
   | wrong_history(Slot)
 
+spec fn stays_broken(joint: Joint, splice: Splice) -> Bool {
+  every event in splice.log {
+    if event is :broke(end, length) { joint.length_of(end) <= length }
+  }
+}
+
 pub fn read_joint(text: Str) -> Joint fails Flaw {
   claim if succeeds { fits_its_trays(result) and records_real_strands(result) }
+  claim if succeeds {
+    every _, splice in result.splices { stays_broken(result, splice) }
+  }
 
   joint = json.decode_strict<Joint>(text) catch _ { fail Flaw.damaged }
   if joint.cables.is_empty() or not is_written_in_full(text, joint) { fail Flaw.damaged }
@@ -77,6 +86,8 @@ fn logs_real_strands(joint: Joint, splice: Splice) -> Bool {
 
 // Whether doing all that's logged, to the splice as it was planned, gives this one.
 fn follows_its_log(joint: Joint, splice: Splice) -> Bool {
+  claim if result { stays_broken(joint, splice) }
+
   var replayed = Splice {
     route: splice.route,
     left: planned_end(splice, :left),
