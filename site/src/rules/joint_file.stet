@@ -110,7 +110,8 @@ fn could_happen(joint: Joint, splice: Splice, event: Event) -> Bool {
   match event {
     :fused(_) => joint.wear.has(splice.left) and joint.wear.has(splice.right)
     :corrected(_) | :kept => splice.is_joined()
-    :broke(end, _) => splice.has_end(end) and joint.wear.get(end)?.broke_at is not none
+    :broke(end, length) =>
+      splice.has_end(end) and joint.wear.get(end)?.broke_at is some(latest) and latest <= length
     :moved(move) => move.from == splice.end(move.side)
       and move.to != move.from
       and move.to.cable == move.from.cable
