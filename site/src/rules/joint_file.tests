@@ -1,4 +1,5 @@
 import ./fixtures { east, slot_at, west }
+import ./route { Route }
 
 // A file as the page has always written it. Later versions have to go on reading it.
 const saved: Str = embed "saved_joint.json"
@@ -69,4 +70,15 @@ test "a file is refused if a splice's log couldn't have led to it" {
 
 test "a file is refused if a strand is longer than its log says that it broke" {
   expect flaw_after(`"broke_at":3`, `"broke_at":300`) == :wrong_history(slot_at(1))
+}
+
+test "a route can be added to a file's joint, whatever its routes' ids" {
+  var joint = read_joint(
+    saved.replace(
+      `"routes":[`,
+      `"routes":[[9223372036854775807,{"name":"Last","allowance":0.1,"layout":"series"}],`,
+    )
+  )
+  joint.add_route(Route { name: "Spur", allowance: 0.1, layout: :parallel })
+  expect joint.routes.size == 4
 }
