@@ -2,6 +2,7 @@
 import json
 import ./cable { Cable, End }
 import ./fixtures { cable_of, east, ring, slot_at, trunk, west }
+import ./guide { status_of }
 import ./joint { Joint, Run, Settings }
 import ./joint_file { read_joint }
 import ./route { Decibels, Layout, Route }
@@ -85,6 +86,39 @@ test "after any changes the file opens again, and only marking dark frees a spli
         expect not joint.can_cut(slot)
         expect joint.carries_light(splice.left) and joint.carries_light(splice.right)
       }
+    }
+  }
+}
+
+const saved: Str = embed "saved_joint.json"
+
+// The same file with a third cable and a third route, whose ids nothing else names.
+fn with_unused_rows() -> Text {
+  var joint = read_joint(saved)
+  make(edit joint, :add_cable, "Spur")
+  make(edit joint, :add_route(:series), "Spur")
+  json.encode(joint)
+}
+
+test "a file that opens can be worked on, whichever of its numbers is extreme" {
+  extreme = each(Int.min_value(), -1, 0, 9999, Int.max_value())
+  text = with_unused_rows()
+  digits = ascii_set("0123456789.")
+  for at in 1..text.size {
+    if not digits.has(text[at]) or digits.has(text[at - 1]) { continue }
+    spoiled = "{text[..at]}{extreme}{text[text.bytes.skip(at, digits)..]}"
+    var joint = read_joint(spoiled) catch _ { continue }
+    for change in [
+      Change.add_cable,
+      :add_route(:parallel),
+      :fuse(1, 200),
+      :fuse(2, 200),
+      :snap(2, :left, 0),
+      :move(2, :left),
+      :plan(1, 6, 2, 6),
+    ] {
+      make(edit joint, change, "Added") catch _ { continue }
+      for slot in joint.slots() { expect status_of(joint, slot) returns _ }
     }
   }
 }
