@@ -77,7 +77,10 @@ spec fn keeps_other_splices(earlier: Joint, later: Joint, changed: Slot) -> Bool
 fn unused_id<T>(rows: Map<Int, T>) -> Int {
   claim not rows.has(result)
 
-  (rows.keys().max() else 0) + 1
+  // It doesn't count on from the highest id, since a file may give any.
+  var id = rows.size + 1
+  while rows.has(id) { id += 1 }
+  id
 }
 
 pub fn Joint.colors_of(self, end: End) -> Pair? {
