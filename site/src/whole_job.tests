@@ -133,3 +133,16 @@ test "an example that's been worked on isn't closed without asking" {
   tab.click("Close it")
   expect tab.texts(css("h1")) == ["New joint"] and tab.is_disabled("Undo")
 }
+
+test "saving a joint that an earlier version left with a lost strand warns that it won't open" {
+  tab = open_tab("/")
+  record(tab, ["0.02"])
+  kept = tab.stored(:unsent, "job") else panic("a reading is saved")
+  tab.store(
+    :unsent,
+    "job",
+    kept.replace(`"from":{"cable":1,"number":7}`, `"from":{"cable":1,"number":49}`),
+  )
+  choose(tab, "Save to a file")
+  expect tab.has_text(css("body"), "won't open again") and tab.downloads().size == 1
+}
