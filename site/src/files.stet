@@ -40,6 +40,9 @@ pub action open_file(file: File) {
 }
 
 pub fn download_joint() {
+  // The file opens again, or the page says why it won't.
+  claim read_joint returned _ or (read_joint failed _ and toasts.show called)
+
   Files.download(File([json.encode(job.joint)], "{words.title(job.joint)}.json"))
 }
 
