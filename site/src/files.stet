@@ -32,7 +32,7 @@ pub action open_file(file: File) {
 
   text = (await Files.read_text(file)) else ""
   joint = read_joint(text) catch flaw {
-    toasts.show(words.flaw(flaw), kind: :error)
+    toasts.show(words.unopened(flaw), kind: :error)
     return
   }
 
@@ -43,7 +43,12 @@ pub fn download_joint() {
   // The file opens again, or the page says why it won't.
   claim read_joint returned _ or (read_joint failed _ and toasts.show called)
 
-  Files.download(File([json.encode(job.joint)], "{words.title(job.joint)}.json"))
+  text = json.encode(job.joint)
+  Files.download(File([text], "{words.title(job.joint)}.json"))
+  _ = read_joint(text) catch flaw {
+    warning = "That file won't open again, since {words.flaw(flaw)}. Print the diagram before you close this joint."
+    toasts.show(warning, kind: :error, duration: 0s)
+  }
 }
 
 const headings: List<Text> = [

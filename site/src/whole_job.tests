@@ -58,6 +58,7 @@ test "a saved file opens on another device" {
   tab = open_tab("/")
   record(tab, ["0.02", "0.4"])
   choose(tab, "Save to a file")
+  expect not tab.has_text(css("body"), "won't open again")
   other = open_tab("/", browser: "phone")
   open_file(other, tab.downloads()[0].body)
   expect in_hand(other) == "Tray 1, slot 6: Redo" and other.count(css(".example")) == 0

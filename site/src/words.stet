@@ -82,16 +82,19 @@ pub fn refusal(joint: Joint, reason: Refusal) -> Text {
 }
 
 pub fn flaw(found: Flaw) -> Text {
-  reason: Text = match found {
-    :damaged => return "That file isn't a saved joint, or it's been damaged."
+  match found {
+    :damaged => "it's been damaged"
     :unnamed => "a cable or a route has no name"
     :same_name(name) => "the name {name} is used twice"
     :past_its_tray(slot) => "{place(slot)} is past the end of its tray"
     :no_such_strand(end) => "it records a cut of a strand #{end.number} that isn't there"
     :wrong_history(slot) => "the history of {place(slot)} doesn't fit its strands or its reading"
   }
+}
 
-  "That file wasn't opened, since {reason}."
+pub fn unopened(found: Flaw) -> Text {
+  if found == :damaged { return "That file isn't a saved joint, or it's been damaged." }
+  "That file wasn't opened, since {flaw(found)}."
 }
 
 pub table tone(status: Status) -> Literal {
