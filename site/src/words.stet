@@ -93,7 +93,10 @@ pub fn flaw(found: Flaw) -> Text {
 }
 
 pub fn unopened(found: Flaw) -> Text {
-  if found == :damaged { return "That file isn't a saved joint, or it's been damaged." }
+  if found == :damaged {
+    return "That file isn't a saved joint, or it's been damaged."
+  }
+
   "That file wasn't opened, since {flaw(found)}."
 }
 

@@ -48,10 +48,14 @@ pub type Joint {
       and @routes.has(splice.route)
   }
   claim every end in @live_ends { has_strand(@cables, end) }
-  // These cover every change, including one that's added later.
+  // These cover every method, including one that's added later. They don't cover a plain function
+  // that edits a joint's fields, so write each change as a method.
   claim every method except [mark_dark] { keeps_live_strands(old self, self) }
   claim every method except [mark_dark] { keeps_in_service(old self, self) }
-  claim every method { keeps_the_logs(old self, self) }
+  claim every method {
+    keeps_the_logs(old self, self) and logs_each_change(old self, self)
+  }
+  claim every method except [fuse, snap] { keeps_worn_strands(old self, self) }
   claim every method {
     if fits_its_trays(old self) { fits_its_trays(self) }
   }

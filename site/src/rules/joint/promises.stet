@@ -34,6 +34,23 @@ spec fn keeps_the_logs(earlier: Joint, later: Joint) -> Bool {
   }
 }
 
+// Once a splice has a log, nothing about it changes unless the log grows.
+spec fn logs_each_change(earlier: Joint, later: Joint) -> Bool {
+  every slot, was in earlier.splices {
+    was.log.is_empty()
+      or (later.splices.get(slot) is some(now) and (now == was or now.log.size > was.log.size))
+  }
+}
+
+// A strand that's been cut or has broken keeps that record, and its colors, while its cable stays.
+spec fn keeps_worn_strands(earlier: Joint, later: Joint) -> Bool {
+  every end, _ in earlier.wear {
+    if has_strand(earlier.cables, end) and later.cables.has(end.cable) {
+      is_left_alone(earlier, later, end)
+    }
+  }
+}
+
 // A splice counts as kept only until its next try, correction, break or move.
 spec fn overrules_no_redo(earlier: Joint, later: Joint) -> Bool {
   every slot, now in later.splices {
