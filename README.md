@@ -24,33 +24,38 @@ The page opens on an example. Record 0.03 dB, and then 0.3 dB three times, to se
 - **When is it threatened?** When the measured losses, plus a reserve for each splice that's still to make, are over it. The reserve is the usual loss (0.05 dB), or an equal share of the allowance if that's less.
 - **When is a strand too short?** When one more try (4 cm) would leave less than the least length (60 cm). These figures and the usual loss are guesses, which **Joint settings** changes.
 - **May anything but marking a strand dark take a splice out of service?** Here no edit may. Making a series parallel, or removing the splice that has its only live strand, is refused if it would. Moving a series off a live strand marks the strands of its joined splices live, since the light may have come through them. If it didn't, mark them dark, or that route gets no redo.
-- **Are the presets right?** The four color standards were written from memory, and past the twelfth color they all repeat with a ring. Check them against the cable's data sheet. Any order can be dragged in.
+- **May an unmade splice on a lit series be cut?** Here it may, unless one of its own strands is marked, since an open ring carries no customers and could otherwise never be closed. But light from the ring's other splices may be in its strands, and the page doesn't warn of that. Once it's joined it's in service, so even a bad reading gets no redo, and the guide moves on. Only the last screen, the diagram and the route's total say that it's over. The page could ask for a test for light first, and allow a redo of the splice that closes a ring.
+- **Should a move's record keep its colors?** It keeps the strands' numbers. If a strand was given up uncut and isn't marked live, correcting its cable's color order changes the colors that the diagram gives for it. Refusing that would leave the wrong order in for good.
+- **What should become of a saved joint that can't be read?** The page says so and shows the example. The first press that saves anything ends that notice, and moves the unread text to the storage key `job.unread`, which the page has no way to download.
+- **Are the presets right?** The four color standards were written from memory, and past the twelfth color they all repeat with a ring. Check them against the cable's data sheet. Any other order can be dragged in, but the ringed colors are offered only for an order of more than twelve.
 
 ## The rules, and what's proved
 
-The claims are in site/src/rules, apart from those about asking first, which are in app.stet and job.stet and rest on Stet's experimental model of a page. They cover calls that return, and the page knows that a strand is live only once it's been marked. A splice is *in service* if it's joined, and one of its strands, or any strand in series with it, is live.
+The claims are in site/src/rules, apart from those about asking first and saving, which are in app.stet, job.stet and files.stet and rest on Stet's experimental model of a page. They cover calls that return. *Every change* below means every method of `Joint`, which is how the page changes one. A plain function in that module, or a handler that swapped in another joint, wouldn't be held to those claims. The page knows that a strand is live only once it's been marked. A splice is *in service* if it's joined, and one of its strands, or any strand in series with it, is live.
 
 - **No strand end belongs to more than one splice.** That's proved of every change to a joint, and checked whenever a saved one is read.
 - **A live strand is never offered for cutting.** It's proved that a try is accepted exactly when both strands are dark and long enough and the splice isn't in service, and that no other splice is one to make or to redo.
-- **What's live stays protected.** It's proved of every change but marking a strand dark, including any that's added later, that the live marks stay, that a splice in service stays in service between the same strands, and that none of those strands is cut or changes its colors. It's also proved that no screen marks a strand dark without a yes. Undo, Restore and opening another joint replace the whole joint, so these proofs stop there, and that they ask first is only tested.
+- **What's live stays protected.** It's proved of every change but marking a strand dark, including any that's added later, that the live marks stay, that a splice in service stays in service between the same strands, and that none of those strands is cut or changes its colors. It's also proved that no screen marks a strand dark without a yes. Undo, Restore and opening another joint replace the whole joint, so these proofs stop there, and that they ask first is only tested. The list behind the diagram's live strands is proved to be exactly those that are marked or in service.
 - **A live strand is never a spare.** It's proved that the spares are exactly the same cable's strands that are dark, in no splice and long enough, and that a move takes only such a strand. A run is proved to plan just the splices that were asked for, on such strands and in free slots, or else nothing. A single valid splice is proved to be refused only if the trays are full, but accepting a whole valid run is only tested.
 - **Numbers and color pairs convert back and forth exactly.** It's proved that strands are counted and listed tube by tube, that each number in a cable has a pair, and that either comes back as itself, even by way of a cable with other tubes.
 - **A threat gets a redo.** It's proved that the losses and the reserve add up as the open questions above say, and that the figure in "Up to 0.15 dB passes" is exactly the highest try that leaves the route unthreatened. It's proved that a redo is called only on a threatened route, for its worst splice that's over the reserve and neither kept nor in service, and that one is always called if there's such a splice. Only **Keep it anyway** makes a splice kept.
 - **The guide leads through all the work.** It's proved when a splice has each status, including that it has "No spare left" exactly when it has to be made or redone and no choice of spares allows that. It's proved that the guide moves on to a redo first, and otherwise to the next splice in tray order that can be made, and that it ends exactly when there's neither. A route that's then over its allowance has a splice that's kept or in service. Staying on a splice that you've chosen is only tested.
-- **A short strand is moved, and the move is recorded.** It's proved that a try takes the set length off its own two ends alone, and leaves at least the least length. A move to a spare is proved to be accepted exactly when the strand is live or too short and its splice isn't in service, to log both strands and the reason, to keep the other end, and to leave the splice unjoined. It's proved that no change alters or loses what's been logged, and that a splice that's begun can't be removed. That a strand starts with its cable's slack, and that a valid break is accepted, are only tested.
-- **A file is trusted no more than the forms.** That's checked each time one is opened. It's proved that a file that passes has every slot within its tray and records only strands that exist, and that every change keeps both true. It's only tested that a file is refused for a misspelled, missing or repeated key, a blank or shared name, or a log that couldn't have led to its splice, and that what the page saves opens again. The browser's own copy, which only the page writes, doesn't get these checks, since failing one would cost you the joint in hand.
+- **A short strand is moved, and the move is recorded.** It's proved that a try takes the set length off its own two ends alone, and leaves at least the least length. A move to a spare is proved to be accepted exactly when the strand is live or too short and its splice isn't in service, to log both strands and the reason, to keep the other end, and to leave the splice unjoined. It's proved that no change alters or loses what's been logged, that a splice with a log changes only as its log grows, and that one that's begun can't be removed. It's proved that no change but a try or a break alters the cuts or the colors of a strand that's been cut. That a strand starts with its cable's slack, and that a valid break is accepted, are only tested.
+- **A file is trusted no more than the forms.** That's checked each time one is opened. It's proved that a file that passes has every slot within its tray and records only strands that exist, and that every change keeps both true. It's also proved to have no strand that's longer than a logged break left it. It's only tested that a file is refused for a misspelled, missing or repeated key, a blank or shared name, or a log that couldn't have led to its splice, and that what the page saves opens again. The browser's own copy, which only the page writes, doesn't get these checks, since failing one would cost you the joint in hand. So it's proved that saving to a file makes them, and shows a notice if one fails.
+- **A tab doesn't save over work that it hasn't shown.** The compiler checks that the joint is saved in just one function, and that questions are asked in just one. It's only tested that those refuse a change, or a yes, if another tab has changed the joint meanwhile.
 
-All that the page shows is only tested, including the diagram's record of moves and the counts on the last screen. So are the forms, accepting a valid edit of a cable or the settings, Undo, two tabs at once and the largest joint, of 576 splices. Opening offline and the printed layout were tried by hand in Chromium. It hasn't been tried on a real phone, or at a real joint.
+It's proved that the work of finding a splice's status grows no faster than the number of splices. All that the page shows is only tested, including the diagram's record of moves and the counts on the last screen. So are the forms, accepting a valid edit of a cable or the settings, Undo, two tabs at once and the largest joint, of 576 splices. It's tested that each tray is printed whole, but not how trays fall across sheets. That and opening offline were tried by hand in Chromium. It hasn't been tried on a real phone, or at a real joint.
 
 ## Other things that you'd notice
 
 - Any strand can be marked live at any time, even one that the plan says to cut. Marking it dark asks first, and so does an Undo that would, or that would take a splice out of service.
 - **Keep it anyway** overrules a call for a redo. A splice that goes live before its redo is left alone too. The diagram marks either if its route is over.
 - A splice can't be removed once it's begun, and a strand that's been cut has to keep its colors. A cable can't lose a strand that a splice's history names.
-- A splice that has no spare left is passed over, and reported at the end.
+- An unmade splice that has no spare left is passed over, and reported at the end. One that needs a redo and has none comes back until you keep it.
 - A cable has up to 24 tubes of up to 24 strands. No color may come twice in an order, so cables that are counted from a marker tube don't fit.
 - A loss is from 0 to 99 dB, with up to three decimals. Average an OTDR's two directions before you type it.
 - The browser keeps one joint, and saves every change. The menu saves it to a file or opens another. Undo goes back 100 changes, until the page is reloaded, another joint is opened or another tab saves.
+- If another tab has changed the joint without this one hearing, or while a question was open, the page shows the newer joint and asks you to try again. A form that's left open still saves what's in its fields, over another tab's edit of the same cable, route or settings.
 
 ## The code
 
