@@ -41,10 +41,10 @@ The claims are in site/src/rules, apart from those about asking first and saving
 - **A threat gets a redo.** It's proved that the losses and the reserve add up as the open questions above say, and that the figure in "Up to 0.15 dB passes" is exactly the highest try that leaves the route unthreatened. It's proved that a redo is called only on a threatened route, for its worst splice that's over the reserve and neither kept nor in service, and that one is always called if there's such a splice. Only **Keep it anyway** makes a splice kept.
 - **The guide leads through all the work.** It's proved when a splice has each status, including that it has "No spare left" exactly when it has to be made or redone and no choice of spares allows that. It's proved that the guide moves on to a redo first, and otherwise to the next splice in tray order that can be made, and that it ends exactly when there's neither. A route that's then over its allowance has a splice that's kept or in service. Staying on a splice that you've chosen is only tested.
 - **A short strand is moved, and the move is recorded.** It's proved that a try takes the set length off its own two ends alone, and leaves at least the least length. A move to a spare is proved to be accepted exactly when the strand is live or too short and its splice isn't in service, to log both strands and the reason, to keep the other end, and to leave the splice unjoined. It's proved that no change alters or loses what's been logged, that a splice with a log changes only as its log grows, and that one that's begun can't be removed. It's proved that no change but a try or a break alters the cuts or the colors of a strand that's been cut. That a strand starts with its cable's slack, and that a valid break is accepted, are only tested.
-- **A file is trusted no more than the forms.** That's checked each time one is opened. It's proved that a file that passes has every slot within its tray and records only strands that exist, and that every change keeps both true. It's also proved to have no strand that's longer than a logged break left it. It's only tested that a file is refused for a misspelled, missing or repeated key, a blank or shared name, or a log that couldn't have led to its splice, and that what the page saves opens again. The browser's own copy, which only the page writes, doesn't get these checks, since failing one would cost you the joint in hand. So it's proved that saving to a file makes them, and shows a notice if one fails.
+- **A file is trusted no more than the forms.** That's checked each time one is opened. It's proved that a file that passes has every slot within its tray and records only strands that exist, and that every change keeps both true. It's also proved to have no strand that's longer than a logged break left it. It's only tested that a file is refused for a misspelled, missing or repeated key, a blank or shared name, or a log that couldn't have led to its splice, and that what the page saves opens again. The browser's own copy, which only the page writes, doesn't get these checks, since failing one would cost you the joint in hand. So saving to a file runs them, and it's proved that a notice is shown if one fails.
 - **A tab doesn't save over work that it hasn't shown.** The compiler checks that the joint is saved in just one function, and that questions are asked in just one. It's only tested that those refuse a change, or a yes, if another tab has changed the joint meanwhile.
 
-It's proved that the work of finding a splice's status grows no faster than the number of splices. All that the page shows is only tested, including the diagram's record of moves and the counts on the last screen. So are the forms, accepting a valid edit of a cable or the settings, Undo, two tabs at once and the largest joint, of 576 splices. It's tested that each tray is printed whole, but not how trays fall across sheets. That and opening offline were tried by hand in Chromium. It hasn't been tried on a real phone, or at a real joint.
+All that the page shows is only tested, including the diagram's record of moves and the counts on the last screen. So are the forms, accepting a valid edit of a cable or the settings, Undo, two tabs at once and the largest joint, of 576 splices. It's tested that each tray is printed whole, but not how trays fall across sheets. That and opening offline were tried by hand in Chromium. It hasn't been tried on a real phone, or at a real joint.
 
 ## Other things that you'd notice
 

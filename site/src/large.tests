@@ -2,6 +2,7 @@ import json
 import test_tabs { BrowserTab, css, open_tab }
 import ./rules/cable { Cable }
 import ./rules/fixtures { cable_of, east, west }
+import ./rules/guide { next_slot, status_of }
 import ./rules/joint { Joint, Run, Settings }
 import ./rules/joint_file { read_joint }
 import ./rules/route { Layout, Route }
@@ -70,4 +71,28 @@ test "a plan that's half on live strands doesn't hang the page" {
   tab = open_with(joint)
   record(tab, ["0.03"; 12])
   expect tab.is_visible("12 of 576 splices finished")
+}
+
+type Trouble = bad_readings | lit_at_the_end | half_live | half_broken
+
+// The page finds them all at each change. This stands for twenty changes, and runs out of time if
+// a status searches the joint once for each splice.
+test "the largest joint's statuses are quick to find, whatever has gone wrong" {
+  set_time_limit(30s)
+  var joint = largest_joint(each(Layout.parallel, Layout.series))
+  trouble = each(Trouble.all)
+  slots = joint.slots()
+  for at, slot in slots {
+    match trouble {
+      :bad_readings | :lit_at_the_end => joint.fuse(slot, 31)
+      :half_live => if at % 2 == 0 { joint.mark_live(west(at + 1)) }
+      :half_broken => if at % 2 == 0 { joint.snap(slot, :right, 10) }
+    }
+  }
+
+  if trouble == :lit_at_the_end { joint.mark_live(east(576)) }
+  for start in slots[..20] {
+    is_all_done = slots.count(slot => status_of(joint, slot).is_finished) == 576
+    expect (next_slot(joint, start) is none) == is_all_done
+  }
 }

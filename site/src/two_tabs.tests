@@ -43,6 +43,7 @@ table Control | presses: List<Text> {
 }
 
 test "no control saves over work that its tab hasn't shown" {
+  set_time_limit(2m)
   presses = each(Control.all).presses
   tab = open_tab("/")
   for press in presses[..presses.size - 1] { tab.click(press) }

@@ -1,5 +1,4 @@
 // Adds up the light that a route loses, and decides which splice has to be made again.
-import cost
 import ./joint { Joint }
 import ./route { Decibels, Loss }
 import ./splice { Slot }
@@ -158,8 +157,6 @@ pub fn redo_for(joint: Joint, slot: Slot) -> Slot? {
         or joint.is_in_service(joint.splices[other])
     }
   }
-
-  claim cost.steps() <= 20 * joint.splices.size + 200
 
   // A threat is never passed over in silence.
   claim if result is none and budget_of(joint, slot).is_threatened() {

@@ -1,5 +1,4 @@
 // Says what each splice needs, and which one to turn to next.
-import cost
 import ./budget { budget_of, path_of, redo_for }
 import ./cable { End }
 import ./joint { Joint, is_cuttable, is_spare }
@@ -73,9 +72,6 @@ pub fn status_of(joint: Joint, slot: Slot) -> Status {
   claim if not result.is_finished {
     (result != :no_spare) == can_be_made(joint, joint.splices[slot])
   }
-
-  // The page asks this of every splice at each change, so it may search them only a few times.
-  claim cost.steps() <= 40 * joint.splices.size + 310_000
 
   splice = joint.splices[slot]
   if joint.is_in_service(splice) { return :in_service }

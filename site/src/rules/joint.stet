@@ -1,6 +1,5 @@
 // A joint, with all that's been planned and done in it. Other modules can read one, but can change
 // it only through the functions in this module's parts, which all have to keep its claims.
-import cost
 import json { Json }
 import ./cable { Cable, Centimeters, End }
 import ./color { Color }

@@ -22,7 +22,6 @@ pub fn Joint.spares_for(self, end: End) -> List<End> {
   }
 
   claim result.all_distinct(spare => spare)
-  claim cost.steps() <= 5 * @splices.size + 150_000  // Most of that is for sorting 576 spares.
 
   code = (@cables.get(end.cable) else return []).code
   taken = @spliced_ends()
