@@ -158,7 +158,7 @@ pub fn redo_for(joint: Joint, slot: Slot) -> Slot? {
     }
   }
 
-  // A threat is never passed over in silence.
+  // A threat is passed over only if a splice of its route is kept or in service.
   claim if result is none and budget_of(joint, slot).is_threatened() {
     any other in path_of(joint, slot) {
       joint.splices[other].is_kept() or joint.is_in_service(joint.splices[other])
