@@ -18,16 +18,17 @@ The page opens on an example. Record 0.03 dB, and then 0.3 dB three times, to se
 
 **Find** turns a number into each cable's colors, or the colors in your hand into a number.
 
-## Open questions about the brief
+**Check the presets against the cable's data sheet.** The four color standards were written from memory, and past the twelfth color they all repeat with a ring. Any other order can be dragged in.
 
-- **What does an allowance cover?** Here it's what a route may lose in this joint alone. Parallel strands each have all of it. On a route that's marked *in series*, the same light crosses every splice, so their losses add up.
-- **When is it threatened?** When the measured losses, plus a reserve for each splice that's still to make, are over it. The reserve is the usual loss (0.05 dB), or an equal share of the allowance if that's less.
-- **When is a strand too short?** When one more try (4 cm) would leave less than the least length (60 cm). These figures and the usual loss are guesses, which **Joint settings** changes.
-- **May anything but marking a strand dark take a splice out of service?** Here no edit may. Making a series parallel, or removing the splice that has its only live strand, is refused if it would. Moving a series off a live strand marks the strands of its joined splices live, since the light may have come through them. If it didn't, mark them dark, or that route gets no redo.
-- **May an unmade splice on a lit series be cut?** Here it may, unless one of its own strands is marked, since an open ring carries no customers and could otherwise never be closed. But light from the ring's other splices may be in its strands, and the page doesn't warn of that. Once it's joined it's in service, so even a bad reading gets no redo, and the guide moves on. Only the last screen, the diagram and the route's total say that it's over. The page could ask for a test for light first, and allow a redo of the splice that closes a ring.
-- **Should a move's record keep its colors?** It keeps the strands' numbers. If a strand was given up uncut and isn't marked live, correcting its cable's color order changes the colors that the diagram gives for it. Refusing that would leave the wrong order in for good.
-- **What should become of a saved joint that can't be read?** The page says so and shows the example. The first press that saves anything ends that notice, and moves the unread text to the storage key `job.unread`, which the page has no way to download.
-- **Are the presets right?** The four color standards were written from memory, and past the twelfth color they all repeat with a ring. Check them against the cable's data sheet. Any other order can be dragged in, but the ringed colors are offered only for an order of more than twelve.
+## How it decides
+
+- **An allowance covers this joint alone.** Parallel strands each have all of it. On a route that's marked *in series*, the same light crosses every splice, so their losses add up.
+- **A route is threatened** when the measured losses, plus a reserve for each splice that's still to make, are over its allowance. The reserve is the usual loss (0.05 dB), or an equal share of the allowance if that's less.
+- **A strand is too short** when one more try (4 cm) would leave less than the least length (60 cm). **Joint settings** changes these figures and the usual loss.
+- **An edit that would end service is refused.** That's making a series parallel, or removing the splice that has its only live strand, if a splice would then be out of service.
+- **Moving a series off a live strand marks its joined splices' strands live,** since the light may have come through them. Those splices get no redo. If it didn't come through them, mark them dark.
+- **A move's record follows a corrected color order.** It keeps the strands' numbers, so if a strand was given up uncut and isn't marked live, the diagram gives it the corrected colors.
+- **The browser's own copy skips the checks that a file gets,** since failing one would cost you the joint in hand.
 
 ## The rules, and what's proved
 
@@ -38,10 +39,10 @@ The claims are in site/src/rules, apart from those about asking first and saving
 - **What's live stays protected.** It's proved of every change but marking a strand dark, including any that's added later, that the live marks stay, that a splice in service stays in service between the same strands, and that none of those strands is cut or changes its colors. It's also proved that no screen marks a strand dark without a yes. Undo, Restore and opening another joint replace the whole joint, so these proofs stop there, and that they ask first is only tested. The list behind the diagram's live strands is proved to be exactly those that are marked or in service.
 - **A live strand is never a spare.** It's proved that the spares are exactly the same cable's strands that are dark, in no splice and long enough, and that a move takes only such a strand. A run is proved to plan just the splices that were asked for, on such strands and in free slots, or else nothing. A single valid splice is proved to be refused only if the trays are full, but accepting a whole valid run is only tested.
 - **Numbers and color pairs convert back and forth exactly.** It's proved that strands are counted and listed tube by tube, that each number in a cable has a pair, and that either comes back as itself, even by way of a cable with other tubes.
-- **A threat gets a redo.** It's proved that the losses and the reserve add up as the open questions above say, and that the figure in "Up to 0.15 dB passes" is exactly the highest try that leaves the route unthreatened. It's proved that a redo is called only on a threatened route, for its worst splice that's over the reserve and neither kept nor in service, and that one is always called if there's such a splice. Only **Keep it anyway** makes a splice kept.
+- **A threat gets a redo.** It's proved that the losses and the reserve add up as said above, and that the figure in "Up to 0.15 dB passes" is exactly the highest try that leaves the route unthreatened. It's proved that a redo is called only on a threatened route, for its worst splice that's over the reserve and neither kept nor in service, and that one is always called if there's such a splice. Only **Keep it anyway** makes a splice kept.
 - **The guide leads through all the work.** It's proved when a splice has each status, including that it has "No spare left" exactly when it has to be made or redone and no choice of spares allows that. It's proved that the guide moves on to a redo first, and otherwise to the next splice in tray order that can be made, and that it ends exactly when there's neither. A route that's then over its allowance has a splice that's kept or in service. Staying on a splice that you've chosen is only tested.
 - **A short strand is moved, and the move is recorded.** It's proved that a try takes the set length off its own two ends alone, and leaves at least the least length. A move to a spare is proved to be accepted exactly when the strand is live or too short and its splice isn't in service, to log both strands and the reason, to keep the other end, and to leave the splice unjoined. It's proved that no change alters or loses what's been logged, that a splice with a log changes only as its log grows, and that one that's begun can't be removed. It's proved that no change but a try or a break alters the cuts or the colors of a strand that's been cut. That a strand starts with its cable's slack, and that a valid break is accepted, are only tested.
-- **A file is trusted no more than the forms.** That's checked each time one is opened. It's proved that a file that passes has every slot within its tray and records only strands that exist, and that every change keeps both true. It's also proved to have no strand that's longer than a logged break left it. It's only tested that a file is refused for a misspelled, missing or repeated key, a blank or shared name, or a log that couldn't have led to its splice, and that what the page saves opens again. The browser's own copy, which only the page writes, doesn't get these checks, since failing one would cost you the joint in hand. So saving to a file runs them, and it's proved that a notice is shown if one fails.
+- **A file is trusted no more than the forms.** That's checked each time one is opened. It's proved that a file that passes has every slot within its tray and records only strands that exist, and that every change keeps both true. It's also proved to have no strand that's longer than a logged break left it. It's only tested that a file is refused for a misspelled, missing or repeated key, a blank or shared name, or a log that couldn't have led to its splice, and that what the page saves opens again. The browser's own copy doesn't get these checks, so saving to a file runs them, and it's proved that a notice is shown if one fails.
 - **A tab doesn't save over work that it hasn't shown.** The compiler checks that the joint is saved in just one function, and that questions are asked in just one. It's only tested that those refuse a change, or a yes, if another tab has changed the joint meanwhile.
 
 All that the page shows is only tested, including the diagram's record of moves and the counts on the last screen. So are the forms, accepting a valid edit of a cable or the settings, Undo, two tabs at once and the largest joint, of 576 splices. It's tested that each tray is printed whole, but not how trays fall across sheets. That and opening offline were tried by hand in Chromium. It hasn't been tried on a real phone, or at a real joint.
