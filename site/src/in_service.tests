@@ -1,15 +1,8 @@
 // The ways in which the page could come to offer a cut of a splice that's in service.
 import test_tabs { BrowserTab, css, open_tab }
-import ./steps { in_hand, record }
+import ./steps { in_hand, mark_live, record }
 
 with test_tabs
-
-fn mark_live(tab: BrowserTab, cable: Str, numbers: Str) {
-  tab.click("Cables")
-  tab.type("Strand numbers in {cable}", numbers)
-  tab.click("Mark live in {cable}")
-  tab.click("Splice")
-}
 
 fn lay_ring(tab: BrowserTab, layout: Str) {
   tab.click("Plan")

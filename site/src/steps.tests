@@ -22,3 +22,10 @@ pub fn report_break(tab: BrowserTab, strand: Str, length: Int) {
 pub fn fill(tab: BrowserTab, fields: [(Str, Str)]) {
   for (label, text) in fields { tab.type(label, text) }
 }
+
+pub fn mark_live(tab: BrowserTab, cable: Str, numbers: Str) {
+  tab.click("Cables")
+  tab.type("Strand numbers in {cable}", numbers)
+  tab.click("Mark live in {cable}")
+  tab.click("Splice")
+}
