@@ -1,6 +1,6 @@
 // A ring that has a live strand may have light in any of the others.
 import test_tabs { BrowserTab, css, open_tab }
-import ./steps { in_hand, mark_live, record }
+import ./steps { in_hand, mark_live, record, report_break }
 
 with test_tabs
 
@@ -40,4 +40,52 @@ test "each try on a lit ring waits for a test for light, and a bad one gets a re
   tab.click("Slot 2: In service")
   expect tab.is_visible("0.07 of 0.20 dB used by 2 splices in series")
   expect tab.texts(css(".length")) == ["112 cm left", "88 cm left"]
+}
+
+type Meanwhile =
+  | reload
+  | bad_try
+  | undone_try
+  | snap
+  | mark_elsewhere
+  | undone_mark
+  | undo_and_restore
+  | other_tab
+  | other_tab_undoes
+  | same_joint_opened
+
+fn let_happen(tab: BrowserTab, meanwhile: Meanwhile) {
+  match meanwhile {
+    :reload => tab.reload()
+    :bad_try => record(tab, ["0.9"])
+    :undone_try => {
+      record(tab, ["0.9"])
+      tab.click("Undo")
+    }
+    :snap => report_break(tab, "Ngata spur #2", 100)
+    :mark_elsewhere => mark_live(tab, "Njoro trunk", "40")
+    :undone_mark => {
+      mark_live(tab, "Njoro trunk", "40")
+      for press in ["Undo", "Yes, mark dark"] { tab.click(press) }
+    }
+    :undo_and_restore => for press in ["Undo", "Yes, mark dark", "Restore"] { tab.click(press) }
+    :other_tab => mark_live(open_tab("/"), "Njoro trunk", "40")
+    :other_tab_undoes => let_happen(open_tab("/"), :undone_mark)
+    :same_joint_opened => {
+      for press in ["Menu", "Save to a file", "Menu", "Open a file"] { tab.click(press) }
+      tab.add_file("joint.json", "application/json", tab.downloads()[0].body)
+      tab.drop_files(css(".drop-zone"), ["joint.json"])
+      for press in ["Close it", "Tray 2 1/6"] { tab.click(press) }
+    }
+  }
+}
+
+test "whatever happens after an answer, a lit ring isn't offered for cutting without a fresh one" {
+  set_time_limit(2m)
+  tab = open_lit_ring()
+  expect not offers_a_cut(tab)
+  tab.click("Both are dark")
+  expect offers_a_cut(tab)
+  let_happen(tab, each(Meanwhile.all))
+  expect tab.is_visible("Tray 2, slot 2") and asks_for_a_test(tab)
 }

@@ -132,6 +132,18 @@ pub fn passes_as_promised(joint: Joint, slot: Slot, reading: Loss) -> Bool {
   budget_of(tried, slot).is_threatened() == (reading > highest_passing(joint, slot))
 }
 
+// The guide never moves on from a try that's over its share and threatens its route, lit or dark.
+// This too is here for its claim.
+pub fn calls_back_a_bad_try(joint: Joint, slot: Slot, reading: Loss) -> Bool {
+  require joint.splices.has(slot)
+  claim result
+
+  var tried = copy joint
+  tried.fuse(slot, reading) catch _ { return true }
+  budget = budget_of(tried, slot)
+  not budget.is_threatened() or reading <= budget.reserve or redo_for(tried, slot) is not none
+}
+
 fn may_improve(joint: Joint, slot: Slot, reserve: Loss) -> Bool {
   splice = joint.splices[slot]
   (splice.loss else 0) > reserve and not splice.is_kept()
