@@ -24,6 +24,11 @@ claim before Joint.mark_dark(_, end) {
   any job.confirm_dark(ends) returned is_sure { is_sure and ends.has(end) }
 }
 
+// A try counts as tested for light only if the answer for its own splice still stands.
+claim before Joint.fuse(_, slot, _, is_tested) {
+  if is_tested { last job.is_tested(slot) returned true }
+}
+
 // Another joint never takes this one's place without the check for work that would be lost.
 claim before job.open(_, _) { files.confirm_close returned true }
 

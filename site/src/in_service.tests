@@ -22,6 +22,7 @@ fn open_half_ring() -> BrowserTab {
 test "a ring can't be made parallel while that would take a splice out of service" {
   tab = open_half_ring()
   mark_live(tab, "Nakuru feeder", "17")
+  tab.click("Both are dark")
   record(tab, ["0.9"])
   lay_ring(tab, "parallel")
   expect tab.texts(css(".problem")) == [
@@ -54,6 +55,7 @@ test "Undo asks before it takes a splice out of service, by its reading or by it
   mark_live(tab, "Nakuru feeder", "17")
   if is_route_last { lay_ring(tab, "parallel") }
   tab.click("Splice")
+  if not is_route_last { tab.click("Both are dark") }
   record(tab, ["0.9"])
   if is_route_last { lay_ring(tab, "series") }
   tab.click("Splice")

@@ -33,13 +33,16 @@ const changed_elsewhere =
 var history = undo.History<Version>.new(max_steps: 100)
 var last_summary = ""
 
+// The splice whose strands have just been found dark. It isn't saved, and any change forgets it.
+var tested: Slot? = none
+
 // A reading can't be taken again once the joint is closed, so it's kept in the area that outlasts a
 // flat battery.
 live store = storage.slot(
   "job",
   Job { joint: example_joint(), is_example: true },
   area: :unsent,
-  on.outside_change: @history.clear(),
+  on.outside_change: take_up_outside_change(),
 )
 
 pub live joint = @store.value.joint
@@ -49,6 +52,11 @@ pub live is_example = @store.value.is_example
 pub live is_unreadable = @store.is_unreadable
 pub live can_undo = @history.can_undo()
 pub live can_redo = @history.can_redo()
+
+fn take_up_outside_change() {
+  @history.clear()
+  @tested = none
+}
 
 fn Job.current(self) -> Slot? {
   if @is_held and @joint.splices.has(@place) { @place } else { next_slot(@joint, @place) }
@@ -64,11 +72,17 @@ task catch_up_on_waking {
   }
 }
 
-// Saves the job, or returns why not. If this tab has missed a save, it takes that up instead.
-fn write(take job: Job) -> Text? {
+// Takes up any save that this tab has missed, and returns whether there was one.
+fn catch_up() -> Bool {
   shown = @store.value
   @store.read_again()
-  if @store.value != shown { return changed_elsewhere }
+  @store.value != shown
+}
+
+// Saves the job, or returns why not. If this tab has missed a save, it takes that up instead.
+fn write(take job: Job) -> Text? {
+  if catch_up() { return changed_elsewhere }
+  if job.joint != @joint { @tested = none }
   @store.set(job)
   none
 }
@@ -110,6 +124,19 @@ pub fn work_on(slot: Slot, summary: Str, work: fn(edit Joint) fails Refusal) {
 pub fn open(take joint: Joint, is_example: Bool = false) {
   warn(save("Opened {words.title(joint)}", Job { joint, is_example }))
   @history.clear()
+  @tested = none
+}
+
+pub fn report_dark(slot: Slot) {
+  if catch_up() { return warn(changed_elsewhere) }
+  @tested = slot
+}
+
+pub fn is_tested(slot: Slot) -> Bool { @tested == slot }
+
+// The live strand on whose account this splice has to be tested for light before its next try.
+pub fn light_to_test_for(slot: Slot) -> End? {
+  if is_tested(slot) { none } else { @joint.light_in_series(slot) }
 }
 
 pub fn hold(slot: Slot) {

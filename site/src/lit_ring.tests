@@ -1,6 +1,6 @@
 // A ring that has a live strand may have light in any of the others.
 import test_tabs { BrowserTab, css, open_tab }
-import ./steps { in_hand, mark_live, record, report_break }
+import ./steps { in_hand, mark_live, record, report_break, save_unheard }
 
 with test_tabs
 
@@ -88,4 +88,31 @@ test "whatever happens after an answer, a lit ring isn't offered for cutting wit
   expect offers_a_cut(tab)
   let_happen(tab, each(Meanwhile.all))
   expect tab.is_visible("Tray 2, slot 2") and asks_for_a_test(tab)
+}
+
+test "an answer is for its own splice, and outlasts a look at another" {
+  tab = open_tab("/")
+  mark_live(tab, "Ngata spur", "7")
+  for press in ["Plan", "Edit Ngata cabinet"] { tab.click(press) }
+  tab.type("Its splices are", "series")
+  for press in ["Save", "Splice", "Tray 2 0/6", "Slot 4: To splice", "Both are dark"] {
+    tab.click(press)
+  }
+
+  expect tab.is_focused("Measured loss")
+  tab.click("Slot 5: To splice")
+  expect asks_for_a_test(tab)
+  tab.click("Slot 4: To splice")
+  record(tab, ["0.01"])
+
+  // A second Enter mustn't answer for the next splice.
+  tab.press("enter")
+  expect in_hand(tab) == "Tray 2, slot 5: To splice" and asks_for_a_test(tab)
+}
+
+test "an answer doesn't count if the tab has missed a live mark" {
+  tab = open_lit_ring()
+  save_unheard(tab, other => other.click("It's live: Njoro trunk #17"))
+  tab.click("Both are dark")
+  expect in_hand(tab) == "Tray 2, slot 2: Needs a spare" and not offers_a_cut(tab)
 }

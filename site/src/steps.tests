@@ -1,5 +1,5 @@
 // Steps that the page tests share.
-import test_tabs { BrowserTab, css }
+import test_tabs { BrowserTab, css, open_tab }
 
 pub fn record(tab: BrowserTab, losses: [Str]) {
   for loss in losses {
@@ -28,4 +28,12 @@ pub fn mark_live(tab: BrowserTab, cable: Str, numbers: Str) {
   tab.type("Strand numbers in {cable}", numbers)
   tab.click("Mark live in {cable}")
   tab.click("Splice")
+}
+
+// Another tab takes these steps, and this one doesn't hear of it.
+pub fn save_unheard(tab: BrowserTab, steps: fn(BrowserTab)) {
+  other = open_tab("/", browser: "other")
+  other.store(:unsent, "job", tab.stored(:unsent, "job"))
+  steps(other)
+  tab.store(:unsent, "job", other.stored(:unsent, "job"), is_heard: false)
 }

@@ -1,16 +1,15 @@
 // A phone freezes a tab that's out of sight, which then misses what another tab saves.
 import test_tabs { BrowserTab, css, open_tab }
-import ./steps { fill, in_hand, record }
+import ./steps { fill, in_hand, record, save_unheard }
 
 with test_tabs
 
 // Another tab finds light in the splice in hand, and this one doesn't hear of it.
 fn miss_a_live_mark(tab: BrowserTab) {
-  other = open_tab("/", browser: "other")
-  other.store(:unsent, "job", tab.stored(:unsent, "job"))
-  other.click("Cables")
-  other.click(css("[aria-label^='Njoro trunk #9 ']"))
-  tab.store(:unsent, "job", other.stored(:unsent, "job"), is_heard: false)
+  save_unheard(tab, other => {
+    other.click("Cables")
+    other.click(css("[aria-label^='Njoro trunk #9 ']"))
+  })
 }
 
 test "a look at a slot doesn't erase a live mark that the tab has missed" {

@@ -7,8 +7,15 @@ import ./rules/route { Loss }
 import ./rules/splice { Side, Slot }
 import ./words { decibels, numbered, place }
 
+pub fn report_dark(slot: Slot) {
+  job.report_dark(slot)
+  if not is_on_phone() { Window.focus("loss") }
+}
+
 pub fn record(slot: Slot, loss: Loss) {
-  apply(slot, "Recorded {decibels(loss)} in {place(slot)}", it => it.fuse(slot, loss))
+  summary = "Recorded {decibels(loss)} in {place(slot)}"
+  is_tested = job.is_tested(slot)
+  apply(slot, summary, it => it.fuse(slot, loss, is_tested: is_tested))
 }
 
 pub fn correct(slot: Slot, loss: Loss) {
@@ -32,11 +39,12 @@ pub fn move_to_spare(slot: Slot, side: Side, spare: End) {
   apply(slot, summary, it => it.move_to_spare(slot, side, spare))
 }
 
+// On a phone, focusing the field would put the keyboard over the strands' colors.
+fn is_on_phone() -> Bool { Window.matches_media("(pointer: coarse)") }
+
 fn apply(slot: Slot, summary: Str, change: fn(edit Joint) fails Refusal) {
   job.work_on(slot, summary, change)
-
-  // On a phone, focusing the field would put the keyboard over the next strands' colors.
-  if Window.matches_media("(pointer: coarse)") { return Window.scroll_to("splice") }
-  wants_reading = job.current is some(next) and job.statuses[next] is :to_splice | :redo
+  if is_on_phone() { return Window.scroll_to("splice") }
+  wants_reading = job.current is some(next) and job.statuses[next] is :to_splice | :redo and job.light_to_test_for(next) is none
   Window.focus(if wants_reading { "loss" } else { "splice" })
 }

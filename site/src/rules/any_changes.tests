@@ -23,7 +23,7 @@ type Change =
   | remove_route(Id)
   | plan(route: Id, left: Number, cable: Id, right: Number)
   | unplan(Id)
-  | fuse(Id, thousandths: u8)
+  | fuse(Id, thousandths: u8, is_tested: Bool)
   | correct(Id, thousandths: u8)
   | keep(Id)
   | snap(Id, Side, length: u8)
@@ -44,7 +44,8 @@ fn make(edit joint: Joint, change: Change, name: Str) {
     :plan(route, left, cable, number) =>
       joint.plan_run(Run { route, left: west(left), right: End { cable, number } })
     :unplan(at) => joint.unplan(slot_at(at))
-    :fuse(at, thousandths) => joint.fuse(slot_at(at), Decibels.units(thousandths))
+    :fuse(at, thousandths, is_tested) =>
+      joint.fuse(slot_at(at), Decibels.units(thousandths), is_tested: is_tested)
     :correct(at, thousandths) => joint.correct(slot_at(at), Decibels.units(thousandths))
     :keep(at) => joint.keep(slot_at(at))
     :snap(at, side, length) => joint.snap(slot_at(at), side, length)
@@ -111,8 +112,8 @@ test "a file that opens can be worked on, whichever of its numbers is extreme" {
     for change in [
       Change.add_cable,
       :add_route(:parallel),
-      :fuse(1, 200),
-      :fuse(2, 200),
+      :fuse(1, 200, true),
+      :fuse(2, 200, true),
       :snap(2, :left, 0),
       :move(2, :left),
       :plan(1, 6, 2, 6),

@@ -25,7 +25,7 @@ fn follow(edit joint: Joint, slot: Slot, luck: Luck) {
 
 fn measure(edit joint: Joint, slot: Slot, loss: Loss) {
   promised = highest_passing(joint, slot)
-  joint.fuse(slot, loss)
+  joint.fuse(slot, loss, is_tested: true)
   expect budget_of(joint, slot).is_threatened() == (loss > promised)
 }
 

@@ -128,7 +128,7 @@ pub fn passes_as_promised(joint: Joint, slot: Slot, reading: Loss) -> Bool {
   claim result
 
   var tried = copy joint
-  tried.fuse(slot, reading) catch _ { return true }
+  tried.fuse(slot, reading, is_tested: true) catch _ { return true }
   budget_of(tried, slot).is_threatened() == (reading > highest_passing(joint, slot))
 }
 
@@ -139,7 +139,7 @@ pub fn calls_back_a_bad_try(joint: Joint, slot: Slot, reading: Loss) -> Bool {
   claim result
 
   var tried = copy joint
-  tried.fuse(slot, reading) catch _ { return true }
+  tried.fuse(slot, reading, is_tested: true) catch _ { return true }
   budget = budget_of(tried, slot)
   not budget.is_threatened() or reading <= budget.reserve or redo_for(tried, slot) is not none
 }

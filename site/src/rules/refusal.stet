@@ -6,6 +6,7 @@ pub type Refusal =
   | is_live(End)
   | too_short(End)
   | cannot_cut
+  | needs_light_test(End)
   | would_end_service(Slot)
   | would_grow(End)
   | not_a_spare(End)

@@ -149,3 +149,17 @@ test "neither end can move to the other's cable" {
   joint.snap(slot, side, 10)
   expect joint.move_to_spare(slot, side, spare) fails :not_a_spare(_)
 }
+
+test "a try needs a test for light on a lit ring, and not on a dark one or in parallel" {
+  route = each(trunk, ring)
+  var joint = small_joint()
+  joint.plan_run(Run { route, left: west(1), right: east(1), count: 3 })
+  joint.fuse(slot_at(1), 0.02)
+  joint.mark_live(east(3))
+  if route == ring {
+    expect joint.light_in_series(slot_at(2)) == east(3)
+    expect joint.fuse(slot_at(2), 0.02) fails :needs_light_test(_)
+  }
+
+  expect joint.fuse(slot_at(2), 0.02, is_tested: route == ring) succeeds
+}

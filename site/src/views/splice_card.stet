@@ -37,12 +37,7 @@ pub view SpliceCard(slot: Slot) {
       </div>
     }
     if status is :to_splice | :redo {
-      <LossForm
-        id="loss"
-        label={if status == :redo { "Loss after the redo" } else { "Measured loss" }}
-        verb="Record"
-        on.enter={work.record(slot, value)}
-      />
+      <NextTry slot={slot} label={if status == :redo { "Loss after the redo" } else { "Measured loss" }}/>
     }
     <Allowance slot={slot}/>
     if status.is_finished or (status == :no_spare and not splice.is_joined()) {
@@ -50,6 +45,21 @@ pub view SpliceCard(slot: Slot) {
     }
     if splice.is_begun() { <History slot={slot}/> }
   </section>
+}
+
+// Every cut is offered here, so that none on a lit ring comes before its test for light.
+view NextTry(slot: Slot, label: Str) {
+  if job.light_to_test_for(slot) is some(end) {
+    <div class="call light-test tone-warning">
+      <p role="alert">
+        <strong>"Test both strands for light. "</strong>
+        "{words.strand(job.joint, end)} is live on this route. If either has light, don't cut it, and press It's live."
+      </p>
+      <button class="primary" on.click={work.report_dark(slot)}>"Both are dark"</button>
+    </div>
+  } else {
+    <LossForm id="loss" label={label} verb="Record" on.enter={work.record(slot, value)}/>
+  }
 }
 
 view RedoCall(slot: Slot) {
@@ -88,12 +98,7 @@ view History(slot: Slot) {
     if job.statuses[slot].is_finished and job.joint.can_cut(slot) {
       <details>
         <summary>"Splice it again"</summary>
-        <LossForm
-          id="loss"
-          label="Loss after the redo"
-          verb="Record"
-          on.enter={work.record(slot, value)}
-        />
+        <NextTry slot={slot} label="Loss after the redo"/>
       </details>
     }
   </div>

@@ -31,6 +31,35 @@ fn Joint.is_route_lit(self, route: Int) -> Bool {
   @splices.any((_, splice) => splice.route == route and @has_live_end(splice))
 }
 
+// A strand that's marked live on this splice's route, if that's in series. Its light may be in any
+// of the route's other strands.
+pub fn Joint.light_in_series(self, slot: Slot) -> End? {
+  claim (result is not none) == is_on_lit_ring(self, slot)
+  claim if result is some(end) {
+    @live_ends.has(end) and any _, other in @splices {
+      other.route == @splices[slot].route and other.has_end(end)
+    }
+  }
+
+  splice = try @splices.get(slot)
+  if not @is_in_series(splice) { return none }
+  for _, other in @splices {
+    if other.route == splice.route and @has_live_end(other) {
+      return if @live_ends.has(other.left) { other.left } else { other.right }
+    }
+  }
+
+  none
+}
+
+pub spec fn is_on_lit_ring(joint: Joint, slot: Slot) -> Bool {
+  splice = joint.splices.get(slot) else return false
+  joint.routes.get(splice.route)?.layout == :series and any _, other in joint.splices {
+    other.route == splice.route
+      and (joint.live_ends.has(other.left) or joint.live_ends.has(other.right))
+  }
+}
+
 // Whether breaking this splice could cut off a customer. In series, light that's found in one
 // strand may have come through the route's other splices, though nobody has marked theirs.
 pub fn Joint.is_in_service(self, splice: Splice) -> Bool {
@@ -71,7 +100,7 @@ pub fn Joint.carries_light(self, end: End) -> Bool {
   @live_ends.has(end) or (@slot_of(end) is some(slot) and @is_in_service(@splices[slot]))
 }
 
-// The page offers a cut only where this is true.
+// The page offers a cut only where this is true, and on a lit ring only after a test for light.
 pub fn Joint.can_cut(self, slot: Slot) -> Bool {
   claim if result {
     every end in @live_ends { @splices[slot].left != end and @splices[slot].right != end }
@@ -118,10 +147,11 @@ spec fn has_logged(earlier: Joint, later: Joint, slot: Slot, event: Event, loss:
     and keeps_other_splices(earlier, later, slot)
 }
 
-// Records a first try or a redo, which cuts both ends back.
-pub fn Joint.fuse(edit self, slot: Slot, loss: Loss) {
+// Records a first try or a redo, which cuts both ends back. `is_tested` says that both have just
+// been tested for light, and found dark.
+pub fn Joint.fuse(edit self, slot: Slot, loss: Loss, is_tested: Bool = false) {
   claim protects_customers(old self, self)
-  claim succeeds == (old self).can_cut(slot)
+  claim succeeds == ((old self).can_cut(slot) and (is_tested or not is_on_lit_ring(old self, slot)))
   claim if fails { identical(self, old self) } else { @splices[slot].loss == loss }
   claim if succeeds {
     every end in [@splices[slot].left, @splices[slot].right] {
@@ -138,6 +168,7 @@ pub fn Joint.fuse(edit self, slot: Slot, loss: Loss) {
   }
 
   if not @can_cut(slot) { fail Refusal.cannot_cut }
+  if not is_tested and @light_in_series(slot) is some(end) { fail Refusal.needs_light_test(end) }
   splice = @splices[slot]
   @wear.get_or_insert(splice.left, Wear {}).cut += @settings.cut_length
   @wear.get_or_insert(splice.right, Wear {}).cut += @settings.cut_length
