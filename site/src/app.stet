@@ -29,6 +29,9 @@ claim before Joint.fuse(_, slot, _, is_tested) {
   if is_tested { last job.is_tested(slot) returned true }
 }
 
+// A plan is changed a whole run at a time, which is when provisional splices are settled.
+claim never uses Joint.plan except [Joint.plan_run]
+
 // Another joint never takes this one's place without the check for work that would be lost.
 claim before job.open(_, _) { files.confirm_close returned true }
 

@@ -24,6 +24,7 @@ test "a ring can't be made parallel while that would take a splice out of servic
   mark_live(tab, "Nakuru feeder", "17")
   tab.click("Both are dark")
   record(tab, ["0.9"])
+  tab.click("Keep it anyway")
   lay_ring(tab, "parallel")
   expect tab.texts(css(".problem")) == [
     "That would take tray 2, slot 2 out of service. If its route has no light, mark the route's strands dark first.",
@@ -56,7 +57,7 @@ test "Undo asks before it takes a splice out of service, by its reading or by it
   if is_route_last { lay_ring(tab, "parallel") }
   tab.click("Splice")
   if not is_route_last { tab.click("Both are dark") }
-  record(tab, ["0.9"])
+  record(tab, [if is_route_last { "0.9" } else { "0.04" }])
   if is_route_last { lay_ring(tab, "series") }
   tab.click("Splice")
 

@@ -73,6 +73,18 @@ test "a plan that's half on live strands doesn't hang the page" {
   expect tab.is_visible("12 of 576 splices finished")
 }
 
+test "a long lit ring whose splices all wait for a redo doesn't hang the page" {
+  set_time_limit(2m)
+  var joint = largest_joint(:series)
+  joint.mark_live(east(576))
+  for slot in joint.slots()[..288] { joint.fuse(slot, 31, is_tested: true) }
+  for slot in joint.slots()[288..575] { joint.unplan(slot) }
+  tab = open_with(joint)
+  tab.click("Both are dark")
+  record(tab, ["0.01"])
+  expect tab.is_visible("287 of 289 splices finished") and joint.provisional.size == 288
+}
+
 type Trouble = bad_readings | lit_at_the_end | half_live | half_broken
 
 // The page finds them all at each change. This stands for twenty changes, and runs out of time if

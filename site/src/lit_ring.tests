@@ -42,6 +42,83 @@ test "each try on a lit ring waits for a test for light, and a bad one gets a re
   expect tab.texts(css(".length")) == ["112 cm left", "88 cm left"]
 }
 
+fn save_and_reopen(tab: BrowserTab) {
+  for press in ["Menu", "Save to a file", "Menu", "Open a file"] { tab.click(press) }
+  tab.add_file("joint.json", "application/json", tab.downloads()[0].body)
+  tab.drop_files(css(".drop-zone"), ["joint.json"])
+  tab.click("Close it")
+}
+
+test "a redo is still due after a reload and in a file, until the splice is kept" {
+  tab = open_lit_ring()
+  test_and_record(tab, "0.9")
+  tab.reload()
+  save_and_reopen(tab)
+  expect in_hand(tab) == "Tray 2, slot 2: Redo" and asks_for_a_test(tab)
+  for press in ["Keep it anyway", "Slot 2: In service"] { tab.click(press) }
+  expect tab.is_visible("0.93 of 0.20 dB used by 2 splices in series")
+}
+
+fn expect_in_service(tab: BrowserTab) {
+  expect in_hand(tab) == "Tray 2, slot 2: In service"
+  expect not offers_a_cut(tab) and tab.count(css(".light-test")) == 0
+  expect not tab.has_text(css("#splice"), "needs a redo")
+}
+
+test "a wider allowance puts the splice in service, and a tighter one doesn't take it out" {
+  tab = open_lit_ring()
+  test_and_record(tab, "0.9")
+  for allowance in ["1", "0.20"] {
+    for press in ["Plan", "Edit Egerton ring"] { tab.click(press) }
+    tab.type("Allowance, in dB", allowance)
+    for press in ["Save", "Splice"] { tab.click(press) }
+    expect_in_service(tab)
+  }
+}
+
+test "a further live strand on the ring puts the splice in service" {
+  tab = open_lit_ring()
+  test_and_record(tab, "0.9")
+  mark_live(tab, "Ngata spur", "1")
+  expect_in_service(tab)
+}
+
+test "a reading is corrected without a test, and Undo asks before it ends the service that follows" {
+  tab = open_lit_ring()
+  test_and_record(tab, "0.9")
+  tab.click("Correct the reading, without cutting")
+  tab.type("Corrected loss", "0.09")
+  tab.click("Correct")
+  expect tab.is_visible("Slot 2: In service")
+  for press in ["Undo", "Yes, take out of service"] { tab.click(press) }
+  expect in_hand(tab) == "Tray 2, slot 2: Redo" and asks_for_a_test(tab)
+}
+
+test "a splice that isn't called for a redo is tested too, before it's spliced again" {
+  tab = open_tab("/")
+  tab.click("Tray 2 0/6")
+  mark_live(tab, "Ngata spur", "10")
+  for press in ["Plan", "Edit Ngata cabinet"] { tab.click(press) }
+  tab.type("Its splices are", "series")
+  for press in ["Save", "Splice", "Slot 3: To splice"] { tab.click(press) }
+  test_and_record(tab, "0.9")
+  tab.click("Slot 4: To splice")
+  test_and_record(tab, "0.3")
+  for press in ["Slot 4: Done", "Splice it again"] { tab.click(press) }
+  expect asks_for_a_test(tab)
+  test_and_record(tab, "0.01")
+  expect tab.is_visible("Slot 4: In service")
+}
+
+test "a joint that an earlier version saved opens with its bad splice still in service" {
+  tab = open_lit_ring()
+  test_and_record(tab, "0.9")
+  saved = tab.stored(:unsent, "job") else panic("a reading is saved")
+  tab.store(:unsent, "job", saved.replace(`,"provisional":[{"tray":2,"position":2}]`, ""))
+  tab.reload()
+  expect_in_service(tab)
+}
+
 type Meanwhile =
   | reload
   | bad_try
@@ -72,10 +149,8 @@ fn let_happen(tab: BrowserTab, meanwhile: Meanwhile) {
     :other_tab => mark_live(open_tab("/"), "Njoro trunk", "40")
     :other_tab_undoes => let_happen(open_tab("/"), :undone_mark)
     :same_joint_opened => {
-      for press in ["Menu", "Save to a file", "Menu", "Open a file"] { tab.click(press) }
-      tab.add_file("joint.json", "application/json", tab.downloads()[0].body)
-      tab.drop_files(css(".drop-zone"), ["joint.json"])
-      for press in ["Close it", "Tray 2 1/6"] { tab.click(press) }
+      save_and_reopen(tab)
+      tab.click("Tray 2 1/6")
     }
   }
 }

@@ -90,6 +90,7 @@ pub fn flaw(found: Flaw) -> Text {
     :past_its_tray(slot) => "{place(slot)} is past the end of its tray"
     :no_such_strand(end) => "it records a cut of a strand #{end.number} that isn't there"
     :wrong_history(slot) => "the history of {place(slot)} doesn't fit its strands or its reading"
+    :not_provisional(slot) => "it keeps {place(slot)} out of service for a redo that isn't due"
   }
 }
 

@@ -73,17 +73,28 @@ fn half_lit_ring() -> Joint {
   joint
 }
 
+// Both of its joined splices were made after a test for light, and need a redo.
+fn provisional_ring() -> Joint {
+  var joint = Joint()
+  for name in ["West", "East"] { make(edit joint, :add_cable, name) }
+  route = joint.add_route(Route { name: "Ring", allowance: 0.2, layout: :series })
+  joint.plan_run(Run { route, left: west(4), right: east(4), count: 3 })
+  joint.mark_live(east(6))
+  for at in [1, 2] { joint.fuse(slot_at(at), 0.16, is_tested: true) }
+  joint
+}
+
 test "after any changes the file opens again, and only marking dark frees a splice in service" (
   changes: List<Change>,
 ) {
-  var joint = half_lit_ring()
+  var joint = if each(false, true) { provisional_ring() } else { half_lit_ring() }
   for at, change in changes {
     earlier = copy joint
     make(edit joint, change, "Name {at}") catch _ { expect joint == earlier }
     expect read_joint(json.encode(joint)) == joint
     if change is :mark_dark(_, _) { continue }
     for slot, splice in earlier.splices {
-      if earlier.is_in_service(splice) {
+      if earlier.is_in_service(slot) {
         expect not joint.can_cut(slot)
         expect joint.carries_light(splice.left) and joint.carries_light(splice.right)
       }

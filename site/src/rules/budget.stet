@@ -1,7 +1,7 @@
 // Adds up the light that a route loses, and decides which splice has to be made again.
 import ./joint { Joint }
 import ./route { Decibels, Loss }
-import ./splice { Slot }
+import ./splice { Slot, Splice }
 
 // The splices that share one allowance. `reserve` is set aside for each that isn't joined yet.
 pub data Budget { allowance: Loss, reserve: Loss, losses: List<Loss?> }
@@ -27,6 +27,10 @@ pub fn Budget.forecast(self) -> Decibels { @losses.sum(loss => loss else @reserv
 pub fn Budget.is_over(self) -> Bool { @measured() > @allowance }
 
 pub fn Budget.is_threatened(self) -> Bool { @forecast() > @allowance }
+
+pub fn Budget.could_gain_from(self, splice: Splice) -> Bool {
+  (splice.loss else 0) > @reserve and not splice.is_kept()
+}
 
 pub proof fn an_overrun_is_always_a_threat(budget: Budget) {
   claim if budget.measured() > budget.allowance { budget.is_threatened() }
@@ -144,11 +148,6 @@ pub fn calls_back_a_bad_try(joint: Joint, slot: Slot, reading: Loss) -> Bool {
   not budget.is_threatened() or reading <= budget.reserve or redo_for(tried, slot) is not none
 }
 
-fn may_improve(joint: Joint, slot: Slot, reserve: Loss) -> Bool {
-  splice = joint.splices[slot]
-  (splice.loss else 0) > reserve and not splice.is_kept()
-}
-
 // The splice to make again for the sake of this one's route. That's the worst, which may not be the
 // latest.
 pub fn redo_for(joint: Joint, slot: Slot) -> Slot? {
@@ -156,7 +155,7 @@ pub fn redo_for(joint: Joint, slot: Slot) -> Slot? {
   claim if result is some(worst) {
     budget_of(joint, slot).is_threatened()
       and path_of(joint, slot).has(worst)
-      and not joint.is_in_service(joint.splices[worst])
+      and not joint.is_in_service(worst)
       and not joint.splices[worst].is_kept()
       and joint.splices[worst].loss is some(loss)
       and loss > budget_of(joint, slot).reserve
@@ -166,14 +165,14 @@ pub fn redo_for(joint: Joint, slot: Slot) -> Slot? {
     every other in path_of(joint, slot) {
       (joint.splices[other].loss else 0) <= (joint.splices[worst].loss else 0)
         or joint.splices[other].is_kept()
-        or joint.is_in_service(joint.splices[other])
+        or joint.is_in_service(other)
     }
   }
 
   // A threat is passed over only if a splice of its route is kept or in service.
   claim if result is none and budget_of(joint, slot).is_threatened() {
     any other in path_of(joint, slot) {
-      joint.splices[other].is_kept() or joint.is_in_service(joint.splices[other])
+      joint.splices[other].is_kept() or joint.is_in_service(other)
     }
   }
 
@@ -182,7 +181,7 @@ pub fn redo_for(joint: Joint, slot: Slot) -> Slot? {
     every other in path_of(joint, slot) {
       (joint.splices[other].loss else 0) <= budget_of(joint, slot).reserve
         or joint.splices[other].is_kept()
-        or joint.is_in_service(joint.splices[other])
+        or joint.is_in_service(other)
     }
   }
 
@@ -190,11 +189,10 @@ pub fn redo_for(joint: Joint, slot: Slot) -> Slot? {
   if not budget.is_threatened() { return none }
   proof a_threat_has_a_cause(budget)
   prove any other in path_of(joint, slot) { (joint.splices[other].loss else 0) > budget.reserve }
-  candidates = path_of(joint, slot).filter(other => may_improve(joint, other, budget.reserve))
-  worst = try candidates.max_by(other => joint.splices[other].loss else 0)
-
-  // A path's joined splices are in service all together, so one search of the route does for all.
-  if joint.is_in_service(joint.splices[worst]) { none } else { worst }
+  is_ring_lit = joint.light_in_series(slot) is not none
+  path_of(joint, slot)
+    .filter(other => budget.could_gain_from(joint.splices[other]) and not joint.serves(other, is_ring_lit))
+    .max_by(other => joint.splices[other].loss else 0)
 }
 
 // A splice shows a call for a redo only if it names itself, so two that tie mustn't name each

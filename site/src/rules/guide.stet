@@ -64,7 +64,7 @@ pub fn status_of(joint: Joint, slot: Slot) -> Status {
   spec is_joined = joint.splices[slot].loss is not none
   spec is_called = redo_for(joint, slot) == slot
   claim result.is_finished == (is_joined and not is_called)
-  claim (result == :in_service) == joint.is_in_service(joint.splices[slot])
+  claim (result == :in_service) == joint.is_in_service(slot)
   claim (result == :to_splice) == (not is_joined and joint.can_cut(slot))
   claim (result == :redo) == (is_called and joint.can_cut(slot))
   claim if result is :done | :kept { (result == :kept) == joint.splices[slot].is_kept() }
@@ -74,7 +74,7 @@ pub fn status_of(joint: Joint, slot: Slot) -> Status {
   }
 
   splice = joint.splices[slot]
-  if joint.is_in_service(splice) { return :in_service }
+  if joint.is_in_service(slot) { return :in_service }
   if splice.is_joined() and redo_for(joint, slot) != slot {
     return if splice.is_kept() { :kept } else { :done }
   }
@@ -131,7 +131,7 @@ pub proof fn no_overrun_is_left_unasked(joint: Joint, start: Slot, slot: Slot) {
   require every other, _ in joint.splices { redo_for(joint, other) returns _ }
   claim if next_slot(joint, start) is none and budget_of(joint, slot).is_over() {
     any other in path_of(joint, slot) {
-      joint.splices[other].is_kept() or joint.is_in_service(joint.splices[other])
+      joint.splices[other].is_kept() or joint.is_in_service(other)
     }
   }
 

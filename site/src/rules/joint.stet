@@ -1,6 +1,7 @@
 // A joint, with all that's been planned and done in it. Other modules can read one, but can change
 // it only through the functions in this module's parts, which all have to keep its claims.
 import json { Json }
+import ./budget { budget_of }
 import ./cable { Cable, Centimeters, End }
 import ./color { Color }
 import ./color_code { Pair }
@@ -8,7 +9,7 @@ import ./refusal { Refusal }
 import ./route { Loss, Route }
 import ./splice { Event, Move, Obstacle, Side, Slot, Splice, TrayNumber, TraySize }
 
-part joint/cables, joint/plan, joint/work, joint/spares, joint/promises
+part joint/cables, joint/plan, joint/work, joint/spares, joint/provisional, joint/promises
 
 pub data Settings {
   name: Text = "",
@@ -30,6 +31,8 @@ pub type Joint {
   pub readonly routes: Map<Int, Route> = Map(),
   pub readonly splices: Map<Slot, Splice> = Map(),
   pub readonly wear: Map<End, Wear> = Map(),
+  // The splices that were made after a test for light, and haven't yet gone into service.
+  pub readonly provisional: Set<Slot> = Set(),
 }
   // No strand end belongs to more than one splice, or to both sides of one.
   claim every _, splice in @splices { splice.left != splice.right }
@@ -62,6 +65,10 @@ pub type Joint {
     if records_real_strands(old self) { records_real_strands(self) }
   }
   claim every method except [keep] { overrules_no_redo(old self, self) }
+  // `fuse` has its own form of this, and `plan` is one step of `plan_run`.
+  claim every method except [fuse, plan] {
+    if is_settled(old self) { carries_over(old self, self) }
+  }
 
 pub Joint is Json
 
@@ -111,4 +118,5 @@ pub fn Joint.slots_in(self, tray: Int) -> List<Slot> { @slots().filter(slot => s
 pub fn Joint.change_settings(edit self, settings: Settings) {
   if @splices.any((slot, _) => slot.position > settings.tray_size) { fail Refusal.no_room }
   @settings = settings
+  @settle()
 }

@@ -2,7 +2,7 @@
 import json
 import unicode
 import ./cable { End }
-import ./joint { Joint, fits_its_trays, records_real_strands }
+import ./joint { Joint, fits_its_trays, is_settled, records_real_strands }
 import ./splice { Event, Side, Slot, Splice }
 
 pub type Flaw =
@@ -12,6 +12,7 @@ pub type Flaw =
   | past_its_tray(Slot)
   | no_such_strand(End)
   | wrong_history(Slot)
+  | not_provisional(Slot)
 
 spec fn stays_broken(joint: Joint, splice: Splice) -> Bool {
   every event in splice.log {
@@ -20,7 +21,10 @@ spec fn stays_broken(joint: Joint, splice: Splice) -> Bool {
 }
 
 pub fn read_joint(text: Str) -> Joint fails Flaw {
-  claim if succeeds { fits_its_trays(result) and records_real_strands(result) }
+  claim if succeeds {
+    fits_its_trays(result) and records_real_strands(result) and is_settled(result)
+  }
+
   claim if succeeds {
     every _, splice in result.splices { stays_broken(result, splice) }
   }
@@ -40,10 +44,15 @@ pub fn read_joint(text: Str) -> Joint fails Flaw {
     if joint.colors_of(end) is none { fail Flaw.no_such_strand(end) }
   }
 
+  for slot in joint.provisional {
+    if not joint.may_stay_provisional(slot) { fail Flaw.not_provisional(slot) }
+  }
+
   joint
 }
 
-// A field that's left out would be read as its default, such as that no strand is live.
+// A field that's left out would be read as its default, such as that no strand is live. Only
+// `provisional` may be, since earlier files lack it, and without it a splice is in service.
 fn is_written_in_full(text: Str, joint: Joint) -> Bool {
   {
     given = json.parse(text)
@@ -56,7 +65,9 @@ fn is_written_in_full(text: Str, joint: Joint) -> Bool {
 
 fn has_same_parts(given: json.Node, full: json.Node) -> Bool {
   if full.as_object() is some(members) {
-    return members.list().all(member => has_same_parts(given.at(member.name), member.value))
+    return members.list().all(
+      member => member.name == "provisional" or has_same_parts(given.at(member.name), member.value)
+    )
   }
 
   wanted = (full.as_list() else return given.has_value()).list()

@@ -1,7 +1,7 @@
 import ./fixtures { east, slot_at, west }
 import ./route { Route }
 
-// A file as the page has always written it. Later versions have to go on reading it.
+// A file as the page first wrote it. Later versions have to go on reading it.
 const saved: Str = embed "saved_joint.json"
 
 fn flaw_in(text: Str) -> Flaw? {
@@ -11,11 +11,15 @@ fn flaw_in(text: Str) -> Flaw? {
 
 fn flaw_after(from: Str, to: Str) -> Flaw? { flaw_in(saved.replace(from, to)) }
 
+fn with_provisional(slots: Str) -> Text {
+  saved.replace(`"wear":`, "\"provisional\":[{slots}],\"wear\":")
+}
+
 test "a saved file is read in full" {
   joint = read_joint(saved)
   expect joint.live_ends.keys() == [west(12)] and joint.length_of(west(1)) == 3
   expect joint.splices[slot_at(1)].left == west(2) and joint.splices[slot_at(1)].is_kept()
-  expect json.equals(json.encode(joint), saved)
+  expect json.equals(json.encode(joint), with_provisional(""))
 }
 
 test "a file still opens after another program has laid it out" {
@@ -81,4 +85,10 @@ test "a route can be added to a file's joint, whatever its routes' ids" {
   )
   joint.add_route(Route { name: "Spur", allowance: 0.1, layout: :parallel })
   expect joint.routes.size == 4
+}
+
+test "a file is refused if it keeps a splice out of service that no redo is due for" {
+  position = each(1, 2, 3)
+  expect flaw_in(with_provisional("\{\"tray\":1,\"position\":{position}}"))
+    == :not_provisional(slot_at(position))
 }

@@ -87,7 +87,10 @@ pub fn Joint.mark_live(edit self, end: End) {
   claim every other in old @live_ends { @live_ends.has(other) }
 
   if not has_strand(@cables, end) { fail Refusal.no_such_strand(end) }
-  @live_ends.add(end)
+  if @live_ends.add(end) and @slot_of(end) is some(slot) {
+    route = @splices[slot].route
+    @provisional = @provisional.filter(other => @splices.get(other)?.route != route)
+  }
 }
 
 pub fn Joint.mark_dark(edit self, end: End) {

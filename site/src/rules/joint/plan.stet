@@ -12,19 +12,20 @@ pub fn Joint.add_route(edit self, route: Route) -> ignorable Int {
 pub fn Joint.change_route(edit self, id: Int, route: Route) {
   claim if fails { identical(self, old self) } else { @routes.get(id) == route }
   claim if fails and @routes.has(id) {
-    route.layout == :parallel and any _, splice in @splices {
-      splice.route == id and @is_in_service(splice) and not @has_live_end(splice)
+    route.layout == :parallel and any slot, splice in @splices {
+      splice.route == id and @is_in_service(slot) and not @has_live_end(splice)
     }
   }
 
-  claim every _, splice in @splices {
-    if (old self).is_in_service(splice) { @is_in_service(splice) }
+  claim every slot, _ in @splices {
+    if (old self).is_in_service(slot) { @is_in_service(slot) }
   }
 
   was = @routes.get(id) else fail Refusal.gone
   leaves_series = was.layout == :series and route.layout == :parallel
   if leaves_series and @is_route_lit(id) { @check_each_is_lit(id) }
   @routes[id] = route
+  @settle()
 }
 
 pub fn Joint.remove_route(edit self, id: Int) {
@@ -66,7 +67,8 @@ fn Joint.first_free_slot(self, from_tray: TrayNumber) -> Slot? {
   none
 }
 
-// Plans a splice in the first free slot of this tray, or of a later one if it's full.
+// Plans a splice in the first free slot of this tray, or of a later one if it's full. It leaves
+// `plan_run` to settle the joint, since the budget that counts is the whole run's.
 pub fn Joint.plan(edit self, route: Int, left: End, right: End, tray: TrayNumber) -> Slot {
   claim if succeeds { is_spare(old self, left) and is_spare(old self, right) }
   claim if fails {
@@ -104,7 +106,7 @@ pub fn Joint.plan(edit self, route: Int, left: End, right: End, tray: TrayNumber
 pub data Run { route: Int, left: End, right: End, count: Size = 1, tray: TrayNumber = 1 }
 
 // These slots were free, and now hold the start of the run, on strands that were spares. Nothing
-// else has changed.
+// else has changed, though a provisional splice may have gone into service.
 spec fn has_planned(earlier: Joint, later: Joint, run: Run, slots: [Slot]) -> Bool {
   is_filled = every step, slot in slots {
     later.splices.get(slot) is some(splice)
@@ -119,7 +121,7 @@ spec fn has_planned(earlier: Joint, later: Joint, run: Run, slots: [Slot]) -> Bo
       and is_spare(earlier, splice.right)
   }
 
-  is_filled and identical(later, Joint { ..earlier, splices: later.splices }) and every slot: Slot {
+  is_filled and identical(later, Joint { ..earlier, splices: later.splices, provisional: later.provisional }) and every slot: Slot {
     slots.has(slot) or later.splices.get(slot) == earlier.splices.get(slot)
   }
 }
@@ -134,11 +136,13 @@ pub fn Joint.plan_run(edit self, run: Run) -> ignorable List<Slot> {
   var planned = self, slots = List<Slot>()
   for step in 0..run.count {
     invariant slots.size == step and has_planned(self, planned, run, slots)
+    invariant identical(planned.provisional, @provisional)
 
     slots.push(planned.plan(run.route, run.left.plus(step), run.right.plus(step), run.tray))
   }
 
   self = planned
+  @settle()
   slots
 }
 
@@ -149,7 +153,7 @@ pub fn Joint.unplan(edit self, slot: Slot) {
   claim if fails { identical(self, old self) } else { is_untouched and not @splices.has(slot) }
   claim if is_untouched and planned is some(it) and not (old self).has_live_end(it) { succeeds }
   claim keeps_other_splices(old self, self, slot)
-  claim every _, other in @splices {
+  claim every other, _ in @splices {
     if (old self).is_in_service(other) { @is_in_service(other) }
   }
 
@@ -162,6 +166,8 @@ pub fn Joint.unplan(edit self, slot: Slot) {
       @splices.get(at) == other and @is_route_lit(other.route)
     }
   }
+
+  @settle()
 }
 
 // Whether this is the one splice of its route that has a live strand.
@@ -172,14 +178,14 @@ fn Joint.is_only_light(self, slot: Slot, splice: Splice) -> Bool {
     )
 }
 
-// Refuses unless each of the route's joined splices has a live strand of its own.
+// Refuses unless each of the route's joined splices is provisional, or has a live strand of its own.
 fn Joint.check_each_is_lit(self, route: Int) {
-  claim succeeds == every _, splice in @splices {
-    if splice.route == route and splice.is_joined() { @has_live_end(splice) }
+  claim succeeds == every slot, splice in @splices {
+    if splice.route == route and splice.is_joined() { @has_live_end(splice) or @provisional.has(slot) }
   }
 
   for slot, splice in @splices {
-    if splice.route == route and splice.is_joined() and not @has_live_end(splice) {
+    if splice.route == route and splice.is_joined() and not @has_live_end(splice) and not @provisional.has(slot) {
       fail Refusal.would_end_service(slot)
     }
   }

@@ -16,11 +16,11 @@ spec fn keeps_live_strands(earlier: Joint, later: Joint) -> Bool {
 // A splice in service stays in service between the same two strands, marked or not.
 spec fn keeps_in_service(earlier: Joint, later: Joint) -> Bool {
   every slot, was in earlier.splices {
-    if earlier.is_in_service(was) {
+    if earlier.is_in_service(slot) {
       later.splices.get(slot) is some(now)
         and now.left == was.left
         and now.right == was.right
-        and later.is_in_service(now)
+        and later.is_in_service(slot)
         and is_left_alone(earlier, later, was.left)
         and is_left_alone(earlier, later, was.right)
     }

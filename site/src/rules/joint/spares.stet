@@ -58,15 +58,17 @@ fn Joint.spliced_ends(self) -> Set<End> {
 }
 
 // The dark strands that moving this end would mark live. A live strand's light may have come
-// through the splices in series with it, which have to stay in service when it leaves their route.
+// through the splices in series with it, which are all in service once it leaves their route.
 pub fn Joint.marked_by_move(self, splice: Splice, side: Side) -> Set<End> {
   claim every end in result {
-    any _, other in @splices { other.has_end(end) and @is_in_service(other) }
+    @live_ends.has(splice.end(side)) and @is_in_series(splice) and any _, other in @splices {
+      other.has_end(end) and other.route == splice.route and other.is_joined()
+    }
   }
 
   claim if @live_ends.has(splice.end(side)) and @is_in_series(splice) {
     every _, other in @splices {
-      if other.route == splice.route and @is_in_service(other) {
+      if other.route == splice.route and other.is_joined() {
         (@live_ends.has(other.left) or result.has(other.left))
           and (@live_ends.has(other.right) or result.has(other.right))
       }
@@ -77,12 +79,12 @@ pub fn Joint.marked_by_move(self, splice: Splice, side: Side) -> Set<End> {
   if not (@live_ends.has(splice.end(side)) and @is_in_series(splice)) { return ends }
   for _, other in @splices {
     invariant every slot, done in @splices {
-      if not _rest.has(slot) and done.route == splice.route and @is_in_service(done) {
+      if not _rest.has(slot) and done.route == splice.route and done.is_joined() {
         ends.has(done.left) and ends.has(done.right)
       }
     }
 
-    if other.route == splice.route and @is_in_service(other) {
+    if other.route == splice.route and other.is_joined() {
       ends.add(other.left)
       ends.add(other.right)
     }
@@ -102,19 +104,19 @@ pub fn Joint.move_to_spare(edit self, slot: Slot, side: Side, spare: End) {
   }
 
   claim keeps_other_splices(old self, self, slot) and identical(@wear, old @wear)
-  claim every _, other in old @splices {
+  claim every other, _ in old @splices {
     if (old self).is_in_service(other) { @is_in_service(other) }
   }
 
-  // No strand is marked live but those that were in service already.
+  // No strand is marked live but those that were in service already, or provisional on a lit ring.
   claim every end in @live_ends {
     (old @live_ends).has(end)
-      or any _, other in old @splices { other.has_end(end) and (old self).is_in_service(other) }
+      or any at, other in old @splices { other.has_end(end) and other.is_joined() and is_on_lit_ring(old self, at) }
   }
 
   splice = @splices.get(slot) else fail Refusal.gone
   from = splice.end(side)
-  if @is_in_service(splice) { fail Refusal.cannot_cut }
+  if @is_in_service(slot) { fail Refusal.cannot_cut }
   if @why_unusable(spare) is some(refusal) { fail refusal }
   if spare.cable != from.cable { fail Refusal.not_a_spare(spare) }
   reason = @obstacle(from) else fail Refusal.needs_no_spare(from)
@@ -130,13 +132,15 @@ pub fn Joint.move_to_spare(edit self, slot: Slot, side: Side, spare: End) {
         and @is_route_lit(other.route)
     }
   }
+
+  @settle()
 }
 
 // Only a strand that can't be cut is moved, and only to a spare of its own cable.
 spec fn may_move(joint: Joint, slot: Slot, side: Side, spare: End) -> Bool {
   splice = joint.splices.get(slot) else return false
   from = if side == :left { splice.left } else { splice.right }
-  not joint.is_in_service(splice)
+  not joint.is_in_service(slot)
     and not is_cuttable(joint, from)
     and spare.cable == from.cable
     and is_spare(joint, spare)

@@ -62,42 +62,41 @@ pub spec fn is_on_lit_ring(joint: Joint, slot: Slot) -> Bool {
 
 // Whether breaking this splice could cut off a customer. In series, light that's found in one
 // strand may have come through the route's other splices, though nobody has marked theirs.
-pub fn Joint.is_in_service(self, splice: Splice) -> Bool {
-  spec is_lit = @live_ends.has(splice.left) or @live_ends.has(splice.right)
-  spec is_series_lit = @routes.get(splice.route)?.layout == :series and any _, other in @splices {
-    other.route == splice.route and (@live_ends.has(other.left) or @live_ends.has(other.right))
-  }
+pub fn Joint.is_in_service(self, slot: Slot) -> Bool {
+  claim result
+    == (@splices.get(slot) is some(it)
+      and it.loss is not none
+      and (@live_ends.has(it.left)
+        or @live_ends.has(it.right)
+        or (is_on_lit_ring(self, slot) and not @provisional.has(slot))))
 
-  claim result == (splice.loss is not none and (is_lit or is_series_lit))
+  @splices.get(slot)?.loss is not none and @serves(slot, @light_in_series(slot) is not none)
+}
 
-  if not splice.is_joined() { return false }
-  if @has_live_end(splice) { return true }
-  @is_in_series(splice) and @is_route_lit(splice.route)
+// The same for a joined splice, so that one search of a route can do for all of its splices.
+pub fn Joint.serves(self, slot: Slot, is_ring_lit: Bool) -> Bool {
+  proved require @splices.has(slot) and is_ring_lit == is_on_lit_ring(self, slot)
+
+  @has_live_end(@splices[slot]) or (is_ring_lit and not @provisional.has(slot))
 }
 
 // The splices that are in service here, and wouldn't be in another version of the joint.
 pub fn Joint.leaving_service(self, other: Joint) -> List<Slot> {
-  claim every slot, splice in @splices {
-    result.has(slot)
-      == (@is_in_service(splice)
-        and not (other.splices.get(slot) is some(it) and other.is_in_service(it)))
+  claim every slot, _ in @splices {
+    result.has(slot) == (@is_in_service(slot) and not other.is_in_service(slot))
   }
 
-  @slots().filter(slot => @serves(slot) and not other.serves(slot))
-}
-
-fn Joint.serves(self, slot: Slot) -> Bool {
-  @splices.get(slot) is some(splice) and @is_in_service(splice)
+  @slots().filter(slot => @is_in_service(slot) and not other.is_in_service(slot))
 }
 
 // Whether a strand is marked live, or is joined to one that is.
 pub fn Joint.carries_light(self, end: End) -> Bool {
   claim result
-    == (@live_ends.has(end) or any _, splice in @splices {
-      (splice.left == end or splice.right == end) and @is_in_service(splice)
+    == (@live_ends.has(end) or any slot, splice in @splices {
+      (splice.left == end or splice.right == end) and @is_in_service(slot)
     })
 
-  @live_ends.has(end) or (@slot_of(end) is some(slot) and @is_in_service(@splices[slot]))
+  @live_ends.has(end) or (@slot_of(end) is some(slot) and @is_in_service(slot))
 }
 
 // The page offers a cut only where this is true, and on a lit ring only after a test for light.
@@ -108,6 +107,7 @@ pub fn Joint.can_cut(self, slot: Slot) -> Bool {
 
   claim if result
       and @splices[slot].loss is not none
+      and not @provisional.has(slot)
       and @routes[@splices[slot].route].layout == :series {
     every _, other in @splices {
       if other.route == @splices[slot].route {
@@ -120,10 +120,10 @@ pub fn Joint.can_cut(self, slot: Slot) -> Bool {
     == (@splices.get(slot) is some(it)
       and is_cuttable(self, it.left)
       and is_cuttable(self, it.right)
-      and not @is_in_service(it))
+      and not @is_in_service(slot))
 
   splice = @splices.get(slot) else return false
-  @obstacle(splice.left) is none and @obstacle(splice.right) is none and not @is_in_service(splice)
+  @obstacle(splice.left) is none and @obstacle(splice.right) is none and not @is_in_service(slot)
 }
 
 // What a customer relies on: a live strand stays marked, gets no shorter, and stays joined to
@@ -167,23 +167,35 @@ pub fn Joint.fuse(edit self, slot: Slot, loss: Loss, is_tested: Bool = false) {
     }
   }
 
+  claim if succeeds {
+    every other: Slot {
+      @provisional.has(other)
+        == (((old @provisional).has(other) or (other == slot and is_on_lit_ring(old self, slot)))
+          and @may_stay_provisional(other))
+    }
+  }
+
   if not @can_cut(slot) { fail Refusal.cannot_cut }
-  if not is_tested and @light_in_series(slot) is some(end) { fail Refusal.needs_light_test(end) }
+  light = @light_in_series(slot)
+  if not is_tested and light is some(end) { fail Refusal.needs_light_test(end) }
   splice = @splices[slot]
   @wear.get_or_insert(splice.left, Wear {}).cut += @settings.cut_length
   @wear.get_or_insert(splice.right, Wear {}).cut += @settings.cut_length
   @splices[slot].record(:fused(loss))
+  if light is not none { @provisional.add(slot) }
+  @settle()
 }
 
 // Replaces a reading that was mistyped or taken again. Nothing is cut.
 pub fn Joint.correct(edit self, slot: Slot, loss: Loss) {
   claim succeeds == ((old @splices).get(slot)?.loss is not none)
   claim if succeeds { has_logged(old self, self, slot, :corrected(loss), loss) }
-  claim identical(self, Joint { ..old self, splices: @splices })
+  claim identical(self, Joint { ..old self, splices: @splices, provisional: @provisional })
 
   splice = @splices.get(slot) else fail Refusal.gone
   if not splice.is_joined() { fail Refusal.not_joined }
   @splices[slot].record(:corrected(loss))
+  @settle()
 }
 
 pub fn Joint.keep(edit self, slot: Slot) {
@@ -193,11 +205,12 @@ pub fn Joint.keep(edit self, slot: Slot) {
     has_logged(old self, self, slot, :kept, loss) and @splices[slot].is_kept()
   }
 
-  claim identical(self, Joint { ..old self, splices: @splices })
+  claim identical(self, Joint { ..old self, splices: @splices, provisional: @provisional })
 
   splice = @splices.get(slot) else fail Refusal.gone
   if not splice.is_joined() { fail Refusal.not_joined }
   @splices[slot].record(:kept)
+  @settle()
 }
 
 // Records that an end has snapped, with `length` left. The splice then has to be made again.
@@ -216,8 +229,9 @@ pub fn Joint.snap(edit self, slot: Slot, side: Side, length: Centimeters) {
   splice = @splices.get(slot) else fail Refusal.gone
   end = splice.end(side)
   if @live_ends.has(end) { fail Refusal.is_live(end) }
-  if @is_in_service(splice) { fail Refusal.cannot_cut }
+  if @is_in_service(slot) { fail Refusal.cannot_cut }
   if length > @length_of(end) { fail Refusal.would_grow(end) }
   @wear[end] = Wear { broke_at: length }
   @splices[slot].record(:broke(end, length))
+  @settle()
 }
