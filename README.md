@@ -13,7 +13,7 @@ The page opens on an example. Record 0.03 dB, and then 0.3 dB three times, to se
 
 1. **Cables.** Enter each cable's size and color order, and press the strands that are live.
 2. **Plan.** Add the routes with their allowances, and then the splices, a run at a time.
-3. **Splice.** Join the two strands that are shown, and type the loss. If a strand snaps, or turns out to be lit, press **It broke** or **It's live**.
+3. **Splice.** Join the two strands that are shown, and type the loss. If a strand snaps, or turns out to be lit, press **It broke** or **It's live**. On a lit ring, test both for light first, and press **Both are dark**.
 4. **Diagram.** Print the joint as it was built, with every move to a spare, or download it as CSV.
 
 **Find** turns a number into each cable's colors, or the colors in your hand into a number.
@@ -25,24 +25,28 @@ The page opens on an example. Record 0.03 dB, and then 0.3 dB three times, to se
 - **An allowance covers this joint alone.** Parallel strands each have all of it. On a route that's marked *in series*, the same light crosses every splice, so their losses add up.
 - **A route is threatened** when the measured losses, plus a reserve for each splice that's still to make, are over its allowance. The reserve is the usual loss (0.05 dB), or an equal share of the allowance if that's less.
 - **A strand is too short** when one more try (4 cm) would leave less than the least length (60 cm). **Joint settings** changes these figures and the usual loss.
-- **An edit that would end service is refused.** That's making a series parallel, or removing the splice that has its only live strand, if a splice would then be out of service.
-- **Moving a series off a live strand marks its joined splices' strands live,** since the light may have come through them. Those splices get no redo. If it didn't come through them, mark them dark.
+- **A lit ring is tested for light before each try.** A series is *lit* if any strand of its splices is marked live. The page names one, and offers no cut until you press **Both are dark**. That counts for one try of that splice, in that tab. It lapses on a reload, on any change to the joint, and when another tab saves anything, even its place in the trays. Correcting a reading or reporting a break needs no test, and parallel routes and dark rings ask nothing.
+- **A splice that's made after that test is *provisional*,** and out of service, while its route is threatened, its loss is over the reserve and it isn't kept. Meanwhile redos are called as on a dark route. Once that's no longer so, or a further strand of its route is marked live, it's in service, and stays so. A joint that was saved before this rule has no provisional splices.
+- **An edit that would end service is refused.** That's making a series parallel, or removing the splice that has its only live strand, if a splice would then leave service. A provisional splice doesn't stop either. Once its route is parallel it's no longer provisional, so it's in service if the route goes back into series.
+- **Moving a series off a live strand marks its joined splices' strands live,** since the light may have come through them. Those splices get no redo, even if they were provisional. If it didn't come through them, mark them dark.
 - **A move's record follows a corrected color order.** It keeps the strands' numbers, so if a strand was given up uncut and isn't marked live, the diagram gives it the corrected colors.
 - **The browser's own copy skips the checks that a file gets,** since failing one would cost you the joint in hand.
 
 ## The rules, and what's proved
 
-The claims are in site/src/rules, apart from those about asking first and saving, which are in app.stet, job.stet and files.stet and rest on Stet's experimental model of a page. They cover calls that return. *Every change* below means every method of `Joint`, which is how the page changes one. A plain function in that module, or a handler that swapped in another joint, wouldn't be held to those claims. The page knows that a strand is live only once it's been marked. A splice is *in service* if it's joined, and one of its strands, or any strand in series with it, is live.
+The claims are in site/src/rules, apart from those about asking first, answering and saving, which are in app.stet, job.stet and files.stet and rest on Stet's experimental model of a page. They cover calls that return. *Every change* below means every method of `Joint`, which is how the page changes one. A plain function in that module, or a handler that swapped in another joint, wouldn't be held to those claims. The page knows that a strand is live only once it's been marked. A splice is *in service* if it's joined, and either one of its strands is live, or it's on a lit ring and isn't provisional.
 
 - **No strand end belongs to more than one splice.** That's proved of every change to a joint, and checked whenever a saved one is read.
-- **A live strand is never offered for cutting.** It's proved that a try is accepted exactly when both strands are dark and long enough and the splice isn't in service, and that no other splice is one to make or to redo.
+- **A live strand is never offered for cutting.** It's proved that a try is accepted exactly when both strands are dark and long enough, the splice isn't in service and, on a lit ring, it's been tested for light. So no answer lets a splice in service be cut. It's also proved that a splice that's in service, or has a live or short strand, is never one to make or to redo.
+- **A lit ring isn't cut without a fresh test.** It's proved that the page passes a try as tested only if the tab holds an answer for that very splice, and that the strand it names is live and on that route. That the answer lapses, and that no cut is shown without one, are only tested.
+- **A bad splice on a lit ring gets its redo.** It's proved that a try that's over the reserve and threatens its route always leaves a redo called. It's proved that only a tested try makes a splice provisional, and that every change leaves it so exactly as long as the rule above says. That leaves out planning one splice by itself, which the compiler checks is done only as a step of a run.
 - **What's live stays protected.** It's proved of every change but marking a strand dark, including any that's added later, that the live marks stay, that a splice in service stays in service between the same strands, and that none of those strands is cut or changes its colors. It's also proved that no screen marks a strand dark without a yes. Undo, Restore and opening another joint replace the whole joint, so these proofs stop there, and that they ask first is only tested. The list behind the diagram's live strands is proved to be exactly those that are marked or in service.
 - **A live strand is never a spare.** It's proved that the spares are exactly the same cable's strands that are dark, in no splice and long enough, and that a move takes only such a strand. A run is proved to plan just the splices that were asked for, on such strands and in free slots, or else nothing. A single valid splice is proved to be refused only if the trays are full, but accepting a whole valid run is only tested.
 - **Numbers and color pairs convert back and forth exactly.** It's proved that strands are counted and listed tube by tube, that each number in a cable has a pair, and that either comes back as itself, even by way of a cable with other tubes.
 - **A threat gets a redo.** It's proved that the losses and the reserve add up as said above, and that the figure in "Up to 0.15 dB passes" is exactly the highest try that leaves the route unthreatened. It's proved that a redo is called only on a threatened route, for its worst splice that's over the reserve and neither kept nor in service, and that one is always called if there's such a splice. Only **Keep it anyway** makes a splice kept.
 - **The guide leads through all the work.** It's proved when a splice has each status, including that it has "No spare left" exactly when it has to be made or redone and no choice of spares allows that. It's proved that the guide moves on to a redo first, and otherwise to the next splice in tray order that can be made, and that it ends exactly when there's neither. A route that's then over its allowance has a splice that's kept or in service. Staying on a splice that you've chosen is only tested.
 - **A short strand is moved, and the move is recorded.** It's proved that a try takes the set length off its own two ends alone, and leaves at least the least length. A move to a spare is proved to be accepted exactly when the strand is live or too short and its splice isn't in service, to log both strands and the reason, to keep the other end, and to leave the splice unjoined. It's proved that no change alters or loses what's been logged, that a splice with a log changes only as its log grows, and that one that's begun can't be removed. It's proved that no change but a try or a break alters the cuts or the colors of a strand that's been cut. That a strand starts with its cable's slack, and that a valid break is accepted, are only tested.
-- **A file is trusted no more than the forms.** That's checked each time one is opened. It's proved that a file that passes has every slot within its tray and records only strands that exist, and that every change keeps both true. It's also proved to have no strand that's longer than a logged break left it. It's only tested that a file is refused for a misspelled, missing or repeated key, a blank or shared name, or a log that couldn't have led to its splice, and that what the page saves opens again. The browser's own copy doesn't get these checks, so saving to a file runs them, and it's proved that a notice is shown if one fails.
+- **A file is trusted no more than the forms.** That's checked each time one is opened. It's proved that a file that passes has every slot within its tray and records only strands that exist, and that every change keeps both true. It's also proved to have no strand that's longer than a logged break left it, and no provisional splice that the rule above would have put in service. A file doesn't show that a test was really made. It's only tested that a file is refused for a misspelled, missing or repeated key (only `provisional` may be missing), a blank or shared name, or a log that couldn't have led to its splice, and that what the page saves opens again. The browser's own copy doesn't get these checks, so saving to a file runs them, and it's proved that a notice is shown if one fails.
 - **A tab doesn't save over work that it hasn't shown.** The compiler checks that the joint is saved in just one function, and that questions are asked in just one. It's only tested that those refuse a change, or a yes, if another tab has changed the joint meanwhile.
 
 All that the page shows is only tested, including the diagram's record of moves and the counts on the last screen. So are the forms, accepting a valid edit of a cable or the settings, Undo, two tabs at once and the largest joint, of 576 splices. It's tested that each tray is printed whole, but not how trays fall across sheets. That and opening offline were tried by hand in Chromium. It hasn't been tried on a real phone, or at a real joint.

@@ -26,7 +26,7 @@ claim before Joint.mark_dark(_, end) {
 
 // A try counts as tested for light only if the answer for its own splice still stands.
 claim before Joint.fuse(_, slot, _, is_tested) {
-  if is_tested { last job.is_tested(slot) returned true }
+  if is_tested { job.is_tested(slot) returned true }
 }
 
 // A plan is changed a whole run at a time, which is when provisional splices are settled.

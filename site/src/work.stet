@@ -45,6 +45,8 @@ fn is_on_phone() -> Bool { Window.matches_media("(pointer: coarse)") }
 fn apply(slot: Slot, summary: Str, change: fn(edit Joint) fails Refusal) {
   job.work_on(slot, summary, change)
   if is_on_phone() { return Window.scroll_to("splice") }
-  wants_reading = job.current is some(next) and job.statuses[next] is :to_splice | :redo and job.light_to_test_for(next) is none
+  wants_reading = job.current is some(next)
+    and job.statuses[next] is :to_splice | :redo
+    and job.light_to_test_for(next) is none
   Window.focus(if wants_reading { "loss" } else { "splice" })
 }

@@ -1,5 +1,5 @@
 // Adds up the light that a route loses, and decides which splice has to be made again.
-import ./joint { Joint }
+import ./joint { Joint, is_on_lit_ring }
 import ./route { Decibels, Loss }
 import ./splice { Slot, Splice }
 
@@ -145,6 +145,7 @@ pub fn calls_back_a_bad_try(joint: Joint, slot: Slot, reading: Loss) -> Bool {
   var tried = copy joint
   tried.fuse(slot, reading, is_tested: true) catch _ { return true }
   budget = budget_of(tried, slot)
+  prove if budget.is_threatened() and reading > budget.reserve { not tried.is_in_service(slot) }
   not budget.is_threatened() or reading <= budget.reserve or redo_for(tried, slot) is not none
 }
 
@@ -190,9 +191,13 @@ pub fn redo_for(joint: Joint, slot: Slot) -> Slot? {
   proof a_threat_has_a_cause(budget)
   prove any other in path_of(joint, slot) { (joint.splices[other].loss else 0) > budget.reserve }
   is_ring_lit = joint.light_in_series(slot) is not none
-  path_of(joint, slot)
-    .filter(other => budget.could_gain_from(joint.splices[other]) and not joint.serves(other, is_ring_lit))
-    .max_by(other => joint.splices[other].loss else 0)
+  prove every other in path_of(joint, slot) { is_on_lit_ring(joint, other) == is_ring_lit }
+  candidates = path_of(joint, slot).filter(other => may_improve(joint, other, budget, is_ring_lit))
+  candidates.max_by(other => joint.splices[other].loss else 0)
+}
+
+fn may_improve(joint: Joint, slot: Slot, budget: Budget, is_ring_lit: Bool) -> Bool {
+  budget.could_gain_from(joint.splices[slot]) and not joint.serves(slot, is_ring_lit)
 }
 
 // A splice shows a call for a redo only if it names itself, so two that tie mustn't name each

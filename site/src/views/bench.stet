@@ -13,7 +13,8 @@ const fan_end = 190
 
 pub view Bench(slot: Slot, splice: Splice) {
   live label = "{words.strand(job.joint, splice.left)} to {words.strand(job.joint, splice.right)}"
-  live is_led = splice.is_joined() or (job.joint.can_cut(slot) and job.light_to_test_for(slot) is none)
+  live is_led =
+    splice.is_joined() or (job.joint.can_cut(slot) and job.light_to_test_for(slot) is none)
 
   <svg class="bench" viewBox="0 0 {width} {height}" role="img" aria-label={@label}>
     <g class="left"><OpenTube end={splice.left} is_led={@is_led}/></g>

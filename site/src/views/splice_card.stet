@@ -37,7 +37,10 @@ pub view SpliceCard(slot: Slot) {
       </div>
     }
     if status is :to_splice | :redo {
-      <NextTry slot={slot} label={if status == :redo { "Loss after the redo" } else { "Measured loss" }}/>
+      <NextTry
+        slot={slot}
+        label={if status == :redo { "Loss after the redo" } else { "Measured loss" }}
+      />
     }
     <Allowance slot={slot}/>
     if status.is_finished or (status == :no_spare and not splice.is_joined()) {

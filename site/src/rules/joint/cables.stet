@@ -90,6 +90,10 @@ pub fn Joint.mark_live(edit self, end: End) {
   if @live_ends.add(end) and @slot_of(end) is some(slot) {
     route = @splices[slot].route
     @provisional = @provisional.filter(other => @splices.get(other)?.route != route)
+    prove every other: Int { gains_light(old self, self, other) == (other == route) }
+    prove every other in @provisional {
+      (old self).may_stay_provisional(other) == @may_stay_provisional(other)
+    }
   }
 }
 

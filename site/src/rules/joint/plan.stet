@@ -121,9 +121,15 @@ spec fn has_planned(earlier: Joint, later: Joint, run: Run, slots: [Slot]) -> Bo
       and is_spare(earlier, splice.right)
   }
 
-  is_filled and identical(later, Joint { ..earlier, splices: later.splices, provisional: later.provisional }) and every slot: Slot {
-    slots.has(slot) or later.splices.get(slot) == earlier.splices.get(slot)
-  }
+  is_filled
+    and identical(later, Joint {
+      ..earlier,
+      splices: later.splices,
+      provisional: later.provisional,
+    })
+    and every slot: Slot {
+      slots.has(slot) or later.splices.get(slot) == earlier.splices.get(slot)
+    }
 }
 
 // Plans the whole run, or none of it.
@@ -178,14 +184,20 @@ fn Joint.is_only_light(self, slot: Slot, splice: Splice) -> Bool {
     )
 }
 
-// Refuses unless each of the route's joined splices is provisional, or has a live strand of its own.
+// Refuses unless each of the route's joined splices is provisional, or has a live strand of its
+// own.
 fn Joint.check_each_is_lit(self, route: Int) {
   claim succeeds == every slot, splice in @splices {
-    if splice.route == route and splice.is_joined() { @has_live_end(splice) or @provisional.has(slot) }
+    if splice.route == route and splice.is_joined() {
+      @has_live_end(splice) or @provisional.has(slot)
+    }
   }
 
   for slot, splice in @splices {
-    if splice.route == route and splice.is_joined() and not @has_live_end(splice) and not @provisional.has(slot) {
+    if splice.route == route
+        and splice.is_joined()
+        and not @has_live_end(splice)
+        and not @provisional.has(slot) {
       fail Refusal.would_end_service(slot)
     }
   }

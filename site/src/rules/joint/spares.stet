@@ -110,8 +110,9 @@ pub fn Joint.move_to_spare(edit self, slot: Slot, side: Side, spare: End) {
 
   // No strand is marked live but those that were in service already, or provisional on a lit ring.
   claim every end in @live_ends {
-    (old @live_ends).has(end)
-      or any at, other in old @splices { other.has_end(end) and other.is_joined() and is_on_lit_ring(old self, at) }
+    (old @live_ends).has(end) or any at, other in old @splices {
+      other.has_end(end) and other.is_joined() and is_on_lit_ring(old self, at)
+    }
   }
 
   splice = @splices.get(slot) else fail Refusal.gone

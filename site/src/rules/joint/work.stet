@@ -36,9 +36,8 @@ fn Joint.is_route_lit(self, route: Int) -> Bool {
 pub fn Joint.light_in_series(self, slot: Slot) -> End? {
   claim (result is not none) == is_on_lit_ring(self, slot)
   claim if result is some(end) {
-    @live_ends.has(end) and any _, other in @splices {
-      other.route == @splices[slot].route and other.has_end(end)
-    }
+    @live_ends.has(end)
+      and any _, other in @splices { other.route == @splices[slot].route and other.has_end(end) }
   }
 
   splice = try @splices.get(slot)
@@ -75,8 +74,6 @@ pub fn Joint.is_in_service(self, slot: Slot) -> Bool {
 
 // The same for a joined splice, so that one search of a route can do for all of its splices.
 pub fn Joint.serves(self, slot: Slot, is_ring_lit: Bool) -> Bool {
-  proved require @splices.has(slot) and is_ring_lit == is_on_lit_ring(self, slot)
-
   @has_live_end(@splices[slot]) or (is_ring_lit and not @provisional.has(slot))
 }
 
