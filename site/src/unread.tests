@@ -1,5 +1,6 @@
 // A saved joint that can't be read may hold the only copy of a day's readings.
 import test_tabs { BrowserTab, css, open_tab }
+import ./steps { record }
 
 with test_tabs
 
@@ -35,4 +36,60 @@ test "an unreadable joint can be downloaded until it's discarded, which takes a 
   expect not tab.has_text(css("body"), "can't be read")
   tab.reload()
   expect offered(tab) == [] and tab.texts(css("h1")) == ["New joint"]
+}
+
+type Mishap = first_visit | earlier_version | while_open | while_asleep | twice_over
+type Sequel = nothing | reading | reload | other_screen | other_tab | full_browser
+
+// Leaves unreadable text in the browser, and returns all of it.
+fn let_happen(tab: BrowserTab, mishap: Mishap) -> List<Text> {
+  odd = "\u{feff} Nakuru–Njoro \r\n\t\"0,03\" \n"
+  match mishap {
+    :first_visit => tab.store(:unsent, "job", odd)
+    :earlier_version => tab.store(:unsent, "job.unread", odd)
+    :while_open => {
+      tab.store(:unsent, "job", odd)
+      return [odd]
+    }
+    :while_asleep => {
+      tab.store(:unsent, "job", odd, is_heard: false)
+      tab.click("Slot 6: To splice")
+      return [odd]
+    }
+    :twice_over => {
+      tab.store(:unsent, "job", cut_short)
+      tab.click("Slot 6: To splice")
+      tab.store(:unsent, "job", odd)
+      return [cut_short, odd]
+    }
+  }
+
+  tab.reload()
+  [odd]
+}
+
+test "however text came to be unreadable, and whatever follows, only its own discard loses it" {
+  set_time_limit(2m)
+  tab = open_tab("/")
+  texts = let_happen(tab, each(Mishap.all))
+  match each(Sequel.all) {
+    :nothing => {}
+    :reading => record(tab, ["0.02"])
+    :reload => tab.reload()
+    :other_screen => tab.click("Diagram")
+    :other_tab => record(open_tab("/"), ["0.02"])
+    :full_browser => {
+      tab.set_storage_full(true)
+      record(tab, ["0.02"])
+      tab.set_storage_full(false)
+    }
+  }
+
+  expect offered(tab).sorted() == texts.sorted()
+  kept = offered(tab)[1..]
+  tab.click(css(".unread:nth-child(1 of .unread) button", text: "Discard it"))
+  tab.click("Yes, discard it")
+  expect offered(tab) == kept
+  tab.reload()
+  expect offered(tab) == kept
 }
