@@ -31,6 +31,7 @@ The page opens on an example. Record 0.03 dB, and then 0.3 dB three times, to se
 - **Moving a series off a live strand marks its joined splices' strands live,** since the light may have come through them. Those splices get no redo, even if they were provisional. If it didn't come through them, mark them dark.
 - **A move's record follows a corrected color order.** It keeps the strands' numbers, so if a strand was given up uncut and isn't marked live, the diagram gives it the corrected colors.
 - **The browser's own copy skips the checks that a file gets,** since failing one would cost you the joint in hand.
+- **A saved joint that can't be read is kept until you discard it.** The page opens the example in its place. Every screen has a notice for each such text, which downloads it exactly as it was.
 
 ## The rules, and what's proved
 
@@ -48,6 +49,7 @@ The claims are in site/src/rules, apart from those about asking first, answering
 - **A short strand is moved, and the move is recorded.** It's proved that a try takes the set length off its own two ends alone, and leaves at least the least length. A move to a spare is proved to be accepted exactly when the strand is live or too short and its splice isn't in service, to log both strands and the reason, to keep the other end, and to leave the splice unjoined. It's proved that no change alters or loses what's been logged, that a splice with a log changes only as its log grows, and that one that's begun can't be removed. It's proved that no change but a try or a break alters the cuts or the colors of a strand that's been cut. That a strand starts with its cable's slack, and that a valid break is accepted, are only tested.
 - **A file is trusted no more than the forms.** That's checked each time one is opened. It's proved that a file that passes has every slot within its tray and records only strands that exist, and that every change keeps both true. It's also proved to have no strand that's longer than a logged break left it, and no provisional splice that the rule above would have put in service. A file doesn't show that a test was really made. It's only tested that a file is refused for a misspelled, missing or repeated key (only `provisional` may be missing), a blank or shared name, or a log that couldn't have led to its splice, and that what the page saves opens again. The browser's own copy doesn't get these checks, so saving to a file runs them, and it's proved that a notice is shown if one fails.
 - **A tab doesn't save over work that it hasn't shown.** The compiler checks that the joint is saved in just one function, and that questions are asked in just one. It's only tested that those refuse a change, or a yes, if another tab has changed the joint meanwhile.
+- **An unreadable joint isn't lost.** It's proved that it takes a yes to discard one. That it's found, kept through later saves and downloaded exactly, and that a discard takes no other, are only tested.
 
 All that the page shows is only tested, including the diagram's record of moves and the counts on the last screen. So are the forms, accepting a valid edit of a cable or the settings, Undo, two tabs at once and the largest joint, of 576 splices. It's tested that each tray is printed whole, but not how trays fall across sheets. That and opening offline were tried by hand in Chromium. It hasn't been tried on a real phone, or at a real joint.
 

@@ -8,12 +8,14 @@ import ./files
 import ./job
 import ./rules/joint { Joint }
 import ./screens { Screen }
+import ./unread
 import ./views/cables_screen { CablesScreen }
 import ./views/diagram_screen { DiagramScreen }
 import ./views/find_screen { FindScreen }
 import ./views/joint_menu { ExampleNotice, JointMenu }
 import ./views/plan_screen { PlanScreen }
 import ./views/splice_screen { SpliceScreen }
+import ./views/unread_notices { UnreadNotices }
 import ./words
 
 // There's often no signal beside the road.
@@ -39,7 +41,10 @@ claim before job.open(_, _) { files.confirm_close returned true }
 claim never uses dialog.confirm except [job.confirm]
 
 // The joint is saved only by the function that looks for a newer one first.
-claim never uses Storage.set except [job.write, screens.show]
+claim never uses Storage.set except [job.write, screens.show, unread.discard]
+
+// It takes a yes to discard a joint that can't be read.
+claim before unread.discard(_) { job.confirm returned true }
 
 view Page() {
   <div class="page">
@@ -70,6 +75,7 @@ view Page() {
       </button>
       <JointMenu/>
     </header>
+    <UnreadNotices/>
     if job.is_example { <ExampleNotice/> }
     <nav>
       <tabs.Tabs

@@ -10,6 +10,7 @@ import ./rules/guide { next_slot, status_of }
 import ./rules/joint { Joint }
 import ./rules/refusal { Refusal }
 import ./rules/splice { Slot }
+import ./unread
 import ./words
 
 // The guide shows `place` itself if it `is_held`, and otherwise the next splice from there. Both
@@ -68,14 +69,15 @@ fn present() -> Version { Version { job: @store.value, summary: @last_summary } 
 task catch_up_on_waking {
   loop {
     await Window.wait_for(["visibilitychange", "pageshow"])
-    @store.read_again()
+    catch_up()
   }
 }
 
 // Takes up any save that this tab has missed, and returns whether there was one.
-fn catch_up() -> Bool {
+pub fn catch_up() -> ignorable Bool {
   shown = @store.value
   @store.read_again()
+  unread.look_again()
   @store.value != shown
 }
 

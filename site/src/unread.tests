@@ -71,7 +71,7 @@ fn let_happen(tab: BrowserTab, mishap: Mishap) -> List<Text> {
 test "however text came to be unreadable, and whatever follows, only its own discard loses it" {
   set_time_limit(2m)
   tab = open_tab("/")
-  texts = let_happen(tab, each(Mishap.all))
+  spoiled = let_happen(tab, each(Mishap.all))
   match each(Sequel.all) {
     :nothing => {}
     :reading => record(tab, ["0.02"])
@@ -85,11 +85,35 @@ test "however text came to be unreadable, and whatever follows, only its own dis
     }
   }
 
-  expect offered(tab).sorted() == texts.sorted()
+  expect offered(tab).sorted() == spoiled.sorted()
   kept = offered(tab)[1..]
   tab.click(css(".unread:nth-child(1 of .unread) button", text: "Discard it"))
   tab.click("Yes, discard it")
   expect offered(tab) == kept
   tab.reload()
   expect offered(tab) == kept
+}
+
+test "a yes discards only the text that it was asked about, in every tab" {
+  first = open_with(cut_short)
+  second = open_tab("/")
+  first.click("Discard it")
+  second.click("Tray 2 0/6")
+  first.click("Yes, discard it")
+  expect offered(second) == [] and second.is_visible("Tray 2, slot 1")
+
+  first.store(:unsent, "job", cut_short)
+  first.click("Discard it")
+  first.store(:unsent, "job", "newer")
+  first.click("Yes, discard it")
+  expect offered(first) == ["newer"]
+}
+
+test "a discard doesn't drop work that a full browser couldn't save" {
+  tab = open_with(cut_short, key: each("job", "job.unread"))
+  tab.set_storage_full(true)
+  record(tab, ["0.01"])
+  tab.set_storage_full(false)
+  for press in ["Discard it", "Yes, discard it"] { tab.click(press) }
+  expect offered(tab) == [] and tab.is_visible("Slot 5: Done")
 }

@@ -102,7 +102,7 @@ test "the page says so when what it saved can't be read" {
   tab = open_tab("/")
   tab.store(:unsent, "job", "damaged")
   tab.reload()
-  expect tab.has_text(css(".example"), "can't be read")
+  expect tab.has_text(css(".unread"), "can't be read")
 }
 
 test "the sheet has a row for each splice, with its colors and history" {

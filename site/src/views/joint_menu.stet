@@ -41,9 +41,6 @@ pub view JointMenu() {
 
 pub view ExampleNotice() {
   <p class="example">
-    if job.is_unreadable {
-      <strong class="danger">"The joint that was saved in this browser can't be read. "</strong>
-    }
     "This is an example to practice on. "
     <button class="link" on.click={files.open_joint(Joint())}>"Start your own joint"</button>
   </p>

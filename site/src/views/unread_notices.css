@@ -1,0 +1,3 @@
+@media print {
+  .unread { display: none; }
+}
