@@ -48,7 +48,7 @@ The claims are in site/src/rules, apart from those about asking first, answering
 - **The guide leads through all the work.** It's proved when a splice has each status, including that it has "No spare left" exactly when it has to be made or redone and no choice of spares allows that. It's proved that the guide moves on to a redo first, and otherwise to the next splice in tray order that can be made, and that it ends exactly when there's neither. A route that's then over its allowance has a splice that's kept or in service. Staying on a splice that you've chosen is only tested.
 - **A short strand is moved, and the move is recorded.** It's proved that a try takes the set length off its own two ends alone, and leaves at least the least length. A move to a spare is proved to be accepted exactly when the strand is live or too short and its splice isn't in service, to log both strands and the reason, to keep the other end, and to leave the splice unjoined. It's proved that no change alters or loses what's been logged, that a splice with a log changes only as its log grows, and that one that's begun can't be removed. It's proved that no change but a try or a break alters the cuts or the colors of a strand that's been cut. That a strand starts with its cable's slack, and that a valid break is accepted, are only tested.
 - **A file is trusted no more than the forms.** That's checked each time one is opened. It's proved that a file that passes has every slot within its tray and records only strands that exist, and that every change keeps both true. It's also proved to have no strand that's longer than a logged break left it, and no provisional splice that the rule above would have put in service. A file doesn't show that a test was really made. It's only tested that a file is refused for a misspelled, missing or repeated key (only `provisional` may be missing), a blank or shared name, or a log that couldn't have led to its splice, and that what the page saves opens again. The browser's own copy doesn't get these checks, so saving to a file runs them, and it's proved that a notice is shown if one fails.
-- **A tab doesn't save over work that it hasn't shown.** The compiler checks that the joint is saved in just one function, and that questions are asked in just one. It's only tested that those refuse a change, or a yes, if another tab has changed the joint meanwhile.
+- **A tab doesn't save over work that it hasn't shown.** The compiler checks that the joint is saved in just one function, and that questions are asked in just one. It's only tested that those refuse a change, or a yes, if another tab has changed the joint meanwhile, and that a form that's been left open is refused.
 - **An unreadable joint isn't lost.** It's proved that it takes a yes to discard one. That it's found, kept through later saves and downloaded exactly, and that a discard takes no other, are only tested.
 
 All that the page shows is only tested, including the diagram's record of moves and the counts on the last screen. So are the forms, accepting a valid edit of a cable or the settings, Undo, two tabs at once and the largest joint, of 576 splices. It's tested that each tray is printed whole, but not how trays fall across sheets. That and opening offline were tried by hand in Chromium. It hasn't been tried on a real phone, or at a real joint.
@@ -62,7 +62,7 @@ All that the page shows is only tested, including the diagram's record of moves 
 - A cable has up to 24 tubes of up to 24 strands. No color may come twice in an order, so cables that are counted from a marker tube don't fit.
 - A loss is from 0 to 99 dB, with up to three decimals. Average an OTDR's two directions before you type it.
 - The browser keeps one joint, and saves every change. The menu saves it to a file or opens another. Undo goes back 100 changes, until the page is reloaded, another joint is opened or another tab saves.
-- If another tab has changed the joint without this one hearing, or while a question was open, the page shows the newer joint and asks you to try again. A form that's left open still saves what's in its fields, over another tab's edit of the same cable, route or settings.
+- If another tab has changed the joint without this one hearing, or while a question was open, the page shows the newer joint and asks you to try again. If a form's own cable, route or settings have changed since it opened, saving changes nothing, says so, and puts the newer values in the form.
 
 ## The code
 

@@ -5,13 +5,14 @@ import ../job
 import ../rules/cable { Cable, Centimeters }
 import ../rules/color { Color, Standard }
 import ../rules/color_code { ColorCode, StrandCount }
-import ./form_dialog { FormDialog }
+import ./form_dialog { FormDialog, save_unless_changed }
 import ./paint { Swatch }
 
 type TubeSize = Int where 1 <= it <= 24, "Enter from 1 to 24."
 
 pub view CableDialog(id: Int?, on.close) {
   live saved: Cable? = if id is some(known) { job.joint.cables.get(known) } else { none }
+  var opened = @saved
   var name: Text = @saved?.name else ""
   var count = StrandCount.of(@saved?.code.count else 48)
   var tube_size = TubeSize.of(@saved?.code.tube_size() else 12)
@@ -27,13 +28,22 @@ pub view CableDialog(id: Int?, on.close) {
     ColorCode.from(try @count, try @tube_size, tube_colors, strand_colors)
   }
 
-  fn save() {
-    @problem = if @code is some(code) {
-      save_cable(id, Cable { name: unicode.trim(@name), code, slack: @slack else return })
-    } else {
-      "That makes {@tube_count} tubes, and colors can tell only 24 apart."
-    }
+  fn show(cable: Cable) {
+    @opened = cable
+    (@name, @slack) = (cable.name, cable.slack)
+    (@count, @tube_size) = (StrandCount.of(cable.code.count), TubeSize.of(cable.code.tube_size()))
+    @tubes = completed(cable.code.tubes.colors, cable.code.strands.colors)
+    @strands = completed(cable.code.strands.colors, cable.code.tubes.colors)
+  }
 
+  fn save_entered(length: Centimeters) -> Text? {
+    entered = @code else return "That makes {@tube_count} tubes, and colors can tell only 24 apart."
+    save_cable(id, Cable { name: unicode.trim(@name), code: entered, slack: length })
+  }
+
+  fn save() {
+    length = @slack else return
+    @problem = save_unless_changed(copy @opened, () => @saved, () => save_entered(length), newer => show(newer))
     if @problem is none { on.close() }
   }
 

@@ -21,3 +21,21 @@ pub view FormDialog(
     </form>
   </dialog.AlertDialog>
 }
+
+// Saves a form, or returns why not. If what it edits is no longer as it was `opened`, this has the
+// form `show` the newer one instead. `current` gives none for something new, or that's been removed.
+pub fn save_unless_changed<T: Equal + Copy + Owned>(
+  opened: T?,
+  current: fn() -> T?,
+  save: fn() -> Text?,
+  show: fn(T),
+) -> Text? {
+  // A refused save may have brought news of a change, so this looks again afterward.
+  if current() is none or current() == opened {
+    problem = try save()
+    if current() is none or current() == opened { return problem }
+  }
+
+  show(try current())
+  "Another tab has changed this since you opened it, so nothing was saved. These are the newer values."
+}

@@ -2,18 +2,24 @@
 import unicode
 import ../job
 import ../rules/route { Layout, Loss, Route }
-import ./form_dialog { FormDialog }
+import ./form_dialog { FormDialog, save_unless_changed }
 
 pub view RouteDialog(id: Int?, on.close) {
   live saved: Route? = if id is some(known) { job.joint.routes.get(known) } else { none }
+  var opened = @saved
   var name: Text = @saved?.name else ""
   var allowance: Loss? = @saved?.allowance else 0.1
   var layout = @saved?.layout else Layout.parallel
   var problem: Text? = none
 
+  fn show(route: Route) {
+    @opened = route
+    (@name, @allowance, @layout) = (route.name, route.allowance, route.layout)
+  }
+
   fn save() {
     route = Route { name: unicode.trim(@name), allowance: @allowance else return, layout: @layout }
-    @problem = save_route(id, route)
+    @problem = save_unless_changed(copy @opened, () => @saved, () => save_route(id, route), newer => show(newer))
     if @problem is none { on.close() }
   }
 

@@ -5,9 +5,10 @@ import ../rules/cable { Centimeters }
 import ../rules/joint { Settings }
 import ../rules/route { Loss }
 import ../rules/splice { TraySize }
-import ./form_dialog { FormDialog }
+import ./form_dialog { FormDialog, save_unless_changed }
 
 pub view SettingsDialog(on.close) {
+  var opened = job.joint.settings
   var name = job.joint.settings.name
   var tray_size: TraySize? = job.joint.settings.tray_size
   var usual_loss: Loss? = job.joint.settings.usual_loss
@@ -25,9 +26,15 @@ pub view SettingsDialog(on.close) {
     }
   }
 
+  fn show(settings: Settings) {
+    @opened = settings
+    (@name, @tray_size, @usual_loss) = (settings.name, settings.tray_size, settings.usual_loss)
+    (@cut_length, @least_length) = (settings.cut_length, settings.least_length)
+  }
+
   fn save() {
     settings = entered() else return
-    @problem = job.change("Saved the settings", it => it.change_settings(settings))
+    @problem = save_unless_changed(some(@opened), () => job.joint.settings, () => job.change("Saved the settings", it => it.change_settings(settings)), newer => show(newer))
     if @problem is none { on.close() }
   }
 
