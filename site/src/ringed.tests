@@ -1,5 +1,6 @@
 // A cable may have a ringed color however few strands or tubes it has.
 import test_tabs { BrowserTab, css, open_tab }
+import ./rules/color { Color }
 import ./steps { fill }
 
 with test_tabs
@@ -44,4 +45,19 @@ test "a tube of six can have a ringed strand, which Find names both ways and its
   expect choices(tab, "Strand order")[4..7] == ["5. Slate", "6. Ringed blue", "White"]
   tab.click("Save")
   expect tab.stored(:unsent, "job") == saved and tab.count(css(".form-dialog")) == 0
+}
+
+test "an order of any length offers every color, and can begin with the last of them" {
+  set_time_limit(2m)
+  length = each(1, 12, 13)
+  (order, count, tube_size) = each(("Tube order", length, 1), ("Strand order", length, length))
+  tab = open_new_cable()
+  fill(tab, [("Strands", "{count}"), ("Strands per tube", "{tube_size}")])
+  if length <= 12 { tab.click("Show all 24 colors: {order}") }
+  expect choices(tab, order).size == 24
+  expect Color.all.all(color => choices(tab, order).any(choice => choice.ends_with(color.label)))
+
+  bring_forward(tab, order, "Ringed aqua", 23)
+  for press in ["Save", "Edit Farm drop"] { tab.click(press) }
+  expect choices(tab, order)[0] == "1. Ringed aqua"
 }
