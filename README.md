@@ -18,7 +18,7 @@ The page opens on an example. Record 0.03 dB, and then 0.3 dB three times, to se
 
 **Find** turns a number into each cable's colors, or the colors in your hand into a number.
 
-**Check the presets against the cable's data sheet.** The four color standards were written from memory, and past the twelfth color they all repeat with a ring. Any other order can be dragged in.
+**Check the presets against the cable's data sheet.** The four color standards were written from memory, and past the twelfth color they all repeat with a ring. Any other order can be dragged in, and **Show all 24 colors** adds the ringed ones to a short order.
 
 ## How it decides
 

@@ -54,8 +54,9 @@ test "an order of any length offers every color, and can begin with the last of 
   tab = open_new_cable()
   fill(tab, [("Strands", "{count}"), ("Strands per tube", "{tube_size}")])
   if length <= 12 { tab.click("Show all 24 colors: {order}") }
-  expect choices(tab, order).size == 24
-  expect Color.all.all(color => choices(tab, order).any(choice => choice.ends_with(color.label)))
+  offered = choices(tab, order)
+  expect offered.size == 24
+  expect Color.all.all(color => offered.any(choice => choice.ends_with(color.label)))
 
   bring_forward(tab, order, "Ringed aqua", 23)
   for press in ["Save", "Edit Farm drop"] { tab.click(press) }

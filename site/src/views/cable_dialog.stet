@@ -103,7 +103,8 @@ fn completed(first: [Color], other_order: [Color]) -> List<Color> {
 }
 
 view OrderField(label: Str, used: Int, edit order: List<Color>) {
-  live shown: List<Color> = @order[..if used > 12 { 24 } else { 12 }]
+  var wants_all = false
+  live shown: List<Color> = @order[..if @wants_all or used > 12 { 24 } else { 12 }]
 
   fn reorder(move: sortable.Move<Color>) {
     var colors = @shown
@@ -131,5 +132,11 @@ view OrderField(label: Str, used: Int, edit order: List<Color>) {
         </span>
       }
     </Sortable>
+    if used <= 12 {
+      words = if @wants_all { "Show fewer colors" } else { "Show all 24 colors" }
+      <button type="button" class="more link" aria-label="{words}: {label}" on.click={@wants_all = not @wants_all}>
+        {words}
+      </button>
+    }
   </div>
 }
