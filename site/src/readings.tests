@@ -50,3 +50,13 @@ test "a ring's splices share one allowance, and the redo goes back to the worse"
   tab.click("Keep it anyway")
   expect in_hand(tab) == "Tray 2, slot 2: Redo"
 }
+
+test "a decimal comma is taken as a point, but two aren't" {
+  tab = open_tab("/")
+  tab.click("Tray 2 0/6")
+  record(tab, ["0,03"])
+  expect tab.texts(css(".slot .sleeve"))[0] == "0.03"
+  for press in ["It's live: Ngata spur #2", "Slot 3: To splice"] { tab.click(press) }
+  record(tab, ["0,0,3"])
+  expect in_hand(tab) == "Tray 2, slot 3: To splice"
+}
