@@ -1,4 +1,4 @@
-import test_tabs { css, open_tab }
+import test_tabs { css, open_blank_tab, open_tab }
 import ./steps { in_hand, record }
 
 with test_tabs
@@ -59,4 +59,25 @@ test "a decimal comma is taken as a point, but two aren't" {
   for press in ["It's live: Ngata spur #2", "Slot 3: To splice"] { tab.click(press) }
   record(tab, ["0,0,3"])
   expect in_hand(tab) == "Tray 2, slot 3: To splice"
+}
+
+table LossField | presses: List<Text>                 | label: Str                            | verb: Str {
+  reading       | []                                  | "Measured loss"                       | "Record"
+  redo          | ["Slot 2: Done", "Splice it again"] | "Loss after the redo"                 | "Record"
+  correction    | ["Slot 2: Done", "Correct the reading, without cutting"] | "Corrected loss" | "Correct"
+  allowance     | ["Plan", "Edit Egerton ring"]       | "Allowance, in dB"                    | "Save"
+  usual_loss    | ["Plan", "Joint settings"]          | "Usual loss, in dB"                   | "Save"
+}
+
+test "every field for decibels takes either mark, in any language, and never as thousands" {
+  set_time_limit(2m)
+  field = each(LossField.all)
+  (language, typed) = each(("en-KE", "1,275"), ("de", "1.275"), ("ar-EG", "١٫٢٧٥"))
+  tab = open_blank_tab()
+  tab.set_language(language)
+  tab.visit("/")
+  for press in field.presses { tab.click(press) }
+  tab.type(field.label, typed)
+  tab.click(field.verb)
+  expect tab.stored(:unsent, "job")?.contains(":1.275") == true
 }
