@@ -17,8 +17,7 @@ test "a form that's left open doesn't undo another tab's edit, and shows it" {
   first.click("Save")
   expect second.texts(css(".gauge p"))[1] == "Total in series: up to 0.12 dB"
   expect first.has_text(css(".problem"), "Another tab has changed this")
-  expect first.value("Name") == "Egerton ring"
-    and first.value("Allowance, in dB").starts_with("0.12")
+  expect first.value("Name") == "Egerton ring" and first.value("Allowance, in dB") == "0.12"
 
   first.type("Name", "Egerton west")
   first.click("Save")

@@ -1,10 +1,11 @@
 import ../rules/route { Loss }
+import ../typed_loss { TypedLoss }
 
 pub view LossForm(id: HtmlName, label: Str, verb: Str, on.enter: Loss) {
-  var typed: Loss? = none
+  var typed: TypedLoss? = none
 
   fn enter() {
-    loss = replace(edit @typed, none) else return
+    loss = replace(edit @typed, none)?.loss else return
     on.enter(loss)
   }
 

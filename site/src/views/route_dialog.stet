@@ -1,24 +1,25 @@
 // Adds a route, or changes one.
 import unicode
 import ../job
-import ../rules/route { Layout, Loss, Route }
+import ../rules/route { Layout, Route }
+import ../typed_loss { TypedLoss, typed }
 import ./form_dialog { FormDialog, save_unless_changed }
 
 pub view RouteDialog(id: Int?, on.close) {
   live saved: Route? = if id is some(known) { job.joint.routes.get(known) } else { none }
   var opened = @saved
   var name: Text = @saved?.name else ""
-  var allowance: Loss? = @saved?.allowance else 0.1
+  var allowance: TypedLoss? = typed(@saved?.allowance else 0.1)
   var layout = @saved?.layout else Layout.parallel
   var problem: Text? = none
 
   fn show(route: Route) {
     @opened = route
-    (@name, @allowance, @layout) = (route.name, route.allowance, route.layout)
+    (@name, @allowance, @layout) = (route.name, typed(route.allowance), route.layout)
   }
 
   fn save() {
-    route = Route { name: unicode.trim(@name), allowance: @allowance else return, layout: @layout }
+    route = Route { name: unicode.trim(@name), allowance: @allowance?.loss else return, layout: @layout }
     @problem = save_unless_changed(copy @opened, () => @saved, () => save_route(id, route), newer => show(newer))
     if @problem is none { on.close() }
   }

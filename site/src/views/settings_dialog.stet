@@ -3,15 +3,15 @@ import unicode
 import ../job
 import ../rules/cable { Centimeters }
 import ../rules/joint { Settings }
-import ../rules/route { Loss }
 import ../rules/splice { TraySize }
+import ../typed_loss { TypedLoss, typed }
 import ./form_dialog { FormDialog, save_unless_changed }
 
 pub view SettingsDialog(on.close) {
   var opened = job.joint.settings
   var name = job.joint.settings.name
   var tray_size: TraySize? = job.joint.settings.tray_size
-  var usual_loss: Loss? = job.joint.settings.usual_loss
+  var usual_loss: TypedLoss? = typed(job.joint.settings.usual_loss)
   var cut_length: Centimeters? = job.joint.settings.cut_length
   var least_length: Centimeters? = job.joint.settings.least_length
   var problem: Text? = none
@@ -20,7 +20,7 @@ pub view SettingsDialog(on.close) {
     Settings {
       name: unicode.trim(@name),
       tray_size: try @tray_size,
-      usual_loss: try @usual_loss,
+      usual_loss: try @usual_loss?.loss,
       cut_length: try @cut_length,
       least_length: try @least_length,
     }
@@ -28,7 +28,8 @@ pub view SettingsDialog(on.close) {
 
   fn show(settings: Settings) {
     @opened = settings
-    (@name, @tray_size, @usual_loss) = (settings.name, settings.tray_size, settings.usual_loss)
+    (@name, @tray_size) = (settings.name, settings.tray_size)
+    @usual_loss = typed(settings.usual_loss)
     (@cut_length, @least_length) = (settings.cut_length, settings.least_length)
   }
 
