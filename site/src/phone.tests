@@ -1,0 +1,29 @@
+// The page on a phone that's 390 px wide.
+import test_tabs { BrowserTab, css, open_blank_tab, wait }
+import ./steps { record }
+
+with test_tabs
+
+fn open_phone(has_touch: Bool = true) -> BrowserTab {
+  tab = open_blank_tab()
+  if has_touch { tab.add_touch_screen() }
+  tab.visit("/")
+  tab.resize(390, 800)
+  tab
+}
+
+fn is_covered(tab: BrowserTab, target: Str) -> Bool {
+  notices = tab.bounding_boxes(css(".toast"))
+  tab.bounding_boxes(target).any(box => notices.any(notice => notice.overlaps(box)))
+}
+
+test "one notice shows at a time, clear of the move to a spare and of the route's budget" {
+  set_time_limit(2m)
+  tab = open_phone(has_touch: each(true, false))
+  tab.click("Tray 2 0/6")
+  record(tab, ["0,03"])
+  tab.click("It's live: Ngata spur #2")
+  wait(500ms)
+  expect not is_covered(tab, "Move to #3") and not is_covered(tab, css(".allowance"))
+  expect tab.count(css(".toast")) == 1 and tab.has_text(css(".toast"), "Marked Ngata spur #2 live.")
+}
