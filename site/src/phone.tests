@@ -1,6 +1,6 @@
 // The page on a phone that's 390 px wide.
 import test_tabs { BrowserTab, css, open_blank_tab, wait }
-import ./steps { record }
+import ./steps { mark_live, record }
 
 with test_tabs
 
@@ -26,4 +26,33 @@ test "one notice shows at a time, clear of the move to a spare and of the route'
   wait(500ms)
   expect not is_covered(tab, "Move to #3") and not is_covered(tab, css(".allowance"))
   expect tab.count(css(".toast")) == 1 and tab.has_text(css(".toast"), "Marked Ngata spur #2 live.")
+}
+
+fn expect_card_is_clear(tab: BrowserTab) {
+  wait(500ms)
+  expect tab.count(css(".toast")) == 1
+  expect not is_covered(
+    tab,
+    css("#splice :is(h2, button, input, select, .call, .allowance), .top button"),
+  )
+}
+
+test "whatever is done to a splice, its one notice is clear of the card and of Undo" {
+  set_time_limit(2m)
+  tab = open_phone(has_touch: each(true, false))
+  tab.click("Tray 2 0/6")
+  record(tab, ["0.03"])
+  expect_card_is_clear(tab)
+  mark_live(tab, "Nakuru feeder", "17")
+  expect_card_is_clear(tab)
+  tab.click("Both are dark")
+  record(tab, ["0.9"])
+  expect_card_is_clear(tab)
+  for press in ["Undo", "Restore", "Keep it anyway", "It's live: Ngata spur #7", "Move to #11"] {
+    tab.click(press)
+    expect_card_is_clear(tab)
+  }
+
+  wait(6s)
+  expect tab.count(css(".toast")) == 0
 }
