@@ -61,6 +61,7 @@ All that the page shows is only tested, including the diagram's record of moves 
 - An unmade splice that has no spare left is passed over, and reported at the end. One that needs a redo and has none comes back until you keep it.
 - A cable has up to 24 tubes of up to 24 strands. No color may come twice in an order, so cables that are counted from a marker tube don't fit.
 - A loss is from 0 to 99 dB, with up to three decimals. A comma is always taken as the decimal point. Average an OTDR's two directions before you type it.
+- One routine notice shows at a time. On a narrow screen it's a strip along the top. A refusal or a warning is never replaced by a later notice.
 - The browser keeps one joint, and saves every change. The menu saves it to a file or opens another. Undo goes back 100 changes, until the page is reloaded, another joint is opened or another tab saves.
 - If another tab has changed the joint without this one hearing, or while a question was open, the page shows the newer joint and asks you to try again. If a form's own cable, route or settings have changed since it opened, saving changes nothing, says so, and puts the newer values in the form.
 

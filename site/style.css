@@ -60,3 +60,32 @@
 
 .card > header, .card > footer { margin-block: 0; }
 .lede ~ button:not(.primary) { border: 1px solid var(--border); background: var(--card); }
+
+/* A routine notice has OK, so it needs no × as well. */
+.toast[data-kind=info] button[aria-label=Dismiss] { display: none; }
+
+/* In one column, the next button is near the foot of the screen. So a routine notice is a strip along
+   the top, for which the page leaves room, as it does when it scrolls. */
+@media screen and (width < 56rem) {
+  html { scroll-padding-top: 1.5rem; }
+  body { padding-top: 0.75rem; }
+
+  .toast[data-kind=info] {
+    position: fixed;
+    inset: 0 0 auto;
+    width: auto;
+    max-width: none;
+    min-height: 0;
+    margin: 0;
+    padding: 0 0.5rem;
+    border: 0;
+    border-radius: 0;
+    background: var(--foreground);
+    color: var(--card);
+    font-size: 0.85rem;
+    line-height: 1.5rem;
+    pointer-events: none;
+  }
+
+  .toast[data-kind=info] :is(button, kbd) { display: none; }
+}

@@ -93,12 +93,19 @@ fn warn(problem: Text?) {
   if problem is some(text) { toasts.show(text, kind: :error) }
 }
 
+// A routine notice takes the last one's place. Only a toast that has a button can be taken back.
+action announce(text: Text, duration: Duration) {
+  restart if running
+
+  _ = await toasts.show_with_button(text, "OK", duration: duration)
+}
+
 fn save(summary: Str, take job: Job) -> Text? {
   earlier = present()
   if write(job) is some(problem) { return problem }
   @history.record(earlier)
   @last_summary = summary
-  toasts.show("{summary}.", duration: 3s)
+  announce("{summary}.", 3s)
   none
 }
 
@@ -175,7 +182,7 @@ pub action travel(direction: Direction) {
     "Restored: {version.summary}."
   }
 
-  toasts.show(notice)
+  announce(notice, 5s)
   @last_summary = version.summary
 }
 
