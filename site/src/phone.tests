@@ -56,3 +56,18 @@ test "whatever is done to a splice, its one notice is clear of the card and of U
   wait(6s)
   expect tab.count(css(".toast")) == 0
 }
+
+// The smallest line of text in the trays. One of 12 px type is about 14 px high.
+fn smallest_label(tab: BrowserTab) -> F64 {
+  labels = tab.bounding_boxes(css(".drawing :is(.slot, .strand, .sleeve)"))
+  labels.map(box => box.height).min() else 0.0
+}
+
+test "the diagram can be read without zooming, and its lists have the full width" {
+  set_time_limit(2m)
+  tab = open_phone()
+  tab.click("Diagram")
+  expect smallest_label(tab) >= 14.0
+  full = tab.bounding_box(css(".totals")).width
+  expect tab.bounding_boxes(css(".columns > .card")).map(box => box.width) == [full, full]
+}
