@@ -71,3 +71,20 @@ test "the diagram can be read without zooming, and its lists have the full width
   full = tab.bounding_box(css(".totals")).width
   expect tab.bounding_boxes(css(".columns > .card")).map(box => box.width) == [full, full]
 }
+
+test "at any width, with the longest names, the trays are legible and nothing is cut off" {
+  set_time_limit(2m)
+  tab = open_phone()
+  for press in ["Cables", "Edit Njoro trunk"] { tab.click(press) }
+  tab.type("Name", "Njoro_trunk_by_way_of_Egerton_University_and_Mau_Narok")
+  for press in ["Save", "Diagram"] { tab.click(press) }
+  for width in [320, 390, 600, 800, 895, 896, 1280] {
+    tab.resize(width, 800)
+    wait(100ms)
+    expect smallest_label(tab) >= if width < 896 { 14.0 } else { 10.0 }
+    frame = tab.bounding_boxes(css(".drawing"))[0]
+    for label in tab.bounding_boxes(css(".drawing :is(.slot, .strand, .sleeve)")) {
+      expect frame.x <= label.x and label.x + label.width <= frame.x + frame.width + 0.5
+    }
+  }
+}
