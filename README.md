@@ -14,7 +14,7 @@ The page opens on an example. Record 0.03 dB, and then 0.3 dB three times, to se
 1. **Cables.** Enter each cable's size and color order, and press the strands that are live.
 2. **Plan.** Add the routes with their allowances, and then the splices, a run at a time.
 3. **Splice.** Join the two strands that are shown, and type the loss. If a strand snaps, or turns out to be lit, press **It broke** or **It's live**. On a lit ring, test both for light first, and press **Both are dark**.
-4. **Diagram.** Print the joint as it was built, with every move to a spare, or download it as CSV.
+4. **Diagram.** Print the joint as it was built, with every move to a spare, or download it as CSV. A narrow screen shows each tray as rows, and prints the same drawing as a wide one.
 
 **Find** turns a number into each cable's colors, or the colors in your hand into a number.
 

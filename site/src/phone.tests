@@ -88,3 +88,35 @@ test "at any width, with the longest names, the trays are legible and nothing is
     }
   }
 }
+
+test "a phone's rows give each splice's slot, route, strands, loss and moves" {
+  set_time_limit(2m)
+  tab = open_phone()
+  record(tab, ["0.2"])
+  for press in ["Keep it anyway", "It's live: Njoro trunk #10", "Move to #18", "Diagram"] {
+    tab.click(press)
+  }
+
+  rows = tab.texts(css(".tray-rows li"))
+  expect rows.size == 18
+  expect rows[2]
+    == "Slot 3 Njoro exchange 0.04 dB Nakuru feeder #18 Orange tube White strand Njoro trunk #7 Red tube Brown strand Nakuru feeder #7 (blue tube, red strand): too short, moved to #18"
+  expect tab.texts(css(".tray-rows .sleeve"))[3..6] == ["0.03 dB", "0.20 dB, over", "Not spliced"]
+  expect tab.texts(css(".tray-rows .given-up.right"))
+    == ["Njoro trunk #10 (green tube, green strand): live, moved to #18"]
+
+  tab.set_printing(true)
+  expect tab.is_visible(css(".tray-diagram")) and not tab.is_visible(css(".tray-rows"))
+}
+
+test "a finger on a tray scrolls the page" {
+  set_time_limit(2m)
+  tab = open_phone()
+  tab.click("Diagram")
+  row = css("[aria-label^='The splices of tray 1,'] li:first-child")
+  top = tab.bounding_box(row).y
+  tab.finger_down(row, 100.0, 60.0)
+  tab.finger_move(row, 100.0, -200.0)
+  tab.finger_up()
+  expect tab.bounding_box(row).y < top - 100.0
+}

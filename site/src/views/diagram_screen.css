@@ -4,6 +4,11 @@ dd { margin: 0; font-size: 1.6rem; font-weight: 700; }
 .columns { --gap: 1.25rem; }
 ul { margin: 0; }
 
+@media screen {
+  .columns { --column-width: 20rem; }
+  .drawing :global(.tray-rows ~ .tray-diagram) { display: none; }
+}
+
 @media print {
   .diagram { display: block; }
   header { display: none; }

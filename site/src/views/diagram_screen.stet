@@ -7,8 +7,20 @@ import ../rules/ranges
 import ../words
 import ./route_list { RouteList }
 import ./tray_diagram { TrayDiagram }
+import ./tray_rows { TrayRows }
+
+const narrow_screen = "(width < 56rem)"
 
 pub view DiagramScreen() {
+  var is_narrow = Window.matches_media(narrow_screen)
+
+  task follow_the_width {
+    loop {
+      await Window.wait_for(["resize"])
+      @is_narrow = Window.matches_media(narrow_screen)
+    }
+  }
+
   <div class="diagram stack">
     <header class="row">
       <p class="lede">"The joint as it stands, with every change to the plan."</p>
@@ -19,7 +31,11 @@ pub view DiagramScreen() {
     for tray in job.joint.trays() {
       <section class="card stack">
         <h2>"Tray {tray}"</h2>
-        <Zoomable class="drawing" label="Tray {tray}"><TrayDiagram tray={tray}/></Zoomable>
+        <Zoomable class="drawing" label="Tray {tray}">
+          if @is_narrow { <TrayRows tray={tray}/> }
+          // Paper gets this one, whatever the screen's width.
+          <TrayDiagram tray={tray}/>
+        </Zoomable>
       </section>
     }
     <Moves/>

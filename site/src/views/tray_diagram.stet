@@ -85,11 +85,22 @@ view Tube(bundle: Bundle, side: Side, lines: [Line]) {
   </g>
 }
 
+// What a splice's sleeve says, and its color.
+pub data Outcome { text: Text, tone: Literal }
+
+pub fn outcome_of(slot: Slot) -> Outcome {
+  status = job.statuses[slot]
+  loss = job.joint.splices[slot].loss else return Outcome { text: "Not spliced", tone: words.tone(status) }
+  text = words.decibels(loss)
+  if budget_of(job.joint, slot).is_over() { return Outcome { text: "{text}, over", tone: "danger" } }
+  Outcome { text, tone: if status.is_finished { "success" } else { words.tone(status) } }
+}
+
 view Sleeve(slot: Slot, splice: Splice) {
-  status = job.statuses.get(slot) else return
-  is_over = splice.is_joined() and budget_of(job.joint, slot).is_over()
+  if not job.statuses.has(slot) { return }
+
+  outcome = outcome_of(slot)
   route = job.joint.routes[splice.route].name
-  reading = splice.loss.map(loss => words.decibels(loss)) else "Not spliced"
 
   <text class="slot" x={sleeve_start - 8} y="-8">"Slot {slot.position}"</text>
   <text
@@ -102,13 +113,11 @@ view Sleeve(slot: Slot, splice: Splice) {
     {route}
   </text>
   <g
-    class="sleeve tone-{if is_over { "danger" } else if status.is_finished { "success" } else { words.tone(status) }}"
+    class="sleeve tone-{outcome.tone}"
     class.joined={splice.is_joined()}
   >
     <rect x={sleeve_start} y="-12" width={width - 2 * sleeve_start} height="24" rx="12"/>
-    <text x={center} y="4">
-      {if is_over { "{reading}, over" } else { reading }}
-    </text>
+    <text x={center} y="4">{outcome.text}</text>
   </g>
 }
 

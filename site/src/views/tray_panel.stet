@@ -1,9 +1,9 @@
 // The open tray, with a row for each of its splices.
 import widgets/tabs
 import ../job
-import ../rules/cable { End }
 import ../rules/splice { Slot }
 import ../words
+import ./lead { Lead }
 
 pub view TrayPanel() {
   trays = job.joint.trays()
@@ -66,13 +66,4 @@ view SlotRow(slot: Slot) {
     </span>
     <Lead end={splice.right} is_right/>
   </button>
-}
-
-view Lead(end: End, is_right: Bool = false) {
-  pair = job.joint.colors_of(end) else return
-
-  <span class="lead" class.right={is_right}>
-    <span class="stub ink-{pair.tube.name}" class.ringed={pair.tube.is_ringed}></span>
-    <span class="glass ink-{pair.strand.name}" class.ringed={pair.strand.is_ringed}></span>
-  </span>
 }
