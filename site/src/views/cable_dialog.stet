@@ -43,7 +43,12 @@ pub view CableDialog(id: Int?, on.close) {
 
   fn save() {
     length = @slack else return
-    @problem = save_unless_changed(copy @opened, () => @saved, () => save_entered(length), newer => show(newer))
+    @problem = save_unless_changed(
+      copy @opened,
+      () => @saved,
+      () => save_entered(length),
+      newer => show(newer),
+    )
     if @problem is none { on.close() }
   }
 
@@ -134,7 +139,12 @@ view OrderField(label: Str, used: Int, edit order: List<Color>) {
     </Sortable>
     if used <= 12 {
       words = if @wants_all { "Show fewer colors" } else { "Show all 24 colors" }
-      <button type="button" class="more link" aria-label="{words}: {label}" on.click={@wants_all = not @wants_all}>
+      <button
+        type="button"
+        class="more link"
+        aria-label="{words}: {label}"
+        on.click={@wants_all = not @wants_all}
+      >
         {words}
       </button>
     }

@@ -23,7 +23,8 @@ pub view FormDialog(
 }
 
 // Saves a form, or returns why not. If what it edits is no longer as it was `opened`, this has the
-// form `show` the newer one instead. `current` gives none for something new, or that's been removed.
+// form `show` the newer one instead. `current` gives none for something new, or that's been
+// removed.
 pub fn save_unless_changed<T: Equal + Copy + Owned>(
   opened: T?,
   current: fn() -> T?,

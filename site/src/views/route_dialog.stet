@@ -19,8 +19,18 @@ pub view RouteDialog(id: Int?, on.close) {
   }
 
   fn save() {
-    route = Route { name: unicode.trim(@name), allowance: @allowance?.loss else return, layout: @layout }
-    @problem = save_unless_changed(copy @opened, () => @saved, () => save_route(id, route), newer => show(newer))
+    route = Route {
+      name: unicode.trim(@name),
+      allowance: @allowance?.loss else return,
+      layout: @layout,
+    }
+
+    @problem = save_unless_changed(
+      copy @opened,
+      () => @saved,
+      () => save_route(id, route),
+      newer => show(newer),
+    )
     if @problem is none { on.close() }
   }
 

@@ -35,7 +35,12 @@ pub view SettingsDialog(on.close) {
 
   fn save() {
     settings = entered() else return
-    @problem = save_unless_changed(some(@opened), () => job.joint.settings, () => job.change("Saved the settings", it => it.change_settings(settings)), newer => show(newer))
+    @problem = save_unless_changed(
+      some(@opened),
+      () => job.joint.settings,
+      () => job.change("Saved the settings", it => it.change_settings(settings)),
+      newer => show(newer),
+    )
     if @problem is none { on.close() }
   }
 

@@ -90,9 +90,13 @@ pub data Outcome { text: Text, tone: Literal }
 
 pub fn outcome_of(slot: Slot) -> Outcome {
   status = job.statuses[slot]
-  loss = job.joint.splices[slot].loss else return Outcome { text: "Not spliced", tone: words.tone(status) }
+  loss = job.joint.splices[slot].loss
+    else return Outcome { text: "Not spliced", tone: words.tone(status) }
   text = words.decibels(loss)
-  if budget_of(job.joint, slot).is_over() { return Outcome { text: "{text}, over", tone: "danger" } }
+  if budget_of(job.joint, slot).is_over() {
+    return Outcome { text: "{text}, over", tone: "danger" }
+  }
+
   Outcome { text, tone: if status.is_finished { "success" } else { words.tone(status) } }
 }
 
@@ -112,10 +116,7 @@ view Sleeve(slot: Slot, splice: Splice) {
   >
     {route}
   </text>
-  <g
-    class="sleeve tone-{outcome.tone}"
-    class.joined={splice.is_joined()}
-  >
+  <g class="sleeve tone-{outcome.tone}" class.joined={splice.is_joined()}>
     <rect x={sleeve_start} y="-12" width={width - 2 * sleeve_start} height="24" rx="12"/>
     <text x={center} y="4">{outcome.text}</text>
   </g>

@@ -17,10 +17,15 @@ view SpliceRow(slot: Slot) {
   outcome = outcome_of(slot)
 
   <li>
-    <p><strong class="slot">"Slot {slot.position}"</strong>" "<span class="muted">{job.joint.routes[splice.route].name}</span></p>
+    <p>
+      <strong class="slot">"Slot {slot.position}"</strong>" "
+      <span class="muted">{job.joint.routes[splice.route].name}</span>
+    </p>
     <div class="line">
       <Lead end={splice.left}/>
-      <span class="sleeve tone-{outcome.tone}" class.joined={splice.is_joined()}>{outcome.text}</span>
+      <span class="sleeve tone-{outcome.tone}" class.joined={splice.is_joined()}>
+        {outcome.text}
+      </span>
       <Lead end={splice.right} is_right/>
     </div>
     <div class="ends">
