@@ -108,10 +108,10 @@ pub fn Joint.move_to_spare(edit self, slot: Slot, side: Side, spare: End) {
     if (old self).is_in_service(other) { @is_in_service(other) }
   }
 
-  // No strand is marked live but those that were in service already, or provisional on a lit ring.
+  // No strand is marked live but those that were in service already, or provisional.
   claim every end in @live_ends {
     (old @live_ends).has(end) or any at, other in old @splices {
-      other.has_end(end) and other.is_joined() and is_on_lit_ring(old self, at)
+      other.has_end(end) and ((old self).is_in_service(at) or (old @provisional).has(at))
     }
   }
 
