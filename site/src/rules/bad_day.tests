@@ -55,9 +55,10 @@ fn is_settled(joint: Joint, slots: [Slot], allowance: Loss) -> Bool {
 test "a ring that goes live before its redo is left over its allowance, and isn't cut" {
   var joint = small_joint()
   joint.plan_run(Run { route: ring, left: west(1), right: east(1), count: 3 })
-  for luck in [Luck.reading(201), :light(:left), :reading(90), :reading(10)] {
+  for luck in [Luck.reading(201), :light(:left), :reading(90), :reading(50), :reading(50)] {
     follow(edit joint, next_slot(joint, slot_at(1)) else break, luck)
   }
 
   expect next_slot(joint, slot_at(1)) is none and budget_of(joint, slot_at(1)).is_over()
+  expect joint.slots().map(slot => joint.splices[slot].tries()) == [1, 2, 1]
 }
