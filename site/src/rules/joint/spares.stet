@@ -134,6 +134,13 @@ pub fn Joint.move_to_spare(edit self, slot: Slot, side: Side, spare: End) {
     }
   }
 
+  // A move that marks any strand marks all of its route's joined splices, and no other route's.
+  prove every _, other in @splices {
+    if gains_light(old self, self, other.route) {
+      other.route == @splices[slot].route and (@has_live_end(other) or not other.is_joined())
+    }
+  }
+
   @settle()
 }
 
