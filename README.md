@@ -39,7 +39,7 @@ The claims are in site/src/rules, apart from those about asking first, answering
 
 - **No strand end belongs to more than one splice.** That's proved of every change to a joint, and checked whenever a saved one is read.
 - **A live strand is never offered for cutting.** It's proved that a try is accepted exactly when both strands are dark and long enough, the splice isn't in service and, on a lit ring, it's been tested for light. So no answer lets a splice in service be cut. It's also proved that a splice that's in service, or has a live or short strand, is never one to make or to redo.
-- **A lit ring isn't cut without a fresh test.** It's proved that the page passes a try as tested only if the tab holds an answer for that very splice, and that the strand it names is live and on that route. That the answer lapses, and that no cut is shown without one, are only tested.
+- **A lit ring isn't cut without a fresh test.** It's proved that the page passes a try as tested only if its check for an answer said yes for that very splice, and that the strand it's given to name is live and on that route. That check itself, that the answer lapses, and that no cut is shown without one are only tested.
 - **A bad splice on a lit ring gets its redo.** It's proved that a try that's over the reserve and threatens its route always leaves a redo called. It's proved that only a tested try makes a splice provisional, and that, starting from a joint that keeps the rule above, every change leaves it so exactly as long as that rule says. That leaves out planning one splice by itself, which the compiler checks is done only as a step of a run.
 - **What's live stays protected.** It's proved of every change but marking a strand dark, including any that's added later, that the live marks stay, that a splice in service stays in service between the same strands, and that none of those strands is cut or changes its colors. It's also proved that no screen marks a strand dark without a yes. Undo, Restore and opening another joint replace the whole joint, so these proofs stop there, and that they ask first is only tested. The list behind the diagram's live strands is proved to be exactly those that are marked or in service.
 - **A live strand is never a spare.** It's proved that the spares are exactly the same cable's strands that are dark, in no splice and long enough, and that a move takes only such a strand. A run is proved to plan just the splices that were asked for, on such strands and in free slots, or else nothing. A single valid splice is proved to be refused only if the trays are full, but accepting a whole valid run is only tested.
