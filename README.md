@@ -12,8 +12,8 @@ A splice-by-splice guide to an opened fiber joint. It names each strand by its t
 The page opens on an example. Record 0.03 dB, and then 0.3 dB three times, to see a pass, a redo and a move to a spare. Then press **Start your own joint**.
 
 1. **Cables.** Enter each cable's size and color order, and press the strands that are live.
-2. **Plan.** Add the routes with their allowances, and then the splices, a run at a time.
-3. **Splice.** Join the two strands that are shown, and type the loss. If a strand snaps, or turns out to be lit, press **It broke** or **It's live**. On a lit ring, test both for light first, and press **Both are dark**.
+2. **Plan.** Add the routes with their allowances, and then the splices, a run at a time. **Add existing splices** enters those that the joint already holds.
+3. **Splice.** Join the two strands that are shown, and type the loss. If a strand snaps, or turns out to be lit, press **It broke** or **It's live**. On a lit ring, test both for light first, and press **Both are dark**. A splice that says **Open first** leads you through opening the existing one that has its strand.
 4. **Diagram.** Print the joint as it was built, with every move to a spare, or download it as CSV. A narrow screen shows each tray as rows, and prints the same drawing as a wide one.
 
 **Find** turns a number into each cable's colors, or the colors in your hand into a number.
@@ -32,6 +32,17 @@ The page opens on an example. Record 0.03 dB, and then 0.3 dB three times, to se
 - **A move's record follows a corrected color order.** It keeps the strands' numbers, so if a strand was given up uncut and isn't marked live, the diagram gives it the corrected colors.
 - **The browser's own copy skips the checks that a file gets,** since failing one would cost you the joint in hand.
 - **A saved joint that can't be read is kept until you discard it.** The page opens the example in its place. Every screen has a notice for each such text, which downloads it exactly as it was.
+
+## Existing splices
+
+- **A run fills consecutive slots,** going on into the next tray, and has no route or loss. Its strands may be live or short. It's refused whole if a slot doesn't exist or holds a begun or existing splice, or if a strand doesn't exist, has been cut or has broken, or would be in two existing splices or on both sides of one.
+- **A planned splice that isn't begun gives way.** In slot order, each goes to the first free slot from its own tray on, and the run is refused if there's none. It stays there if the existing splice is later removed or opened.
+- **New splices pass over its slot, and its strands are never spares.** It counts toward no progress, loss or allowance.
+- **Its strands are live or dark together.** Marking either live marks both, as does entering it with one that's live, and it's then in service. Marking either dark asks about both.
+- **A splice can be planned on a dark strand of one,** in either order. It's then **Open first**, and takes no try. If it has a live or short strand, that's moved to a spare before any opening is offered. A strand that's still in an existing splice can't be reported broken.
+- **It's opened only for a splice that waits, after a test for light.** The From strand's comes first. The answer counts for that opening alone, and lapses as on a lit ring. Opening frees the slot and both strands, which lose no length but count as cut.
+- **It can be removed,** unless it's in service or has been opened. An opened one leaves the trays and the plan. The diagram lists it, and its row comes last in the CSV.
+- **No edit may lose its strands or its slot,** even once it's been opened. While it's dark and unopened it follows a corrected color order, as a planned splice does.
 
 ## The rules, and what's proved
 
@@ -60,7 +71,7 @@ All that the page shows is only tested, including the diagram's record of moves 
 - A splice can't be removed once it's begun, and a strand that's been cut has to keep its colors. A cable can't lose a strand that a splice's history names.
 - An unmade splice that has no spare left is passed over, and reported at the end. One that needs a redo and has none comes back until you keep it.
 - A cable has up to 24 tubes of up to 24 strands. No color may come twice in an order, so cables that are counted from a marker tube don't fit.
-- A loss is from 0 to 99 dB, with up to three decimals. A comma is always taken as the decimal point. Average an OTDR's two directions before you type it.
+- A loss is from 0 to 99 dB, with up to three decimals, and a field that refuses one says so. A comma is always taken as the decimal point. Average an OTDR's two directions before you type it.
 - One routine notice shows at a time. On a narrow screen it's a strip along the top. A refusal or a warning is never replaced by a later notice.
 - The browser keeps one joint, and saves every change. The menu saves it to a file or opens another. Undo goes back 100 changes, until the page is reloaded, another joint is opened or another tab saves.
 - If another tab has changed the joint without this one hearing, or while a question was open, the page shows the newer joint and asks you to try again. If a form's own cable, route or settings have changed since it opened, saving changes nothing, says so, and puts the newer values in the form.
