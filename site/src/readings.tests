@@ -81,3 +81,18 @@ test "every field for decibels takes either mark, in any language, and never as 
   tab.click(field.verb)
   expect tab.stored(:unsent, "job")?.contains(":1.275") == true
 }
+
+test "every field for decibels says what it accepts when it refuses a loss" {
+  set_time_limit(2m)
+  field = each(LossField.all)
+  tab = open_tab("/")
+  for press in field.presses { tab.click(press) }
+  tab.type(field.label, each("0,0,3", "0.0301", "100"))
+  expect tab.count(css(".problem")) == 0
+  tab.click(field.verb)
+  expect tab.texts(css(".problem")) == ["Enter a loss from 0 to 99 dB, with up to three decimals."]
+  expect tab.is_disabled("Undo")
+  tab.type(field.label, "0,9")
+  tab.click(field.verb)
+  expect tab.count(css(".problem")) == 0 and tab.is_enabled("Undo")
+}

@@ -4,19 +4,9 @@ import unicode
 import ./rules/route { Decibels, Loss }
 import ./words
 
-pub data TypedLoss { loss: Loss }
+pub const what_is_accepted = "Enter a loss from 0 to 99 dB, with up to three decimals."
 
-pub fn typed(loss: Loss) -> TypedLoss { TypedLoss { loss } }
-
-pub TypedLoss is Shown {
-  fn text(self) -> Text { words.figure(@loss) }
-}
-
-pub TypedLoss is FromText {
-  fn read(text: Str) -> TypedLoss? { typed(try loss_in(text)) }
-}
-
-fn loss_in(text: Str) -> Loss? {
+pub fn loss_in(text: Str) -> Loss? {
   var plain = ""
   for char in unicode.trim(text).chars {
     plain.add(match unicode.digit_value(char) {
@@ -36,5 +26,5 @@ expect loss_in(each("", ",", "0,0,3", "0.0,3", "1,000.5", "0,0301", "-0,01", "99
   is none
 
 test "what a field shows is read back as the same loss" (loss: Loss) {
-  expect loss_in("{typed(loss)}") == loss
+  expect loss_in(words.figure(loss)) == loss
 }

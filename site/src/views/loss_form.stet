@@ -1,12 +1,15 @@
 import ../rules/route { Loss }
-import ../typed_loss { TypedLoss }
+import ../typed_loss { loss_in, what_is_accepted }
 
 pub view LossForm(id: HtmlName, label: Str, verb: Str, on.enter: Loss) {
-  var typed: TypedLoss? = none
+  var typed = ""
+  var is_refused = false
 
   fn enter() {
-    loss = replace(edit @typed, none)?.loss else return
-    on.enter(loss)
+    loss = loss_in(@typed)
+    @is_refused = loss is none
+    if not @is_refused { @typed = "" }
+    on.enter(loss else return)
   }
 
   <form on.submit={enter()}>
@@ -16,5 +19,6 @@ pub view LossForm(id: HtmlName, label: Str, verb: Str, on.enter: Loss) {
       "dB"
     </span>
     <button class="primary">{verb}</button>
+    if @is_refused { <p class="problem danger" role="alert">{what_is_accepted}</p> }
   </form>
 }

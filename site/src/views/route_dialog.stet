@@ -2,29 +2,30 @@
 import unicode
 import ../job
 import ../rules/route { Layout, Route }
-import ../typed_loss { TypedLoss, typed }
+import ../typed_loss { loss_in, what_is_accepted }
+import ../words { figure }
 import ./form_dialog { FormDialog, save_unless_changed }
 
 pub view RouteDialog(id: Int?, on.close) {
   live saved: Route? = if id is some(known) { job.joint.routes.get(known) } else { none }
   var opened = @saved
   var name: Text = @saved?.name else ""
-  var allowance: TypedLoss? = typed(@saved?.allowance else 0.1)
+  var allowance = figure(@saved?.allowance else 0.1)
   var layout = @saved?.layout else Layout.parallel
   var problem: Text? = none
 
   fn show(route: Route) {
     @opened = route
-    (@name, @allowance, @layout) = (route.name, typed(route.allowance), route.layout)
+    (@name, @allowance, @layout) = (route.name, figure(route.allowance), route.layout)
   }
 
   fn save() {
-    route = Route {
-      name: unicode.trim(@name),
-      allowance: @allowance?.loss else return,
-      layout: @layout,
+    loss = loss_in(@allowance) else {
+      @problem = what_is_accepted
+      return
     }
 
+    route = Route { name: unicode.trim(@name), allowance: loss, layout: @layout }
     @problem = save_unless_changed(
       copy @opened,
       () => @saved,

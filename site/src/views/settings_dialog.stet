@@ -4,14 +4,15 @@ import ../job
 import ../rules/cable { Centimeters }
 import ../rules/joint { Settings }
 import ../rules/splice { TraySize }
-import ../typed_loss { TypedLoss, typed }
+import ../typed_loss { loss_in, what_is_accepted }
+import ../words { figure }
 import ./form_dialog { FormDialog, save_unless_changed }
 
 pub view SettingsDialog(on.close) {
   var opened = job.joint.settings
   var name = job.joint.settings.name
   var tray_size: TraySize? = job.joint.settings.tray_size
-  var usual_loss: TypedLoss? = typed(job.joint.settings.usual_loss)
+  var usual_loss = figure(job.joint.settings.usual_loss)
   var cut_length: Centimeters? = job.joint.settings.cut_length
   var least_length: Centimeters? = job.joint.settings.least_length
   var problem: Text? = none
@@ -20,7 +21,7 @@ pub view SettingsDialog(on.close) {
     Settings {
       name: unicode.trim(@name),
       tray_size: try @tray_size,
-      usual_loss: try @usual_loss?.loss,
+      usual_loss: try loss_in(@usual_loss),
       cut_length: try @cut_length,
       least_length: try @least_length,
     }
@@ -29,11 +30,12 @@ pub view SettingsDialog(on.close) {
   fn show(settings: Settings) {
     @opened = settings
     (@name, @tray_size) = (settings.name, settings.tray_size)
-    @usual_loss = typed(settings.usual_loss)
+    @usual_loss = figure(settings.usual_loss)
     (@cut_length, @least_length) = (settings.cut_length, settings.least_length)
   }
 
   fn save() {
+    if loss_in(@usual_loss) is none { @problem = what_is_accepted }
     settings = entered() else return
     @problem = save_unless_changed(
       some(@opened),
