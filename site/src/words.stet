@@ -62,6 +62,20 @@ pub fn refusal(joint: Joint, reason: Refusal) -> Text {
     } else {
       "{numbered(joint, end)} would be in two splices."
     }
+    :in_existing(end, slot) => if joint.existing.has(slot) {
+      "{numbered(joint, end)} belongs to the existing splice in {place(slot)}."
+    } else {
+      "{numbered(joint, end)} would be in two existing splices."
+    }
+    :is_cut(end) => "{numbered(joint, end)} has been cut, so it can't be in an existing splice."
+    :is_filled(slot) => if joint.existing.has(slot) {
+      "There's already an existing splice in {place(slot)}."
+    } else {
+      "Work on the splice in {place(slot)} has begun, so it keeps its slot."
+    }
+    :no_such_slot(slot) => "There's no slot {slot.position}, since a tray has {joint.settings.tray_size.with_noun("slot", "slots")}."
+    :would_lose_slot(slot) =>
+      "That would lose {place(slot)}, where an existing splice is on record."
     :joins_itself(end) => "{numbered(joint, end)} can't be joined to itself."
     :no_such_strand(end) => "There's no {numbered(joint, end)}."
     :would_recolor(end) =>

@@ -2,9 +2,9 @@
 import ./cable { Cable, Centimeters, End }
 import ./color { Standard }
 import ./color_code { ColorCode }
-import ./joint { Joint }
+import ./joint { ExistingRun, Joint }
 import ./route { Route }
-import ./splice { Slot, TraySize }
+import ./splice { Slot, TrayNumber, TraySize }
 
 pub const trunk = 1
 pub const ring = 2
@@ -12,6 +12,12 @@ pub const ring = 2
 pub fn west(number: Int) -> End { End { cable: 1, number } }
 pub fn east(number: Int) -> End { End { cable: 2, number } }
 pub fn slot_at(position: TraySize) -> Slot { Slot { tray: 1, position } }
+
+pub fn in_tray(tray: TrayNumber, position: TraySize) -> Slot { Slot { tray, position } }
+
+pub fn run_of(left: End, right: End, first: Slot, count: Size = 1) -> ExistingRun {
+  ExistingRun { left, right, count, first }
+}
 
 pub fn cable_of(count: Size, tube_size: Size, slack: Centimeters = 72) -> Cable {
   colors = Standard.tia.colors()

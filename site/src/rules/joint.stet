@@ -7,9 +7,10 @@ import ./color { Color }
 import ./color_code { Pair }
 import ./refusal { Refusal }
 import ./route { Loss, Route }
-import ./splice { Event, Move, Obstacle, Side, Slot, Splice, TrayNumber, TraySize }
+import ./splice { Event, Existing, Move, Obstacle, Side, Slot, Splice, TrayNumber, TraySize }
 
 part joint/cables, joint/plan, joint/work, joint/spares, joint/provisional, joint/promises
+part joint/existing
 
 pub data Settings {
   name: Text = "",
@@ -33,6 +34,7 @@ pub type Joint {
   pub readonly wear: Map<End, Wear> = Map(),
   // The splices that were made after a test for light, and haven't yet gone into service.
   pub readonly provisional: Set<Slot> = Set(),
+  pub readonly existing: Map<Slot, Existing> = Map(),
 }
   // No strand end belongs to more than one splice, or to both sides of one.
   claim every _, splice in @splices { splice.left != splice.right }
@@ -50,6 +52,21 @@ pub type Joint {
       and @routes.has(splice.route)
   }
   claim every end in @live_ends { has_strand(@cables, end) }
+  // An existing splice has a slot to itself, and two real strands that are uncut and in no other.
+  claim every slot, one in @existing {
+    not @splices.has(slot)
+      and one.left != one.right
+      and has_strand(@cables, one.left)
+      and has_strand(@cables, one.right)
+      and not @wear.has(one.left)
+      and not @wear.has(one.right)
+  }
+  // allow(slow-guard): A closure holds hundreds of splices, not thousands.
+  claim every slot, one in @existing {
+    every other_slot, other in @existing {
+      slot == other_slot or not (other.has_end(one.left) or other.has_end(one.right))
+    }
+  }
   // These cover every method, including one that's added later. They don't cover a plain function
   // that edits a joint's fields, so write each change as a method.
   claim every method except [mark_dark] { keeps_live_strands(old self, self) }
@@ -65,6 +82,7 @@ pub type Joint {
     if records_real_strands(old self) { records_real_strands(self) }
   }
   claim every method except [keep] { overrules_no_redo(old self, self) }
+  claim every method except [remove_existing] { keeps_existing(old self, self) }
   // `fuse` has its own form of this, and `plan` is one step of `plan_run`.
   claim every method except [fuse, plan] {
     if is_settled(old self) { carries_over(old self, self) }
@@ -117,6 +135,10 @@ pub fn Joint.slots_in(self, tray: Int) -> List<Slot> { @slots().filter(slot => s
 
 pub fn Joint.change_settings(edit self, settings: Settings) {
   if @splices.any((slot, _) => slot.position > settings.tray_size) { fail Refusal.no_room }
+  for slot, _ in @existing {
+    if slot.position > settings.tray_size { fail Refusal.would_lose_slot(slot) }
+  }
+
   @settings = settings
   @settle()
 }

@@ -40,6 +40,10 @@ pub fn read_joint(text: Str) -> Joint fails Flaw {
     }
   }
 
+  for slot, _ in joint.existing {
+    if slot.position > joint.settings.tray_size { fail Flaw.past_its_tray(slot) }
+  }
+
   for end, _ in joint.wear {
     if joint.colors_of(end) is none { fail Flaw.no_such_strand(end) }
   }
@@ -51,8 +55,10 @@ pub fn read_joint(text: Str) -> Joint fails Flaw {
   joint
 }
 
-// A field that's left out would be read as its default, such as that no strand is live. Only
-// `provisional` may be, since earlier files lack it, and without it a splice is in service.
+// Earlier files lack these fields. Without `provisional`, a splice is in service.
+const later_fields: List<Text> = ["provisional", "existing"]
+
+// A field that's left out would be read as its default, such as that no strand is live.
 fn is_written_in_full(text: Str, joint: Joint) -> Bool {
   {
     given = json.parse(text)
@@ -66,7 +72,7 @@ fn is_written_in_full(text: Str, joint: Joint) -> Bool {
 fn has_same_parts(given: json.Node, full: json.Node) -> Bool {
   if full.as_object() is some(members) {
     return members.list().all(
-      member => member.name == "provisional" or has_same_parts(given.at(member.name), member.value)
+      member => later_fields.has(member.name) or has_same_parts(given.at(member.name), member.value)
     )
   }
 

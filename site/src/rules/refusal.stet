@@ -14,6 +14,11 @@ pub type Refusal =
   | already_begun
   | not_joined
   | is_taken(End, Slot)
+  | in_existing(End, Slot)
+  | is_cut(End)
+  | is_filled(Slot)
+  | no_such_slot(Slot)
+  | would_lose_slot(Slot)
   | no_such_strand(End)
   | joins_itself(End)
   | would_recolor(End)

@@ -9,6 +9,12 @@ pub type TraySize = Int where 1 <= it <= 144, "Enter from 1 to 144."
 pub data Slot { tray: TrayNumber, position: TraySize }
 pub Slot is Json, Ordered
 
+// The next slot of this tray, or else the first of the next. It's none after the last tray.
+pub fn Slot.next(self, tray_size: TraySize) -> Slot? {
+  if @position < tray_size { return Slot { tray: @tray, position: @position + 1 } }
+  Slot { tray: try TrayNumber.of(@tray + 1), position: 1 }
+}
+
 pub type Side = left | right
 
 // Why an end can't be cut.
@@ -66,4 +72,14 @@ pub fn Splice.moves(self) -> List<Move> {
   claim every move: Move { result.has(move) == @log.has(:moved(move)) }
 
   @log.filter_map(event => if event is :moved(move) { move } else { none })
+}
+
+// A splice that the joint held before today's work. It has no route, loss or log.
+pub data Existing { left: End, right: End }
+pub Existing is Json
+
+pub fn Existing.has_end(self, end: End) -> Bool { @left == end or @right == end }
+
+pub fn Existing.end(self, side: Side) -> End {
+  if side == :left { @left } else { @right }
 }

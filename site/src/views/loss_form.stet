@@ -19,6 +19,8 @@ pub view LossForm(id: HtmlName, label: Str, verb: Str, on.enter: Loss) {
       "dB"
     </span>
     <button class="primary">{verb}</button>
-    if @is_refused { <p class="problem danger" role="alert">{what_is_accepted}</p> }
+    if @is_refused {
+      <p class="problem danger" role="alert">{what_is_accepted}</p>
+    }
   </form>
 }

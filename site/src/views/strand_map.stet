@@ -18,7 +18,7 @@ fn use_of(end: End) -> Use {
   match job.joint.why_unusable(end) {
     none => :spare
     some(:is_live(_)) => :lit
-    some(:is_taken(_, _)) => :planned
+    some(:is_taken(_, _)) | some(:in_existing(_, _)) => :planned
     else => :short
   }
 }

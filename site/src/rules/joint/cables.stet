@@ -38,6 +38,12 @@ pub fn Joint.change_cable(edit self, id: Int, cable: Cable) {
     if logged_past(splice, id, cable.code.count) is some(end) { fail Refusal.is_logged(end, slot) }
   }
 
+  for slot, splice in @existing {
+    for end in [splice.left, splice.right] {
+      if end.cable == id and end.number > cable.code.count { fail Refusal.in_existing(end, slot) }
+    }
+  }
+
   prove every end, _ in @wear {
     if end.cable == id and has_strand(@cables, end) { end.number <= cable.code.count }
   }
@@ -73,6 +79,7 @@ fn Joint.check_same_colors(self, end: End, cable: Cable) {
 
 pub fn Joint.remove_cable(edit self, id: Int) {
   is_spliced = @splices.any((_, splice) => splice.left.cable == id or splice.right.cable == id)
+    or @existing.any((_, splice) => splice.left.cable == id or splice.right.cable == id)
   if is_spliced or @live_ends.any(end => end.cable == id) { fail Refusal.still_needed }
   @cables.retain((other, _) => other != id)
   @wear.retain((end, _) => end.cable != id)

@@ -40,6 +40,7 @@ pub fn Joint.why_unusable(self, end: End) -> Refusal? {
 
   if not has_strand(@cables, end) { return :no_such_strand(end) }
   if @live_ends.has(end) { return :is_live(end) }
+  if @existing_slot_of(end) is some(slot) { return :in_existing(end, slot) }
   if @slot_of(end) is some(slot) { return :is_taken(end, slot) }
   if @is_short(end) { return :too_short(end) }
   none
@@ -49,6 +50,7 @@ spec fn is_free(joint: Joint, slot: Slot, from_tray: TrayNumber) -> Bool {
   slot.tray >= from_tray
     and slot.position <= joint.settings.tray_size
     and not joint.splices.has(slot)
+    and not joint.existing.has(slot)
 }
 
 fn Joint.first_free_slot(self, from_tray: TrayNumber) -> Slot? {
@@ -60,7 +62,7 @@ fn Joint.first_free_slot(self, from_tray: TrayNumber) -> Slot? {
   for tray in from_tray..=999 {
     for position in 1..=@settings.tray_size {
       slot = Slot { tray, position }
-      if not @splices.has(slot) { return slot }
+      if not @splices.has(slot) and not @existing.has(slot) { return slot }
     }
   }
 

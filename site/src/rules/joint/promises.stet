@@ -51,6 +51,11 @@ spec fn keeps_worn_strands(earlier: Joint, later: Joint) -> Bool {
   }
 }
 
+// An existing splice stays in its slot, between the same two strands.
+spec fn keeps_existing(earlier: Joint, later: Joint) -> Bool {
+  every slot, was in earlier.existing { later.existing.get(slot) == was }
+}
+
 // A splice counts as kept only until its next try, correction, break or move.
 spec fn overrules_no_redo(earlier: Joint, later: Joint) -> Bool {
   every slot, now in later.splices {
@@ -61,7 +66,8 @@ spec fn overrules_no_redo(earlier: Joint, later: Joint) -> Bool {
 // A file has to pass these two. They aren't claimed of every Joint, since a browser may hold one
 // from before they were checked, which would then be unreadable.
 pub spec fn fits_its_trays(joint: Joint) -> Bool {
-  every slot, _ in joint.splices { slot.position <= joint.settings.tray_size }
+  do_existing_fit = every slot, _ in joint.existing { slot.position <= joint.settings.tray_size }
+  do_existing_fit and every slot, _ in joint.splices { slot.position <= joint.settings.tray_size }
 }
 
 pub spec fn records_real_strands(joint: Joint) -> Bool {

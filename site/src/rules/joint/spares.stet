@@ -10,6 +10,7 @@ pub spec fn is_cuttable(joint: Joint, end: End) -> Bool {
 pub spec fn is_spare(joint: Joint, end: End) -> Bool {
   has_strand(joint.cables, end)
     and is_cuttable(joint, end)
+    and not is_in_existing(joint, end)
     and every _, splice in joint.splices { splice.left != end and splice.right != end }
 }
 
@@ -45,11 +46,17 @@ pub fn Joint.spares_for(self, end: End) -> List<End> {
 
 fn Joint.spliced_ends(self) -> Set<End> {
   claim every end: End {
-    result.has(end) == any _, splice in @splices { splice.has_end(end) }
+    result.has(end)
+      == (is_in_existing(self, end) or any _, splice in @splices { splice.has_end(end) })
   }
 
   var ends = Set<End>()
   for _, splice in @splices {
+    ends.add(splice.left)
+    ends.add(splice.right)
+  }
+
+  for _, splice in @existing {
     ends.add(splice.left)
     ends.add(splice.right)
   }

@@ -1,0 +1,71 @@
+part of joint
+
+// Entering the splices that the joint already holds.
+
+pub spec fn is_in_existing(joint: Joint, end: End) -> Bool {
+  any _, splice in joint.existing { splice.left == end or splice.right == end }
+}
+
+pub fn Joint.existing_slot_of(self, end: End) -> Slot? { slot_holding(@existing, end) }
+
+fn slot_holding(existing: Map<Slot, Existing>, end: End) -> Slot? {
+  claim (result is none) == every _, splice in existing { not splice.has_end(end) }
+  claim if result is some(slot) { existing.get(slot) is some(splice) and splice.has_end(end) }
+
+  for slot, splice in existing {
+    if splice.has_end(end) { return slot }
+  }
+
+  none
+}
+
+// Strands that are joined one for one, counting up from `left` and `right`, in the slots from
+// `first` on.
+pub data ExistingRun { left: End, right: End, count: Size = 1, first: Slot }
+
+// Enters the whole run, or none of it, and returns its slots.
+pub fn Joint.enter_existing(edit self, run: ExistingRun) -> ignorable List<Slot> {
+  claim if fails { identical(self, old self) }
+
+  slots = @slots_for(run)
+  @existing = @existing_with(run, slots)
+  slots
+}
+
+fn Joint.slots_for(self, run: ExistingRun) -> List<Slot> {
+  if run.first.position > @settings.tray_size { fail Refusal.no_such_slot(run.first) }
+  var slots = List<Slot>(), next: Slot? = run.first
+  for _ in 0..run.count {
+    slot = next else fail Refusal.no_room
+    if @existing.has(slot) or @splices.has(slot) { fail Refusal.is_filled(slot) }
+    slots.push(slot)
+    next = slot.next(@settings.tray_size)
+  }
+
+  slots
+}
+
+fn Joint.existing_with(self, run: ExistingRun, slots: [Slot]) -> Map<Slot, Existing> {
+  var existing = copy @existing
+  for step, slot in slots {
+    (left, right) = (run.left.plus(step), run.right.plus(step))
+    @check_enterable(left, existing)
+    @check_enterable(right, existing)
+    if left == right { fail Refusal.joins_itself(left) }
+    existing[slot] = Existing { left, right }
+  }
+
+  existing
+}
+
+fn Joint.check_enterable(self, end: End, existing: Map<Slot, Existing>) {
+  if not has_strand(@cables, end) { fail Refusal.no_such_strand(end) }
+  if @wear.has(end) { fail Refusal.is_cut(end) }
+  if @slot_of(end) is some(slot) { fail Refusal.is_taken(end, slot) }
+  if slot_holding(existing, end) is some(slot) { fail Refusal.in_existing(end, slot) }
+}
+
+pub fn Joint.remove_existing(edit self, slot: Slot) {
+  if not @existing.has(slot) { fail Refusal.gone }
+  @existing.swap_remove(slot)
+}
