@@ -21,10 +21,8 @@ import ./words
 // There's often no signal beside the road.
 const config = site.Config { base: "./", offline: site.Offline { files: ["icon.svg"] } }
 
-// On every screen, it takes a yes to mark a strand dark.
-claim before Joint.mark_dark(_, end) {
-  any job.confirm_dark(ends) returned is_sure { is_sure and ends.has(end) }
-}
+// On every screen, it takes a yes about those very strands to mark them dark.
+claim before Joint.mark_dark(_, ends) { job.confirm_dark(ends) returned true }
 
 // A try counts as tested for light only if the answer for its own splice still stands.
 claim before Joint.fuse(_, slot, _, is_tested) {

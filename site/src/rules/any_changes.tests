@@ -37,7 +37,8 @@ fn make(edit joint: Joint, change: Change, name: Str) {
       joint.change_cable(id, Cable { ..cable_of(count, tube_size), name })
     :remove_cable(id) => joint.remove_cable(id)
     :mark_live(cable, number) => joint.mark_live(End { cable, number })
-    :mark_dark(cable, number) => joint.mark_dark(End { cable, number })
+    :mark_dark(cable, number) =>
+      joint.mark_dark(joint.with_partners([End { cable, number }]).keys())
     :add_route(layout) => joint.add_route(Route { name, allowance: 0.1, layout })
     :change_route(id, layout) => joint.change_route(id, Route { name, allowance: 0.1, layout })
     :remove_route(id) => joint.remove_route(id)

@@ -69,3 +69,19 @@ test "no edit of a cable or the settings loses an existing splice's strands or i
   joint.change_cable(2, cable_of(11, 6))
   joint.change_settings(Settings { tray_size: 7 })
 }
+
+test "an existing splice's strands are live or dark together, and it stays while it's in service" {
+  var joint = small_joint()
+  joint.enter_existing(run_of(west(11), east(1), slot_at(1), count: 2))
+  expect joint.live_ends.keys() == [west(12), east(2)]
+  expect joint.remove_existing(slot_at(2)) fails :is_in_service(_)
+
+  end = each(west(11), east(1))
+  dark = copy joint
+  joint.mark_live(end)
+  expect joint.live_ends == Set.of([west(11), west(12), east(1), east(2)])
+  expect joint.leaving_service(dark) == [slot_at(1)]
+  expect joint.mark_dark([end]) fails :is_live(_)
+  joint.mark_dark(joint.with_partners([end]).keys())
+  expect joint == dark
+}

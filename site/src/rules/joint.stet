@@ -67,6 +67,8 @@ pub type Joint {
       slot == other_slot or not (other.has_end(one.left) or other.has_end(one.right))
     }
   }
+  // Its strands are live or dark together.
+  claim every _, splice in @existing { @live_ends.has(splice.left) == @live_ends.has(splice.right) }
   // These cover every method, including one that's added later. They don't cover a plain function
   // that edits a joint's fields, so write each change as a method.
   claim every method except [mark_dark] { keeps_live_strands(old self, self) }

@@ -59,7 +59,7 @@ test "only a new mark on its own route puts a splice in service" {
   for end in [east(4), east(7), east(8)] { joint.mark_live(end) }
   expect status_of(joint, slot_at(1)) == :redo
   joint.mark_live(west(4))
-  joint.mark_dark(west(4))
+  joint.mark_dark([west(4)])
   expect status_of(joint, slot_at(1)) == :in_service
 }
 
@@ -67,9 +67,9 @@ test "moving a ring off its live strand puts a provisional splice in service, wi
   var joint = lit_ring([0.9])
   joint.move_to_spare(slot_at(4), :right, east(5))
   expect joint.live_ends.has(west(1)) and joint.live_ends.has(east(1))
-  joint.mark_dark(west(1))
+  joint.mark_dark([west(1)])
   joint.mark_live(east(5))
-  joint.mark_dark(east(1))
+  joint.mark_dark([east(1)])
   expect status_of(joint, slot_at(1)) == :in_service
 }
 

@@ -8,6 +8,7 @@ pub type Refusal =
   | cannot_cut
   | needs_light_test(End)
   | would_end_service(Slot)
+  | is_in_service(Slot)
   | would_grow(End)
   | not_a_spare(End)
   | needs_no_spare(End)

@@ -84,9 +84,7 @@ pub fn mark_live(ends: [End]) {
 pub action mark_dark(ends: List<End>) {
   skip if running
 
-  lit = ends.filter(end => job.joint.live_ends.has(end))
+  lit = job.joint.with_partners(ends).keys().filter(end => job.joint.live_ends.has(end))
   if lit.is_empty() or not await job.confirm_dark(lit) { return }
-  job.change_or_warn("Marked {name_of(lit)} dark", joint => {
-    for end in lit { joint.mark_dark(end) }
-  })
+  job.change_or_warn("Marked {name_of(lit)} dark", it => it.mark_dark(lit))
 }

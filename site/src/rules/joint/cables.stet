@@ -87,28 +87,85 @@ pub fn Joint.remove_cable(edit self, id: Int) {
   prove every route: Int { @is_route_lit(route) == (old self).is_route_lit(route) }
 }
 
-// Any strand can be marked, even one that the plan says to cut, since plans are sometimes wrong.
-pub fn Joint.mark_live(edit self, end: End) {
-  claim succeeds == has_strand(@cables, end)
-  claim if succeeds { @live_ends.has(end) }
-  claim every other in old @live_ends { @live_ends.has(other) }
+// These strands, and then those that existing splices join them to.
+pub fn Joint.with_partners(self, ends: [End]) -> Set<End> {
+  claim every end: End {
+    result.has(end) == (ends.has(end) or is_partner(self, end, ends))
+  }
 
-  if not has_strand(@cables, end) { fail Refusal.no_such_strand(end) }
-  if @live_ends.add(end) and @slot_of(end) is some(slot) {
-    route = @splices[slot].route
-    @provisional = @provisional.filter(other => @splices.get(other)?.route != route)
-    prove every other: Int { gains_light(old self, self, other) == (other == route) }
-    prove every other in @provisional {
-      (old self).may_stay_provisional(other) == @may_stay_provisional(other)
-    }
+  given = Set.of(ends)
+  var all = copy given
+  for _, splice in @existing {
+    if given.has(splice.left) { all.add(splice.right) }
+    if given.has(splice.right) { all.add(splice.left) }
+  }
+
+  all
+}
+
+spec fn is_partner(joint: Joint, end: End, ends: [End]) -> Bool {
+  any _, splice in joint.existing {
+    (splice.left == end and ends.has(splice.right))
+      or (splice.right == end and ends.has(splice.left))
   }
 }
 
-pub fn Joint.mark_dark(edit self, end: End) {
-  claim every other in old @live_ends { @live_ends.has(other) == (other != end) }
+// Any strand can be marked, even one that the plan says to cut, since plans are sometimes wrong.
+pub fn Joint.mark_live(edit self, end: End) {
+  claim succeeds == has_strand(@cables, end)
+  claim if succeeds {
+    every other: End {
+      @live_ends.has(other)
+        == ((old @live_ends).has(other) or other == end or is_partner(self, other, [end]))
+    }
+  }
+
+  claim every other in old @live_ends { @live_ends.has(other) }
+
+  if not has_strand(@cables, end) { fail Refusal.no_such_strand(end) }
+  @add_marks(@with_partners([end]))
+}
+
+// A new mark puts its route's provisional splices in service.
+fn Joint.add_marks(edit self, ends: Set<End>) {
+  proved require every end in ends { has_strand(@cables, end) }
+  proved require every _, splice in @existing { ends.has(splice.left) == ends.has(splice.right) }
+  claim identical(self, Joint { ..old self, live_ends: @live_ends, provisional: @provisional })
+  claim every end: End {
+    @live_ends.has(end) == ((old @live_ends).has(end) or ends.has(end))
+  }
+
+  fresh = ends.difference(@live_ends)
+  var routes = Set<Int>()
+  for _, splice in @splices {
+    if fresh.has(splice.left) or fresh.has(splice.right) { routes.add(splice.route) }
+  }
+
+  @live_ends.add_all(fresh)
+  @provisional =
+    @provisional.filter(slot => not (@splices.get(slot) is some(it) and routes.has(it.route)))
+}
+
+// It has to be given both strands of an existing splice, so that neither goes dark unasked.
+pub fn Joint.mark_dark(edit self, ends: [End]) {
+  claim succeeds == every _, splice in @existing {
+    not (old @live_ends).has(splice.left) or ends.has(splice.left) == ends.has(splice.right)
+  }
+
+  claim every end: End {
+    @live_ends.has(end) == ((old @live_ends).has(end) and (fails or not ends.has(end)))
+  }
+
   claim identical(self, Joint { ..old self, live_ends: @live_ends })
 
-  @live_ends.swap_remove(end)
+  left_live = @live_ends.difference(Set.of(ends))
+  for _, splice in @existing {
+    if left_live.has(splice.left) != left_live.has(splice.right) {
+      fail Refusal.is_live(if left_live.has(splice.left) { splice.left } else { splice.right })
+    }
+  }
+
+  @live_ends = left_live
 }
 
 // The colors of the live strands in this strand's tube.

@@ -19,6 +19,13 @@ fn slot_holding(existing: Map<Slot, Existing>, end: End) -> Slot? {
   none
 }
 
+pub fn Joint.is_existing_in_service(self, slot: Slot) -> Bool {
+  claim result
+    == (@existing.get(slot) is some(it) and (@live_ends.has(it.left) or @live_ends.has(it.right)))
+
+  @existing.get(slot) is some(splice) and @live_ends.has(splice.left)
+}
+
 // Strands that are joined one for one, counting up from `left` and `right`, in the slots from
 // `first` on.
 pub data ExistingRun { left: End, right: End, count: Size = 1, first: Slot }
@@ -28,7 +35,9 @@ pub fn Joint.enter_existing(edit self, run: ExistingRun) -> ignorable List<Slot>
   claim if fails { identical(self, old self) }
 
   slots = @slots_for(run)
-  @existing = @existing_with(run, slots)
+  existing = @existing_with(run, slots)
+  @add_marks(lit_ends(existing, @live_ends))
+  @existing = existing
   slots
 }
 
@@ -65,7 +74,34 @@ fn Joint.check_enterable(self, end: End, existing: Map<Slot, Existing>) {
   if slot_holding(existing, end) is some(slot) { fail Refusal.in_existing(end, slot) }
 }
 
+// Both strands of each splice that has a live one.
+fn lit_ends(existing: Map<Slot, Existing>, live_ends: Set<End>) -> Set<End> {
+  claim every end: End {
+    result.has(end) == any _, splice in existing {
+      splice.has_end(end) and (live_ends.has(splice.left) or live_ends.has(splice.right))
+    }
+  }
+
+  var ends = Set<End>()
+  for _, splice in existing {
+    if live_ends.has(splice.left) or live_ends.has(splice.right) {
+      ends.add(splice.left)
+      ends.add(splice.right)
+    }
+  }
+
+  ends
+}
+
 pub fn Joint.remove_existing(edit self, slot: Slot) {
+  claim succeeds == ((old @existing).has(slot) and not (old self).is_existing_in_service(slot))
+  claim identical(self, Joint { ..old self, existing: @existing })
+  claim every other: Slot {
+    @existing.get(other)
+      == if succeeds and other == slot { none } else { (old @existing).get(other) }
+  }
+
   if not @existing.has(slot) { fail Refusal.gone }
+  if @is_existing_in_service(slot) { fail Refusal.is_in_service(slot) }
   @existing.swap_remove(slot)
 }

@@ -15,7 +15,13 @@ spec fn keeps_live_strands(earlier: Joint, later: Joint) -> Bool {
 
 // A splice in service stays in service between the same two strands, marked or not.
 spec fn keeps_in_service(earlier: Joint, later: Joint) -> Bool {
-  every slot, was in earlier.splices {
+  are_existing_kept = every slot, was in earlier.existing {
+    if earlier.is_existing_in_service(slot) {
+      later.existing.get(slot) == was and later.is_existing_in_service(slot)
+    }
+  }
+
+  are_existing_kept and every slot, was in earlier.splices {
     if earlier.is_in_service(slot) {
       later.splices.get(slot) is some(now)
         and now.left == was.left

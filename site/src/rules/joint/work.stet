@@ -83,7 +83,13 @@ pub fn Joint.leaving_service(self, other: Joint) -> List<Slot> {
     result.has(slot) == (@is_in_service(slot) and not other.is_in_service(slot))
   }
 
-  @slots().filter(slot => @is_in_service(slot) and not other.is_in_service(slot))
+  claim every slot, _ in @existing {
+    result.has(slot) == (@is_existing_in_service(slot) and not other.is_existing_in_service(slot))
+  }
+
+  existing = @existing.keys()
+    .filter(slot => @is_existing_in_service(slot) and not other.is_existing_in_service(slot))
+  @slots().filter(slot => @is_in_service(slot) and not other.is_in_service(slot)) + existing
 }
 
 // Whether a strand is marked live, or is joined to one that is.
