@@ -1,8 +1,9 @@
 // Entering the splices that a joint already holds.
+import ./cable { End }
 import ./fixtures { cable_of, east, in_tray, run_of, slot_at, small_joint, trunk, west }
 import ./joint { Run, Settings }
 import ./refusal { Refusal }
-import ./splice { Existing }
+import ./splice { Existing, Slot }
 
 test "a run of existing splices fills consecutive slots, going on into the next tray" {
   var joint = small_joint()
@@ -84,4 +85,49 @@ test "an existing splice's strands are live or dark together, and it stays while
   expect joint.mark_dark([end]) fails :is_live(_)
   joint.mark_dark(joint.with_partners([end]).keys())
   expect joint == dark
+}
+
+test "a run is refused if a splice that has to give way has nowhere to go" {
+  var joint = small_joint()
+  joint.change_settings(Settings { tray_size: 2 })
+  joint.plan_run(Run { route: trunk, left: west(1), right: east(1), count: 2, tray: 999 })
+  earlier = copy joint
+  expect joint.enter_existing(run_of(west(5), east(5), in_tray(999, 1))) fails :no_room
+  expect joint == earlier
+}
+
+type Place = Int where 0 <= it < 9
+type Count = Int where 1 <= it <= 5
+
+fn in_trays_of_three(place: Int) -> Slot { in_tray(place / 3 + 1, place % 3 + 1) }
+
+// The model is one row of places, three to a tray, each with the number of its splice's strands.
+test "planned splices give way in slot order, each to the first free slot from its own tray on" (
+  gaps: List<Place>,
+  first: Place,
+  count: Count,
+) {
+  var joint = small_joint()
+  var row = List.filled_by(30, place => if place < 9 { place + 1 } else { 0 })
+  joint.change_settings(Settings { tray_size: 3 })
+  joint.plan_run(Run { route: trunk, left: west(1), right: east(1), count: 9 })
+  for gap in Set.of(gaps) {
+    joint.unplan(in_trays_of_three(gap))
+    row[gap] = 0
+  }
+
+  spur = joint.add_cable(cable_of(12, 6))
+  (left, right) = (End { cable: spur, number: 1 }, End { cable: spur, number: 7 })
+  joint.enter_existing(run_of(left, right, in_trays_of_three(first), count: count))
+  for place in first..first + count {
+    if row[place] == 0 { continue }
+    var free = place - place % 3
+    while row[free] != 0 or first <= free < first + count { free += 1 }
+    row.swap(place, free)
+  }
+
+  for place, number in row {
+    expect (joint.splices.get(in_trays_of_three(place))?.left.number else 0) == number
+    expect joint.existing.has(in_trays_of_three(place)) == (first <= place < first + count)
+  }
 }

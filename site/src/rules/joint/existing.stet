@@ -36,8 +36,10 @@ pub fn Joint.enter_existing(edit self, run: ExistingRun) -> ignorable List<Slot>
 
   slots = @slots_for(run)
   existing = @existing_with(run, slots)
+  @splices = @splices_clear_of(existing, slots)
   @add_marks(lit_ends(existing, @live_ends))
   @existing = existing
+  @settle()
   slots
 }
 
@@ -46,7 +48,10 @@ fn Joint.slots_for(self, run: ExistingRun) -> List<Slot> {
   var slots = List<Slot>(), next: Slot? = run.first
   for _ in 0..run.count {
     slot = next else fail Refusal.no_room
-    if @existing.has(slot) or @splices.has(slot) { fail Refusal.is_filled(slot) }
+    if @existing.has(slot) or @splices.get(slot)?.is_begun() == true {
+      fail Refusal.is_filled(slot)
+    }
+
     slots.push(slot)
     next = slot.next(@settings.tray_size)
   }
@@ -72,6 +77,19 @@ fn Joint.check_enterable(self, end: End, existing: Map<Slot, Existing>) {
   if @wear.has(end) { fail Refusal.is_cut(end) }
   if @slot_of(end) is some(slot) { fail Refusal.is_taken(end, slot) }
   if slot_holding(existing, end) is some(slot) { fail Refusal.in_existing(end, slot) }
+}
+
+// Each splice that's in one of these slots goes to the first free one from its own tray on.
+fn Joint.splices_clear_of(self, existing: Map<Slot, Existing>, slots: [Slot]) -> Map<Slot, Splice> {
+  var splices = copy @splices
+  for slot in slots {
+    splice = splices.swap_remove(slot) else continue
+    free =
+      first_free_slot(splices, existing, @settings.tray_size, slot.tray) else fail Refusal.no_room
+    splices[free] = splice
+  }
+
+  splices
 }
 
 // Both strands of each splice that has a live one.

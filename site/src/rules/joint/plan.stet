@@ -53,16 +53,32 @@ spec fn is_free(joint: Joint, slot: Slot, from_tray: TrayNumber) -> Bool {
     and not joint.existing.has(slot)
 }
 
-fn Joint.first_free_slot(self, from_tray: TrayNumber) -> Slot? {
-  claim if result is some(slot) { is_free(self, slot, from_tray) }
+fn first_free_slot(
+  splices: Map<Slot, Splice>,
+  existing: Map<Slot, Existing>,
+  tray_size: TraySize,
+  from_tray: TrayNumber,
+) -> Slot? {
+  claim if result is some(slot) {
+    slot.tray >= from_tray
+      and slot.position <= tray_size
+      and not splices.has(slot)
+      and not existing.has(slot)
+  }
+
   claim every other: Slot {
-    if is_free(self, other, from_tray) { result is some(slot) and slot <= other }
+    if other.tray >= from_tray
+        and other.position <= tray_size
+        and not splices.has(other)
+        and not existing.has(other) {
+      result is some(slot) and slot <= other
+    }
   }
 
   for tray in from_tray..=999 {
-    for position in 1..=@settings.tray_size {
+    for position in 1..=tray_size {
       slot = Slot { tray, position }
-      if not @splices.has(slot) and not @existing.has(slot) { return slot }
+      if not splices.has(slot) and not existing.has(slot) { return slot }
     }
   }
 
@@ -99,7 +115,7 @@ pub fn Joint.plan(edit self, route: Int, left: End, right: End, tray: TrayNumber
   if @why_unusable(left) is some(refusal) { fail refusal }
   if @why_unusable(right) is some(refusal) { fail refusal }
   if left == right { fail Refusal.joins_itself(left) }
-  slot = @first_free_slot(tray) else fail Refusal.no_room
+  slot = first_free_slot(@splices, @existing, @settings.tray_size, tray) else fail Refusal.no_room
   @splices[slot] = Splice { route, left, right }
   slot
 }
