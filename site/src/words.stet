@@ -118,8 +118,8 @@ pub fn unopened(found: Flaw) -> Text {
 }
 
 pub table tone(status: Status) -> Literal {
-  :to_splice                        => "plain"
-  :done                             => "success"
-  :kept or :needs_spare             => "warning"
-  :redo or :no_spare or :in_service => "danger"
+  :to_splice                           => "plain"
+  :done                                => "success"
+  :kept or :open_first or :needs_spare => "warning"
+  :redo or :no_spare or :in_service    => "danger"
 }

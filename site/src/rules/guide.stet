@@ -1,7 +1,7 @@
 // Says what each splice needs, and which one to turn to next.
 import ./budget { budget_of, path_of, redo_for }
 import ./cable { End }
-import ./joint { Joint, is_cuttable, is_spare }
+import ./joint { Joint, is_cuttable, is_spare, is_waiting }
 import ./splice { Side, Slot, Splice }
 
 part guide/lemmas
@@ -9,6 +9,7 @@ part guide/lemmas
 pub table Status | label: Str      | is_finished: Bool {
   to_splice      | "To splice"     | false
   redo           | "Redo"          | false
+  open_first     | "Open first"    | false
   needs_spare    | "Needs a spare" | false
   no_spare       | "No spare left" | false
   done           | "Done"          | true
@@ -68,7 +69,10 @@ pub fn status_of(joint: Joint, slot: Slot) -> Status {
   claim (result == :to_splice) == (not is_joined and joint.can_cut(slot))
   claim (result == :redo) == (is_called and joint.can_cut(slot))
   claim if result is :done | :kept { (result == :kept) == joint.splices[slot].is_kept() }
-  claim (result is :needs_spare | :no_spare) == (not result.is_finished and not joint.can_cut(slot))
+  spec is_blocked = not is_cuttable(joint, joint.splices[slot].left)
+    or not is_cuttable(joint, joint.splices[slot].right)
+  claim (result is :needs_spare | :no_spare) == (not result.is_finished and is_blocked)
+  claim (result == :open_first) == (is_waiting(joint, joint.splices[slot]) and not is_blocked)
   claim if not result.is_finished {
     (result != :no_spare) == can_be_made(joint, joint.splices[slot])
   }
@@ -80,6 +84,7 @@ pub fn status_of(joint: Joint, slot: Slot) -> Status {
   }
 
   if not joint.can_cut(slot) {
+    if blocked_sides(joint, splice).is_empty() { return :open_first }
     return if has_spares(joint, splice) { :needs_spare } else { :no_spare }
   }
 
@@ -121,7 +126,7 @@ pub fn next_slot(joint: Joint, start: Slot) -> Slot? {
     slot => joint.splices[slot].is_joined() and not status_of(joint, slot).is_finished
   )
   if redo is not none { return redo }
-  slots.first_where(slot => status_of(joint, slot) is :to_splice | :needs_spare)
+  slots.first_where(slot => status_of(joint, slot) is :to_splice | :open_first | :needs_spare)
 }
 
 // The guide never ends on a route that loses too much, unless a splice of it is kept or in service.

@@ -10,7 +10,7 @@ import ./route { Loss, Route }
 import ./splice { Event, Existing, Move, Obstacle, Side, Slot, Splice, TrayNumber, TraySize }
 
 part joint/cables, joint/plan, joint/work, joint/spares, joint/provisional, joint/promises
-part joint/existing
+part joint/existing, joint/opening
 
 pub data Settings {
   name: Text = "",
@@ -36,7 +36,7 @@ pub type Joint {
   pub readonly provisional: Set<Slot> = Set(),
   pub readonly existing: Map<Slot, Existing> = Map(),
 }
-  // No strand end belongs to more than one splice, or to both sides of one.
+  // No strand end belongs to more than one of today's splices, or to both sides of one.
   claim every _, splice in @splices { splice.left != splice.right }
   // allow(slow-guard): A closure holds hundreds of splices, not thousands.
   claim every slot, one in @splices {
@@ -65,6 +65,13 @@ pub type Joint {
   claim every slot, one in @existing {
     every other_slot, other in @existing {
       slot == other_slot or not (other.has_end(one.left) or other.has_end(one.right))
+    }
+  }
+  // Nothing is joined to its strands. A planned splice that names one only waits for it.
+  // allow(slow-guard): A closure holds hundreds of splices, not thousands.
+  claim every _, splice in @splices {
+    every _, one in @existing {
+      splice.loss is none or not (one.has_end(splice.left) or one.has_end(splice.right))
     }
   }
   // Its strands are live or dark together.

@@ -74,8 +74,8 @@ fn Joint.existing_with(self, run: ExistingRun, slots: [Slot]) -> Map<Slot, Exist
 
 fn Joint.check_enterable(self, end: End, existing: Map<Slot, Existing>) {
   if not has_strand(@cables, end) { fail Refusal.no_such_strand(end) }
-  if @wear.has(end) { fail Refusal.is_cut(end) }
-  if @slot_of(end) is some(slot) { fail Refusal.is_taken(end, slot) }
+  is_joined = @slot_of(end) is some(at) and @splices[at].is_joined()
+  if is_joined or @wear.has(end) { fail Refusal.is_cut(end) }
   if slot_holding(existing, end) is some(slot) { fail Refusal.in_existing(end, slot) }
 }
 

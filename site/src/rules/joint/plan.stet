@@ -33,14 +33,25 @@ pub fn Joint.remove_route(edit self, id: Int) {
   @routes.retain((other, _) => other != id)
 }
 
-// Why a strand can't go into a splice, whether as planned or as a spare.
+// Why a strand isn't a spare.
 pub fn Joint.why_unusable(self, end: End) -> Refusal? {
   claim (result is none) == is_spare(self, end)
   claim (result is some(:is_live(_))) == @live_ends.has(end)
 
+  if not @live_ends.has(end) and @existing_slot_of(end) is some(slot) {
+    return :in_existing(end, slot)
+  }
+
+  @why_unplannable(end)
+}
+
+// Why no splice can be planned on a strand. One can on a dark strand of an existing splice.
+fn Joint.why_unplannable(self, end: End) -> Refusal? {
+  claim (result is none) == is_plannable(self, end)
+  claim (result is some(:is_live(_))) == @live_ends.has(end)
+
   if not has_strand(@cables, end) { return :no_such_strand(end) }
   if @live_ends.has(end) { return :is_live(end) }
-  if @existing_slot_of(end) is some(slot) { return :in_existing(end, slot) }
   if @slot_of(end) is some(slot) { return :is_taken(end, slot) }
   if @is_short(end) { return :too_short(end) }
   none
@@ -88,7 +99,10 @@ fn first_free_slot(
 // Plans a splice in the first free slot of this tray, or of a later one if it's full. It leaves
 // `plan_run` to settle the joint, since the budget that counts is the whole run's.
 pub fn Joint.plan(edit self, route: Int, left: End, right: End, tray: TrayNumber) -> Slot {
-  claim if succeeds { is_spare(old self, left) and is_spare(old self, right) }
+  claim if succeeds {
+    is_plannable(old self, left) and is_plannable(old self, right)
+  }
+
   claim if fails {
     identical(self, old self)
   } else {
@@ -102,18 +116,18 @@ pub fn Joint.plan(edit self, route: Int, left: End, right: End, tray: TrayNumber
 
   claim identical(self, Joint { ..old self, splices: @splices })
 
-  // Two spares are refused only if every tray from this one on is full.
+  // Two such strands are refused only if every tray from this one on is full.
   claim if fails
       and @routes.has(route)
       and left != right
-      and is_spare(self, left)
-      and is_spare(self, right) {
+      and is_plannable(self, left)
+      and is_plannable(self, right) {
     every slot: Slot { not is_free(self, slot, tray) }
   }
 
   if not @routes.has(route) { fail Refusal.gone }
-  if @why_unusable(left) is some(refusal) { fail refusal }
-  if @why_unusable(right) is some(refusal) { fail refusal }
+  if @why_unplannable(left) is some(refusal) { fail refusal }
+  if @why_unplannable(right) is some(refusal) { fail refusal }
   if left == right { fail Refusal.joins_itself(left) }
   slot = first_free_slot(@splices, @existing, @settings.tray_size, tray) else fail Refusal.no_room
   @splices[slot] = Splice { route, left, right }
@@ -123,8 +137,8 @@ pub fn Joint.plan(edit self, route: Int, left: End, right: End, tray: TrayNumber
 // Strands that are joined one for one, counting up from `left` and `right`.
 pub data Run { route: Int, left: End, right: End, count: Size = 1, tray: TrayNumber = 1 }
 
-// These slots were free, and now hold the start of the run, on strands that were spares. Nothing
-// else has changed, though a provisional splice may have gone into service.
+// These slots were free, and now hold the start of the run, on strands that could be planned.
+// Nothing else has changed, though a provisional splice may have gone into service.
 spec fn has_planned(earlier: Joint, later: Joint, run: Run, slots: [Slot]) -> Bool {
   is_filled = every step, slot in slots {
     later.splices.get(slot) is some(splice)
@@ -135,8 +149,8 @@ spec fn has_planned(earlier: Joint, later: Joint, run: Run, slots: [Slot]) -> Bo
       and splice.left.number == run.left.number + step
       and splice.right.cable == run.right.cable
       and splice.right.number == run.right.number + step
-      and is_spare(earlier, splice.left)
-      and is_spare(earlier, splice.right)
+      and is_plannable(earlier, splice.left)
+      and is_plannable(earlier, splice.right)
   }
 
   is_filled

@@ -7,11 +7,14 @@ pub spec fn is_cuttable(joint: Joint, end: End) -> Bool {
     and joint.length_of(end) >= joint.settings.least_length + joint.settings.cut_length
 }
 
-pub spec fn is_spare(joint: Joint, end: End) -> Bool {
+spec fn is_plannable(joint: Joint, end: End) -> Bool {
   has_strand(joint.cables, end)
     and is_cuttable(joint, end)
-    and not is_in_existing(joint, end)
     and every _, splice in joint.splices { splice.left != end and splice.right != end }
+}
+
+pub spec fn is_spare(joint: Joint, end: End) -> Bool {
+  is_plannable(joint, end) and not is_in_existing(joint, end)
 }
 
 // The strands of the same cable that could take this one's place. Those in its own tube come first,

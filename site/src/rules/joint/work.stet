@@ -123,10 +123,14 @@ pub fn Joint.can_cut(self, slot: Slot) -> Bool {
     == (@splices.get(slot) is some(it)
       and is_cuttable(self, it.left)
       and is_cuttable(self, it.right)
+      and not is_waiting(self, it)
       and not @is_in_service(slot))
 
   splice = @splices.get(slot) else return false
-  @obstacle(splice.left) is none and @obstacle(splice.right) is none and not @is_in_service(slot)
+  @obstacle(splice.left) is none
+    and @obstacle(splice.right) is none
+    and not @is_in_service(slot)
+    and @awaited_by(splice) is none
 }
 
 // What a customer relies on: a live strand stays marked, gets no shorter, and stays joined to
@@ -233,6 +237,7 @@ pub fn Joint.snap(edit self, slot: Slot, side: Side, length: Centimeters) {
   end = splice.end(side)
   if @live_ends.has(end) { fail Refusal.is_live(end) }
   if @is_in_service(slot) { fail Refusal.cannot_cut }
+  if @existing_slot_of(end) is some(held) { fail Refusal.in_existing(end, held) }
   if length > @length_of(end) { fail Refusal.would_grow(end) }
   @wear[end] = Wear { broke_at: length }
   @splices[slot].record(:broke(end, length))
