@@ -7,7 +7,9 @@ import ./color { Color }
 import ./color_code { Pair }
 import ./refusal { Refusal }
 import ./route { Loss, Route }
-import ./splice { Event, Existing, Move, Obstacle, Side, Slot, Splice, TrayNumber, TraySize }
+import ./splice {
+  Event, Existing, Move, Obstacle, Opened, Side, Slot, Splice, TrayNumber, TraySize,
+}
 
 part joint/cables, joint/plan, joint/work, joint/spares, joint/provisional, joint/promises
 part joint/existing, joint/opening
@@ -35,6 +37,7 @@ pub type Joint {
   // The splices that were made after a test for light, and haven't yet gone into service.
   pub readonly provisional: Set<Slot> = Set(),
   pub readonly existing: Map<Slot, Existing> = Map(),
+  pub readonly opened: List<Opened> = [],  // Oldest first.
 }
   // No strand end belongs to more than one of today's splices, or to both sides of one.
   claim every _, splice in @splices { splice.left != splice.right }
@@ -63,9 +66,7 @@ pub type Joint {
   }
   // allow(slow-guard): A closure holds hundreds of splices, not thousands.
   claim every slot, one in @existing {
-    every other_slot, other in @existing {
-      slot == other_slot or not (other.has_end(one.left) or other.has_end(one.right))
-    }
+    every other_slot, other in @existing { slot == other_slot or not one.shares_an_end(other) }
   }
   // Nothing is joined to its strands. A planned splice that names one only waits for it.
   // allow(slow-guard): A closure holds hundreds of splices, not thousands.
@@ -76,6 +77,20 @@ pub type Joint {
   }
   // Its strands are live or dark together.
   claim every _, splice in @existing { @live_ends.has(splice.left) == @live_ends.has(splice.right) }
+  // An opened splice's strands count as cut, so they're in no other existing splice.
+  claim every record in @opened {
+    record.splice.left != record.splice.right
+      and has_strand(@cables, record.splice.left)
+      and has_strand(@cables, record.splice.right)
+      and @wear.has(record.splice.left)
+      and @wear.has(record.splice.right)
+  }
+  // allow(slow-guard): A closure holds hundreds of splices, not thousands.
+  claim every later in 0..@opened.size {
+    every earlier in 0..later {
+      not @opened[earlier].splice.shares_an_end(@opened[later].splice)
+    }
+  }
   // These cover every method, including one that's added later. They don't cover a plain function
   // that edits a joint's fields, so write each change as a method.
   claim every method except [mark_dark] { keeps_live_strands(old self, self) }
@@ -91,7 +106,8 @@ pub type Joint {
     if records_real_strands(old self) { records_real_strands(self) }
   }
   claim every method except [keep] { overrules_no_redo(old self, self) }
-  claim every method except [remove_existing] { keeps_existing(old self, self) }
+  claim every method except [remove_existing, open_existing] { keeps_existing(old self, self) }
+  claim every method except [open_existing] { @opened == old @opened }
   // `fuse` has its own form of this, and `plan` is one step of `plan_run`.
   claim every method except [fuse, plan] {
     if is_settled(old self) { carries_over(old self, self) }
@@ -146,6 +162,10 @@ pub fn Joint.change_settings(edit self, settings: Settings) {
   if @splices.any((slot, _) => slot.position > settings.tray_size) { fail Refusal.no_room }
   for slot, _ in @existing {
     if slot.position > settings.tray_size { fail Refusal.would_lose_slot(slot) }
+  }
+
+  for record in @opened {
+    if record.slot.position > settings.tray_size { fail Refusal.would_lose_slot(record.slot) }
   }
 
   @settings = settings

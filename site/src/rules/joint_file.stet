@@ -44,6 +44,10 @@ pub fn read_joint(text: Str) -> Joint fails Flaw {
     if slot.position > joint.settings.tray_size { fail Flaw.past_its_tray(slot) }
   }
 
+  for record in joint.opened {
+    if record.slot.position > joint.settings.tray_size { fail Flaw.past_its_tray(record.slot) }
+  }
+
   for end, _ in joint.wear {
     if joint.colors_of(end) is none { fail Flaw.no_such_strand(end) }
   }
@@ -55,8 +59,9 @@ pub fn read_joint(text: Str) -> Joint fails Flaw {
   joint
 }
 
-// Earlier files lack these fields. Without `provisional`, a splice is in service.
-const later_fields: List<Text> = ["provisional", "existing"]
+// Earlier files lack these fields. Without `provisional`, a splice is in service, and the other two
+// came in together.
+const later_fields: List<Text> = ["provisional", "existing", "opened"]
 
 // A field that's left out would be read as its default, such as that no strand is live.
 fn is_written_in_full(text: Str, joint: Joint) -> Bool {
@@ -64,6 +69,7 @@ fn is_written_in_full(text: Str, joint: Joint) -> Bool {
     given = json.parse(text)
     full = json.parse(json.encode(joint))
     has_same_parts(given.root(), full.root())
+      and given.at("existing").has_value() == given.at("opened").has_value()
   } catch _ {
     false
   }

@@ -19,7 +19,7 @@ test "a saved file is read in full" {
   joint = read_joint(saved)
   expect joint.live_ends.keys() == [west(12)] and joint.length_of(west(1)) == 3
   expect joint.splices[slot_at(1)].left == west(2) and joint.splices[slot_at(1)].is_kept()
-  added = `"provisional":[],"existing":[],"wear":`
+  added = `"provisional":[],"existing":[],"opened":[],"wear":`
   expect json.equals(json.encode(joint), saved.replace(`"wear":`, added))
 }
 

@@ -1,7 +1,7 @@
 // Planned splices that wait for existing ones.
-import ./fixtures { east, in_tray, ring, run_of, slot_at, small_joint, trunk, west }
+import ./fixtures { cable_of, east, in_tray, ring, run_of, slot_at, small_joint, trunk, west }
 import ./guide { Status, next_slot, status_of }
-import ./joint { Joint, Run }
+import ./joint { Joint, Run, Settings }
 
 fn statuses(joint: Joint) -> List<Status> { joint.slots().map(slot => status_of(joint, slot)) }
 
@@ -61,4 +61,49 @@ test "a provisional splice stays so when its ring's live splice gives way" {
   joint.fuse(slot_at(1), 0.9, is_tested: true)
   joint.enter_existing(run_of(west(12), east(12), slot_at(3)))
   expect joint.slot_of(east(3)) == slot_at(4) and status_of(joint, slot_at(1)) == :redo
+}
+
+test "opening frees the slot and both strands, which lose no length but count as cut" {
+  var joint = waiting_joint()
+  expect joint.open_existing(in_tray(2, 1), false) fails :is_untested(_)
+  joint.open_existing(in_tray(2, 1), true)
+  expect statuses(joint) == [:to_splice, :to_splice, :to_splice]
+  expect joint.length_of(west(2)) == 72 and joint.length_of(east(9)) == 72
+  expect joint.spares_for(east(1)).has(east(9))
+  expect joint.enter_existing(run_of(west(8), east(9), in_tray(2, 1))) fails :is_cut(_)
+  expect joint.change_cable(2, cable_of(12, 6)) fails :would_recolor(_)
+  expect joint.plan(trunk, west(8), east(8), 2) == in_tray(2, 1)
+}
+
+test "only a dark splice is opened, and only for one that's ready" {
+  var joint = waiting_joint()
+  joint.enter_existing(run_of(west(8), east(8), in_tray(2, 2)))
+  expect joint.open_existing(in_tray(2, 2), true) fails :not_awaited(_)
+  joint.mark_live(east(2))
+  expect joint.open_existing(in_tray(2, 1), true) fails :not_awaited(_)
+  joint.mark_live(east(9))
+  expect joint.open_existing(in_tray(2, 1), true) fails :is_in_service(_)
+}
+
+test "a splice that waits for two begins with its From strand's" {
+  var joint = waiting_joint()
+  joint.enter_existing(run_of(east(2), west(8), slot_at(9)))
+  for slot in [in_tray(2, 1), slot_at(9)] {
+    expect status_of(joint, slot_at(2)) == :open_first
+    expect joint.awaited_by(joint.splices[slot_at(2)]) == slot
+    joint.open_existing(slot, true)
+  }
+
+  expect status_of(joint, slot_at(2)) == :to_splice
+}
+
+test "an opened splice stays on the record, with its slot and its cables" {
+  var joint = small_joint()
+  joint.enter_existing(run_of(west(1), east(1), slot_at(7)))
+  planned = joint.plan(trunk, west(1), west(2), 1)
+  joint.open_existing(slot_at(7), true)
+  joint.unplan(planned)
+  expect joint.remove_existing(slot_at(7)) fails :gone
+  expect joint.remove_cable(2) fails :still_needed
+  expect joint.change_settings(Settings { tray_size: 6 }) fails :would_lose_slot(_)
 }

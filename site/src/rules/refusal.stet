@@ -9,6 +9,8 @@ pub type Refusal =
   | needs_light_test(End)
   | would_end_service(Slot)
   | is_in_service(Slot)
+  | not_awaited(Slot)
+  | is_untested(Slot)
   | would_grow(End)
   | not_a_spare(End)
   | needs_no_spare(End)

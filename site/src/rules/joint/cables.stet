@@ -79,7 +79,8 @@ fn Joint.check_same_colors(self, end: End, cable: Cable) {
 
 pub fn Joint.remove_cable(edit self, id: Int) {
   is_spliced = @splices.any((_, splice) => splice.left.cable == id or splice.right.cable == id)
-    or @existing.any((_, splice) => splice.left.cable == id or splice.right.cable == id)
+    or @existing.any((_, splice) => splice.has_cable(id))
+    or @opened.any(record => record.splice.has_cable(id))
   if is_spliced or @live_ends.any(end => end.cable == id) { fail Refusal.still_needed }
   @cables.retain((other, _) => other != id)
   @wear.retain((end, _) => end.cable != id)

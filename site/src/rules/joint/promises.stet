@@ -72,8 +72,10 @@ spec fn overrules_no_redo(earlier: Joint, later: Joint) -> Bool {
 // A file has to pass these two. They aren't claimed of every Joint, since a browser may hold one
 // from before they were checked, which would then be unreadable.
 pub spec fn fits_its_trays(joint: Joint) -> Bool {
-  do_existing_fit = every slot, _ in joint.existing { slot.position <= joint.settings.tray_size }
-  do_existing_fit and every slot, _ in joint.splices { slot.position <= joint.settings.tray_size }
+  size = joint.settings.tray_size
+  do_existing_fit = every slot, _ in joint.existing { slot.position <= size }
+  do_opened_fit = every record in joint.opened { record.slot.position <= size }
+  do_existing_fit and do_opened_fit and every slot, _ in joint.splices { slot.position <= size }
 }
 
 pub spec fn records_real_strands(joint: Joint) -> Bool {
