@@ -1,7 +1,7 @@
 // Every kind of change, in any order, to a joint that's small enough for them to collide.
 import json
 import ./cable { Cable, End }
-import ./fixtures { cable_of, east, ring, slot_at, trunk, west }
+import ./fixtures { cable_of, east, ring, run_of, slot_at, trunk, west }
 import ./guide { status_of }
 import ./joint { Joint, Run, Settings }
 import ./joint_file { read_joint }
@@ -28,6 +28,9 @@ type Change =
   | keep(Id)
   | snap(Id, Side, length: u8)
   | move(Id, Side)
+  | enter(left: Number, cable: Id, right: Number, position: Number, count: Id)
+  | remove_existing(Number)
+  | open(Number, is_tested: Bool)
 
 fn make(edit joint: Joint, change: Change, name: Str) {
   match change {
@@ -50,6 +53,10 @@ fn make(edit joint: Joint, change: Change, name: Str) {
     :correct(at, thousandths) => joint.correct(slot_at(at), Decibels.units(thousandths))
     :keep(at) => joint.keep(slot_at(at))
     :snap(at, side, length) => joint.snap(slot_at(at), side, length)
+    :enter(left, cable, number, at, count) =>
+      joint.enter_existing(run_of(west(left), End { cable, number }, slot_at(at), count: count))
+    :remove_existing(at) => joint.remove_existing(slot_at(at))
+    :open(at, is_tested) => joint.open_existing(slot_at(at), is_tested)
     :move(at, side) => {
       end = (joint.splices.get(slot_at(at)) else return).end(side)
       joint.move_to_spare(
@@ -99,6 +106,38 @@ test "after any changes the file opens again, and only marking dark frees a spli
         expect not joint.can_cut(slot)
         expect joint.carries_light(splice.left) and joint.carries_light(splice.right)
       }
+    }
+  }
+}
+
+// Its unmade splice of the trunk waits for two existing ones, and a third is in service.
+fn ring_among_existing() -> Joint {
+  var joint = half_lit_ring()
+  joint.enter_existing(run_of(west(4), east(1), slot_at(4)))
+  joint.enter_existing(run_of(west(1), east(4), slot_at(5)))
+  joint.enter_existing(run_of(west(2), east(6), slot_at(6)))
+  joint
+}
+
+test "whatever is changed, no strand is joined twice and no live existing splice is lost" (
+  changes: List<Change>,
+) {
+  var joint = ring_among_existing()
+  for at, change in changes {
+    earlier = copy joint
+    make(edit joint, change, "Name {at}") catch _ { expect joint == earlier }
+    expect read_joint(json.encode(joint)) == joint
+    var joined = List<End>()
+    for _, splice in joint.existing { joined.extend([splice.left, splice.right]) }
+    for slot, splice in joint.splices {
+      is_offered = splice.is_joined() or status_of(joint, slot) == :to_splice
+      if is_offered { joined.extend([splice.left, splice.right]) }
+      expect not joint.existing.has(slot)
+    }
+
+    expect Set.of(joined).size == joined.size
+    for slot, splice in earlier.existing {
+      if earlier.live_ends.has(splice.right) { expect joint.existing.get(slot) == splice }
     }
   }
 }

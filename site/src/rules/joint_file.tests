@@ -1,5 +1,6 @@
-import ./fixtures { east, slot_at, west }
+import ./fixtures { east, run_of, slot_at, west }
 import ./route { Route }
+import ./splice { Existing }
 
 // A file as the page first wrote it. Later versions have to go on reading it.
 const saved: Str = embed "saved_joint.json"
@@ -92,4 +93,46 @@ test "a file is refused if it keeps a splice out of service that no redo is due 
   position = each(1, 2, 3)
   expect flaw_in(with_provisional("\{\"tray\":1,\"position\":{position}}"))
     == :not_provisional(slot_at(position))
+}
+
+fn pair_text(left: End, right: End) -> Text { json.encode(Existing { left, right }) }
+
+// West #3 waits for the existing splice in slot 5, slot 6 has another, and slot 7 has been opened.
+fn with_existing() -> Text {
+  var joint = read_joint(saved)
+  joint.enter_existing(run_of(west(3), east(8), slot_at(5)))
+  joint.enter_existing(run_of(west(9), east(9), slot_at(6)))
+  joint.enter_existing(run_of(west(10), east(4), slot_at(7)))
+  joint.open_existing(slot_at(7), true)
+  json.encode(joint)
+}
+
+test "a file is refused if an existing splice has a strand that no form would let it have" {
+  text = with_existing()
+  expect flaw_in(text.replace(pair_text(west(9), east(9)), pair_text(west(8), east(9)))) is none
+
+  // In another, opened, joined, broken, live, missing, and on both sides.
+  strand = each(west(3), west(10), west(2), west(1), west(12), west(13), east(9))
+  expect flaw_in(text.replace(pair_text(west(9), east(9)), pair_text(strand, east(9)))) == :damaged
+}
+
+test "a file is refused if an existing splice's slot is taken, or isn't in its tray" {
+  text = with_existing()
+  expect flaw_in(text.replace(`"position":6`, each(`"position":2`, `"position":5`))) == :damaged
+  expect flaw_in(text.replace(each(`"position":6`, `"position":7`), `"position":13`))
+    == :past_its_tray(slot_at(13))
+  expect flaw_in(text.replace(`"position":7`, `"position":6`)) is none
+}
+
+test "a file is refused if an opened splice's strands aren't cut, or it's listed twice" {
+  text = with_existing()
+  record = "\{\"slot\":{json.encode(slot_at(7))},\"splice\":{pair_text(west(10), east(4))}\}"
+  expect flaw_in(text.replace(record, "{record},{record}")) == :damaged
+  expect flaw_in(text.replace(pair_text(west(10), east(4)), pair_text(west(8), east(4))))
+    == :damaged
+}
+
+test "a file is refused if it has just one of the existing and the opened splices" {
+  var tree = json.parse(with_existing()).tree()
+  expect tree.remove(each("existing", "opened")) is not none and flaw_in(tree.json()) == :damaged
 }
