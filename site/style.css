@@ -51,6 +51,15 @@
 .call p { flex: 1 1 15rem; margin: 0; }
 .call strong { color: var(--tone); }
 
+/* An existing splice is square and double-edged, where today's are round. */
+:root :is(.badge, .sleeve).existing {
+  border: 3px double var(--tone);
+  border-radius: 0;
+  background: var(--muted);
+  color: var(--tone);
+  font-style: italic;
+}
+
 #splice { outline: none; }
 
 .card h2, .card hgroup p, .lede { margin: 0; }

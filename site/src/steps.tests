@@ -37,3 +37,25 @@ pub fn save_unheard(tab: BrowserTab, steps: fn(BrowserTab)) {
   steps(other)
   tab.store(:unsent, "job", other.stored(:unsent, "job"), is_heard: false)
 }
+
+// Fills in the form for existing splices from the example's feeder to its trunk.
+pub fn type_existing(tab: BrowserTab, from: Int, to: Int, tray: Int, slot: Int, count: Int = 1) {
+  for press in ["Plan", "Add existing splices"] { tab.click(press) }
+  fill(tab, [
+    ("From strand number", "{from}"),
+    ("To strand number", "{to}"),
+    ("How many, counting up", "{count}"),
+    ("Tray", "{tray}"),
+    ("First slot", "{slot}"),
+  ])
+}
+
+pub fn enter_existing(tab: BrowserTab, from: Int, to: Int, tray: Int, slot: Int, count: Int = 1) {
+  type_existing(tab, from, to, tray, slot, count: count)
+  tab.click("Save")
+}
+
+// What the plan says of a slot, after its place.
+pub fn plan_row(tab: BrowserTab, place: Str) -> Text {
+  tab.texts(css("tbody tr")).filter_map(row => row.cut_text("{place} ").1).join(" and ")
+}

@@ -125,3 +125,14 @@ pub table tone(status: Status) -> Literal {
   :kept or :open_first or :needs_spare => "warning"
   :redo or :no_spare or :in_service    => "danger"
 }
+
+// This stands where one of today's splices has its route.
+pub const existing_caption = "Existing splice"
+
+pub fn existing_status(joint: Joint, slot: Slot) -> Str {
+  if joint.is_existing_in_service(slot) { Status.in_service.label } else { "Existing" }
+}
+
+pub fn existing_tone(joint: Joint, slot: Slot) -> Literal {
+  if joint.is_existing_in_service(slot) { tone(:in_service) } else { "plain" }
+}

@@ -151,8 +151,18 @@ pub fn Joint.slot_of(self, end: End) -> Slot? {
   none
 }
 
-// The slots that hold a splice, tray by tray.
+// The slots that hold one of today's splices, tray by tray.
 pub fn Joint.slots(self) -> List<Slot> { @splices.keys().sorted() }
+
+// The same, along with those that hold an existing one.
+pub fn Joint.filled_slots(self) -> List<Slot> { (@splices.keys() + @existing.keys()).sorted() }
+
+// The two strands in a slot, whichever kind of splice it holds.
+pub fn Joint.ends_in(self, slot: Slot) -> (End, End)? {
+  if @splices.get(slot) is some(splice) { return (splice.left, splice.right) }
+  held = try @existing.get(slot)
+  (held.left, held.right)
+}
 
 pub fn Joint.trays(self) -> List<Int> { Set.of(@slots().map(slot => Int(slot.tray))).keys() }
 

@@ -1,13 +1,14 @@
 // What's to be joined, and what each route may lose.
 import icons { Icon }
 import ../job
+import ./existing_dialog { ExistingDialog }
 import ./route_dialog { RouteDialog }
 import ./route_list { RouteList }
 import ./run_dialog { RunDialog }
 import ./settings_dialog { SettingsDialog }
 import ./splice_table { SpliceTable }
 
-type Editing = nothing | settings | route(Int?) | run
+type Editing = nothing | settings | route(Int?) | run | existing
 
 pub view PlanScreen() {
   var editing = Editing.nothing
@@ -50,7 +51,10 @@ pub view PlanScreen() {
     <section class="card stack">
       <header class="row">
         <h2>"Splices"</h2>
-        <button class="end primary" disabled={not @can_plan} on.click={@editing = :run}>
+        <button class="end" disabled={job.joint.cables.is_empty()} on.click={@editing = :existing}>
+          <Icon name={icons.plus}/>"Add existing splices"
+        </button>
+        <button class="primary" disabled={not @can_plan} on.click={@editing = :run}>
           <Icon name={icons.plus}/>"Add splices"
         </button>
       </header>
@@ -58,14 +62,14 @@ pub view PlanScreen() {
         <p class="empty">"Add a cable and a route first."</p>
       } else if job.joint.splices.is_empty() {
         <p class="empty">"Nothing is planned yet. A whole run of strands can be added at once."</p>
-      } else {
-        <SpliceTable/>
       }
+      if not job.joint.filled_slots().is_empty() { <SpliceTable/> }
     </section>
     match @editing {
       :nothing => {}
       :settings => <SettingsDialog on.close={@editing = :nothing}/>
       :run => <RunDialog on.close={@editing = :nothing}/>
+      :existing => <ExistingDialog on.close={@editing = :nothing}/>
       :route(id) => <RouteDialog id={id} on.close={@editing = :nothing}/>
     }
   </div>

@@ -57,7 +57,9 @@ pub view RunDialog(on.close) {
       </label>
       <label>"Starting in tray" <input inputmode="numeric" required value={edit @tray}/></label>
     </div>
-    if @run is some(run) and @trial is some(:fits(slots)) { <Preview run={run} slots={slots}/> }
+    if @run is some(run) and @trial is some(:fits(slots)) {
+      <Preview left={run.left} right={run.right} slots={slots}/>
+    }
   </FormDialog>
 }
 
@@ -69,7 +71,7 @@ fn try_out(run: Run) -> Trial {
   :fits(slots)
 }
 
-view EndFields(word: Str, edit cable: Int, edit number: StrandCount?) {
+pub view EndFields(word: Str, edit cable: Int, edit number: StrandCount?) {
   <div class="fields">
     <label>
       "{word} cable"
@@ -81,14 +83,14 @@ view EndFields(word: Str, edit cable: Int, edit number: StrandCount?) {
   </div>
 }
 
-view Preview(run: Run, slots: [Slot]) {
+pub view Preview(left: End, right: End, slots: [Slot]) {
   <ul class="preview list">
     for step, slot in slots key slot {
       if step > 0 and step < slots.size - 1 { continue }
       <li>
         <div>
           <small>"{if step == 0 { "First" } else { "Last" }}, in {words.place(slot)}"</small>
-          <StrandName end={run.left.plus(step)}/>" → "<StrandName end={run.right.plus(step)}/>
+          <StrandName end={left.plus(step)}/>" → "<StrandName end={right.plus(step)}/>
         </div>
       </li>
     }

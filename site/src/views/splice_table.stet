@@ -1,4 +1,4 @@
-// Every planned splice, in a table from which those that haven't been begun can be removed.
+// Every splice, in a table from which those that aren't begun or in service can be removed.
 import fields
 import extra/data_table { DataTable, column }
 import ../job
@@ -10,14 +10,20 @@ data Line { slot: Slot, place: Text, route: Text, from: Text, to: Text, status: 
 Line is fields.Fields
 
 fn line_for(slot: Slot) -> Line {
-  splice = job.joint.splices[slot]
+  (route, status): (Text, Text) = if job.joint.splices.get(slot) is some(splice) {
+    (job.joint.routes[splice.route].name, job.statuses[slot].label)
+  } else {
+    (words.existing_caption, words.existing_status(job.joint, slot))
+  }
+
+  (left, right) = job.joint.ends_in(slot) else panic("the slot is filled")
   Line {
     slot,
     place: "Tray {slot.tray}, slot {slot.position}",
-    route: job.joint.routes[splice.route].name,
-    from: words.strand(job.joint, splice.left),
-    to: words.strand(job.joint, splice.right),
-    status: job.statuses[slot].label,
+    route,
+    from: words.strand(job.joint, left),
+    to: words.strand(job.joint, right),
+    status,
   }
 }
 
@@ -29,14 +35,16 @@ pub view SpliceTable() {
     column("to", "To (tube / strand)", sortable: false, cell_class: "wrap"),
     column("status", "Status", filter: true, cell_class: "card-top"),
   ]
-  live lines = job.joint.slots().map(slot => line_for(slot))
+  live lines = job.joint.filled_slots().map(slot => line_for(slot))
   live table = data_table.table(@lines, line => line.place, @columns, selectable: true)
 
   fn remove_selected() {
     slots = @table.selected_rows().map(line => line.slot)
     summary = "Removed {slots.size.with_noun("splice", "splices")}"
     job.change_or_warn(summary, joint => {
-      for slot in slots { joint.unplan(slot) }
+      for slot in slots {
+        if joint.existing.has(slot) { joint.remove_existing(slot) } else { joint.unplan(slot) }
+      }
     })
 
     @table.clear_selection()
@@ -50,13 +58,20 @@ pub view SpliceTable() {
     }
 
     view cell(line, field) {
-      splice = job.joint.splices.get(line.slot) else return
+      (left, right) = job.joint.ends_in(line.slot) else return
       match field {
-        "from" => <StrandName end={splice.left}/>
-        "to" => <StrandName end={splice.right}/>
+        "from" => <StrandName end={left}/>
+        "to" => <StrandName end={right}/>
+        "status" if job.joint.existing.has(line.slot) => <ExistingBadge slot={line.slot}/>
         "status" => <span class="badge {words.tone(job.statuses[line.slot])}">{line.status}</span>
         else => "{@table.cell_text(line, field)}"
       }
     }
   </DataTable>
+}
+
+pub view ExistingBadge(slot: Slot) {
+  <span class="badge existing tone-{words.existing_tone(job.joint, slot)}">
+    {words.existing_status(job.joint, slot)}
+  </span>
 }

@@ -1,0 +1,1 @@
+.shifts { display: grid; }
