@@ -200,13 +200,22 @@ pub fn confirm(question: Str, detail: Str, accept: Str) -> Bool {
 pub fn confirm_dark(ends: [End]) -> Bool {
   claim if result and not ends.is_empty() { dialog.confirm returned true }
 
+  paired = @joint.paired_among(ends)
   name = match ends {
     [] => return true
     [only] => words.strand(@joint, only)
+    [one, other] if not paired.is_empty() =>
+      "{words.strand(@joint, one)} and {words.strand(@joint, other)}"
     else => "{ends.size} live strands"
   }
 
-  detail = "The guide will offer a dark strand for cutting. Test for light first."
+  var detail = "The guide will offer a dark strand for cutting. Test for light first."
+  if not paired.is_empty() {
+    detail.add(
+      " An existing splice's strands go dark together, so that covers {words.by_cable(@joint, paired)}."
+    )
+  }
+
   await confirm("Mark {name} dark?", detail, "Yes, mark dark")
 }
 

@@ -1,9 +1,11 @@
 // How the page names strands, slots and losses.
+import locale
 import ./rules/cable { End }
 import ./rules/color_code { Pair }
 import ./rules/joint { Joint }
 import ./rules/joint_file { Flaw }
 import ./rules/guide { Status }
+import ./rules/ranges
 import ./rules/refusal { Refusal }
 import ./rules/route { Decibels }
 import ./rules/splice { Event, Obstacle, Slot }
@@ -35,6 +37,14 @@ pub fn numbered(joint: Joint, end: End) -> Text {
 pub fn strand(joint: Joint, end: End) -> Text {
   pair = joint.colors_of(end) else return numbered(joint, end)
   "{numbered(joint, end)} ({colors(pair)})"
+}
+
+// Strands by cable, as in "Feeder #1–4 and Trunk #9".
+pub fn by_cable(joint: Joint, ends: [End]) -> Text {
+  locale.list(joint.cables.filter_map((id, cable) => {
+    numbers = ends.filter(end => end.cable == id).map(end => end.number)
+    if numbers.is_empty() { none } else { "{cable.name} #{ranges.write(numbers)}" }
+  }))
 }
 
 pub table obstacle(reason: Obstacle) -> Str {

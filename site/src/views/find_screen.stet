@@ -80,6 +80,7 @@ view Verdict(end: End) {
     match job.joint.why_unusable(end) {
       none => "Spare."
       some(:is_taken(_, slot)) => "Belongs to {words.place(slot)}."
+      some(:in_existing(_, slot)) => "Belongs to the existing splice in {words.place(slot)}."
       some(reason) => "{words.refusal(job.joint, reason)}"
     }
   </p>

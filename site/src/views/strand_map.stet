@@ -72,7 +72,8 @@ pub view Legend() {
 }
 
 fn name_of(ends: [End]) -> Text {
-  if ends is [only] { words.numbered(job.joint, only) } else { "{ends.size} strands" }
+  marked = job.joint.with_partners(ends).keys()
+  if marked is [only] { words.numbered(job.joint, only) } else { "{marked.size} strands" }
 }
 
 pub fn mark_live(ends: [End]) {

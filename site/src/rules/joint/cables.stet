@@ -104,6 +104,19 @@ pub fn Joint.with_partners(self, ends: [End]) -> Set<End> {
   all
 }
 
+// Those of these strands that an existing splice joins to another of them.
+pub fn Joint.paired_among(self, ends: [End]) -> List<End> {
+  given = Set.of(ends)
+  var paired = List<End>()
+  for _, splice in @existing {
+    if given.has(splice.left) and given.has(splice.right) {
+      paired.extend([splice.left, splice.right])
+    }
+  }
+
+  paired
+}
+
 spec fn is_partner(joint: Joint, end: End, ends: [End]) -> Bool {
   any _, splice in joint.existing {
     (splice.left == end and ends.has(splice.right))
