@@ -13,6 +13,7 @@ import ./views/cables_screen { CablesScreen }
 import ./views/diagram_screen { DiagramScreen }
 import ./views/find_screen { FindScreen }
 import ./views/joint_menu { ExampleNotice, JointMenu }
+import ./views/not_ready { NotReady }
 import ./views/plan_screen { PlanScreen }
 import ./views/splice_screen { SpliceScreen }
 import ./views/unread_notices { UnreadNotices }
@@ -89,7 +90,7 @@ view Page() {
     <main>
       <tabs.Panel id="screens" class="screen">
         match screens.shown {
-          :splice | :diagram if job.joint.splices.is_empty() => <NotReady/>
+          :splice | :diagram if not job.joint.has_any_splice() => <NotReady/>
           :find if job.joint.cables.is_empty() => <NotReady/>
           :cables => <CablesScreen/>
           :plan => <PlanScreen/>
@@ -102,17 +103,5 @@ view Page() {
     <dialog.ConfirmDialog/>
     <tooltips.Tooltips/>
     <toasts.ToastList/>
-  </div>
-}
-
-view NotReady() {
-  <div class="empty card">
-    if job.joint.cables.is_empty() {
-      <p>"This joint has no cables yet."</p>
-      <button class="primary" on.click={screens.show(:cables)}>"Enter the cables"</button>
-    } else {
-      <p>"No splices are planned yet."</p>
-      <button class="primary" on.click={screens.show(:plan)}>"Plan the splices"</button>
-    }
   </div>
 }

@@ -2,10 +2,10 @@
 import ./rules/cable { End }
 import ./rules/color { Color }
 import ./rules/joint { Joint }
-import ./rules/splice { Move, Side, Slot, Splice }
+import ./rules/splice { Existing, Move, Side, Slot, Splice }
 
 // A strand that was given up has a line of its own, just above the splice that it was in.
-pub type Line = splice(Slot, Splice) | given_up(Move)
+pub type Line = splice(Slot, Splice) | existing(Slot, Existing) | given_up(Move)
 
 pub data Strand { line: Int, number: Int, color: Color }
 
@@ -13,15 +13,18 @@ pub data Strand { line: Int, number: Int, color: Color }
 pub data Bundle { cable: Int, tube: Color, strands: List<Strand> }
 
 pub fn lines_in(joint: Joint, tray: Int) -> List<Line> {
-  joint.slots_in(tray).flat_map(slot => {
-    splice = joint.splices[slot]
-    splice.moves().map(move => Line.given_up(move)) + [Line.splice(slot, splice)]
-  })
+  joint.slots_in(tray).flat_map(slot => lines_for(joint, slot))
+}
+
+fn lines_for(joint: Joint, slot: Slot) -> List<Line> {
+  splice = joint.splices.get(slot) else return [Line.existing(slot, joint.existing[slot])]
+  splice.moves().map(move => Line.given_up(move)) + [Line.splice(slot, splice)]
 }
 
 fn Line.end(self, side: Side) -> End? {
   match self {
     :splice(_, splice) => splice.end(side)
+    :existing(_, splice) => splice.end(side)
     :given_up(move) => if move.side == side { move.from } else { none }
   }
 }

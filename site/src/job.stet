@@ -60,7 +60,7 @@ fn take_up_outside_change() {
 }
 
 fn Job.current(self) -> Slot? {
-  if @is_held and @joint.splices.has(@place) { @place } else { next_slot(@joint, @place) }
+  if @is_held and @joint.ends_in(@place) is not none { @place } else { next_slot(@joint, @place) }
 }
 
 fn present() -> Version { Version { job: @store.value, summary: @last_summary } }
@@ -126,7 +126,7 @@ pub fn work_on(slot: Slot, summary: Str, work: fn(edit Joint) fails Refusal) {
   var job = @store.value
   work(edit job.joint) catch refusal { return warn(words.refusal(@joint, refusal)) }
   job.place = slot
-  job.is_held = not status_of(job.joint, slot).is_finished
+  job.is_held = job.joint.existing.has(slot) or not status_of(job.joint, slot).is_finished
   warn(save(summary, job))
 }
 

@@ -46,7 +46,7 @@ fn apply(slot: Slot, summary: Str, change: fn(edit Joint) fails Refusal) {
   job.work_on(slot, summary, change)
   if is_on_phone() { return Window.scroll_to("splice") }
   wants_reading = job.current is some(next)
-    and job.statuses[next] is :to_splice | :redo
+    and job.statuses.get(next) is some(:to_splice) | some(:redo)
     and job.light_to_test_for(next) is none
   Window.focus(if wants_reading { "loss" } else { "splice" })
 }

@@ -157,6 +157,10 @@ pub fn Joint.slots(self) -> List<Slot> { @splices.keys().sorted() }
 // The same, along with those that hold an existing one.
 pub fn Joint.filled_slots(self) -> List<Slot> { (@splices.keys() + @existing.keys()).sorted() }
 
+pub fn Joint.has_any_splice(self) -> Bool {
+  not (@splices.is_empty() and @existing.is_empty() and @opened.is_empty())
+}
+
 // The two strands in a slot, whichever kind of splice it holds.
 pub fn Joint.ends_in(self, slot: Slot) -> (End, End)? {
   if @splices.get(slot) is some(splice) { return (splice.left, splice.right) }
@@ -164,9 +168,11 @@ pub fn Joint.ends_in(self, slot: Slot) -> (End, End)? {
   (held.left, held.right)
 }
 
-pub fn Joint.trays(self) -> List<Int> { Set.of(@slots().map(slot => Int(slot.tray))).keys() }
+pub fn Joint.trays(self) -> List<Int> { Set.of(@filled_slots().map(slot => Int(slot.tray))).keys() }
 
-pub fn Joint.slots_in(self, tray: Int) -> List<Slot> { @slots().filter(slot => slot.tray == tray) }
+pub fn Joint.slots_in(self, tray: Int) -> List<Slot> {
+  @filled_slots().filter(slot => slot.tray == tray)
+}
 
 pub fn Joint.change_settings(edit self, settings: Settings) {
   if @splices.any((slot, _) => slot.position > settings.tray_size) { fail Refusal.no_room }

@@ -4,15 +4,14 @@ import locale
 import ../job
 import ../rules/cable { Centimeters, End }
 import ../rules/color { Color }
-import ../rules/splice { Side, Slot, Splice }
+import ../rules/splice { Side, Slot }
 import ../words
 import ../work
 import ./form_dialog { FormDialog }
 
-pub view EndPanel(slot: Slot, splice: Splice, side: Side) {
+pub view EndPanel(slot: Slot, end: End, side: Side) {
   var is_reporting_break = false
 
-  end = splice.end(side)
   pair = job.joint.colors_of(end) else return
 
   <div class="end-panel {side.name}">
@@ -27,9 +26,11 @@ pub view EndPanel(slot: Slot, splice: Splice, side: Side) {
       </p>
       if not job.joint.carries_light(end) {
         name = words.numbered(job.joint, end)
-        <button class="small" aria-label="It broke: {name}" on.click={@is_reporting_break = true}>
-          "It broke"
-        </button>
+        if job.joint.existing_slot_of(end) is none {
+          <button class="small" aria-label="It broke: {name}" on.click={@is_reporting_break = true}>
+            "It broke"
+          </button>
+        }
         <button class="small" aria-label="It's live: {name}" on.click={work.mark_live(slot, end)}>
           "It's live"
         </button>

@@ -10,6 +10,7 @@ import ./bench { Bench }
 import ./end_panel { EndPanel }
 import ./loss_form { LossForm }
 import ./spare_call { SpareCall }
+import ./splice_table { ExistingBadge }
 
 pub view SpliceCard(slot: Slot) {
   splice = job.joint.splices.get(slot) else return
@@ -25,17 +26,15 @@ pub view SpliceCard(slot: Slot) {
     </header>
     <Bench slot={slot} splice={splice}/>
     <div class="ends">
-      for side in Side.all { <EndPanel slot={slot} splice={splice} side={side}/> }
+      for side in Side.all {
+        <EndPanel slot={slot} end={splice.end(side)} side={side}/>
+      }
     </div>
     if splice.is_joined() and not status.is_finished { <RedoCall slot={slot}/> }
     if status is :needs_spare | :no_spare {
       for side in blocked_sides(job.joint, splice) { <SpareCall slot={slot} side={side}/> }
     }
-    if status == :in_service {
-      <div class="call tone-danger">
-        <p><strong>"Don't touch. "</strong>"This splice is carrying customers' light."</p>
-      </div>
-    }
+    if status == :in_service { <InService/> }
     if status is :to_splice | :redo {
       <NextTry
         slot={slot}
@@ -48,6 +47,39 @@ pub view SpliceCard(slot: Slot) {
     }
     if splice.is_begun() { <History slot={slot}/> }
   </section>
+}
+
+// An existing splice that's been chosen in its tray. It's opened from a splice that waits for it.
+pub view ExistingCard(slot: Slot) {
+  splice = job.joint.existing.get(slot) else return
+
+  <section id="splice" tabindex="-1" class="splice-card card stack">
+    <header class="row">
+      <hgroup>
+        <h2>"Tray {slot.tray}, slot {slot.position}"</h2><p>{words.existing_caption}</p>
+      </hgroup>
+      <ExistingBadge slot={slot}/>
+    </header>
+    <div class="ends">
+      for side in Side.all {
+        <EndPanel slot={slot} end={splice.end(side)} side={side}/>
+      }
+    </div>
+    if job.joint.is_existing_in_service(slot) {
+      <InService/>
+    } else {
+      <p>
+        "Leave it as it is. If a planned splice needs it opened, the guide says so in that one's turn."
+      </p>
+    }
+    <button class="primary" on.click={job.move_on()}>"Go on with the work"</button>
+  </section>
+}
+
+view InService() {
+  <div class="call tone-danger">
+    <p><strong>"Don't touch. "</strong>"This splice is carrying customers' light."</p>
+  </div>
 }
 
 // Every cut is offered here, so that none on a lit ring comes before its test for light.

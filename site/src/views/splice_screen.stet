@@ -3,12 +3,18 @@ import icons { Icon }
 import ../job
 import ../rules/budget { budget_of }
 import ../screens
-import ./splice_card { SpliceCard }
+import ./not_ready { NotReady }
+import ./splice_card { ExistingCard, SpliceCard }
 import ./tray_panel { TrayPanel }
 
 pub view SpliceScreen() {
   <div class="workbench">
-    if job.current is some(slot) { <SpliceCard slot={slot} key={slot}/> } else { <Finished/> }
+    match job.current {
+      some(slot) if job.joint.existing.has(slot) => <ExistingCard slot={slot}/>
+      some(slot) => <SpliceCard slot={slot} key={slot}/>
+      none if job.joint.splices.is_empty() => <NotReady/>
+      none => <Finished/>
+    }
     <TrayPanel/>
   </div>
 }

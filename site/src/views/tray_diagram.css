@@ -12,6 +12,8 @@ text { fill: var(--foreground); font-size: 13px; }
 .joined rect { fill: color-mix(in srgb, var(--tone) 10%, var(--card)); stroke-dasharray: none; }
 .joined text { font-weight: 700; }
 
+.existing rect { fill: var(--muted); stroke-width: 3; stroke-dasharray: none; }
+
 .given-up path { stroke: var(--warn); stroke-width: 2.5; }
 .given-up text { fill: var(--warn); font-weight: 700; }
 

@@ -2,7 +2,7 @@
 import ../diagram_layout { Bundle, Line, bundles, lines_in }
 import ../job
 import ../rules/budget { budget_of }
-import ../rules/splice { Move, Side, Slot, Splice }
+import ../rules/splice { Move, Side, Slot }
 import ../words
 import ./paint { Fiber, bend }
 
@@ -42,7 +42,7 @@ pub view TrayDiagram(tray: Int) {
     for at, line in @lines key at {
       <g transform="translate(0 {y_of(at)})">
         match line {
-          :splice(slot, splice) => <Sleeve slot={slot} splice={splice}/>
+          :splice(slot, _) | :existing(slot, _) => <Sleeve slot={slot}/>
           :given_up(move) => <GivenUp move={move}/>
         }
       </g>
@@ -85,26 +85,41 @@ view Tube(bundle: Bundle, side: Side, lines: [Line]) {
   </g>
 }
 
-// What a splice's sleeve says, and its color.
-pub data Outcome { text: Text, tone: Literal }
+pub type Kind = unmade | joined | existing
+
+// What a splice's sleeve says, how it's drawn, and the route that's written beside it.
+pub data Outcome { text: Text, tone: Literal, kind: Kind, route: Text }
 
 pub fn outcome_of(slot: Slot) -> Outcome {
-  status = job.statuses[slot]
-  loss = job.joint.splices[slot].loss
-    else return Outcome { text: "Not spliced", tone: words.tone(status) }
-  text = words.decibels(loss)
-  if budget_of(job.joint, slot).is_over() {
-    return Outcome { text: "{text}, over", tone: "danger" }
+  splice = job.joint.splices.get(slot) else return Outcome {
+    text: words.existing_status(job.joint, slot),
+    tone: words.existing_tone(job.joint, slot),
+    kind: :existing,
+    route: words.existing_caption,
   }
 
-  Outcome { text, tone: if status.is_finished { "success" } else { words.tone(status) } }
+  status = job.statuses[slot]
+  route = job.joint.routes[splice.route].name
+  loss = splice.loss
+    else return Outcome { text: "Not spliced", tone: words.tone(status), kind: :unmade, route }
+  text = words.decibels(loss)
+  if budget_of(job.joint, slot).is_over() {
+    return Outcome { text: "{text}, over", tone: "danger", kind: :joined, route }
+  }
+
+  Outcome {
+    text,
+    tone: if status.is_finished { "success" } else { words.tone(status) },
+    kind: :joined,
+    route,
+  }
 }
 
-view Sleeve(slot: Slot, splice: Splice) {
-  if not job.statuses.has(slot) { return }
+view Sleeve(slot: Slot) {
+  if job.joint.ends_in(slot) is none { return }
 
   outcome = outcome_of(slot)
-  route = job.joint.routes[splice.route].name
+  route = outcome.route
 
   <text class="slot" x={sleeve_start - 8} y="-8">"Slot {slot.position}"</text>
   <text
@@ -116,8 +131,14 @@ view Sleeve(slot: Slot, splice: Splice) {
   >
     {route}
   </text>
-  <g class="sleeve tone-{outcome.tone}" class.joined={splice.is_joined()}>
-    <rect x={sleeve_start} y="-12" width={width - 2 * sleeve_start} height="24" rx="12"/>
+  <g class="sleeve tone-{outcome.tone} {outcome.kind.name}">
+    <rect
+      x={sleeve_start}
+      y="-12"
+      width={width - 2 * sleeve_start}
+      height="24"
+      rx={if outcome.kind == :existing { 0 } else { 12 }}
+    />
     <text x={center} y="4">{outcome.text}</text>
   </g>
 }

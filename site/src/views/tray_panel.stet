@@ -25,38 +25,40 @@ pub view TrayPanel() {
       on.select={open_tray(value)}
     >
       view label(tray) {
-        slots = job.joint.slots_in(tray)
-        "Tray {tray} " <small>"{count_finished(slots)}/{slots.size}"</small>
+        slots = planned_in(tray)
+        "Tray {tray} "
+        if not slots.is_empty() { <small>"{count_finished(slots)}/{slots.size}"</small> }
       }
     </tabs.Tabs>
     <tabs.Panel id="trays" class="tray">
-      for slot in job.joint.slots_in(open) key slot { <SlotRow slot={slot}/> }
+      for slot in job.joint.slots_in(open) key slot {
+        if job.joint.existing.has(slot) {
+          <ExistingRow slot={slot}/>
+        } else {
+          <PlannedRow slot={slot}/>
+        }
+      }
     </tabs.Panel>
   </aside>
 }
 
 fn count_finished(slots: [Slot]) -> Int { slots.count(slot => job.statuses[slot].is_finished) }
 
-fn open_tray(tray: Int) {
-  slots = job.joint.slots_in(tray)
-  job.hold(slots.first_where(slot => not job.statuses[slot].is_finished) else slots[0])
+fn planned_in(tray: Int) -> List<Slot> {
+  job.joint.slots_in(tray).filter(slot => job.joint.splices.has(slot))
 }
 
-view SlotRow(slot: Slot) {
+fn open_tray(tray: Int) {
+  slots = planned_in(tray)
+  first = slots.first() else job.joint.slots_in(tray)[0]
+  job.hold(slots.first_where(slot => not job.statuses[slot].is_finished) else first)
+}
+
+view PlannedRow(slot: Slot) {
   splice = job.joint.splices.get(slot) else return
   status = job.statuses[slot]
 
-  <button
-    class="slot plain tone-{words.tone(status)}"
-    aria-label="Slot {slot.position}: {status.label}"
-    aria-current={if job.current == slot { "step" }}
-    on.click={
-      job.hold(slot)
-      Window.scroll_into_view("splice")
-    }
-  >
-    <span class="position">"{slot.position}"</span>
-    <Lead end={splice.left}/>
+  <SlotRow slot={slot} status={status.label} tone={words.tone(status)}>
     <span class="sleeve" class.joined={splice.is_joined()}>
       if status is :done | :kept and splice.loss is some(loss) {
         {words.figure(loss)}
@@ -64,6 +66,32 @@ view SlotRow(slot: Slot) {
         {status.label}
       }
     </span>
-    <Lead end={splice.right} is_right/>
+  </SlotRow>
+}
+
+view ExistingRow(slot: Slot) {
+  status = words.existing_status(job.joint, slot)
+
+  <SlotRow slot={slot} status={status} tone={words.existing_tone(job.joint, slot)}>
+    <span class="sleeve existing">{status}</span>
+  </SlotRow>
+}
+
+view SlotRow(slot: Slot, status: Str, tone: Literal, children: view()) {
+  (left, right) = job.joint.ends_in(slot) else return
+
+  <button
+    class="slot plain tone-{tone}"
+    aria-label="Slot {slot.position}: {status}"
+    aria-current={if job.current == slot { "step" }}
+    on.click={
+      job.hold(slot)
+      Window.scroll_into_view("splice")
+    }
+  >
+    <span class="position">"{slot.position}"</span>
+    <Lead end={left}/>
+    children()
+    <Lead end={right} is_right/>
   </button>
 }

@@ -1,7 +1,7 @@
 // One tray on a narrow screen, where each splice has a row with its strands named below it.
 import ../job
 import ../rules/cable { End }
-import ../rules/splice { Side, Slot }
+import ../rules/splice { Slot }
 import ../words
 import ./lead { Lead }
 import ./tray_diagram { outcome_of }
@@ -13,25 +13,24 @@ pub view TrayRows(tray: Int) {
 }
 
 view SpliceRow(slot: Slot) {
-  splice = job.joint.splices.get(slot) else return
+  (left, right) = job.joint.ends_in(slot) else return
+  moves = job.joint.splices.get(slot)?.moves() else []
   outcome = outcome_of(slot)
 
   <li>
     <p>
       <strong class="slot">"Slot {slot.position}"</strong>" "
-      <span class="muted">{job.joint.routes[splice.route].name}</span>
+      <span class="muted">{outcome.route}</span>
     </p>
     <div class="line">
-      <Lead end={splice.left}/>
-      <span class="sleeve tone-{outcome.tone}" class.joined={splice.is_joined()}>
-        {outcome.text}
-      </span>
-      <Lead end={splice.right} is_right/>
+      <Lead end={left}/>
+      <span class="sleeve tone-{outcome.tone} {outcome.kind.name}">{outcome.text}</span>
+      <Lead end={right} is_right/>
     </div>
     <div class="ends">
-      for side in Side.all { <Strand end={splice.end(side)}/> }
+      <Strand end={left}/><Strand end={right}/>
     </div>
-    for at, move in splice.moves() key at {
+    for at, move in moves key at {
       <p class="given-up {move.side.name}">
         "{words.strand(job.joint, move.from)}: {words.obstacle(move.reason)}, moved to #{move.to.number}"
       </p>
