@@ -30,6 +30,11 @@ claim before Joint.fuse(_, slot, _, is_tested) {
   if is_tested { job.is_tested(slot) returned true }
 }
 
+// So does the opening of an existing splice.
+claim before Joint.open_existing(_, slot, is_tested) {
+  if is_tested { job.is_tested(slot) returned true }
+}
+
 // A plan is changed a whole run at a time, which is when provisional splices are settled.
 claim never uses Joint.plan except [Joint.plan_run]
 

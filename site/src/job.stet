@@ -34,7 +34,8 @@ const changed_elsewhere =
 var history = undo.History<Version>.new(max_steps: 100)
 var last_summary = ""
 
-// The splice whose strands have just been found dark. It isn't saved, and any change forgets it.
+// The splice, planned or existing, whose strands have just been found dark. It isn't saved, and any
+// change forgets it.
 var tested: Slot? = none
 
 // A reading can't be taken again once the joint is closed, so it's kept in the area that outlasts a

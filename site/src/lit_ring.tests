@@ -1,6 +1,6 @@
 // A ring that has a live strand may have light in any of the others.
 import test_tabs { BrowserTab, css, open_tab }
-import ./steps { in_hand, mark_live, record, report_break, save_unheard }
+import ./steps { in_hand, mark_live, record, report_break, save_and_reopen, save_unheard }
 
 with test_tabs
 
@@ -40,13 +40,6 @@ test "each try on a lit ring waits for a test for light, and a bad one gets a re
   tab.click("Slot 2: In service")
   expect tab.is_visible("0.07 of 0.20 dB used by 2 splices in series")
   expect tab.texts(css(".length")) == ["112 cm left", "88 cm left"]
-}
-
-fn save_and_reopen(tab: BrowserTab) {
-  for press in ["Menu", "Save to a file", "Menu", "Open a file"] { tab.click(press) }
-  tab.add_file("joint.json", "application/json", tab.downloads()[0].body)
-  tab.drop_files(css(".drop-zone"), ["joint.json"])
-  tab.click("Close it")
 }
 
 test "a redo is still due after a reload and in a file, until the splice is kept" {

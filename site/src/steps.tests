@@ -59,3 +59,10 @@ pub fn enter_existing(tab: BrowserTab, from: Int, to: Int, tray: Int, slot: Int,
 pub fn plan_row(tab: BrowserTab, place: Str) -> Text {
   tab.texts(css("tbody tr")).filter_map(row => row.cut_text("{place} ").1).join(" and ")
 }
+
+pub fn save_and_reopen(tab: BrowserTab) {
+  for press in ["Menu", "Save to a file", "Menu", "Open a file"] { tab.click(press) }
+  tab.add_file("joint.json", "application/json", tab.downloads()[0].body)
+  tab.drop_files(css(".drop-zone"), ["joint.json"])
+  tab.click("Close it")
+}

@@ -9,7 +9,14 @@ import ./words { decibels, numbered, place }
 
 pub fn report_dark(slot: Slot) {
   job.report_dark(slot)
-  if not is_on_phone() { Window.focus("loss") }
+  if is_on_phone() { return }
+  Window.focus(if job.joint.existing.has(slot) { "splice" } else { "loss" })
+}
+
+// Opens the existing splice in `held`, for the planned one in `slot`.
+pub fn open_existing(slot: Slot, held: Slot) {
+  is_tested = job.is_tested(held)
+  apply(slot, "Opened the splice in {place(held)}", it => it.open_existing(held, is_tested))
 }
 
 pub fn record(slot: Slot, loss: Loss) {

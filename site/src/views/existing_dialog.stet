@@ -41,11 +41,11 @@ pub view ExistingDialog(on.close) {
     <EndFields word="From" cable={edit @left_cable} number={edit @left_number}/>
     <EndFields word="To" cable={edit @right_cable} number={edit @right_number}/>
     <div class="fields">
+      <label>"Tray" <input inputmode="numeric" required value={edit @tray}/></label>
+      <label>"First slot" <input inputmode="numeric" required value={edit @position}/></label>
       <label>
         "How many, counting up" <input inputmode="numeric" required value={edit @count}/>
       </label>
-      <label>"Tray" <input inputmode="numeric" required value={edit @tray}/></label>
-      <label>"First slot" <input inputmode="numeric" required value={edit @position}/></label>
     </div>
     if @run is some(run) and @trial is some(:fits(slots, shifts)) {
       <Preview left={run.left} right={run.right} slots={slots}/>

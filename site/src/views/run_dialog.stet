@@ -57,18 +57,23 @@ pub view RunDialog(on.close) {
       </label>
       <label>"Starting in tray" <input inputmode="numeric" required value={edit @tray}/></label>
     </div>
-    if @run is some(run) and @trial is some(:fits(slots)) {
+    if @run is some(run) and @trial is some(:fits(slots, waiting)) {
       <Preview left={run.left} right={run.right} slots={slots}/>
+      if waiting > 0 {
+        <p class="waiting">
+          "{waiting.with_noun("splice", "splices")} will wait for an existing one to be opened."
+        </p>
+      }
     }
   </FormDialog>
 }
 
-type Trial = fits(List<Slot>) | refused(Text)
+type Trial = fits(List<Slot>, waiting: Int) | refused(Text)
 
 fn try_out(run: Run) -> Trial {
   var joint = copy job.joint
   slots = joint.plan_run(run) catch refusal { return :refused(words.refusal(job.joint, refusal)) }
-  :fits(slots)
+  :fits(slots, slots.count(slot => joint.awaited_by(joint.splices[slot]) is not none))
 }
 
 pub view EndFields(word: Str, edit cable: Int, edit number: StrandCount?) {

@@ -9,6 +9,7 @@ import ./allowance { Allowance }
 import ./bench { Bench }
 import ./end_panel { EndPanel }
 import ./loss_form { LossForm }
+import ./opening { Opening }
 import ./spare_call { SpareCall }
 import ./splice_table { ExistingBadge }
 
@@ -24,12 +25,16 @@ pub view SpliceCard(slot: Slot) {
       </hgroup>
       <span class="badge {words.tone(status)}">{status.label}</span>
     </header>
-    <Bench slot={slot} splice={splice}/>
-    <div class="ends">
-      for side in Side.all {
-        <EndPanel slot={slot} end={splice.end(side)} side={side}/>
-      }
-    </div>
+    if status == :open_first {
+      <Opening slot={slot} splice={splice}/>
+    } else {
+      <Bench slot={slot} splice={splice}/>
+      <div class="ends">
+        for side in Side.all {
+          <EndPanel slot={slot} end={splice.end(side)} side={side}/>
+        }
+      </div>
+    }
     if splice.is_joined() and not status.is_finished { <RedoCall slot={slot}/> }
     if status is :needs_spare | :no_spare {
       for side in blocked_sides(job.joint, splice) { <SpareCall slot={slot} side={side}/> }
