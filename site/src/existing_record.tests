@@ -1,6 +1,6 @@
 // Existing splices in the trays, the diagram and the sheet.
-import test_tabs { css, open_tab }
-import ./steps { enter_existing, fill, in_hand }
+import test_tabs { BrowserTab, css, open_tab }
+import ./steps { choose, enter_existing, fill, in_hand, open_file, record, save_and_reopen }
 
 with test_tabs
 
@@ -55,4 +55,103 @@ test "a joint that has only existing splices needs no route, and is drawn" {
   expect tab.is_visible("No splices are planned yet.") and tab.is_visible("Slot 1: Existing")
   tab.click("Diagram")
   expect tab.texts(css(".sleeve")) == ["Existing"]
+}
+
+fn sheet(tab: BrowserTab) -> List<Text> {
+  for press in ["Diagram", "Download CSV"] { tab.click(press) }
+  (tab.downloads().last() else panic("it's downloaded")).text()
+    .replace(`"`, "")
+    .lines()
+    .map(row => "{row}")
+}
+
+test "the sheet has a row for each existing splice, with no route or loss" {
+  tab = open_tab("/")
+  enter_existing(tab, 1, 1, 3, 1, count: 4)
+  rows = sheet(tab)
+  expect rows.size == 23
+  expect rows[19] == "3,1,,Nakuru feeder,1,Blue,Blue,Njoro trunk,1,Red,Red,,In service,,"
+  expect rows[22] == "3,4,,Nakuru feeder,4,Blue,Brown,Njoro trunk,4,Red,Yellow,,In service,,"
+}
+
+const opened_line = "In tray 3, slot 1, Nakuru feeder #17 (orange tube, slate strand) was joined to Njoro trunk #17 (blue tube, red strand)."
+
+test "an opened splice is in the diagram, the print and the sheet, and its slot can be used again" {
+  set_time_limit(2m)
+  tab = open_tab("/")
+  tab.resize(390, 800)
+  enter_existing(tab, 17, 17, 3, 1)
+  expect sheet(tab)[13].ends_with(",,Open first,No,") and tab.count(css(".openings")) == 0
+  expect tab.texts(css(".tray-rows li"))[18]
+    == "Slot 1 Existing splice Existing Nakuru feeder #17 Orange tube Slate strand Njoro trunk #17 Blue tube Red strand"
+  for press in ["Splice", "Tray 2 0/6", "Both are dark", "Opened"] { tab.click(press) }
+  record(tab, ["0.03", "0.04"])
+  tab.click("Diagram")
+  expect tab.texts(css(".openings li")) == [opened_line] and tab.count(css(third_tray)) == 0
+  expect not tab.overflows_horizontally(css("html"))
+
+  enter_existing(tab, 40, 41, 3, 1)
+  expect sheet(tab)[19..] == [
+    "3,1,,Nakuru feeder,40,Brown,Brown,Njoro trunk,41,Slate,Red,,Existing,,",
+    "3,1,,Nakuru feeder,17,Orange,Slate,Njoro trunk,17,Blue,Red,,Opened,,",
+  ]
+  tab.set_printing(true)
+  expect tab.is_visible(opened_line) and tab.is_visible(css("{third_tray} .sleeve.existing"))
+}
+
+fn expect_trunk_keeps(tab: BrowserTab, problem: Str, verdict: Str) {
+  for press in ["Cables", "Edit Njoro trunk"] { tab.click(press) }
+  tab.type("Strands", "39")
+  tab.click("Save")
+  expect tab.texts(css(".problem")) == [problem]
+  for press in ["Cancel", "Find"] { tab.click(press) }
+  tab.type("Strand number", "40")
+  expect tab.texts(css(".verdict"))[1] == verdict
+}
+
+test "the far strand is a spare only once it's opened, stays in its cable, and is kept in a file" {
+  set_time_limit(2m)
+  tab = open_tab("/")
+  enter_existing(tab, 40, 40, 3, 1)
+  tab.click("Add splices")
+  fill(tab, [("From strand number", "40"), ("To cable", "3"), ("To strand number", "11")])
+  tab.click("Add to the plan")
+  expect_trunk_keeps(
+    tab,
+    "Njoro trunk #40 belongs to the existing splice in tray 3, slot 1.",
+    "Belongs to the existing splice in tray 3, slot 1.",
+  )
+  for press in ["Splice", "Tray 2 0/7", "Slot 7: Open first", "Both are dark", "Opened"] {
+    tab.click(press)
+  }
+
+  expect_trunk_keeps(
+    tab,
+    "Njoro trunk #40 (white tube, violet strand) is live or has been cut, so it has to keep its colors.",
+    "Spare.",
+  )
+  save_and_reopen(tab)
+  tab.click("Diagram")
+  expect tab.has_text(css(".openings li"), "In tray 3, slot 1, Nakuru feeder #40 ")
+}
+
+test "a joint that was saved before existing splices opens with the same statuses" {
+  set_time_limit(2m)
+  tab = open_tab("/")
+  record(tab, ["0.02", "0.4"])
+  choose(tab, "Save to a file")
+  (file, rows) = (tab.downloads()[0].text(), sheet(tab))
+  kept = tab.stored(:unsent, "job") else panic("a reading is saved")
+  added = `,"existing":[],"opened":[]`
+  expect file.contains(added) and kept.contains(added)
+
+  other = open_tab("/", browser: "phone")
+  if each(true, false) {
+    open_file(other, file.replace(added, ""))
+  } else {
+    other.store(:unsent, "job", kept.replace(added, ""))
+    other.reload()
+  }
+
+  expect sheet(other) == rows
 }

@@ -9,7 +9,7 @@ import ./rules/budget { budget_of }
 import ./rules/cable { End }
 import ./rules/joint { Joint }
 import ./rules/joint_file { read_joint }
-import ./rules/splice { Slot }
+import ./rules/splice { Existing, Slot }
 import ./screens
 import ./words
 
@@ -59,7 +59,16 @@ const headings: List<Text> = [
 pub fn download_sheet() {
   var sheet = csv.Writer.for_people(',')
   sheet.write_row(headings)
-  for slot in job.joint.slots() { sheet.write_row(splice_cells(slot)) }
+  for slot in job.joint.filled_slots() {
+    sheet.write_row(match job.joint.existing.get(slot) {
+      some(splice) => existing_cells(slot, splice, words.existing_status(job.joint, slot))
+      none => splice_cells(slot)
+    })
+  }
+
+  for record in job.joint.opened {
+    sheet.write_row(existing_cells(record.slot, record.splice, "Opened"))
+  }
 
   // The mark at the start tells Excel that the file is UTF-8.
   Files.download(File(["\u{feff}{sheet.take_text()}"], "{words.title(job.joint)}.csv"))
@@ -75,6 +84,13 @@ fn splice_cells(slot: Slot) -> List<Text> {
     splice.log.map(entry => words.event(job.joint, entry)).join(". "),
   ]
 
+  place + end_cells(splice.left) + end_cells(splice.right) + outcome
+}
+
+// It has no route, loss, allowance or history.
+fn existing_cells(slot: Slot, splice: Existing, status: Str) -> List<Text> {
+  place: List<Text> = ["{slot.tray}", "{slot.position}", ""]
+  outcome: List<Text> = ["", status, "", ""]
   place + end_cells(splice.left) + end_cells(splice.right) + outcome
 }
 

@@ -61,8 +61,18 @@ pub fn plan_row(tab: BrowserTab, place: Str) -> Text {
 }
 
 pub fn save_and_reopen(tab: BrowserTab) {
-  for press in ["Menu", "Save to a file", "Menu", "Open a file"] { tab.click(press) }
-  tab.add_file("joint.json", "application/json", tab.downloads()[0].body)
-  tab.drop_files(css(".drop-zone"), ["joint.json"])
+  choose(tab, "Save to a file")
+  open_file(tab, tab.downloads()[0].body)
   tab.click("Close it")
+}
+
+pub fn choose(tab: BrowserTab, item: Str) {
+  tab.click("Menu")
+  tab.click(item)
+}
+
+pub fn open_file(tab: BrowserTab, contents: [u8]) {
+  tab.add_file("joint.json", "application/json", contents)
+  choose(tab, "Open a file")
+  tab.drop_files(css(".drop-zone"), ["joint.json"])
 }

@@ -1,18 +1,7 @@
-import test_tabs { BrowserTab, css, open_tab }
-import ./steps { fill, in_hand, record }
+import test_tabs { css, open_tab }
+import ./steps { choose, fill, in_hand, open_file, record }
 
 with test_tabs
-
-fn choose(tab: BrowserTab, item: Str) {
-  tab.click("Menu")
-  tab.click(item)
-}
-
-fn open_file(tab: BrowserTab, contents: [u8]) {
-  tab.add_file("joint.json", "application/json", contents)
-  choose(tab, "Open a file")
-  tab.drop_files(css(".drop-zone"), ["joint.json"])
-}
 
 test "a joint is entered from nothing, spliced and drawn" {
   tab = open_tab("/")

@@ -39,6 +39,7 @@ pub view DiagramScreen() {
       </section>
     }
     <Moves/>
+    <Openings/>
     <div class="columns">
       <section class="card stack"><h2>"Routes"</h2><RouteList/></section>
       <LiveStrands/>
@@ -77,6 +78,21 @@ view Moves() {
             <strong>{words.strand(job.joint, move.to)}</strong>"."
           </li>
         }
+      }
+    </ul>
+  </section>
+}
+
+view Openings() {
+  if job.joint.opened.is_empty() { return }
+
+  <section class="openings card stack">
+    <h2>"Opened splices"</h2>
+    <ul>
+      for at, record in job.joint.opened key at {
+        <li>
+          "In {words.place(record.slot)}, {words.strand(job.joint, record.splice.left)} was joined to {words.strand(job.joint, record.splice.right)}."
+        </li>
       }
     </ul>
   </section>
