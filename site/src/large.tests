@@ -1,12 +1,12 @@
 import json
 import test_tabs { BrowserTab, css, open_tab }
 import ./rules/cable { Cable }
-import ./rules/fixtures { cable_of, east, west }
+import ./rules/fixtures { cable_of, east, run_of, slot_at, west }
 import ./rules/guide { next_slot, status_of }
 import ./rules/joint { Joint, Run, Settings }
 import ./rules/joint_file { read_joint }
 import ./rules/route { Layout, Route }
-import ./steps { record }
+import ./steps { enter_existing, record }
 
 with test_tabs
 
@@ -107,4 +107,38 @@ test "the largest joint's statuses are quick to find, whatever has gone wrong" {
     is_all_done = slots.count(slot => status_of(joint, slot).is_finished) == 576
     expect (next_slot(joint, start) is none) == is_all_done
   }
+}
+
+test "the largest plan gives way to as many existing splices, and then waits for them" {
+  set_time_limit(2m)
+  tab = open_with(largest_joint(each(Layout.parallel, Layout.series)))
+  enter_existing(tab, 1, 1, 1, 1, count: 576)
+  for press in ["Splice", "Both are dark", "Opened"] { tab.click(press) }
+  record(tab, ["0.03"])
+  expect tab.is_visible("Tray 49, slot 2") and tab.is_visible("1 of 576 splices finished")
+}
+
+test "the largest joint's existing splices are all marked live, and then dark" {
+  set_time_limit(2m)
+  var joint = largest_joint(:parallel)
+  joint.enter_existing(run_of(west(1), east(1), slot_at(1), count: 576))
+  tab = open_with(joint)
+  tab.click("Cables")
+  for verb in ["live", "dark"] {
+    tab.type("Strand numbers in West", "1-576")
+    tab.click("Mark {verb} in West")
+  }
+
+  expect tab.is_visible("Mark 1152 live strands dark?")
+  tab.click("Yes, mark dark")
+  expect tab.texts(css("p.lit")) == ["None marked live", "None marked live"]
+}
+
+test "the largest joint is read back from its file with half of its existing splices opened" {
+  set_time_limit(2m)
+  var joint = largest_joint(:parallel)
+  slots = joint.enter_existing(run_of(west(1), east(1), slot_at(1), count: 576))
+  for slot in slots[..288] { joint.open_existing(slot, true) }
+  for slot in joint.slots()[..288] { joint.fuse(slot, 0.02) }
+  expect read_joint(json.encode(joint)) == joint
 }
