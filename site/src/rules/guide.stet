@@ -1,7 +1,7 @@
 // Says what each splice needs, and which one to turn to next.
 import ./budget { budget_of, path_of, redo_for }
 import ./cable { End }
-import ./joint { Joint, is_cuttable, is_spare, is_waiting }
+import ./joint { Joint, is_awaited, is_cuttable, is_spare, is_waiting }
 import ./splice { Side, Slot, Splice }
 
 part guide/lemmas
@@ -73,6 +73,10 @@ pub fn status_of(joint: Joint, slot: Slot) -> Status {
     or not is_cuttable(joint, joint.splices[slot].right)
   claim (result is :needs_spare | :no_spare) == (not result.is_finished and is_blocked)
   claim (result == :open_first) == (is_waiting(joint, joint.splices[slot]) and not is_blocked)
+  claim if result == :open_first {
+    joint.awaited_by(joint.splices[slot]) is some(held) and is_awaited(joint, held)
+  }
+
   claim if not result.is_finished {
     (result != :no_spare) == can_be_made(joint, joint.splices[slot])
   }

@@ -52,6 +52,7 @@ pub fn read_joint(text: Str) -> Joint fails Flaw {
     if joint.colors_of(end) is none { fail Flaw.no_such_strand(end) }
   }
 
+  prove records_real_strands(joint)
   for slot in joint.provisional {
     if not joint.may_stay_provisional(slot) { fail Flaw.not_provisional(slot) }
   }
@@ -101,6 +102,16 @@ fn check_names(names: [Text]) {
 }
 
 fn logs_real_strands(joint: Joint, splice: Splice) -> Bool {
+  claim if result {
+    every event in splice.log {
+      every end in event.strands() {
+        joint.cables.get(end.cable) is some(cable)
+          and 1 <= end.number <= cable.code.count
+          and (end.cable == splice.left.cable or end.cable == splice.right.cable)
+      }
+    }
+  }
+
   cables = [splice.left.cable, splice.right.cable]
   splice.log.all(
     event => event.strands().all(end => joint.colors_of(end) is not none and cables.has(end.cable))

@@ -11,6 +11,11 @@ pub Slot is Json, Ordered
 
 // The next slot of this tray, or else the first of the next. It's none after the last tray.
 pub fn Slot.next(self, tray_size: TraySize) -> Slot? {
+  claim if result is some(next) { self < next and next.position <= tray_size }
+  claim every other: Slot {
+    if self < other and other.position <= tray_size { result is some(next) and next <= other }
+  }
+
   if @position < tray_size { return Slot { tray: @tray, position: @position + 1 } }
   Slot { tray: try TrayNumber.of(@tray + 1), position: 1 }
 }

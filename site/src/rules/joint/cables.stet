@@ -97,6 +97,14 @@ pub fn Joint.with_partners(self, ends: [End]) -> Set<End> {
   given = Set.of(ends)
   var all = copy given
   for _, splice in @existing {
+    invariant every end in all { ends.has(end) or is_partner(self, end, ends) }
+    invariant every end in ends { all.has(end) }
+    invariant every slot, done in @existing {
+      _rest.has(slot)
+        or ((not ends.has(done.left) or all.has(done.right))
+          and (not ends.has(done.right) or all.has(done.left)))
+    }
+
     if given.has(splice.left) { all.add(splice.right) }
     if given.has(splice.right) { all.add(splice.left) }
   }
@@ -149,15 +157,36 @@ fn Joint.add_marks(edit self, ends: Set<End>) {
     @live_ends.has(end) == ((old @live_ends).has(end) or ends.has(end))
   }
 
-  fresh = ends.difference(@live_ends)
-  var routes = Set<Int>()
-  for _, splice in @splices {
-    if fresh.has(splice.left) or fresh.has(splice.right) { routes.add(splice.route) }
+  claim every slot: Slot {
+    @provisional.has(slot)
+      == ((old @provisional).has(slot)
+        and not (@splices.get(slot) is some(it) and gains_light(old self, self, it.route)))
   }
 
+  fresh = ends.difference(@live_ends)
+  routes = routes_with(@splices, fresh)
   @live_ends.add_all(fresh)
   @provisional =
     @provisional.filter(slot => not (@splices.get(slot) is some(it) and routes.has(it.route)))
+  prove every route: Int { gains_light(old self, self, route) == routes.has(route) }
+  prove every slot in @provisional {
+    (old self).may_stay_provisional(slot) == @may_stay_provisional(slot)
+  }
+}
+
+fn routes_with(splices: Map<Slot, Splice>, ends: Set<End>) -> Set<Int> {
+  claim every route: Int {
+    result.has(route) == any _, splice in splices {
+      splice.route == route and (ends.has(splice.left) or ends.has(splice.right))
+    }
+  }
+
+  var routes = Set<Int>()
+  for _, splice in splices {
+    if ends.has(splice.left) or ends.has(splice.right) { routes.add(splice.route) }
+  }
+
+  routes
 }
 
 // It has to be given both strands of an existing splice, so that neither goes dark unasked.
