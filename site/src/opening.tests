@@ -150,3 +150,28 @@ test "on a phone, the opening fits, and its two buttons are apart and clear of t
   tab.tap("Opened")
   expect in_hand(tab) == "Tray 2, slot 1: To splice"
 }
+
+test "the plan, the guide and the diagram follow as another tab displaces, opens and undoes" {
+  set_time_limit(2m)
+  other = open_tab("/")
+  tab = open_tab("/")
+  tab.click("Tray 2 0/6")
+  tab.click(each("Plan", "Splice", "Diagram"))
+  before = tab.screen().cut_text("[Find]").1
+  enter_existing(other, 17, 17, 2, 1)
+  expect tab.screen().cut_text("[Find]").1 != before
+  for press in ["Splice", "Slot 7: Open first", "Both are dark", "Opened", "Undo", "Undo"] {
+    other.click(press)
+  }
+
+  expect tab.screen().cut_text("[Find]").1 == before
+}
+
+test "no screen panics under random use of a joint with existing splices" {
+  set_time_limit(5m)
+  tab = open_tab("/")
+  enter_existing(tab, 22, 22, 2, 3, count: 2)
+  _ = begin_spur(tab)
+  tab.click(each("Plan", "Splice"))
+  tab.run_random_steps(60)
+}
