@@ -46,28 +46,31 @@ The page opens on an example. Record 0.03 dB, and then 0.3 dB three times, to se
 
 ## The rules, and what's proved
 
-The claims are in site/src/rules, apart from those about asking first, answering and saving, which are in app.stet, job.stet and files.stet and rest on Stet's experimental model of a page. They cover calls that return. *Every change* below means every method of `Joint`, which is how the page changes one. A plain function in that module, or a handler that swapped in another joint, wouldn't be held to those claims. The page knows that a strand is live only once it's been marked. A splice is *in service* if it's joined, and either one of its strands is live, or it's on a lit ring and isn't provisional.
+The claims are in site/src/rules, apart from those about asking first, answering and saving, which are in app.stet, job.stet and files.stet and rest on Stet's experimental model of a page. They cover calls that return. *Every change* below means every method of `Joint`, which is how the page changes one. A plain function in that module, or a handler that swapped in another joint, wouldn't be held to those claims. The page knows that a strand is live only once it's been marked. A splice is *in service* if it's joined, and either one of its strands is live, or it's on a lit ring and isn't provisional. An existing splice is in service if its strands are live.
 
-- **No strand end belongs to more than one splice.** That's proved of every change to a joint, and checked whenever a saved one is read.
-- **A live strand is never offered for cutting.** It's proved that a try is accepted exactly when both strands are dark and long enough, the splice isn't in service and, on a lit ring, it's been tested for light. So no answer lets a splice in service be cut. It's also proved that a splice that's in service, or has a live or short strand, is never one to make or to redo.
+- **No strand end belongs to more than one splice.** It's proved of every change that no strand is in two of today's splices or in two existing ones, opened or not, and that nothing is joined to a strand of an existing splice until that's been opened. A planned splice only waits for such a strand. It's also proved that no slot holds two splices. All of this is checked whenever a saved joint is read.
+- **An existing splice is never opened while it's live, or without a fresh test.** It's proved of every change that its strands are live or dark together, and uncut. It's proved that an opening is accepted exactly when it's been tested and a splice with two dark, long enough strands waits for it, that its own strands are then dark, and that it frees them and the slot without taking any length. It's proved that the page passes an opening as tested only if its check for an answer said yes for that very splice. That check itself, that the answer lapses, and that no cut is shown without one are only tested. Undo and Restore replace the whole joint, so Restore brings an opening back without a new test.
+- **An existing splice stays on the record.** It's proved that only opening or removing one takes it from its slot or its strands, that a removal is accepted exactly when it's unopened and out of service, and that only an opening changes the list of opened ones, by adding to it. A run is proved to enter just the splices that were asked for, in consecutive slots that held no begun or existing splice, or else nothing, and to mark only strands that are joined to live ones. It's proved that no planned splice is lost or altered, that only those in the run's slots move, and that each goes to its own tray or a later one and leaves no free slot before it there. That they do so in slot order, and that a valid run is accepted, are only tested.
+- **A live strand is never offered for cutting.** It's proved that a try is accepted exactly when both strands are dark and long enough, the splice isn't in service or waiting for an existing one and, on a lit ring, it's been tested for light. So no answer lets a splice in service be cut. It's also proved that a splice that's in service, or has a live or short strand, is never one to make or to redo.
 - **A lit ring isn't cut without a fresh test.** It's proved that the page passes a try as tested only if its check for an answer said yes for that very splice, and that the strand it's given to name is live and on that route. That check itself, that the answer lapses, and that no cut is shown without one are only tested.
 - **A bad splice on a lit ring gets its redo.** It's proved that a try that's over the reserve and threatens its route always leaves a redo called. It's proved that only a tested try makes a splice provisional, and that, starting from a joint that keeps the rule above, every change leaves it so exactly as long as that rule says. That leaves out planning one splice by itself, which the compiler checks is done only as a step of a run.
-- **What's live stays protected.** It's proved of every change but marking a strand dark, including any that's added later, that the live marks stay, that a splice in service stays in service between the same strands, and that none of those strands is cut or changes its colors. It's also proved that no screen marks a strand dark without a yes. Undo, Restore and opening another joint replace the whole joint, so these proofs stop there, and that they ask first is only tested. The list behind the diagram's live strands is proved to be exactly those that are marked or in service.
-- **A live strand is never a spare.** It's proved that the spares are exactly the same cable's strands that are dark, in no splice and long enough, and that a move takes only such a strand. A run is proved to plan just the splices that were asked for, on such strands and in free slots, or else nothing. A single valid splice is proved to be refused only if the trays are full, but accepting a whole valid run is only tested.
+- **What's live stays protected.** It's proved of every change but marking a strand dark, including any that's added later, that the live marks stay, that a splice in service stays in service between the same strands, and that none of those strands is cut or changes its colors. It's also proved that no screen marks a strand dark without a yes about that strand, though the question's words are only tested. Undo, Restore and opening another joint replace the whole joint, so these proofs stop there, and that they ask first is only tested. The list behind the diagram's live strands is proved to be exactly those that are marked or in service.
+- **A live strand is never a spare.** It's proved that the spares are exactly the same cable's strands that are dark, in no planned or existing splice and long enough, and that a move takes only such a strand. A run is proved to plan just the splices that were asked for, on strands that are spares or would be but for an existing splice, and in free slots, or else nothing. A single valid splice is proved to be refused only if the trays are full, but accepting a whole valid run is only tested.
 - **Numbers and color pairs convert back and forth exactly.** It's proved that strands are counted and listed tube by tube, that each number in a cable has a pair, and that either comes back as itself, even by way of a cable with other tubes.
 - **A threat gets a redo.** It's proved that the losses and the reserve add up as said above, and that the figure in "Up to 0.15 dB passes" is exactly the highest try that leaves the route unthreatened. It's proved that a redo is called only on a threatened route, for its worst splice that's over the reserve and neither kept nor in service, and that one is always called if there's such a splice. Only **Keep it anyway** makes a splice kept.
-- **The guide leads through all the work.** It's proved when a splice has each status, including that it has "No spare left" exactly when it has to be made or redone and no choice of spares allows that. It's proved that the guide moves on to a redo first, and otherwise to the next splice in tray order that can be made, and that it ends exactly when there's neither. A route that's then over its allowance has a splice that's kept or in service. Staying on a splice that you've chosen is only tested.
+- **The guide leads through all the work.** It's proved when a splice has each status, including that it has "No spare left" exactly when it has to be made or redone and no choice of spares allows that. It's proved that the guide moves on to a redo first, and otherwise to the next splice in tray order that can be made, counting one that has only to wait for an opening, and that it ends exactly when there's neither. A route that's then over its allowance has a splice that's kept or in service. Staying on a splice that you've chosen is only tested.
 - **A short strand is moved, and the move is recorded.** It's proved that a try takes the set length off its own two ends alone, and leaves at least the least length. A move to a spare is proved to be accepted exactly when the strand is live or too short and its splice isn't in service, to log both strands and the reason, to keep the other end, and to leave the splice unjoined. It's proved that no change alters or loses what's been logged, that a splice with a log changes only as its log grows, and that one that's begun can't be removed. It's proved that no change but a try or a break alters the cuts or the colors of a strand that's been cut. That a strand starts with its cable's slack, and that a valid break is accepted, are only tested.
-- **A file is trusted no more than the forms.** That's checked each time one is opened. It's proved that a file that passes has every slot within its tray and records only strands that exist, and that every change keeps both true. It's also proved to have no strand that's longer than a logged break left it, and no provisional splice that the rule above would have put in service. A file doesn't show that a test was really made. It's only tested that a file is refused for a misspelled, missing or repeated key (only `provisional` may be missing), a blank or shared name, or a log that couldn't have led to its splice, and that what the page saves opens again. The browser's own copy doesn't get these checks, so saving to a file runs them, and it's proved that a notice is shown if one fails.
+- **A file is trusted no more than the forms.** That's checked each time one is opened. It's proved that a file that passes has every slot within its tray and records only strands that exist, and that every change keeps both true. It's also proved to have no strand that's longer than a logged break left it, and no provisional splice that the rule above would have put in service. A file doesn't show that a test was really made. It's only tested that a file is refused for a misspelled, missing or repeated key (an earlier version's may lack `provisional`, and `existing` together with `opened`), a blank or shared name, or a log that couldn't have led to its splice, and that what the page saves opens again. The browser's own copy doesn't get these checks, so saving to a file runs them, and it's proved that a notice is shown if one fails.
 - **A tab doesn't save over work that it hasn't shown.** The compiler checks that the joint is saved in just one function, and that questions are asked in just one. It's only tested that those refuse a change, or a yes, if another tab has changed the joint meanwhile, and that a form that's been left open is refused.
 - **An unreadable joint isn't lost.** It's proved that it takes a yes to discard one. That it's found, kept through later saves and downloaded exactly, and that a discard takes no other, are only tested.
 
-All that the page shows is only tested, including the diagram's record of moves and the counts on the last screen. So are the forms, accepting a valid edit of a cable or the settings, Undo, two tabs at once and the largest joint, of 576 splices. It's tested that each tray is printed whole, but not how trays fall across sheets. That and opening offline were tried by hand in Chromium. It hasn't been tried on a real phone, or at a real joint.
+All that the page shows is only tested, including the diagram's record of moves and the counts on the last screen. So are the forms, accepting a valid edit of a cable or the settings, Undo, two tabs at once and the largest joint, of 576 splices and as many existing ones. It's tested that each tray is printed whole, but not how trays fall across sheets. That and opening offline were tried by hand in Chromium. It hasn't been tried on a real phone, or at a real joint.
 
 ## Other things that you'd notice
 
 - Any strand can be marked live at any time, even one that the plan says to cut. Marking it dark asks first, and so does an Undo that would, or that would take a splice out of service.
 - **Keep it anyway** overrules a call for a redo. A splice that goes live before its redo is left alone too. The diagram marks either if its route is over.
+- The form for new splices says how many of them will wait for an opening. Choosing an existing splice in its tray shows its strands, with **It's live** for each, and never a cut.
 - A splice can't be removed once it's begun, and a strand that's been cut has to keep its colors. A cable can't lose a strand that a splice's history names.
 - An unmade splice that has no spare left is passed over, and reported at the end. One that needs a redo and has none comes back until you keep it.
 - A cable has up to 24 tubes of up to 24 strands. No color may come twice in an order, so cables that are counted from a marker tube don't fit.
