@@ -12,7 +12,7 @@ A splice-by-splice guide to an opened fiber joint. It names each strand by its t
 The page opens on an example. Record 0.03 dB, and then 0.3 dB three times, to see a pass, a redo and a move to a spare. Then press **Start your own joint**.
 
 1. **Cables.** Enter each cable's size and color order, and press the strands that are live.
-2. **Plan.** Add the routes with their allowances, and then the splices, a run at a time. **Add existing splices** enters those that the joint already holds.
+2. **Plan.** Add the routes with their allowances, and then the splices, a run at a time. **Add existing splices** enters those that the joint already holds. **Change route** gives the selected splices another route.
 3. **Splice.** Join the two strands that are shown, and type the loss. If a strand snaps, or turns out to be lit, press **It broke** or **It's live**. On a lit ring, test both for light first, and press **Both are dark**. A splice that says **Open first** leads you through opening the existing one that has its strand.
 4. **Diagram.** Print the joint as it was built, with every move to a spare, or download it as CSV. A narrow screen shows each tray as rows, and prints the same drawing as a wide one.
 
@@ -27,7 +27,7 @@ The page opens on an example. Record 0.03 dB, and then 0.3 dB three times, to se
 - **A strand is too short** when one more try (4 cm) would leave less than the least length (60 cm). **Joint settings** changes these figures and the usual loss.
 - **A lit ring is tested for light before each try.** A series is *lit* if any strand of its splices is marked live. The page names one, and offers no cut until you press **Both are dark**. That counts for one try of that splice, in that tab. It lapses on a reload, on any change to the joint, and when another tab saves anything, even its place in the trays. Correcting a reading or reporting a break needs no test, and parallel routes and dark rings ask nothing.
 - **A splice that's made after that test is *provisional*,** and out of service, while its route is threatened, its loss is over the reserve and it isn't kept. Meanwhile redos are called as on a dark route. Once that's no longer so, or a further strand of its route is marked live, it's in service, and stays so. A joint that was saved before this rule has no provisional splices.
-- **An edit that would end service is refused.** That's making a series parallel, or removing the splice that has its only live strand, if a splice would then leave service. A provisional splice doesn't stop either. Once its route is parallel it's no longer provisional, so it's in service if the route goes back into series.
+- **An edit that would end service is refused.** That's making a series parallel, removing the splice that has its only live strand, or changing splices' route, if a splice would then leave service. A provisional splice stops none of them. Once its route is parallel it's no longer provisional, so it's in service if the route goes back into series.
 - **Moving a series off a live strand marks its joined splices' strands live,** since the light may have come through them. Those splices get no redo, even if they were provisional. If it didn't come through them, mark them dark.
 - **A move's record follows a corrected color order.** It keeps the strands' numbers, so if a strand was given up uncut and isn't marked live, the diagram gives it the corrected colors.
 - **The browser's own copy skips the checks that a file gets,** since failing one would cost you the joint in hand.
@@ -43,6 +43,15 @@ The page opens on an example. Record 0.03 dB, and then 0.3 dB three times, to se
 - **It's opened only for a splice that waits, after a test for light.** The From strand's comes first. The answer counts for that opening alone, and lapses as on a lit ring. Opening frees the slot and both strands, which lose no length but count as cut.
 - **It can be removed,** unless it's in service or has been opened. An opened one leaves the trays and the plan. The diagram lists it, and its row comes last in the CSV.
 - **No edit may lose its strands or its slot,** even once it's been opened. While it's dark and unopened it follows a corrected color order, as a planned splice does.
+
+## Changing a splice's route
+
+- **It cuts nothing.** Each splice keeps its slot, strands, lengths and readings, and from then on counts toward its new route alone. One that's already on that route is left alone, and a route that's left empty stays.
+- **A begun splice's history gets a line,** with both routes' names as they were then. It's neither a redo nor a move to a spare, and a kept splice is judged afresh. A splice that isn't begun gets no line, and can still be removed.
+- **All of the selected splices are changed, or none.** It's refused if one is an existing splice, or if another tab has changed one of them while the form was open.
+- **It's refused if any splice would leave service,** selected or not. So a splice that's in service only through its ring can go only to a ring that's then lit, and a ring can't lose its last live strand while such a splice stays behind. A whole lit ring can go to another series at once.
+- **A joined splice that goes to a lit ring is in service at once,** and gets no redo. So are a dark ring's joined splices, when it's given a splice that has a live strand. If that was a slip, Undo takes it back, and asks first.
+- **It marks no strand, and makes no splice provisional.** One that's provisional stays so, whether it's moved or not, if it's still in series, its route is threatened and its loss is over the reserve. That's so even if its route has gained a strand that was already marked live, and its redo still waits for a test for light.
 
 ## The rules, and what's proved
 
