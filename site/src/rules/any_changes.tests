@@ -23,6 +23,7 @@ type Change =
   | remove_route(Id)
   | plan(route: Id, left: Number, cable: Id, right: Number)
   | unplan(Id)
+  | reroute(List<Id>, route: Id)
   | fuse(Id, thousandths: u8, is_tested: Bool)
   | correct(Id, thousandths: u8)
   | keep(Id)
@@ -48,6 +49,7 @@ fn make(edit joint: Joint, change: Change, name: Str) {
     :plan(route, left, cable, number) =>
       joint.plan_run(Run { route, left: west(left), right: End { cable, number } })
     :unplan(at) => joint.unplan(slot_at(at))
+    :reroute(positions, route) => joint.reroute(positions.map(at => slot_at(at)), route)
     :fuse(at, thousandths, is_tested) =>
       joint.fuse(slot_at(at), Decibels.units(thousandths), is_tested: is_tested)
     :correct(at, thousandths) => joint.correct(slot_at(at), Decibels.units(thousandths))
@@ -168,6 +170,7 @@ test "a file that opens can be worked on, whichever of its numbers is extreme" {
       :snap(2, :left, 0),
       :move(2, :left),
       :plan(1, 6, 2, 6),
+      :reroute([1, 2], 2),
     ] {
       make(edit joint, change, "Added") catch _ { continue }
       for slot in joint.slots() { expect status_of(joint, slot) returns _ }

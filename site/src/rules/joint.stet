@@ -12,7 +12,7 @@ import ./splice {
 }
 
 part joint/cables, joint/plan, joint/work, joint/spares, joint/provisional, joint/promises
-part joint/existing, joint/opening
+part joint/existing, joint/opening, joint/rerouting
 
 pub data Settings {
   name: Text = "",

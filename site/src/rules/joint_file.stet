@@ -149,5 +149,12 @@ fn could_happen(joint: Joint, splice: Splice, event: Event) -> Bool {
     :moved(move) => move.from == splice.end(move.side)
       and move.to != move.from
       and move.to.cable == move.from.cable
+    :rerouted(from, to) => splice.is_begun() and could_be_two_routes(from, to)
   }
+}
+
+// The routes themselves may have been renamed or removed since.
+fn could_be_two_routes(one: Text, other: Text) -> Bool {
+  check_names([one, other]) catch _ { return false }
+  true
 }

@@ -1,4 +1,4 @@
-import ./fixtures { east, run_of, slot_at, west }
+import ./fixtures { east, ring, run_of, slot_at, west }
 import ./route { Route }
 import ./splice { Existing }
 
@@ -93,6 +93,20 @@ test "a file is refused if it keeps a splice out of service that no redo is due 
   position = each(1, 2, 3)
   expect flaw_in(with_provisional("\{\"tray\":1,\"position\":{position}}"))
     == :not_provisional(slot_at(position))
+}
+
+fn change_text(from: Str, to: Str) -> Text { "\{\"rerouted\":[\"{from}\",\"{to}\"]}" }
+
+test "a file is refused if it logs a change of route that no form would have" {
+  var joint = read_joint(saved)
+  joint.reroute([slot_at(1)], ring)
+  (text, change) = (json.encode(joint), change_text("Trunk", "Ring"))
+  renamed = change_text("Old trunk", "Old ring")
+  expect text.contains(change) and flaw_in(text.replace(change, renamed)) is none
+
+  (from, to) = each((" ", "Ring"), ("Trunk", ""), ("RING", "Ring"))
+  expect flaw_in(text.replace(change, change_text(from, to))) == :wrong_history(slot_at(1))
+  expect flaw_in(text.replace(`"log":[`, "\"log\":[{change},")) == :wrong_history(slot_at(1))
 }
 
 fn pair_text(left: End, right: End) -> Text { json.encode(Existing { left, right }) }

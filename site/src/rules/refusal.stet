@@ -9,6 +9,7 @@ pub type Refusal =
   | needs_light_test(End)
   | would_end_service(Slot)
   | is_in_service(Slot)
+  | has_no_route(Slot)
   | not_awaited(Slot)
   | is_untested(Slot)
   | would_grow(End)

@@ -27,7 +27,14 @@ pub type Obstacle = is_live | too_short
 
 pub data Move { side: Side, from: End, to: End, reason: Obstacle }
 
-pub type Event = fused(Loss) | corrected(Loss) | broke(End, Centimeters) | moved(Move) | kept
+pub type Event =
+  | fused(Loss)
+  | corrected(Loss)
+  | broke(End, Centimeters)
+  | moved(Move)
+  | kept
+  // It has the routes' names, since either may be renamed or removed afterward.
+  | rerouted(from: Text, to: Text)
 
 pub fn Event.strands(self) -> List<End> {
   claim if self is :broke(end, _) { result.has(end) }
@@ -36,7 +43,7 @@ pub fn Event.strands(self) -> List<End> {
   match self {
     :broke(end, _) => [end]
     :moved(move) => [move.from, move.to]
-    :fused(_) | :corrected(_) | :kept => []
+    :fused(_) | :corrected(_) | :kept | :rerouted(_, _) => []
   }
 }
 
@@ -47,7 +54,7 @@ pub Splice is Json
 pub fn Splice.record(edit self, event: Event) {
   match event {
     :fused(loss) | :corrected(loss) => @loss = loss
-    :kept => {}
+    :kept | :rerouted(_, _) => {}
     :broke(_, _) => @loss = none
     :moved(move) => {
       if move.side == :left { @left = move.to } else { @right = move.to }
