@@ -1,6 +1,6 @@
 // Existing splices in the trays, the diagram and the sheet.
 import test_tabs { BrowserTab, css, open_tab }
-import ./steps { choose, enter_existing, fill, in_hand, open_file, record, save_and_reopen }
+import ./steps { choose, enter_existing, fill, in_hand, open_file, record, save_and_reopen, sheet }
 
 with test_tabs
 
@@ -55,14 +55,6 @@ test "a joint that has only existing splices needs no route, and is drawn" {
   expect tab.is_visible("No splices are planned yet.") and tab.is_visible("Slot 1: Existing")
   tab.click("Diagram")
   expect tab.texts(css(".sleeve")) == ["Existing"]
-}
-
-fn sheet(tab: BrowserTab) -> List<Text> {
-  for press in ["Diagram", "Download CSV"] { tab.click(press) }
-  (tab.downloads().last() else panic("it's downloaded")).text()
-    .replace(`"`, "")
-    .lines()
-    .map(row => "{row}")
 }
 
 test "the sheet has a row for each existing splice, with no route or loss" {

@@ -60,6 +60,27 @@ pub fn plan_row(tab: BrowserTab, place: Str) -> Text {
   tab.texts(css("tbody tr")).filter_map(row => row.cut_text("{place} ").1).join(" and ")
 }
 
+// Selects these splices on Plan, and fills in the form that changes their route.
+pub fn choose_route(tab: BrowserTab, tray: Int, slots: [Int], route: Int) {
+  tab.click("Plan")
+  for slot in slots { tab.click("Select Tray {tray}, slot {slot}") }
+  tab.click("Change route")
+  tab.type("New route", "{route}")
+}
+
+pub fn change_route(tab: BrowserTab, tray: Int, slots: [Int], route: Int) {
+  choose_route(tab, tray, slots, route)
+  tab.click("Save")
+}
+
+pub fn sheet(tab: BrowserTab) -> List<Text> {
+  for press in ["Diagram", "Download CSV"] { tab.click(press) }
+  (tab.downloads().last() else panic("it's downloaded")).text()
+    .replace(`"`, "")
+    .lines()
+    .map(row => "{row}")
+}
+
 pub fn save_and_reopen(tab: BrowserTab) {
   choose(tab, "Save to a file")
   open_file(tab, tab.downloads()[0].body)

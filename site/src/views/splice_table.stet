@@ -1,9 +1,10 @@
-// Every splice, in a table from which those that aren't begun or in service can be removed.
+// Every splice, in a table where they can be selected, and then removed or given another route.
 import fields
 import extra/data_table { DataTable, column }
 import ../job
 import ../rules/splice { Slot }
 import ../words
+import ./reroute_dialog { RerouteDialog }
 import ./strand_name { StrandName }
 
 data Line { slot: Slot, place: Text, route: Text, from: Text, to: Text, status: Text }
@@ -37,9 +38,17 @@ pub view SpliceTable() {
   ]
   live lines = job.joint.filled_slots().map(slot => line_for(slot))
   live table = data_table.table(@lines, line => line.place, @columns, selectable: true)
+  var rerouting: List<Slot>? = none
+
+  fn selected_slots() -> List<Slot> { @table.selected_rows().map(line => line.slot) }
+
+  fn finish_rerouting() {
+    @rerouting = none
+    @table.clear_selection()
+  }
 
   fn remove_selected() {
-    slots = @table.selected_rows().map(line => line.slot)
+    slots = selected_slots()
     summary = "Removed {slots.size.with_noun("splice", "splices")}"
     job.change_or_warn(summary, joint => {
       for slot in slots {
@@ -52,6 +61,9 @@ pub view SpliceTable() {
 
   <DataTable table={@table} label="Splices">
     view buttons() {
+      <button disabled={@table.selected.is_empty()} on.click={@rerouting = selected_slots()}>
+        "Change route"
+      </button>
       <button disabled={@table.selected.is_empty()} on.click={remove_selected()}>
         "Remove selected"
       </button>
@@ -68,6 +80,9 @@ pub view SpliceTable() {
       }
     }
   </DataTable>
+  if @rerouting is some(slots) {
+    <RerouteDialog slots={slots} on.change={finish_rerouting()} on.close={@rerouting = none}/>
+  }
 }
 
 pub view ExistingBadge(slot: Slot) {

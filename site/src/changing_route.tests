@@ -1,0 +1,110 @@
+// Giving splices another route on Plan.
+import test_tabs { BrowserTab, css, open_tab }
+import ./steps { change_route, choose_route, enter_existing, in_hand, plan_row, record, sheet }
+
+with test_tabs
+
+// The example's routes.
+const exchange = 1
+const ring = 2
+const cabinet = 3
+
+fn progress(tab: BrowserTab) -> Text { tab.texts(css(".route small")).join(", ") }
+
+fn history(tab: BrowserTab) -> List<Text> { tab.texts(css(".history li")) }
+
+test "Change route waits for a selection, which it clears unless it's canceled" {
+  tab = open_tab("/")
+  tab.click("Plan")
+  expect tab.is_disabled("Change route")
+  tab.click("Select Tray 2, slot 1")
+  choose_route(tab, 1, [5], cabinet)
+  expect tab.is_visible("2 splices are selected, now on Njoro exchange and Egerton ring.")
+  tab.click("Cancel")
+  expect tab.is_disabled("Undo")
+  for press in ["Change route", "Save"] { tab.click(press) }
+  expect tab.is_visible("Put 2 splices on Njoro exchange.") and tab.is_disabled("Change route")
+}
+
+test "planned splices change route with no history, and one Undo puts them back" {
+  tab = open_tab("/")
+  before = sheet(tab)
+  change_route(tab, 1, [11, 12], cabinet)
+  expect progress(tab) == "4 of 10 spliced, 0 of 2 spliced, 0 of 6 spliced"
+  after = sheet(tab)
+  expect after[..11] == before[..11] and after[13..] == before[13..]
+  expect after[11..13] == [
+    "1,11,Ngata cabinet,Nakuru feeder,15,Orange,Green,Njoro trunk,15,Green,Brown,,To splice,No,",
+    "1,12,Ngata cabinet,Nakuru feeder,16,Orange,Brown,Njoro trunk,16,Green,Violet,,To splice,No,",
+  ]
+
+  for press in ["Plan", "Select Tray 1, slot 11", "Select Tray 1, slot 12", "Remove selected"] {
+    tab.click(press)
+  }
+
+  expect progress(tab) == "4 of 10 spliced, 0 of 2 spliced, 0 of 4 spliced"
+  tab.click("Undo")
+  expect sheet(tab) == after
+  tab.click("Undo")
+  expect sheet(tab) == before and tab.is_disabled("Undo")
+}
+
+test "a finished splice is judged by its new route, and its history has each change" {
+  tab = open_tab("/")
+  record(tab, ["0.12"])
+  expect tab.is_visible("Slot 5: Done")
+  change_route(tab, 1, [5], cabinet)
+  tab.click("Splice")
+  expect in_hand(tab) == "Tray 1, slot 5: Redo" and tab.is_visible("Up to 0.10 dB passes")
+  expect tab.texts(css(".length"))[0] == "68 cm left"
+  logged: List<Text> = ["Spliced at 0.12 dB", "Route changed from Njoro exchange to Ngata cabinet"]
+  expect history(tab) == logged
+  tab.click("Diagram")
+  expect tab.texts(css(".totals dd")) == ["5 of 18", "0.12 dB", "1", "1"]
+  tab.set_printing(true)
+  expect tab.texts(css(".tray-diagram .route"))[4] == "Ngata cabinet"
+  expect tab.texts(css(".tray-diagram .sleeve"))[4] == "0.12 dB, over"
+  tab.set_printing(false)
+
+  change_route(tab, 1, [5], exchange)
+  for press in ["Splice", "Slot 5: Done"] { tab.click(press) }
+  expect history(tab) == logged + ["Route changed from Ngata cabinet to Njoro exchange"]
+}
+
+test "splices that join a ring count toward its allowance, and no longer toward their old one" {
+  tab = open_tab("/")
+  change_route(tab, 1, [1, 2], ring)
+  expect progress(tab) == "2 of 10 spliced, 2 of 4 spliced, 0 of 4 spliced"
+  expect tab.texts(css(".gauge p"))[..2]
+    == ["Worst strand: 0.04 of 0.15 dB", "Total in series: 0.08 of 0.20 dB"]
+  tab.click("Splice")
+  expect tab.is_visible("Slot 1: Done") and tab.is_visible("Slot 2: Done")
+  tab.click("Tray 2 0/6")
+  expect in_hand(tab) == "Tray 2, slot 1: To splice" and tab.is_visible("Up to 0.07 dB passes")
+  rows = sheet(tab)
+  expect rows[1].starts_with("1,1,Egerton ring,") and rows[2].starts_with("1,2,Egerton ring,")
+}
+
+test "a kept splice is left alone on its own route, and is judged afresh on another" {
+  tab = open_tab("/")
+  record(tab, ["0.3"])
+  tab.click("Keep it anyway")
+  before = sheet(tab)
+  change_route(tab, 1, [5], exchange)
+  expect plan_row(tab, "Tray 1, slot 5").ends_with(" Kept anyway") and sheet(tab) == before
+  change_route(tab, 1, [5], cabinet)
+  expect plan_row(tab, "Tray 1, slot 5").ends_with(" Redo")
+  for press in ["Splice", "Keep it anyway"] { tab.click(press) }
+  expect tab.is_visible("Slot 5: Kept anyway")
+}
+
+test "an existing splice has no route to change, so the others keep theirs" {
+  tab = open_tab("/")
+  enter_existing(tab, 40, 40, 3, 1)
+  tab.click("Select Tray 3, slot 1")
+  change_route(tab, 1, [6], cabinet)
+  expect tab.texts(css(".problem"))
+    == ["The splice in tray 3, slot 1 is an existing one, so it has no route to change."]
+  tab.click("Cancel")
+  expect plan_row(tab, "Tray 1, slot 6").starts_with("Njoro exchange ")
+}

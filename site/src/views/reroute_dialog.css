@@ -1,0 +1,1 @@
+.selection { margin: 0; overflow-wrap: anywhere; }
