@@ -1,6 +1,8 @@
 // Giving splices another route on Plan.
 import test_tabs { BrowserTab, css, open_tab }
-import ./steps { change_route, choose_route, enter_existing, in_hand, plan_row, record, sheet }
+import ./steps {
+  change_route, choose_route, enter_existing, in_hand, open_file, plan_row, record, sheet,
+}
 
 with test_tabs
 
@@ -107,4 +109,43 @@ test "an existing splice has no route to change, so the others keep theirs" {
     == ["The splice in tray 3, slot 1 is an existing one, so it has no route to change."]
   tab.click("Cancel")
   expect plan_row(tab, "Tray 1, slot 6").starts_with("Njoro exchange ")
+}
+
+test "on a phone, a history still names a route that's been removed, as does its file" {
+  set_time_limit(2m)
+  tab = open_tab("/")
+  tab.resize(390, 800)
+  for press in ["Tray 2 0/6", "Slot 3: To splice"] { tab.click(press) }
+  record(tab, ["0.03"])
+  change_route(tab, 2, [3, 4, 5, 6], exchange)
+  expect progress(tab) == "5 of 16 spliced, 0 of 2 spliced, 0 of 0 spliced"
+  expect tab.bounding_box("Change route").y == tab.bounding_box("Remove selected").y
+  for press in ["Remove Ngata cabinet", "Splice", "Slot 3: Done"] { tab.click(press) }
+  logged: List<Text> = ["Spliced at 0.03 dB", "Route changed from Ngata cabinet to Njoro exchange"]
+  expect history(tab) == logged
+  rows = sheet(tab)
+  expect rows[15].starts_with("2,3,Njoro exchange,") and rows[15].ends_with(logged.join(". "))
+
+  tab.click("Menu")
+  tab.click("Save to a file")
+  other = open_tab("/", browser: "phone")
+  open_file(other, (tab.downloads().last() else panic("it's downloaded")).body)
+  expect sheet(other) == rows
+}
+
+test "a long name fits a phone's form and history, which keeps it once the route is renamed" {
+  set_time_limit(2m)
+  long_name = "Ngata_cabinet_by_way_of_Egerton_University_and_Mau_Narok"
+  tab = open_tab("/")
+  tab.resize(390, 800)
+  for press in ["Plan", "Edit Njoro exchange"] { tab.click(press) }
+  tab.type("Name", long_name)
+  tab.click("Save")
+  choose_route(tab, 1, [1], cabinet)
+  expect not tab.overflows_horizontally(css(".form-dialog"))
+  for press in ["Save", "Edit {long_name}"] { tab.click(press) }
+  tab.type("Name", "Njoro")
+  for press in ["Save", "Splice", "Slot 1: Done"] { tab.click(press) }
+  expect history(tab)[1] == "Route changed from {long_name} to Ngata cabinet"
+  expect not tab.overflows_horizontally(css("html"))
 }

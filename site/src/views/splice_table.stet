@@ -61,12 +61,14 @@ pub view SpliceTable() {
 
   <DataTable table={@table} label="Splices">
     view buttons() {
-      <button disabled={@table.selected.is_empty()} on.click={@rerouting = selected_slots()}>
-        "Change route"
-      </button>
-      <button disabled={@table.selected.is_empty()} on.click={remove_selected()}>
-        "Remove selected"
-      </button>
+      <div class="row">
+        <button disabled={@table.selected.is_empty()} on.click={@rerouting = selected_slots()}>
+          "Change route"
+        </button>
+        <button disabled={@table.selected.is_empty()} on.click={remove_selected()}>
+          "Remove selected"
+        </button>
+      </div>
     }
 
     view cell(line, field) {
