@@ -1,7 +1,8 @@
 // Giving splices another route on Plan.
 import test_tabs { BrowserTab, css, open_tab }
 import ./steps {
-  change_route, choose_route, enter_existing, in_hand, open_file, plan_row, record, sheet,
+  change_route, choose_route, enter_existing, in_hand, mark_live, open_file, plan_row, record,
+  save_unheard, sheet,
 }
 
 with test_tabs
@@ -52,6 +53,7 @@ test "planned splices change route with no history, and one Undo puts them back"
 }
 
 test "a finished splice is judged by its new route, and its history has each change" {
+  set_time_limit(2m)
   tab = open_tab("/")
   record(tab, ["0.12"])
   expect tab.is_visible("Slot 5: Done")
@@ -148,4 +150,71 @@ test "a long name fits a phone's form and history, which keeps it once the route
   for press in ["Save", "Splice", "Slot 1: Done"] { tab.click(press) }
   expect history(tab)[1] == "Route changed from {long_name} to Ngata cabinet"
   expect not tab.overflows_horizontally(css("html"))
+}
+
+test "a change of route is refused if it would take a splice out of service, selected or not" {
+  tab = open_tab("/")
+  tab.click("Tray 2 0/6")
+  record(tab, ["0.03"])
+  mark_live(tab, "Njoro trunk", "17")
+  saved = tab.stored(:unsent, "job")
+  change_route(tab, 2, [each(1, 2), 3], exchange)
+  expect tab.has_text(css(".problem"), "That would take tray 2, slot 1 out of service.")
+  expect tab.stored(:unsent, "job") == saved
+}
+
+test "a joined splice that goes to a lit ring is in service, so Undo asks first" {
+  tab = open_tab("/")
+  mark_live(tab, "Njoro trunk", "17")
+  change_route(tab, 1, [1], ring)
+  expect plan_row(tab, "Tray 1, slot 1").ends_with(" In service")
+  for press in ["Undo", "Yes, take out of service"] { tab.click(press) }
+  expect plan_row(tab, "Tray 1, slot 1").ends_with(" Done")
+}
+
+test "a change of route isn't saved over another tab's, whether or not this one has heard" {
+  tab = open_tab("/")
+  choose_route(tab, 1, [1, 2], cabinet)
+  if each(true, false) {
+    change_route(open_tab("/"), 1, [2], ring)
+  } else {
+    save_unheard(tab, other => change_route(other, 1, [2], ring))
+  }
+
+  saved = tab.stored(:unsent, "job")
+  tab.click("Save")
+  expect tab.stored(:unsent, "job") == saved
+  expect tab.has_text(css(".problem"), "Another tab has changed this")
+  expect tab.is_visible("2 splices are selected, now on Njoro exchange and Egerton ring.")
+  tab.click("Save")
+  expect sheet(tab)[2]
+    .ends_with("to Egerton ring. Route changed from Egerton ring to Ngata cabinet")
+}
+
+test "another tab's work on other splices doesn't stop a change of route, which it then shows" {
+  tab = open_tab("/")
+  other = open_tab("/")
+  choose_route(tab, 1, [1], cabinet)
+  record(other, ["0.03"])
+  tab.click("Save")
+  other.click("Plan")
+  expect progress(other) == "4 of 11 spliced, 0 of 2 spliced, 1 of 5 spliced"
+}
+
+test "nothing is changed if another tab has removed one of the splices, or the new route" {
+  tab = open_tab("/")
+  change_route(tab, 2, [1, 2], exchange)
+  choose_route(tab, 1, [5, 6], ring)
+  other = open_tab("/")
+  other.click("Plan")
+  if each(true, false) {
+    other.click("Remove Egerton ring")
+  } else {
+    for press in ["Select Tray 1, slot 6", "Remove selected"] { other.click(press) }
+  }
+
+  saved = tab.stored(:unsent, "job")
+  for _ in 0..2 { tab.click("Save") }
+  expect tab.texts(css(".problem")) == ["That has been removed."]
+  expect tab.stored(:unsent, "job") == saved
 }

@@ -51,6 +51,9 @@ test "a joint that has only existing splices needs no route, and is drawn" {
 
   enter_existing(tab, 1, 2, 1, 1)
   expect tab.texts(css(".badge.existing")) == ["Existing"]
+  for press in ["Select Tray 1, slot 1", "Change route", "Save"] { tab.click(press) }
+  expect tab.has_text(css(".problem"), "is an existing one, so it has no route to change.")
+  tab.click("Cancel")
   tab.click("Splice")
   expect tab.is_visible("No splices are planned yet.") and tab.is_visible("Slot 1: Existing")
   tab.click("Diagram")

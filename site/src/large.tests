@@ -118,6 +118,24 @@ test "the largest plan gives way to as many existing splices, and then waits for
   expect tab.is_visible("Tray 49, slot 2") and tab.is_visible("1 of 576 splices finished")
 }
 
+test "all of the largest joint's splices change route at once, and stay in service" {
+  set_time_limit(2m)
+  var joint = largest_joint(:series)
+  other = joint.add_route(Route { name: "Other", allowance: 30, layout: :series })
+  for slot in joint.slots() { joint.fuse(slot, 0.02) }
+  joint.mark_live(east(576))
+  tab = open_with(joint)
+  for press in ["Plan", "Select all rows shown", "Select all 576", "Change route"] {
+    tab.click(press)
+  }
+
+  tab.type("New route", "{other}")
+  tab.click("Save")
+  expect tab.texts(css(".route small")) == ["0 of 0 spliced", "576 of 576 spliced"]
+  expect tab.is_visible("Total in series: 11.52 of 30.00 dB")
+  expect tab.texts(css("tbody .badge")).join(", ") == ["In service"; 25].join(", ")
+}
+
 test "the largest joint's existing splices are all marked live, and then dark" {
   set_time_limit(2m)
   var joint = largest_joint(:parallel)
