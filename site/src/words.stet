@@ -100,7 +100,8 @@ pub fn refusal(joint: Joint, reason: Refusal) -> Text {
     :needs_light_test(end) => "{strand(joint, end)} is live, so test both strands for light first."
     :would_end_service(slot) => "That would take {place(slot)} out of service. If its route has no light, mark the route's strands dark first."
     :is_in_service(slot) => "The splice in {place(slot)} is in service, so it stays as it is."
-    :has_no_route(slot) => "The splice in {place(slot)} is an existing one, so it has no route to change."
+    :has_no_route(slot) =>
+      "The splice in {place(slot)} is an existing one, so it has no route to change."
     :not_awaited(slot) => "No splice is ready for {place(slot)} to be opened."
     :is_untested(slot) => "Test both strands of {place(slot)} for light first."
     :already_begun => "Work on that splice has begun, so it stays on the record."
