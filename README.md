@@ -7,6 +7,10 @@ A splice-by-splice guide to an opened fiber joint. It names each strand by its t
     stet prove
     stet release        # writes the site to site/dist
 
+## Open question
+
+**Should a provisional splice go into service when Change route gives its route a strand that's already marked live?** For now it doesn't, since only a new mark does that. It keeps its redo, which waits for a fresh test for light.
+
 ## Using it
 
 The page opens on an example. Record 0.03 dB, and then 0.3 dB three times, to see a pass, a redo and a move to a spare. Then press **Start your own joint**.
@@ -48,10 +52,10 @@ The page opens on an example. Record 0.03 dB, and then 0.3 dB three times, to se
 
 - **It cuts nothing.** Each splice keeps its slot, strands, lengths and readings, and from then on counts toward its new route alone. One that's already on that route is left alone, and a route that's left empty stays.
 - **A begun splice's history gets a line,** with both routes' names as they were then. It's neither a redo nor a move to a spare, and a kept splice is judged afresh. A splice that isn't begun gets no line, and can still be removed.
-- **All of the selected splices are changed, or none.** It's refused if one is an existing splice, or if another tab has changed one of them while the form was open.
+- **All of the selected splices are changed, or none.** It's refused if one is an existing splice. If another tab has changed one of them while the form was open, saving says so, and the form shows their present routes.
 - **It's refused if any splice would leave service,** selected or not. So a splice that's in service only through its ring can go only to a ring that's then lit, and a ring can't lose its last live strand while such a splice stays behind. A whole lit ring can go to another series at once.
 - **A joined splice that goes to a lit ring is in service at once,** and gets no redo. So are a dark ring's joined splices, when it's given a splice that has a live strand. If that was a slip, Undo takes it back, and asks first.
-- **It marks no strand, and makes no splice provisional.** One that's provisional stays so, whether it's moved or not, if it's still in series, its route is threatened and its loss is over the reserve. That's so even if its route has gained a strand that was already marked live, and its redo still waits for a test for light.
+- **It marks no strand, and makes no splice provisional.** One that's provisional stays so, whether it's moved or not, if it's still in series, its route is threatened and its loss is over the reserve.
 
 ## The rules, and what's proved
 
@@ -69,6 +73,8 @@ The claims are in site/src/rules, apart from those about asking first, answering
 - **A threat gets a redo.** It's proved that the losses and the reserve add up as said above, and that the figure in "Up to 0.15 dB passes" is exactly the highest try that leaves the route unthreatened. It's proved that a redo is called only on a threatened route, for its worst splice that's over the reserve and neither kept nor in service, and that one is always called if there's such a splice. Only **Keep it anyway** makes a splice kept.
 - **The guide leads through all the work.** It's proved when a splice has each status, including that it has "No spare left" exactly when it has to be made or redone and no choice of spares allows that. It's proved that the guide moves on to a redo first, and otherwise to the next splice in tray order that can be made, counting one that has only to wait for an opening, and that it ends exactly when there's neither. A route that's then over its allowance has a splice that's kept or in service. Staying on a splice that you've chosen is only tested.
 - **A short strand is moved, and the move is recorded.** It's proved that a try takes the set length off its own two ends alone, and leaves at least the least length. A move to a spare is proved to be accepted exactly when the strand is live or too short and its splice isn't in service, to log both strands and the reason, to keep the other end, and to leave the splice unjoined. It's proved that no change alters or loses what's been logged, that a splice with a log changes only as its log grows, and that one that's begun can't be removed. It's proved that no change but a try or a break alters the cuts or the colors of a strand that's been cut. That a strand starts with its cable's slack, and that a valid break is accepted, are only tested.
+- **Changing a route cuts nothing, and loses no reading or history.** It's proved that every strand keeps its length, and every splice its slot, strands, reading and history, with no more tries or moves than before. It's proved that just the given splices get the route, that each begun one whose route changes logs both names and is no longer kept, and that a refusal changes nothing. Whether a splice would leave service is checked on every call. It's proved that a change is refused only for that, for a route that's gone, or for a slot that holds none of today's splices. That the form passes on the splices and the route that you chose is only tested.
+- **A splice counts toward its present route's allowance, and no other.** It's proved of any joint that a splice is judged by the allowance of the route that it has now, and that a series adds up just the splices that are on it now. The counts such as "4 of 10 spliced" are only tested.
 - **A file is trusted no more than the forms.** That's checked each time one is opened. It's proved that a file that passes has every slot within its tray and records only strands that exist, and that every change keeps both true. It's also proved to have no strand that's longer than a logged break left it, and no provisional splice that the rule above would have put in service. A file doesn't show that a test was really made. It's only tested that a file is refused for a misspelled, missing or repeated key (an earlier version's may lack `provisional`, and `existing` together with `opened`), a blank or shared name, or a log that couldn't have led to its splice, and that what the page saves opens again. The browser's own copy doesn't get these checks, so saving to a file runs them, and it's proved that a notice is shown if one fails.
 - **A tab doesn't save over work that it hasn't shown.** The compiler checks that the joint is saved in just one function, and that questions are asked in just one. It's only tested that those refuse a change, or a yes, if another tab has changed the joint meanwhile, and that a form that's been left open is refused.
 - **An unreadable joint isn't lost.** It's proved that it takes a yes to discard one. That it's found, kept through later saves and downloaded exactly, and that a discard takes no other, are only tested.
