@@ -18,6 +18,10 @@ proof fn counting_spares_is_enough(joint: Joint, splice: Splice) {
     (not moves_left or lefts.size >= needed) and (not moves_right or rights.size >= needed)
   claim has_enough == can_be_made(joint, splice)
 
+  // Each end has a line of its own too, since a caller stops at the first that's short of spares.
+  claim if moves_left and can_be_made(joint, splice) { lefts.size >= needed }
+  claim if moves_right and can_be_made(joint, splice) { rights.size >= needed }
+
   if has_enough {
     left = if moves_left { lefts[0] } else { splice.left }
     right = if not moves_right {
