@@ -59,27 +59,60 @@ The page opens on an example. Record 0.03 dB, and then 0.3 dB three times, to se
 
 ## The rules, and what's proved
 
-The claims are in site/src/rules, apart from those about asking first, answering and saving, which are in app.stet, job.stet and files.stet and rest on Stet's experimental model of a page. They cover calls that return. *Every change* below means every method of `Joint`, which is how the page changes one. A plain function in that module, or a handler that swapped in another joint, wouldn't be held to those claims. The page knows that a strand is live only once it's been marked. A splice is *in service* if it's joined, and either one of its strands is live, or it's on a lit ring and isn't provisional. An existing splice is in service if its strands are live.
+A splice is *in service* if it's joined, and either one of its strands is live, or it's on a lit ring and isn't provisional. An existing splice is in service if its strands are live. A *try* is one attempt at a splice, which cuts both ends back.
 
-- **No strand end belongs to more than one splice.** It's proved of every change that no strand is in two of today's splices or in two existing ones, opened or not, and that nothing is joined to a strand of an existing splice until that's been opened. A planned splice only waits for such a strand. It's also proved that no slot holds two splices. All of this is checked whenever a saved joint is read.
-- **An existing splice is never opened while it's live, or without a fresh test.** It's proved of every change that its strands are live or dark together, and uncut. It's proved that an opening is accepted exactly when it's been tested and a splice with two dark, long enough strands waits for it, that its own strands are then dark, and that it frees them and the slot without taking any length. It's proved that the page passes an opening as tested only if its check for an answer said yes for that very splice. That check itself, that the answer lapses, and that no cut is shown without one are only tested. Undo and Restore replace the whole joint, so Restore brings an opening back without a new test.
-- **An existing splice stays on the record.** It's proved that only opening or removing one takes it from its slot or its strands, that a removal is accepted exactly when it's unopened and out of service, and that only an opening changes the list of opened ones, by adding to it. A run is proved to enter just the splices that were asked for, in consecutive slots that held no begun or existing splice, or else nothing, and to mark only strands that are joined to live ones. It's proved that no planned splice is lost or altered, that only those in the run's slots move, and that each goes to its own tray or a later one and leaves no free slot before it there. That they do so in slot order, and that a valid run is accepted, are only tested.
-- **A live strand is never offered for cutting.** It's proved that a try is accepted exactly when both strands are dark and long enough, the splice isn't in service or waiting for an existing one and, on a lit ring, it's been tested for light. So no answer lets a splice in service be cut. It's also proved that a splice that's in service, or has a live or short strand, is never one to make or to redo.
-- **A lit ring isn't cut without a fresh test.** It's proved that the page passes a try as tested only if its check for an answer said yes for that very splice, and that the strand it's given to name is live and on that route. That check itself, that the answer lapses, and that no cut is shown without one are only tested.
-- **A bad splice on a lit ring gets its redo.** It's proved that a try that's over the reserve and threatens its route always leaves a redo called. It's proved that only a tested try makes a splice provisional, and that, starting from a joint that keeps the rule above, every change leaves it so exactly as long as that rule says. That leaves out planning one splice by itself, which the compiler checks is done only as a step of a run.
-- **What's live stays protected.** It's proved of every change but marking a strand dark, including any that's added later, that the live marks stay, that a splice in service stays in service between the same strands, and that none of those strands is cut or changes its colors. It's also proved that no screen marks a strand dark without a yes about that strand, though the question's words are only tested. Undo, Restore and opening another joint replace the whole joint, so these proofs stop there, and that they ask first is only tested. The list behind the diagram's live strands is proved to be exactly those that are marked or in service.
-- **A live strand is never a spare.** It's proved that the spares are exactly the same cable's strands that are dark, in no planned or existing splice and long enough, and that a move takes only such a strand. A run is proved to plan just the splices that were asked for, on strands that are spares or would be but for an existing splice, and in free slots, or else nothing. A single valid splice is proved to be refused only if the trays are full, but accepting a whole valid run is only tested.
-- **Numbers and color pairs convert back and forth exactly.** It's proved that strands are counted and listed tube by tube, that each number in a cable has a pair, and that either comes back as itself, even by way of a cable with other tubes.
-- **A threat gets a redo.** It's proved that the losses and the reserve add up as said above, and that the figure in "Up to 0.15 dB passes" is exactly the highest try that leaves the route unthreatened. It's proved that a redo is called only on a threatened route, for its worst splice that's over the reserve and neither kept nor in service, and that one is always called if there's such a splice. Only **Keep it anyway** makes a splice kept.
-- **The guide leads through all the work.** It's proved when a splice has each status, including that it has "No spare left" exactly when it has to be made or redone and no choice of spares allows that. It's proved that the guide moves on to a redo first, and otherwise to the next splice in tray order that can be made, counting one that has only to wait for an opening, and that it ends exactly when there's neither. A route that's then over its allowance has a splice that's kept or in service. Staying on a splice that you've chosen is only tested.
-- **A short strand is moved, and the move is recorded.** It's proved that a try takes the set length off its own two ends alone, and leaves at least the least length. A move to a spare is proved to be accepted exactly when the strand is live or too short and its splice isn't in service, to log both strands and the reason, to keep the other end, and to leave the splice unjoined. It's proved that no change alters or loses what's been logged, that a splice with a log changes only as its log grows, and that one that's begun can't be removed. It's proved that no change but a try or a break alters the cuts or the colors of a strand that's been cut. That a strand starts with its cable's slack, and that a valid break is accepted, are only tested.
-- **Changing a route cuts nothing, and loses no reading or history.** It's proved that every strand keeps its length, and every splice its slot, strands, reading and history, with no more tries or moves than before. It's proved that just the given splices get the route, that each begun one whose route changes logs both names and is no longer kept, and that a refusal changes nothing. Whether a splice would leave service is checked on every call. It's proved that a change is refused only for that, for a route that's gone, or for a slot that holds none of today's splices. That the form passes on the splices and the route that you chose is only tested.
-- **A splice counts toward its present route's allowance, and no other.** It's proved of any joint that a splice is judged by the allowance of the route that it has now, and that a series adds up just the splices that are on it now. The counts such as "4 of 10 spliced" are only tested.
-- **A file is trusted no more than the forms.** That's checked each time one is opened. It's proved that a file that passes has every slot within its tray and records only strands that exist, and that every change keeps both true. It's also proved to have no strand that's longer than a logged break left it, and no provisional splice that the rule above would have put in service. A file doesn't show that a test was really made. It's only tested that a file is refused for a misspelled, missing or repeated key (an earlier version's may lack `provisional`, and `existing` together with `opened`), a blank or shared name, or a log that couldn't have led to its splice, and that what the page saves opens again. The browser's own copy doesn't get these checks, so saving to a file runs them, and it's proved that a notice is shown if one fails.
-- **A tab doesn't save over work that it hasn't shown.** The compiler checks that the joint is saved in just one function, and that questions are asked in just one. It's only tested that those refuse a change, or a yes, if another tab has changed the joint meanwhile, and that a form that's been left open is refused.
-- **An unreadable joint isn't lost.** It's proved that it takes a yes to discard one. That it's found, kept through later saves and downloaded exactly, and that a discard takes no other, are only tested.
+What follows each bold rule is proved, unless it's called tested or checked. These limits apply to all of them:
 
-All that the page shows is only tested, including the diagram's record of moves and the counts on the last screen. So are the forms, accepting a valid edit of a cable or the settings, Undo, two tabs at once and the largest joint, of 576 splices and as many existing ones. It's tested that each tray is printed whole, but not how trays fall across sheets. That and opening offline were tried by hand in Chromium. It hasn't been tried on a real phone, or at a real joint.
+- **The page knows that a strand is live only once you've marked it.**
+- **What the page shows is only tested.** That includes the colors on the screen, the diagram, the CSV, and counts such as "4 of 10 spliced". So is that a form passes on what you entered.
+- **Undo, Restore and opening another joint are outside the proofs,** since they replace the whole joint. That they ask first is only tested. Restore brings an opening back without a new test for light.
+- **The test for light is partly proved.** The page counts a splice as tested only if its check finds **Both are dark** for that very splice. That check, that the answer lapses, and that no cut is shown without an answer are only tested.
+- **That valid input is accepted is only tested** for a whole run, a break, a file, and an edit of a cable or the settings.
+
+### Strands
+
+- **No strand end belongs to more than one splice.** No strand is in two of today's splices, or in two existing ones, opened or not. A planned splice may wait for a strand of an existing one, but isn't joined until that's been opened. No slot holds two splices. All of this is also checked whenever a saved joint is read.
+- **Numbers and color pairs convert back and forth exactly.** Strands are counted and listed tube by tube, and each number in a cable has a pair. Either comes back as itself, even by way of a cable with other tubes.
+- **A live strand is never offered for cutting.** A try is accepted exactly when both strands are dark and long enough, the splice isn't in service or waiting for an existing one and, on a lit ring, it's been tested for light. A splice that's in service, or has a live or short strand, is never To splice or Redo.
+- **What's live stays protected.** Until you mark a strand dark, live marks stay, and a splice in service stays in service between the same strands. None of those strands is cut or changes its colors. Marking a strand dark takes a yes, though the question's words are only tested. The list behind the diagram's live strands has exactly those that are marked or in service.
+- **A live strand is never a spare.** The spares are exactly the same cable's strands that are dark, long enough and in no planned or existing splice. A move takes only one of those.
+- **A run plans just what you asked for, or nothing.** It takes free slots, and strands that are spares, or would be but for an existing splice. A single valid splice is refused only if the trays are full.
+- **A short strand is moved, and the move is recorded.** A try takes the set length off its own two ends alone, and leaves at least the least length. A move to a spare is accepted exactly when the strand is live or too short, and its splice isn't in service. It logs both strands and the reason, keeps the other end, and leaves the splice unjoined. That a strand starts with its cable's slack is only tested.
+- **A history is never altered or lost.** A splice that's begun can't be removed, and changes only as its history grows. Nothing but a try or a break alters the cuts or the colors of a strand that's been cut.
+
+### Losses and redos
+
+- **A splice counts toward its present route's allowance, and no other.** A series adds up just the splices that are on it now, with the reserve that "How it decides" gives. The figure in "Up to 0.15 dB passes" is exactly the highest try that leaves the route unthreatened.
+- **A threat gets a redo.** A redo is called only on a threatened route, for its worst splice that's over the reserve and neither kept nor in service. If there's such a splice, one is always called. Only **Keep it anyway** makes a splice kept.
+- **A lit ring isn't cut without a fresh test.** The strand that the page names as the reason is live, and on that route. This goes by the routes as they are now. So no test is asked for once a splice goes to a parallel route, or its ring is made parallel or loses its last live strand.
+- **A bad try on a lit ring gets a redo.** A try that's over the reserve and threatens its route always leaves a redo called on that route. Only a tested try makes a splice provisional, and it stays so exactly as long as "How it decides" says. A splice that's in service gets no redo, even if its reading is corrected to a bad one, or it was bad when Change route put it on the ring.
+- **The guide leads through all the work.** Each status is given just when it applies. For example, "No spare left" means that a splice has to be made or redone, and no choice of spares allows that. The guide moves on to a redo first, and otherwise to the next splice in tray order that can be made, even if that's Open first. It ends exactly when there's neither. A route that's then over its allowance has a splice that's kept or in service. That it stays on a splice that you've chosen or begun is only tested.
+- **Changing a route cuts nothing, and loses no reading or history.** Every strand keeps its length, and every splice its slot, strands, reading and history. No try or move is added. Just the given splices get the route, and each begun one whose route changes logs both names and is no longer kept. Each change is checked for a splice that would leave service. It's refused only for that, for a route that's gone, or for a slot that holds none of today's splices. A refusal changes nothing.
+
+### Splices that were there already
+
+- **An existing splice is never opened while it's live, or without a fresh test.** Until it's opened, its strands are uncut, and live or dark together. An opening is accepted exactly when it's been tested, and a splice with two dark, long enough strands waits for it. Opening frees its strands and its slot, and takes no length.
+- **An existing splice stays on the record.** Only opening or removing it takes it from its slot or its strands. It can be removed exactly when it's unopened and out of service. The list of opened ones only grows, and only by an opening.
+- **A run of them enters just what you asked for, or nothing.** It takes consecutive slots that held no begun or existing splice, and marks only strands that are joined to live ones. Only the planned splices in those slots give way, and none is lost or altered. Each goes to its own tray or a later one, and passes no free slot. That they do so in slot order is only tested.
+
+### Saved work
+
+- **A file is trusted no more than the forms.** Each one is checked as it's opened. One that passes has every slot within its tray and records only strands that exist, and every change keeps both true. It has no strand that's longer than a logged break left it, and no provisional splice whose reading, route or strands rule that out. It can't show that a test for light was really made. It's only tested that a file is refused for a misspelled, missing or repeated key, a blank or shared name, or a history that couldn't have led to its splice. An earlier version's file may lack `provisional`, and `existing` together with `opened`.
+- **A file that you save opens again, or a notice says so.** Saving runs the same checks, which the browser's own copy doesn't get. That the page's files pass them is only tested.
+- **A tab doesn't save over work that it hasn't shown.** This is only tested, for a change, a yes and a form that's been left open. The compiler checks just that one function asks all the questions, and that only three write to the browser's storage. They save the joint, remember the screen and discard an unreadable joint.
+- **An unreadable joint isn't lost.** It takes a yes to discard one. That it's found, kept through later saves and downloaded exactly, and that a discard takes no other, are only tested.
+
+### Tested, or tried by hand
+
+The tests also cover Undo, two tabs at once and the largest joint, of 576 splices and as many existing ones. Opening offline was tried by hand in Chromium. The page hasn't been tried on a real phone, or at a real joint.
+
+It's tested that each tray is printed whole, but not how trays fall across sheets. **A tray that runs onto a third sheet can hide what's printed after it,** such as the moves to spares and the live strands. That happens with 96 splices to a tray on A4, or 48 if the paper is turned sideways (see REVIEWS.md).
+
+### Where the claims are
+
+Most are in site/src/rules. Those about asking first, answering and saving are in app.stet, job.stet and files.stet, and rest on Stet's experimental model of a page. They all cover only calls that return.
+
+The page changes a joint through the methods of `Joint`, and the claims about every change cover each method, including any that's added later. They wouldn't cover a plain function in that module. The one about provisional splices needs a joint that keeps it already, and leaves out planning one splice by itself, which the compiler checks is done only as a step of a run.
 
 ## Other things that you'd notice
 
