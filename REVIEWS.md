@@ -31,3 +31,33 @@ These follow the rules in README.md, but could hurt. Each starts from the exampl
 2. **Should a splice that leaves a lit ring still be tested for light?** In tray 2, slot 1, press Both are dark and record 0.3. Its redo asks for a test. Change it to Njoro exchange, or make the ring parallel, and the same redo is offered with no test and no question. Likewise, change slot 2, which has the live strand, to Njoro exchange, and slot 1 is no longer tested. If the edit was a slip, the glass is still on the lit ring.
 3. **Should a mistyped reading on a lit ring get its redo?** In tray 2, slot 1, press Both are dark, record 0.03, and correct it to 0.3. It stays in service, over its allowance, with no redo.
 4. **Should Both are dark lapse when you leave the splice?** Press it in tray 2, slot 1, visit another slot and Plan, and come back. The cut is still offered, and the answer has no time limit.
+
+## 2027-01-08, at fd820fd
+
+I read the rules and screens, and drove the released page in Chromium, where the review above didn't look. I tried:
+
+- Killing the browser straight after a reading, opening the page offline from a subfolder, and working with storage that's blocked or full.
+- Double clicks and taps that would land on the next Both are dark, Move or Keep it anyway. The second is dropped.
+- Dragging a color order by touch, a partly filled last tube, odd numbers and ranges in the fields, long names at 320 and 390 px, a formula as a name in the CSV, and printing in dark mode.
+- An earlier version's file, reformatted ones, and ones with a repeated slot, cable, color or strand.
+- Plan's selection while its rows change, It broke with another tab at work, and 288 splices that each need two spares, where no step took over a second.
+- 21,600 random steps, checking the colors, spares, offers to cut and diagram against the saved joint, and then saving each joint and opening it again. None of those steps opened an existing splice.
+
+I found one small bug, and no case that breaks a proved rule. The printing bug above is still open.
+
+### Bug: an It broke form that's left open records the break on another strand
+
+**Input.** In the example, press It broke for Nakuru feeder #9, type 20, and leave the form open. In a second tab, record that same break, press Move to #19, and record 0.3. Go back to the first tab, and press Record the break.
+
+**Right answer.** Nothing is recorded, and the page says that another tab has changed the splice, as the forms for a cable, a route, the settings and Change route do. The 20 cm was typed for #9, and #19 never broke.
+
+**What it did.** It logged "Nakuru feeder #19 broke, with 20 cm left". The splice is no longer joined, and the guide calls for a second spare. The only sign beforehand was that the form's heading had gone from #9 to #19, with the 20 still filled in. The notice, "Recorded a break in tray 1, slot 5", names no strand. After a reload it can't be taken back (see 2 below).
+
+### For the owner to decide
+
+1. **Should the warning that nothing is being saved come back?** With the browser's storage full, record a reading, and dismiss "Your changes couldn't be saved on this device". Each later reading says only "Recorded", and a reload loses them all without asking. Save to a file does have them until then.
+2. **Should a mistyped break be correctable, as a reading is?** In the example, report that Njoro trunk #9 broke with 9 cm left, for 90, and reload. Undo is gone, and the form takes no more than 9. A good strand has to be given up, and the diagram tells the far end to move.
+3. **Should a wrong color order be correctable after the first splice?** Enter a DIN cable with the form's default of TIA-598, plan 12 splices, record one, and reload. Choosing DIN is refused, since #1 has been cut, and so is removing that splice. The guide gives the wrong colors for the other eleven unless the joint is entered afresh.
+4. **Should a tick on Plan follow its splice, and not its slot?** In the example, select tray 1, slot 6, and then enter an existing splice of feeder #40 and trunk #40 there. The planned splice gives way, and the tick is now on the existing one. Remove selected takes that without asking, and Find then calls both of its strands spare.
+
+Three things only look wrong. On a phone, an earlier refusal's notice covers Save and Cancel in the cable form until it's dismissed. A cable name of 48 characters with no spaces makes Find wider than a phone. In the drawing, the route "MOMBASA ROAD HUB 12" runs into "#14 Ringed orange".
