@@ -29,7 +29,7 @@ The page opens on an example. Record 0.03 dB, and then 0.3 dB three times, to se
 - **An allowance covers this joint alone.** Parallel strands each have all of it. On a route that's marked *in series*, the same light crosses every splice, so their losses add up.
 - **A route is threatened** when the measured losses, plus a reserve for each splice that's still to make, are over its allowance. The reserve is the usual loss (0.05 dB), or an equal share of the allowance if that's less.
 - **A strand is too short** when one more try (4 cm) would leave less than the least length (60 cm). **Joint settings** changes these figures and the usual loss.
-- **A lit ring is tested for light before each try.** A series is *lit* if any strand of its splices is marked live. The page names one, and offers no cut until you press **Both are dark**. That counts for one try of that splice, in that tab. It lapses on a reload, on any change to the joint, and when another tab saves anything, even its place in the trays. Correcting a reading or reporting a break needs no test, and parallel routes and dark rings ask nothing.
+- **A lit ring is tested for light before each try.** A series is *lit* if any strand of its splices is marked live. The page names one, and offers no cut until you press **Both are dark**. That counts for one try of that splice, in that tab. It lapses when the guide shows another slot, and 30 minutes after it's pressed, even if the phone slept meanwhile. It also lapses on a reload, on any change to the joint, if the phone's clock is set back, and when another tab saves anything, even its place in the trays. The page then asks again by itself. Looking at another screen doesn't end it. Correcting a reading or reporting a break needs no test, and parallel routes and dark rings ask nothing.
 - **A splice that's made after that test is *provisional*,** and out of service, while its route is threatened, its loss is over the reserve and it isn't kept. Meanwhile redos are called as on a dark route. Once that's no longer so, or a further strand of its route is marked live, it's in service, and stays so. A joint that was saved before this rule has no provisional splices.
 - **An edit that would end service is refused.** That's making a series parallel, removing the splice that has its only live strand, or changing splices' route, if a splice would then leave service. A provisional splice stops none of them. Once its route is parallel it's no longer provisional, so it's in service if the route goes back into series.
 - **Moving a series off a live strand marks its joined splices' strands live,** since the light may have come through them. Those splices get no redo, even if they were provisional. If it didn't come through them, mark them dark.

@@ -4,6 +4,7 @@ import widgets/dialog
 import widgets/tabs
 import widgets/toasts
 import widgets/tooltips
+import ./answer { DeviceClock, WallClock }
 import ./files
 import ./job
 import ./rules/joint { Joint }
@@ -18,6 +19,8 @@ import ./views/plan_screen { PlanScreen }
 import ./views/splice_screen { SpliceScreen }
 import ./views/unread_notices { UnreadNotices }
 import ./words
+
+with WallClock = DeviceClock {}
 
 // There's often no signal beside the road.
 const config = site.Config { base: "./", offline: site.Offline { files: ["icon.svg"] } }

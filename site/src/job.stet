@@ -4,6 +4,7 @@ import storage
 import extra/undo
 import widgets/dialog
 import widgets/toasts
+import ./answer
 import ./example { example_joint }
 import ./rules/cable { End }
 import ./rules/guide { next_slot, status_of }
@@ -34,10 +35,6 @@ const changed_elsewhere =
 var history = undo.History<Version>.new(max_steps: 100)
 var last_summary = ""
 
-// The splice, planned or existing, whose strands have just been found dark. It isn't saved, and any
-// change forgets it.
-var tested: Slot? = none
-
 // A reading can't be taken again once the joint is closed, so it's kept in the area that outlasts a
 // flat battery.
 live store = storage.slot(
@@ -57,7 +54,7 @@ pub live can_redo = @history.can_redo()
 
 fn take_up_outside_change() {
   @history.clear()
-  @tested = none
+  answer.forget()
 }
 
 fn Job.current(self) -> Slot? {
@@ -70,6 +67,7 @@ fn present() -> Version { Version { job: @store.value, summary: @last_summary } 
 task catch_up_on_waking {
   loop {
     await Window.wait_for(["visibilitychange", "pageshow"])
+    answer.forget_if_old()
     catch_up()
   }
 }
@@ -85,7 +83,7 @@ pub fn catch_up() -> ignorable Bool {
 // Saves the job, or returns why not. If this tab has missed a save, it takes that up instead.
 fn write(take job: Job) -> Text? {
   if catch_up() { return changed_elsewhere }
-  if job.joint != @joint { @tested = none }
+  if job.joint != @joint or job.current() != @current { answer.forget() }
   @store.set(job)
   none
 }
@@ -134,19 +132,23 @@ pub fn work_on(slot: Slot, summary: Str, work: fn(edit Joint) fails Refusal) {
 pub fn open(take joint: Joint, is_example: Bool = false) {
   warn(save("Opened {words.title(joint)}", Job { joint, is_example }))
   @history.clear()
-  @tested = none
+  answer.forget()
 }
 
 pub fn report_dark(slot: Slot) {
   if catch_up() { return warn(changed_elsewhere) }
-  @tested = slot
+  answer.give(slot)
 }
 
-pub fn is_tested(slot: Slot) -> Bool { @tested == slot }
+// It looks at the time, since a press may come before the page has noticed a lapse.
+pub fn is_tested(slot: Slot) -> Bool {
+  answer.forget_if_old()
+  answer.slot == slot
+}
 
 // The live strand on whose account this splice has to be tested for light before its next try.
 pub fn light_to_test_for(slot: Slot) -> End? {
-  if is_tested(slot) { none } else { @joint.light_in_series(slot) }
+  if answer.slot == slot { none } else { @joint.light_in_series(slot) }
 }
 
 pub fn hold(slot: Slot) {

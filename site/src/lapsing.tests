@@ -1,9 +1,15 @@
-// How long Both are dark counts for.
-import clock { FakeClock }
+// How long Both are dark counts for, on a phone that sleeps.
 import test_tabs { BrowserTab, css, open_tab, role, wait }
+import ./answer { WallClock }
 import ./steps { enter_existing, in_hand, mark_live, record }
 
-with test_tabs, Clock = FakeClock()
+with test_tabs, WallClock = JumpingClock {}
+
+shared type JumpingClock { jumped: Duration = 0s }
+
+JumpingClock is WallClock {
+  fn now(self) -> Moment { Clock.now() + @jumped }
+}
 
 fn offers_a_cut(tab: BrowserTab) -> Bool {
   tab.count(css("#loss, .electrodes, .cut")) > 0 or tab.is_visible(role(:button, "Opened"))
@@ -13,24 +19,6 @@ fn asks_for_a_test(tab: BrowserTab) -> Bool {
   not offers_a_cut(tab) and tab.is_enabled("Both are dark")
 }
 
-test "an answer lapses at another slot and after 30 minutes, but not at another screen" {
-  tab = open_tab("/")
-  mark_live(tab, "Njoro trunk", "17")
-  for press in ["Tray 2 0/6", "Both are dark", "Tray 1 4/12"] { tab.click(press) }
-  expect in_hand(tab) == "Tray 1, slot 5: To splice"
-  tab.click("Tray 2 0/6")
-  expect asks_for_a_test(tab)
-
-  saved = tab.stored(:unsent, "job")
-  for press in ["Both are dark", "Find"] { tab.click(press) }
-  wait(29m)
-  tab.click("Splice")
-  expect tab.is_visible("Measured loss")
-  wait(2m)
-  expect in_hand(tab) == "Tray 2, slot 1: To splice" and asks_for_a_test(tab)
-  expect tab.stored(:unsent, "job") == saved
-}
-
 test "an opening's answer lapses while the phone sleeps" {
   tab = open_tab("/")
   enter_existing(tab, 9, 40, 3, 1)
@@ -38,9 +26,7 @@ test "an opening's answer lapses while the phone sleeps" {
   expect in_hand(tab) == "Tray 1, slot 5: Open first"
   tab.click("Both are dark")
   expect tab.is_visible("Opened")
-  tab.hide()
-  Clock.jump_after(0s, 31m)
-  tab.show()
+  sleep_for(tab, 31m)
   expect asks_for_a_test(tab)
   for press in ["Both are dark", "Opened"] { tab.click(press) }
   expect in_hand(tab) == "Tray 1, slot 5: To splice"
@@ -74,40 +60,50 @@ fn choose_slot(tab: BrowserTab, position: Int) {
 // While a phone sleeps, its date moves on and its timers don't.
 fn sleep_for(tab: BrowserTab, time: Duration) {
   tab.hide()
-  Clock.jump_after(0s, time)
+  WallClock.jumped += time
   tab.show()
 }
 
-type Step = other_slot | same_slot | other_screen | awake | asleep | asleep_unannounced
-type Minutes = Int where 9 <= it <= 21
-type Steps = List<(Step, Minutes)> where it.size <= 6
+type Step = other_slot | same_slot | other_screen | asleep | asleep_unannounced
 
-test "a cut is offered for just as long as its answer is fresh, and the guide has stayed" (
-  cut: Cut,
-  steps: Steps,
-) {
+// Takes a step, and returns how much of the answer's time that should use up.
+fn take_step(tab: BrowserTab, step: Step) -> Duration {
+  match step {
+    :other_slot => for position in [2, 1] { choose_slot(tab, position) }
+    :same_slot => choose_slot(tab, 1)
+    :other_screen => for press in ["Find", "Splice"] { tab.click(press) }
+    :asleep => sleep_for(tab, 14m)
+    :asleep_unannounced => {
+      WallClock.jumped += 17m - 1s
+      wait(1s)
+    }
+  }
+
+  match step {
+    :other_slot => 30m
+    :same_slot | :other_screen => 0s
+    :asleep => 14m
+    :asleep_unannounced => 17m
+  }
+}
+
+test "a cut is offered for just as long as its answer is fresh, and the guide has stayed" {
   set_time_limit(2m)
-  tab = come_to(cut)
-  var minutes_left = 0
-  for (step, minutes) in steps {
-    if minutes_left <= 0 {
-      tab.click("Both are dark")
-      minutes_left = 30
+  tab = come_to(each(Cut.all))
+  first = each(Step.all)
+  for second in Step.all {
+    tab.click("Both are dark")
+    var left = 30m
+    for step in [first, second] {
+      left -= take_step(tab, step)
+      expect if left > 0s { offers_a_cut(tab) } else { asks_for_a_test(tab) }
     }
 
-    match step {
-      :other_slot => for position in [2, 1] { choose_slot(tab, position) }
-      :same_slot => choose_slot(tab, 1)
-      :other_screen => for press in ["Find", "Splice"] { tab.click(press) }
-      :awake => wait(1m * minutes)
-      :asleep => sleep_for(tab, 1m * minutes)
-      :asleep_unannounced => Clock.jump_after(0s, 1m * minutes)
-    }
-
-    if step is :awake | :asleep_unannounced { wait(1s) }
-    if step is :awake | :asleep | :asleep_unannounced { minutes_left -= minutes }
-    if step == :other_slot { minutes_left = 0 }
-    expect if minutes_left > 0 { offers_a_cut(tab) } else { asks_for_a_test(tab) }
+    if left <= 0s { continue }
+    sleep_for(tab, left - 1s)
+    expect offers_a_cut(tab)
+    sleep_for(tab, 1s)
+    expect asks_for_a_test(tab)
   }
 }
 
@@ -117,7 +113,7 @@ test "a press that comes before the page has seen the time isn't taken as tested
   tab.click("Both are dark")
   saved = tab.stored(:unsent, "job")
   if cut != :opening { tab.type(css("#loss"), "0.03") }
-  Clock.jump_after(0s, 30m)
+  WallClock.jumped += 30m
   tab.click(if cut == :opening { "Opened" } else { "Record" })
   expect tab.stored(:unsent, "job") == saved and asks_for_a_test(tab)
 }
@@ -125,16 +121,10 @@ test "a press that comes before the page has seen the time isn't taken as tested
 test "a clock that's set back doesn't make an answer last longer" {
   tab = come_to(:first_try)
   tab.click("Both are dark")
-  wait(20m)
+  sleep_for(tab, 20m)
   expect offers_a_cut(tab)
-  Clock.jump_after(0s, each(-15m, -24h))
-  if each(true, false) {
-    wait(10m)
-  } else {
-    wait(1s)
-    sleep_for(tab, 10m)
-  }
-
+  WallClock.jumped += each(-15m, -24h)
   wait(1s)
+  sleep_for(tab, 10m)
   expect asks_for_a_test(tab)
 }

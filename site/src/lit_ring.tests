@@ -1,5 +1,5 @@
 // A ring that has a live strand may have light in any of the others.
-import test_tabs { BrowserTab, css, open_tab }
+import test_tabs { BrowserTab, css, open_tab, wait }
 import ./steps { in_hand, mark_live, record, report_break, save_and_reopen, save_unheard }
 
 with test_tabs
@@ -158,7 +158,7 @@ test "whatever happens after an answer, a lit ring isn't offered for cutting wit
   expect tab.is_visible("Tray 2, slot 2") and asks_for_a_test(tab)
 }
 
-test "an answer is for its own splice, and outlasts a look at another" {
+test "an answer is for its own splice, and lapses at a look at another" {
   tab = open_tab("/")
   mark_live(tab, "Ngata spur", "7")
   for press in ["Plan", "Edit Ngata cabinet"] { tab.click(press) }
@@ -171,11 +171,31 @@ test "an answer is for its own splice, and outlasts a look at another" {
   tab.click("Slot 5: To splice")
   expect asks_for_a_test(tab)
   tab.click("Slot 4: To splice")
-  record(tab, ["0.01"])
+  expect asks_for_a_test(tab)
+  test_and_record(tab, "0.01")
 
   // A second Enter mustn't answer for the next splice.
   tab.press("enter")
   expect in_hand(tab) == "Tray 2, slot 5: To splice" and asks_for_a_test(tab)
+}
+
+test "an answer lapses at another slot and after 30 minutes, but not at another screen" {
+  set_time_limit(2m)
+  tab = open_tab("/")
+  mark_live(tab, "Njoro trunk", "17")
+  for press in ["Tray 2 0/6", "Both are dark", "Tray 1 4/12"] { tab.click(press) }
+  expect in_hand(tab) == "Tray 1, slot 5: To splice"
+  tab.click("Tray 2 0/6")
+  expect asks_for_a_test(tab)
+
+  saved = tab.stored(:unsent, "job")
+  for press in ["Both are dark", "Find"] { tab.click(press) }
+  wait(29m)
+  tab.click("Splice")
+  expect tab.is_visible("Measured loss")
+  wait(2m)
+  expect in_hand(tab) == "Tray 2, slot 1: To splice" and asks_for_a_test(tab)
+  expect tab.stored(:unsent, "job") == saved
 }
 
 test "an answer doesn't count if the tab has missed a live mark" {

@@ -1,4 +1,5 @@
 // Leads through opening the existing splice that a planned one waits for.
+import ../answer
 import ../job
 import ../rules/splice { Side, Slot, Splice }
 import ../words
@@ -8,6 +9,7 @@ import ./end_panel { EndPanel }
 pub view Opening(slot: Slot, splice: Splice) {
   held = job.joint.awaited_by(splice) else return
   existing = job.joint.existing[held]
+  is_answered = answer.slot == held
 
   <div class="opening">
     <h3>"It waits for the existing splice in {words.place(held)}"</h3>
@@ -23,11 +25,11 @@ pub view Opening(slot: Slot, splice: Splice) {
         <strong>"Test both strands for light. "</strong>
         "If either has light, leave the splice alone, and press It's live."
       </p>
-      <button class="primary" disabled={job.is_tested(held)} on.click={work.report_dark(held)}>
+      <button class="primary" disabled={is_answered} on.click={work.report_dark(held)}>
         "Both are dark"
       </button>
     </div>
-    if job.is_tested(held) {
+    if is_answered {
       <div class="call cut tone-warning">
         <p role="alert">
           <strong>"Cut the splice in {words.place(held)}. "</strong>"Then take it out of its slot."
