@@ -1,6 +1,8 @@
 // A browser that's full can't keep the work.
 import test_tabs { BrowserTab, css, open_tab, role, wait }
-import ./steps { in_hand, open_file, record }
+import ./steps {
+  change_route, choose, enter_existing, in_hand, mark_live, open_file, record, report_break, sheet,
+}
 
 with test_tabs
 
@@ -43,4 +45,56 @@ test "every screen warns of unsaved readings, until the browser has saved them" 
   expect not warns(tab)
   tab.reload()
   expect tab.is_visible("8 of 18 splices finished") and in_hand(tab) == "Tray 1, slot 9: To splice"
+}
+
+type Change = reading | snap | mark | form | existing | reroute | undo | other_joint
+
+fn make(tab: BrowserTab, change: Change) {
+  tab.click("Splice")
+  match change {
+    :reading => record(tab, ["0.02"])
+    :snap => report_break(tab, "Nakuru feeder #10", 20)
+    :mark => mark_live(tab, "Njoro trunk", "12")
+    :form => {
+      for press in ["Plan", "Edit Egerton ring"] { tab.click(press) }
+      tab.type("Name", "Loop")
+      tab.click("Save")
+    }
+    :existing => enter_existing(tab, 40, 40, 3, 1)
+    :reroute => change_route(tab, 1, [1], 3)
+    :undo => tab.click("Undo")
+    :other_joint => {
+      choose(tab, "Open the example")
+      tab.click("Close it")
+    }
+  }
+}
+
+// Whether a reload would lose anything, going by what a new tab finds in the browser.
+fn would_lose_work(tab: BrowserTab) -> Bool {
+  fresh = open_tab("/")
+  found = sheet(fresh)
+  fresh.close()
+  sheet(tab) != found
+}
+
+test "whatever the change, the page warns for just as long as a reload would lose it" {
+  set_time_limit(2m)
+  tab = open_tab("/")
+  record(tab, ["0.01"])
+  expect not would_lose_work(tab) and not warns(tab)
+  tab.set_storage_full(true)
+  make(tab, each(Change.all))
+  dismiss_all(tab)
+  tab.press("escape")
+  tab.hide()
+  wait(8h)
+  tab.show()
+  expect would_lose_work(tab) and warns(tab)
+
+  // Room alone saves nothing.
+  tab.set_storage_full(false)
+  expect would_lose_work(tab) and warns(tab)
+  mark_live(tab, "Ngata spur", "7")
+  expect not would_lose_work(tab) and not warns(tab)
 }
