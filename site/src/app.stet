@@ -18,6 +18,7 @@ import ./views/not_ready { NotReady }
 import ./views/plan_screen { PlanScreen }
 import ./views/splice_screen { SpliceScreen }
 import ./views/unread_notices { UnreadNotices }
+import ./views/unsaved_warning { UnsavedWarning }
 import ./words
 
 with WallClock = DeviceClock {}
@@ -95,6 +96,7 @@ view Page() {
         view label(screen) { {screen.label} }
       </tabs.Tabs>
     </nav>
+    if job.is_unsaved { <UnsavedWarning/> }
     <main>
       <tabs.Panel id="screens" class="screen">
         match screens.shown {

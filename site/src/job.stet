@@ -41,6 +41,7 @@ live store = storage.slot(
   "job",
   Job { joint: example_joint(), is_example: true },
   area: :unsent,
+  shows_notice: false,
   on.outside_change: take_up_outside_change(),
 )
 
@@ -49,6 +50,7 @@ pub live statuses = Map.of(@joint.slots(), slot => (slot, status_of(@joint, slot
 pub live current: Slot? = @store.value.current()
 pub live is_example = @store.value.is_example
 pub live is_unreadable = @store.is_unreadable
+pub live is_unsaved = @store.has_failed
 pub live can_undo = @history.can_undo()
 pub live can_redo = @history.can_redo()
 

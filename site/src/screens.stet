@@ -12,7 +12,8 @@ pub table Screen | label: Str {
 
 Screen is Json
 
-live choice = storage.slot("screen", Screen.splice, area: :session)
+// Forgetting the screen loses no work, so it gets no warning.
+live choice = storage.slot("screen", Screen.splice, area: :session, shows_notice: false)
 pub live shown = @choice.value
 
 pub fn show(screen: Screen) { @choice.set(screen) }

@@ -1,5 +1,5 @@
 // A browser that's full can't keep the work.
-import test_tabs { BrowserTab, css, open_tab, role, wait }
+import test_tabs { BrowserTab, css, open_blank_tab, open_tab, role, wait }
 import ./steps {
   change_route, choose, enter_existing, in_hand, mark_live, open_file, record, report_break, sheet,
 }
@@ -97,4 +97,26 @@ test "whatever the change, the page warns for just as long as a reload would los
   expect would_lose_work(tab) and warns(tab)
   mark_live(tab, "Ngata spur", "7")
   expect not would_lose_work(tab) and not warns(tab)
+}
+
+fn is_in_sight(tab: BrowserTab) -> Bool {
+  wait(1s)
+  warning = tab.bounding_box(css("#unsaved"))
+  warning.y >= 0.0
+    and warning.y + warning.height <= 600.0
+    and not warning.overlaps(tab.bounding_box(css(".toast")))
+}
+
+test "a phone scrolls to the warning when it appears, and after each reading" {
+  set_time_limit(2m)
+  tab = open_blank_tab()
+  tab.add_touch_screen()
+  tab.visit("/")
+  tab.resize(390, 600)
+  tab.set_storage_full(true)
+  for press in ["Cables", "Ngata spur #12 (orange tube, white strand)"] { tab.click(press) }
+  expect is_in_sight(tab)
+  tab.click("Splice")
+  record(tab, ["0.03"])
+  expect is_in_sight(tab)
 }

@@ -1,0 +1,3 @@
+@media print {
+  .unsaved { display: none; }
+}

@@ -1,0 +1,17 @@
+// It's part of the page, where a toast could be dismissed or would cover a control.
+import ../files
+import ../job
+
+pub view UnsavedWarning() {
+  task come_into_sight { Window.scroll_into_view("unsaved") }
+
+  <div id="unsaved" class="unsaved call tone-danger">
+    <p role="alert">
+      <strong>"This browser hasn't saved the latest change. "</strong>
+      "Reloading or closing the page will lose work."
+    </p>
+    <button disabled={job.joint.cables.is_empty()} on.click={files.download_joint()}>
+      "Save to a file"
+    </button>
+  </div>
+}
