@@ -118,3 +118,22 @@ test "a yes counts only for the joint that it was asked about" {
   expect second.stored(:unsent, "job") == saved
   expect first.has_text(css("body"), "Another tab has changed the joint")
 }
+
+// This tab's reading of 0.02 isn't saved, and the browser then has room again.
+fn open_with_unsaved_work() -> BrowserTab {
+  tab = open_tab("/")
+  tab.set_storage_full(true)
+  record(tab, ["0.02"])
+  tab.set_storage_full(false)
+  tab
+}
+
+test "a tab with unsaved work doesn't save over another tab's reading, and keeps its own" {
+  tab = open_with_unsaved_work()
+  other = open_tab("/")
+  record(other, ["0.07"])
+  record(tab, ["0.03"])
+  expect other.texts(css(".slot .sleeve"))[4..6] == ["0.07", "To splice"]
+  expect tab.texts(css(".slot .sleeve"))[4..6] == ["0.02", "0.03"]
+  expect tab.has_text(css("#unsaved"), "Another tab has changed the joint")
+}
