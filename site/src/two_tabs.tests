@@ -1,6 +1,6 @@
 // A phone freezes a tab that's out of sight, which then misses what another tab saves.
 import test_tabs { BrowserTab, css, open_tab }
-import ./steps { fill, in_hand, record, save_unheard }
+import ./steps { fill, in_hand, mark_live, record, save_unheard }
 
 with test_tabs
 
@@ -136,4 +136,37 @@ test "a tab with unsaved work doesn't save over another tab's reading, and keeps
   expect other.texts(css(".slot .sleeve"))[4..6] == ["0.07", "To splice"]
   expect tab.texts(css(".slot .sleeve"))[4..6] == ["0.02", "0.03"]
   expect tab.has_text(css("#unsaved"), "Another tab has changed the joint")
+}
+
+test "no control saves over work that its tab hasn't shown, even after a save has failed" {
+  set_time_limit(2m)
+  presses = each(Control.all).presses
+  tab = open_tab("/")
+  tab.set_storage_full(true)
+  mark_live(tab, "Njoro trunk", "40")
+  for press in presses[..presses.size - 1] { tab.click(press) }
+  tab.set_storage_full(false)
+  if each(true, false) {
+    miss_a_live_mark(tab)
+  } else {
+    mark_live(open_tab("/"), "Njoro trunk", "9")
+  }
+
+  saved = tab.stored(:unsent, "job")
+  tab.click(presses[presses.size - 1])
+  if tab.is_visible("Close it") { tab.click("Close it") }
+  expect tab.stored(:unsent, "job") == saved and tab.is_visible(css("#unsaved"))
+}
+
+test "another tab's look at a slot ends an answer, but doesn't keep unsaved work from being saved" {
+  tab = open_tab("/")
+  tab.set_storage_full(true)
+  mark_live(tab, "Njoro trunk", "17")
+  for press in ["Tray 2 0/6", "Both are dark"] { tab.click(press) }
+  tab.set_storage_full(false)
+  other = open_tab("/")
+  other.click("Slot 2: Done")
+  tab.click("Both are dark")
+  record(tab, ["0.03"])
+  expect other.is_visible("Slot 1: In service") and not tab.is_visible(css("#unsaved"))
 }
