@@ -99,7 +99,7 @@ What follows each bold rule is proved, unless it's called tested or checked. The
 
 - **A file is trusted no more than the forms.** Each one is checked as it's opened. One that passes has every slot within its tray and records only strands that exist, and every change keeps both true. It has no strand that's longer than a logged break left it, and no provisional splice whose reading, route or strands rule that out. It can't show that a test for light was really made. It's only tested that a file is refused for a misspelled, missing or repeated key, a blank or shared name, or a history that couldn't have led to its splice. An earlier version's file may lack `provisional`, and `existing` together with `opened`.
 - **A file that you save opens again, or a notice says so.** Saving runs the same checks, which the browser's own copy doesn't get. That the page's files pass them is only tested.
-- **A tab doesn't save over work that it hasn't shown.** This is only tested, for a change, a yes and a form that's been left open. The compiler checks just that one function asks all the questions, and that only three write to the browser's storage. They save the joint, remember the screen and discard an unreadable joint.
+- **A tab doesn't save over work that it hasn't shown.** This is only tested, for a change, a yes, a form that's been left open and a tab whose last save failed. The compiler checks just that one function asks all the questions, and that only three write to the browser's storage. They save the joint, remember the screen and discard an unreadable joint.
 - **Work that the browser hasn't saved has its warning.** This is only tested, for each kind of change.
 - **An unreadable joint isn't lost.** It takes a yes to discard one. That it's found, kept through later saves and downloaded exactly, and that a discard takes no other, are only tested.
 
@@ -126,7 +126,7 @@ The page changes a joint through the methods of `Joint`, and the claims about ev
 - A loss is from 0 to 99 dB, with up to three decimals, and a field that refuses one says so. A comma is always taken as the decimal point. Average an OTDR's two directions before you type it.
 - One routine notice shows at a time. On a narrow screen it's a strip along the top. A refusal or a warning is never replaced by a later notice.
 - The browser keeps one joint, and saves every change. The menu saves it to a file or opens another. Undo goes back 100 changes, until the page is reloaded, another joint is opened or another tab saves.
-- For as long as the browser lacks the latest change, as when its storage is full, every screen has a warning under the tabs, which offers **Save to a file**. It can't be dismissed, and isn't printed. Work goes on meanwhile, and each change tries to save the whole joint again.
+- For as long as the browser lacks the latest change, as when its storage is full, every screen has a warning under the tabs, which offers **Save to a file**. It can't be dismissed, and isn't printed. Work goes on meanwhile, and each change tries to save the whole joint again. If another tab changes the joint meanwhile, the two aren't merged. This tab keeps its own work, doesn't show the other's readings or live marks, and won't save over them. Its warning says so, and stays until you reload, so save to a file first.
 - If another tab has changed the joint without this one hearing, or while a question was open, the page shows the newer joint and asks you to try again. If a form's own cable, route or settings have changed since it opened, saving changes nothing, says so, and puts the newer values in the form.
 
 ## The code

@@ -45,6 +45,13 @@ live store = storage.slot(
   on.outside_change: take_up_outside_change(),
 )
 
+// While its own saves fail, the slot takes up none of another tab's. So this tab keeps the joint
+// that it last knew the browser to hold, to tell whether another has overtaken it.
+var last_saved = Joint()
+pub var is_overtaken = false
+
+live other_tabs = storage.watch("job", on.outside_change: if @is_unsaved { answer.forget() })
+
 pub live joint = @store.value.joint
 pub live statuses = Map.of(@joint.slots(), slot => (slot, status_of(@joint, slot)))
 pub live current: Slot? = @store.value.current()
@@ -79,14 +86,20 @@ pub fn catch_up() -> ignorable Bool {
   shown = @store.value
   @store.read_again()
   unread.look_again()
+  @is_overtaken = @is_unsaved and stored_job() is some(job) and job.joint != @last_saved and job.joint != @joint
   @store.value != shown
 }
+
+fn stored_job() -> Job? { json.try_decode<Job>(try Storage.get(:unsent, "job")) }
 
 // Saves the job, or returns why not. If this tab has missed a save, it takes that up instead.
 fn write(take job: Job) -> Text? {
   if catch_up() { return changed_elsewhere }
   if job.joint != @joint or job.current() != @current { answer.forget() }
-  @store.set(job)
+  if not @is_unsaved { @last_saved = @joint }
+
+  // Where `set` would erase the other tab's work, `change` leaves this tab's unsaved.
+  if @is_overtaken { @store.change(it => it = copy job) } else { @store.set(job) }
   none
 }
 

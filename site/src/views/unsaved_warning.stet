@@ -9,6 +9,9 @@ pub view UnsavedWarning() {
     <p role="alert">
       <strong>"This browser hasn't saved the latest change. "</strong>
       "Reloading or closing the page will lose work."
+      if job.is_overtaken {
+        " Another tab has changed the joint since, and this one can't show that or save over it. Check its live marks there."
+      }
     </p>
     <button disabled={job.joint.cables.is_empty()} on.click={files.download_joint()}>
       "Save to a file"
