@@ -108,6 +108,13 @@ const cases = [
   { splices: 96, traySize: 48, isSideways: true },
 ]
 
+// Trays of all heights, a splice with more moves than fit on a sheet, and lists that run on.
+for (const isSideways of [false, true]) {
+  for (const traySize of [1, 12, 13, 14, 19, 24, 41, 72]) cases.push({ splices: 2 * traySize, traySize, isSideways })
+  cases.push({ splices: 144, traySize: 144, moves: 3, isSideways })
+  for (const count of [15, 60]) cases.push({ splices: 12, traySize: 12, moves: count, routes: count, isSideways })
+}
+
 await withTab(process.env.SITE, async tab => {
   for (const it of cases) {
     const joint = jointOf(it)
