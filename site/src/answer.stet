@@ -5,10 +5,15 @@ const lifetime = 30m
 
 // An answer's age goes by the date, since timers stop while a phone sleeps. The date is behind a
 // port so that a test can make it jump.
-pub port WallClock { now() -> Moment }
+pub port WallClock {
+  now() -> Moment
+}
 
 pub data DeviceClock {}
-pub DeviceClock is WallClock { fn now(self) -> Moment { Clock.now() } }
+
+pub DeviceClock is WallClock {
+  fn now(self) -> Moment { Clock.now() }
+}
 
 data Answer { slot: Slot, given_at: Moment, checked_at: Moment }
 

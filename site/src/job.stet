@@ -86,7 +86,8 @@ pub fn catch_up() -> ignorable Bool {
   shown = @store.value
   @store.read_again()
   unread.look_again()
-  @is_overtaken = @is_unsaved and stored_job() is some(job) and job.joint != @last_saved and job.joint != @joint
+  @is_overtaken =
+    @is_unsaved and stored_job() is some(job) and job.joint != @last_saved and job.joint != @joint
   @store.value != shown
 }
 

@@ -53,7 +53,10 @@ fn apply(slot: Slot, summary: Str, change: fn(edit Joint) fails Refusal) {
   job.work_on(slot, summary, change)
 
   // The warning is just above the card, so scrolling to the card would put it out of sight.
-  if is_on_phone() { return Window.scroll_to(if job.is_unsaved { "unsaved" } else { "splice" }) }
+  if is_on_phone() {
+    return Window.scroll_to(if job.is_unsaved { "unsaved" } else { "splice" })
+  }
+
   wants_reading = job.current is some(next)
     and job.statuses.get(next) is some(:to_splice) | some(:redo)
     and job.light_to_test_for(next) is none
