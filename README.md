@@ -3,7 +3,7 @@
 A splice-by-splice guide to an opened fiber joint. It names each strand by its tube color and strand color, and keeps you off the ones that carry customers. It's a web page with no server, and after one visit it opens without a signal. It's written in Stet, whose pages are experimental.
 
     stet run --watch    # serves the page, and needs Node 22.15 or later
-    stet test
+    stet test           # with --scripts, it also prints to PDF
     stet prove
     stet release        # writes the site to site/dist
 
@@ -18,7 +18,7 @@ The page opens on an example. Record 0.03 dB, and then 0.3 dB three times, to se
 1. **Cables.** Enter each cable's size and color order, and press the strands that are live.
 2. **Plan.** Add the routes with their allowances, and then the splices, a run at a time. **Add existing splices** enters those that the joint already holds. **Change route** gives the selected splices another route.
 3. **Splice.** Join the two strands that are shown, and type the loss. If a strand snaps, or turns out to be lit, press **It broke** or **It's live**. On a lit ring, test both for light first, and press **Both are dark**. A splice that says **Open first** leads you through opening the existing one that has its strand.
-4. **Diagram.** Print the joint as it was built, with every move to a spare, or download it as CSV. A narrow screen shows each tray as rows, and prints the same drawing as a wide one.
+4. **Diagram.** Print the joint as it was built, with every move to a spare, or download it as CSV. A narrow screen shows each tray as rows, and prints the same drawing as a wide one. A tray of over 14 rows is printed in pieces that each fit on A4, with the tray's number and their own cables and tubes.
 
 **Find** turns a number into each cable's colors, or the colors in your hand into a number.
 
@@ -107,7 +107,7 @@ What follows each bold rule is proved, unless it's called tested or checked. The
 
 The tests also cover Undo, two tabs at once and the largest joint, of 576 splices and as many existing ones. Opening offline was tried by hand in Chromium. The page hasn't been tried on a real phone, or at a real joint.
 
-It's tested that each tray is printed whole, but not how trays fall across sheets. **A tray that runs onto a third sheet can hide what's printed after it,** such as the moves to spares and the live strands. That happens with 96 splices to a tray on A4, or 48 if the paper is turned sideways (see REVIEWS.md).
+test/printout.mjs prints trays of 1 to 144 splices to PDF, on A4 either way up, and reads each sheet back. That's in Chromium alone, and no real printer has been tried.
 
 ### Where the claims are
 

@@ -1,5 +1,5 @@
 import test_tabs { css, open_tab, wait }
-import ./steps { record, report_break }
+import ./steps { enter_existing, record, report_break }
 
 with test_tabs
 
@@ -106,4 +106,22 @@ test "however the diagram has been zoomed and moved, all of each tray is on the 
       expect card.y <= label.y and label.y + label.height <= card.y + card.height
     }
   }
+}
+
+test "a tall tray is whole on any screen, and in pieces on paper, with no notice over them" {
+  set_time_limit(2m)
+  tab = open_tab("/")
+  tab.resize(each(1280, 390), 800)
+  for press in ["Plan", "Joint settings"] { tab.click(press) }
+  tab.type("Splices per tray", "24")
+  tab.click("Save")
+  enter_existing(tab, 30, 30, 1, 13, count: 4)
+  tab.click("Diagram")
+  slots = tab.texts(css(".slot"))
+  expect slots.size == 22 and tab.texts(css("h2"))[..2] == ["Tray 1", "Tray 2"]
+  expect tab.is_visible(css(".toast"))
+  tab.set_printing(true)
+  expect tab.texts(css(".slot")) == slots
+  expect tab.texts(css("h2"))[..3] == ["Tray 1", "Tray 1", "Tray 2"]
+  expect not tab.is_visible(css(".toast"))
 }

@@ -16,6 +16,26 @@ pub fn lines_in(joint: Joint, tray: Int) -> List<Line> {
   joint.slots_in(tray).flat_map(slot => lines_for(joint, slot))
 }
 
+// This many fit under a heading on A4 that's turned sideways, with room for wide margins.
+const lines_to_a_piece = 14
+
+// A tray's lines, in pieces that each fit on a sheet. A splice stays with the strands that it gave
+// up, unless they're too many for that.
+pub fn pieces_of(joint: Joint, tray: Int) -> List<List<Line>> {
+  var pieces = List<List<Line>>()
+  for slot in joint.slots_in(tray) {
+    for lines in lines_for(joint, slot).chunks(lines_to_a_piece) {
+      if edit pieces.last() is some(piece) and piece.size + lines.size <= lines_to_a_piece {
+        piece.extend(lines)
+      } else {
+        pieces.push(lines)
+      }
+    }
+  }
+
+  pieces
+}
+
 fn lines_for(joint: Joint, slot: Slot) -> List<Line> {
   splice = joint.splices.get(slot) else return [Line.existing(slot, joint.existing[slot])]
   splice.moves().map(move => Line.given_up(move)) + [Line.splice(slot, splice)]

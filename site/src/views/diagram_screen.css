@@ -6,13 +6,14 @@ ul { margin: 0; }
 
 @media screen {
   .columns { --column-width: 20rem; }
-  .drawing :global(.tray-rows ~ .tray-diagram) { display: none; }
+  .drawing :global(.tray-rows ~ .tray-diagram), .piece { display: none; }
 }
 
 @media print {
   .diagram { display: block; }
-  header { display: none; }
+  header, .tall { display: none; }
   .card { margin-top: 0.75rem; break-inside: avoid; }
+  li { break-inside: avoid; }
   .drawing :global(button) { display: none; }
 
   /* Paper gets the whole tray, however far the screen is zoomed in. */

@@ -1,6 +1,7 @@
 // The joint as it was built, to print or to send to the office.
 import icons { Icon }
 import extra/zoomable { Zoomable }
+import ../diagram_layout { lines_in, pieces_of }
 import ../files
 import ../job
 import ../rules/ranges
@@ -28,16 +29,7 @@ pub view DiagramScreen() {
       <button class="primary" on.click={Window.print()}><Icon name={icons.printer}/>"Print"</button>
     </header>
     <Totals/>
-    for tray in job.joint.trays() {
-      <section class="card stack">
-        <h2>"Tray {tray}"</h2>
-        <Zoomable class="drawing" label="Tray {tray}">
-          if @is_narrow { <TrayRows tray={tray}/> }
-          // Paper gets this one, whatever the screen's width.
-          <TrayDiagram tray={tray}/>
-        </Zoomable>
-      </section>
-    }
+    for tray in job.joint.trays() { <Tray tray={tray} is_narrow={@is_narrow}/> }
     <Moves/>
     <Openings/>
     <div class="columns">
@@ -45,6 +37,32 @@ pub view DiagramScreen() {
       <LiveStrands/>
     </div>
   </div>
+}
+
+// A browser can't split a drawing between sheets. So a tall tray is printed in pieces, each with
+// its own heading and tubes.
+view Tray(tray: Int, is_narrow: Bool) {
+  live pieces = pieces_of(job.joint, tray)
+  live is_tall = @pieces.size > 1
+
+  <section class="card stack" class.tall={@is_tall}>
+    <h2>"Tray {tray}"</h2>
+    <Zoomable class="drawing" label="Tray {tray}">
+      if is_narrow { <TrayRows tray={tray}/> }
+      // Paper gets a short tray's drawing, whatever the screen's width.
+      if not (is_narrow and @is_tall) {
+        <TrayDiagram label="The splices of tray {tray}" lines={lines_in(job.joint, tray)}/>
+      }
+    </Zoomable>
+  </section>
+  if @is_tall {
+    for at, lines in @pieces key at {
+      <section class="piece card stack">
+        <h2>"Tray {tray}"</h2>
+        <TrayDiagram label="Part {at + 1} of tray {tray}" lines={lines}/>
+      </section>
+    }
+  }
 }
 
 view Totals() {

@@ -1,5 +1,5 @@
-// One tray as it was built. The right side is the mirror image of the left.
-import ../diagram_layout { Bundle, Line, bundles, lines_in }
+// One tray as it was built, or a piece of one. The right side is the mirror image of the left.
+import ../diagram_layout { Bundle, Line, bundles }
 import ../job
 import ../rules/budget { budget_of }
 import ../rules/splice { Move, Side, Slot }
@@ -25,21 +25,19 @@ fn squeezed(name: Str, room: Int) -> Int? {
   if name.char_count() * 7 > room { room } else { none }
 }
 
-pub view TrayDiagram(tray: Int) {
-  live lines = lines_in(job.joint, tray)
-
+pub view TrayDiagram(label: Str, lines: [Line]) {
   <svg
     class="tray-diagram"
-    viewBox="0 0 {width} {@lines.size * line_height + 8}"
+    viewBox="0 0 {width} {lines.size * line_height + 8}"
     role="img"
-    aria-label="The splices of tray {tray}"
+    aria-label={label}
   >
     for side in Side.all {
-      for at, bundle in bundles(job.joint, @lines, side) key at {
-        <Tube bundle={bundle} side={side} lines={@lines}/>
+      for at, bundle in bundles(job.joint, lines, side) key at {
+        <Tube bundle={bundle} side={side} lines={lines}/>
       }
     }
-    for at, line in @lines key at {
+    for at, line in lines key at {
       <g transform="translate(0 {y_of(at)})">
         match line {
           :splice(slot, _) | :existing(slot, _) => <Sleeve slot={slot}/>
