@@ -120,6 +120,7 @@ The page changes a joint through the methods of `Joint`, and the claims about ev
 - Any strand can be marked live at any time, even one that the plan says to cut. Marking it dark asks first, and so does an Undo that would, or that would take a splice out of service.
 - **Keep it anyway** overrules a call for a redo. A splice that goes live before its redo is left alone too. The diagram marks either if its route is over.
 - The form for new splices says how many of them will wait for an opening. Choosing an existing splice in its tray shows its strands, with **It's live** for each, and never a cut.
+- A tick on Plan is dropped when its splice leaves the slot or changes a strand, whether by giving way, Undo, Restore or another tab, and doesn't come back. Other ticks stay, unless another tab opens a joint.
 - A splice can't be removed once it's begun, and a strand that's been cut has to keep its colors. A cable can't lose a strand that a splice's history names.
 - An unmade splice that has no spare left is passed over, and reported at the end. One that needs a redo and has none comes back until you keep it.
 - A cable has up to 24 tubes of up to 24 strands. No color may come twice in an order, so cables that are counted from a marker tube don't fit.

@@ -22,6 +22,8 @@ data Job {
   place: Slot = Slot { tray: 1, position: 1 },
   is_held: Bool = false,
   is_example: Bool = false,
+  // It goes up as each joint is opened, since two joints may have the same numbers in a slot.
+  serial: Int = 0,
 }
 
 Job is Json
@@ -56,6 +58,7 @@ pub live joint = @store.value.joint
 pub live statuses = Map.of(@joint.slots(), slot => (slot, status_of(@joint, slot)))
 pub live current: Slot? = @store.value.current()
 pub live is_example = @store.value.is_example
+pub live serial = @store.value.serial
 pub live is_unreadable = @store.is_unreadable
 pub live is_unsaved = @store.has_failed
 pub live can_undo = @history.can_undo()
@@ -108,6 +111,13 @@ fn warn(problem: Text?) {
   if problem is some(text) { toasts.show(text, kind: :error) }
 }
 
+// If this tab has missed a save, it takes that up, and says that the press wasn't acted on.
+pub fn is_up_to_date() -> Bool {
+  has_missed_a_save = catch_up()
+  if has_missed_a_save { warn(changed_elsewhere) }
+  not has_missed_a_save
+}
+
 // A routine notice takes the last one's place. Only a toast that has a button can be taken back.
 action announce(text: Text, duration: Duration) {
   restart if running
@@ -146,14 +156,13 @@ pub fn work_on(slot: Slot, summary: Str, work: fn(edit Joint) fails Refusal) {
 }
 
 pub fn open(take joint: Joint, is_example: Bool = false) {
-  warn(save("Opened {words.title(joint)}", Job { joint, is_example }))
+  warn(save("Opened {words.title(joint)}", Job { joint, is_example, serial: @serial + 1 }))
   @history.clear()
   answer.forget()
 }
 
 pub fn report_dark(slot: Slot) {
-  if catch_up() { return warn(changed_elsewhere) }
-  answer.give(slot)
+  if is_up_to_date() { answer.give(slot) }
 }
 
 // It looks at the time, since a press may come before the page has noticed a lapse.

@@ -1,5 +1,5 @@
 // A tick on Plan is for a splice, and not for its slot.
-import test_tabs { BrowserTab, css, open_tab }
+import test_tabs { BrowserTab, css, open_tab, wait }
 import ./steps {
   change_route, choose, enter_existing, fill, mark_live, plan_row, record, save_unheard,
 }
@@ -110,4 +110,18 @@ test "Undo and Restore drop a tick whose splice they take from its slot, and bri
     tab.click(press)
     expect ticked(tab) == places([7])
   }
+}
+
+test "a tick doesn't come back, even if its tab was hidden or its row was filtered out" {
+  tab = open_tab("/")
+  tick(tab, [6])
+  is_hidden = each(true, false)
+  if is_hidden { tab.hide() } else { tab.type(css("input[type=search]"), "Egerton") }
+  wait(1s)
+  other = open_tab("/")
+  make(other, :gives_way)
+  other.click("Undo")
+  if is_hidden { tab.show() } else { tab.type(css("input[type=search]"), "") }
+  wait(1s)
+  expect tab.is_visible("Select Tray 1, slot 6") and ticked(tab) == []
 }

@@ -7,7 +7,8 @@ import ../words
 import ./reroute_dialog { RerouteDialog }
 import ./strand_name { StrandName }
 
-data Line { slot: Slot, place: Text, route: Text, from: Text, to: Text, status: Text }
+// A tick goes by the `id`, so it's dropped when its splice leaves the slot or changes a strand.
+data Line { id: Text, slot: Slot, place: Text, route: Text, from: Text, to: Text, status: Text }
 Line is fields.Fields
 
 fn line_for(slot: Slot) -> Line {
@@ -18,9 +19,12 @@ fn line_for(slot: Slot) -> Line {
   }
 
   (left, right) = job.joint.ends_in(slot) else panic("the slot is filled")
+  place = "Tray {slot.tray}, slot {slot.position}"
+  kind = if job.joint.existing.has(slot) { "existing" } else { "planned" }
   Line {
+    id: "{job.serial} {place} {kind} {left.cable}#{left.number} {right.cable}#{right.number}",
     slot,
-    place: "Tray {slot.tray}, slot {slot.position}",
+    place,
     route,
     from: words.strand(job.joint, left),
     to: words.strand(job.joint, right),
@@ -37,7 +41,7 @@ pub view SpliceTable() {
     column("status", "Status", filter: true, cell_class: "card-top"),
   ]
   live lines = job.joint.filled_slots().map(slot => line_for(slot))
-  live table = data_table.table(@lines, line => line.place, @columns, selectable: true)
+  live table = data_table.table(@lines, line => line.id, @columns, selectable: true)
   var rerouting: List<Slot>? = none
 
   fn selected_slots() -> List<Slot> { @table.selected_rows().map(line => line.slot) }
@@ -48,6 +52,7 @@ pub view SpliceTable() {
   }
 
   fn remove_selected() {
+    if not job.is_up_to_date() { return }
     slots = selected_slots()
     summary = "Removed {slots.size.with_noun("splice", "splices")}"
     job.change_or_warn(summary, joint => {
