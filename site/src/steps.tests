@@ -19,6 +19,10 @@ pub fn report_break(tab: BrowserTab, strand: Str, length: Int) {
   tab.click("Record the break")
 }
 
+pub fn press_all(tab: BrowserTab, presses: [Str]) {
+  for press in presses { tab.click(press) }
+}
+
 pub fn fill(tab: BrowserTab, fields: [(Str, Str)]) {
   for (label, text) in fields { tab.type(label, text) }
 }

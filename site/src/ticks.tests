@@ -1,7 +1,7 @@
 // A tick on Plan is for a splice, and not for its slot.
 import test_tabs { BrowserTab, css, open_tab, wait }
 import ./steps {
-  change_route, choose, enter_existing, fill, mark_live, plan_row, record, save_unheard,
+  change_route, choose, enter_existing, fill, mark_live, plan_row, press_all, record, save_unheard,
 }
 
 with test_tabs
@@ -43,10 +43,6 @@ table Change                   | stay: List<Int> {
   live_mark                    | [5, 6, 7]
   rerouted                     | [5, 6, 7]
   cable_renamed                | [5, 6, 7]
-}
-
-fn press_all(tab: BrowserTab, presses: [Str]) {
-  for press in presses { tab.click(press) }
 }
 
 fn make(tab: BrowserTab, change: Change) {
