@@ -101,6 +101,7 @@ What follows each bold rule is proved, unless it's called tested or checked. The
 - **A file that you save opens again, or a notice says so.** Saving runs the same checks, which the browser's own copy doesn't get. That the page's files pass them is only tested.
 - **A tab doesn't save over work that it hasn't shown.** This is only tested, for a change, a yes, a form that's been left open and a tab whose last save failed. The compiler checks just that one function asks all the questions, and that only three write to the browser's storage. They save the joint, remember the screen and discard an unreadable joint.
 - **Work that the browser hasn't saved has its warning.** This is only tested, for each kind of change.
+- **A removal or a break applies only to what you chose.** This is only tested, for Undo, Restore, giving way and each kind of change by another tab.
 - **An unreadable joint isn't lost.** It takes a yes to discard one. That it's found, kept through later saves and downloaded exactly, and that a discard takes no other, are only tested.
 
 ### Tested, or tried by hand
@@ -129,6 +130,7 @@ The page changes a joint through the methods of `Joint`, and the claims about ev
 - The browser keeps one joint, and saves every change. The menu saves it to a file or opens another. Undo goes back 100 changes, until the page is reloaded, another joint is opened or another tab saves.
 - For as long as the browser lacks the latest change, as when its storage is full, every screen has a warning under the tabs, which offers **Save to a file**. It can't be dismissed, and isn't printed. Work goes on meanwhile, and each change tries to save the whole joint again. If another tab changes the joint meanwhile, the two aren't merged. This tab keeps its own work, doesn't show the other's readings or live marks, and won't save over them. Its warning says so, and stays until you reload, so save to a file first.
 - If another tab has changed the joint without this one hearing, or while a question was open, the page shows the newer joint and asks you to try again. If a form's own cable, route or settings have changed since it opened, saving changes nothing, says so, and puts the newer values in the form.
+- An **It broke** form keeps its strand, even if another tab moves the guide on. If that tab has changed its splice, or opened a joint, the form says so and records nothing. Other changes don't stop it, even ones that this tab hadn't heard of.
 
 ## The code
 

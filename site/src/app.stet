@@ -10,6 +10,7 @@ import ./job
 import ./rules/joint { Joint }
 import ./screens { Screen }
 import ./unread
+import ./views/break_dialog { BreakDialog }
 import ./views/cables_screen { CablesScreen }
 import ./views/diagram_screen { DiagramScreen }
 import ./views/find_screen { FindScreen }
@@ -110,6 +111,7 @@ view Page() {
         }
       </tabs.Panel>
     </main>
+    <BreakDialog/>
     <dialog.ConfirmDialog/>
     <tooltips.Tooltips/>
     <toasts.ToastList/>

@@ -2,16 +2,14 @@
 import icons { Icon }
 import locale
 import ../job
-import ../rules/cable { Centimeters, End }
+import ../rules/cable { End }
 import ../rules/color { Color }
 import ../rules/splice { Side, Slot }
 import ../words
 import ../work
-import ./form_dialog { FormDialog }
+import ./break_dialog { report_break }
 
 pub view EndPanel(slot: Slot, end: End, side: Side) {
-  var is_reporting_break = false
-
   pair = job.joint.colors_of(end) else return
 
   <div class="end-panel {side.name}">
@@ -27,7 +25,7 @@ pub view EndPanel(slot: Slot, end: End, side: Side) {
       if not job.joint.carries_light(end) {
         name = words.numbered(job.joint, end)
         if job.joint.existing_slot_of(end) is none {
-          <button class="small" aria-label="It broke: {name}" on.click={@is_reporting_break = true}>
+          <button class="small" aria-label="It broke: {name}" on.click={report_break(slot, side)}>
             "It broke"
           </button>
         }
@@ -37,35 +35,7 @@ pub view EndPanel(slot: Slot, end: End, side: Side) {
       }
     </div>
     <LiveWarning end={end}/>
-    if @is_reporting_break {
-      <BreakDialog
-        end={end}
-        on.enter={work.snap(slot, side, value)}
-        on.close={@is_reporting_break = false}
-      />
-    }
   </div>
-}
-
-view BreakDialog(end: End, on.enter: Centimeters, on.close) {
-  var length: Centimeters? = none
-
-  fn enter() {
-    on.enter(@length else return)
-    on.close()
-  }
-
-  <FormDialog
-    title="{words.numbered(job.joint, end)} broke"
-    verb="Record the break"
-    on.save={enter()}
-    on.close={on.close()}
-  >
-    <label>
-      "Length left, in cm"
-      <input type="number" min="0" max={job.joint.length_of(end)} required value={edit @length}/>
-    </label>
-  </FormDialog>
 }
 
 view Tile(color: Color, noun: Str) {
