@@ -7,10 +7,6 @@ A splice-by-splice guide to an opened fiber joint. It names each strand by its t
     stet prove
     stet release        # writes the site to site/dist
 
-## Open question
-
-**Should a provisional splice go into service when Change route gives its route a strand that's already marked live?** For now it doesn't, since only a new mark does that. It keeps its redo, which waits for a fresh test for light.
-
 ## Using it
 
 The page opens on an example. Record 0.03 dB, and then 0.3 dB three times, to see a pass, a redo and a move to a spare. Then press **Start your own joint**.
@@ -57,6 +53,17 @@ The page opens on an example. Record 0.03 dB, and then 0.3 dB three times, to se
 - **A joined splice that goes to a lit ring is in service at once,** and gets no redo. So are a dark ring's joined splices, when it's given a splice that has a live strand. If that was a slip, Undo takes it back, and asks first.
 - **It marks no strand, and makes no splice provisional.** One that's provisional stays so, whether it's moved or not, if it's still in series, its route is threatened and its loss is over the reserve.
 
+## Limits
+
+These are meant, so take care with them. Undo takes back a slip, but only until the page is reloaded.
+
+- **A provisional splice doesn't go into service when Change route gives its route a strand that's already marked live.** Only a new mark does that. The splice keeps its redo, which waits for a fresh test for light.
+- **Change route doesn't ask before it puts a splice in service.** A joined splice that goes to a lit ring loses its redo, and changing it back is refused until the ring's strands are marked dark.
+- **A splice that leaves a lit ring is no longer tested for light.** Nor is one whose ring is made parallel, or loses its last live strand. Nothing asks first, though the glass may still be on the lit ring.
+- **A mistyped reading on a lit ring gets no redo.** If 0.03 puts a splice in service, correcting it to 0.3 leaves it in service, over its allowance.
+- **A break's length can't be corrected upward.** If 9 cm was typed for 90, the form then takes no more than 9, and the strand has to be given up.
+- **A wrong color order can't be corrected once that would recolor a cut strand.** The splice can't be removed either, so the joint has to be entered afresh. Check the order before the first splice.
+
 ## The rules, and what's proved
 
 A splice is *in service* if it's joined, and either one of its strands is live, or it's on a lit ring and isn't provisional. An existing splice is in service if its strands are live. A *try* is one attempt at a splice, which cuts both ends back.
@@ -66,7 +73,7 @@ What follows each bold rule is proved, unless it's called tested or checked. The
 - **The page knows that a strand is live only once you've marked it.**
 - **What the page shows is only tested.** That includes the colors on the screen, the diagram, the CSV, and counts such as "4 of 10 spliced". So is that a form passes on what you entered.
 - **Undo, Restore and opening another joint are outside the proofs,** since they replace the whole joint. That they ask first is only tested. Restore brings an opening back without a new test for light.
-- **The test for light is partly proved.** The page counts a splice as tested only if its check finds **Both are dark** for that very splice. That check, that the answer lapses, and that no cut is shown without an answer are only tested.
+- **The test for light is partly proved.** The page counts a splice as tested only if its check finds **Both are dark** for that very splice. That check, that the answer lapses, and that no cut is shown without an answer are only tested. Its 30 minutes go by the phone's clock, which the page reads each second, on waking, and as a try or an opening is recorded.
 - **That valid input is accepted is only tested** for a whole run, a break, a file, and an edit of a cable or the settings.
 
 ### Strands
@@ -134,6 +141,6 @@ The page changes a joint through the methods of `Joint`, and the claims about ev
 
 ## The code
 
-site/src/rules has the rules, with no vars or views. job.stet has the saved state, views/ has the screens, and the page tests are beside app.stet.
+site/src/rules has the rules, with no vars or views. job.stet has the saved state, answer.stet the latest **Both are dark**, views/ has the screens, and the page tests are beside app.stet.
 
 It uses Stet's look, data table, sortable, zoomable, undo, uploads, icons, dialogs, toasts, tabs, menus and tooltips. Spares and colors are chosen from a plain select and not a combobox, since a phone's own picker needs no typing. Shortcuts and panes were left out, as the page is meant for a phone, and Enter already records a reading.
