@@ -17,7 +17,7 @@ pub fn lines_in(joint: Joint, tray: Int) -> List<Line> {
 }
 
 // This many fit under a heading on A4 that's turned sideways, with room for wide margins.
-const lines_to_a_piece = 14
+pub const lines_to_a_piece = 14
 
 // A tray's lines, in pieces that each fit on a sheet. A splice stays with the strands that it gave
 // up, unless they're too many for that.

@@ -1,7 +1,7 @@
 // The joint as it was built, to print or to send to the office.
 import icons { Icon }
 import extra/zoomable { Zoomable }
-import ../diagram_layout { lines_in, pieces_of }
+import ../diagram_layout { lines_in, lines_to_a_piece, pieces_of }
 import ../files
 import ../job
 import ../rules/ranges
@@ -42,8 +42,8 @@ pub view DiagramScreen() {
 // A browser can't split a drawing between sheets. So a tall tray is printed in pieces, each with
 // its own heading and tubes.
 view Tray(tray: Int, is_narrow: Bool) {
-  live pieces = pieces_of(job.joint, tray)
-  live is_tall = @pieces.size > 1
+  live lines = lines_in(job.joint, tray)
+  live is_tall = @lines.size > lines_to_a_piece
 
   <section class="card stack" class.tall={@is_tall}>
     <h2>"Tray {tray}"</h2>
@@ -51,15 +51,15 @@ view Tray(tray: Int, is_narrow: Bool) {
       if is_narrow { <TrayRows tray={tray}/> }
       // Paper gets a short tray's drawing, whatever the screen's width.
       if not (is_narrow and @is_tall) {
-        <TrayDiagram label="The splices of tray {tray}" lines={lines_in(job.joint, tray)}/>
+        <TrayDiagram label="The splices of tray {tray}" lines={@lines}/>
       }
     </Zoomable>
   </section>
   if @is_tall {
-    for at, lines in @pieces key at {
+    for at, piece in pieces_of(job.joint, tray) key at {
       <section class="piece card stack">
         <h2>"Tray {tray}"</h2>
-        <TrayDiagram label="Part {at + 1} of tray {tray}" lines={lines}/>
+        <TrayDiagram label="Part {at + 1} of tray {tray}" lines={piece}/>
       </section>
     }
   }
