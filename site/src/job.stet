@@ -47,12 +47,13 @@ live store = storage.slot(
   on.outside_change: take_up_outside_change(),
 )
 
-// While its own saves fail, the slot takes up none of another tab's. So this tab keeps the joint
-// that it last knew the browser to hold, to tell whether another has overtaken it.
+// While its own saves fail, the slot takes up none of another tab's. So this tab reads the
+// browser's copy itself, and compares it with the joint from before the failure.
 var last_saved = Joint()
-pub var is_overtaken = false
+var last_stored: Job? = none
 
-live other_tabs = storage.watch("job", on.outside_change: if @is_unsaved { answer.forget() })
+pub live is_overtaken =
+  @last_stored is some(job) and job.joint != @last_saved and job.joint != @joint
 
 pub live joint = @store.value.joint
 pub live statuses = Map.of(@joint.slots(), slot => (slot, status_of(@joint, slot)))
@@ -89,12 +90,15 @@ pub fn catch_up() -> ignorable Bool {
   shown = @store.value
   @store.read_again()
   unread.look_again()
-  @is_overtaken =
-    @is_unsaved and stored_job() is some(job) and job.joint != @last_saved and job.joint != @joint
+  stored = stored_while_unsaved()
+  if stored != @last_stored { answer.forget() }
+  @last_stored = stored
   @store.value != shown
 }
 
-fn stored_job() -> Job? { json.try_decode<Job>(try Storage.get(:unsent, "job")) }
+fn stored_while_unsaved() -> Job? {
+  if @is_unsaved { json.try_decode<Job>(try Storage.get(:unsent, "job")) } else { none }
+}
 
 // Saves the job, or returns why not. If this tab has missed a save, it takes that up instead.
 fn write(take job: Job) -> Text? {
@@ -104,6 +108,7 @@ fn write(take job: Job) -> Text? {
 
   // Where `set` would erase the other tab's work, `change` leaves this tab's unsaved.
   if @is_overtaken { @store.change(it => it = copy job) } else { @store.set(job) }
+  @last_stored = stored_while_unsaved()
   none
 }
 

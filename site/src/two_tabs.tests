@@ -164,9 +164,15 @@ test "another tab's look at a slot ends an answer, but doesn't keep unsaved work
   mark_live(tab, "Njoro trunk", "17")
   for press in ["Tray 2 0/6", "Both are dark"] { tab.click(press) }
   tab.set_storage_full(false)
-  other = open_tab("/")
-  other.click("Slot 2: Done")
+  tab.hide()
+  if each(true, false) {
+    open_tab("/").click("Slot 2: Done")
+  } else {
+    save_unheard(tab, other => other.click("Slot 2: Done"))
+  }
+
+  tab.show()
   tab.click("Both are dark")
   record(tab, ["0.03"])
-  expect other.is_visible("Slot 1: In service") and not tab.is_visible(css("#unsaved"))
+  expect open_tab("/").is_visible("Slot 1: In service") and not tab.is_visible(css("#unsaved"))
 }
