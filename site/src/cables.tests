@@ -1,6 +1,6 @@
 import test_tabs { BrowserTab, css, open_tab }
 import ./rules/color { Standard }
-import ./steps { fill }
+import ./steps { fill, press_all }
 
 with test_tabs
 
@@ -104,4 +104,23 @@ test "a cable of any standard and shape keeps that standard when it grows" {
   fill(tab, [("Strands", "576"), ("Strands per tube", "24")])
   order = List.filled_by(24, at => "{at + 1}. {standard.colors()[at].label}")
   expect tab.texts(css(".choice")) == order + order
+}
+
+test "a cable's name has to differ from the other cables', but not from its own or a route's" {
+  tab = open_cables()
+  tab.click("Add a cable")
+  tab.type("Name", " NJORO TRUNK ")
+  tab.click("Save")
+  expect tab.texts(css(".problem")) == ["Another cable has that name."]
+  tab.type("Name", "Egerton ring")
+  press_all(tab, ["Save", "Edit Njoro trunk"])
+  tab.type("Name", "NJORO TRUNK")
+  tab.click("Save")
+  expect tab.texts(css(".cable h2"))
+    == ["Nakuru feeder", "NJORO TRUNK", "Ngata spur", "Egerton ring"]
+
+  press_all(tab, ["Plan", "Add a route"])
+  tab.type("Name", "Ngata spur")
+  tab.click("Save")
+  expect tab.texts(css(".route strong")).last() == "Ngata spur"
 }

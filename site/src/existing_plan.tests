@@ -90,3 +90,22 @@ test "a run isn't saved over what another tab has entered meanwhile" {
   tab.click("Cancel")
   expect plan_row(tab, "Tray 3, slot 1").starts_with("Existing splice Nakuru feeder #41 ")
 }
+
+test "a new run starts from the last tray and route of the plan, and an existing one from no slot" {
+  tab = open_tab("/")
+  enter_existing(tab, 40, 40, 5, 1)
+  tab.click("Add splices")
+  fill(tab, [("From strand number", "30"), ("To strand number", "30")])
+  tab.click("Add to the plan")
+  expect plan_row(tab, "Tray 2, slot 7")
+    == "Ngata cabinet Nakuru feeder #30 Green / White Njoro trunk #30 Yellow / Slate To splice"
+
+  saved = tab.stored(:unsent, "job")
+  tab.click("Add existing splices")
+  fill(tab, [("From strand number", "31"), ("To strand number", "31")])
+  expect tab.count(css(".preview")) == 0
+    and tab.value("Tray") == ""
+    and tab.value("First slot") == ""
+  tab.click("Save")
+  expect tab.count(css(".form-dialog")) == 1 and tab.stored(:unsent, "job") == saved
+}

@@ -150,3 +150,27 @@ test "a joint that was saved before existing splices opens with the same statuse
 
   expect sheet(other) == rows
 }
+
+test "the plan, the tray, the diagram and the sheet each have their own words for a slot" {
+  set_time_limit(2m)
+  tab = open_tab("/")
+  record(tab, ["0.3"])
+  tab.click("Keep it anyway")
+  enter_existing(tab, 10, 40, 3, 1)
+  enter_existing(tab, 21, 41, 3, 2)
+  expect tab.texts(css("tbody .badge"))[4..6] == ["Kept anyway", "Open first"]
+  expect tab.texts(css("tbody .badge"))[18..] == ["Existing", "In service"]
+
+  tab.click("Splice")
+  expect tab.texts(css(".slot .sleeve"))[4..6] == ["0.30", "Open first"]
+  tab.click("Tray 3")
+  expect tab.texts(css(".slot .sleeve")) == ["Existing", "In service"]
+
+  tab.click("Diagram")
+  expect tab.texts(css(".sleeve"))[4..6] == ["0.30 dB, over", "Not spliced"]
+  expect tab.texts(css("{third_tray} .sleeve")) == ["Existing", "In service"]
+
+  rows = sheet(tab)
+  expect [0, 5, 6, 19, 20].map(at => rows[at].split(',').list()[12..14].join("|"))
+    == ["Status|Over allowance", "Kept anyway|Yes", "Open first|No", "Existing|", "In service|"]
+}

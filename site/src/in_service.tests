@@ -69,3 +69,17 @@ test "Undo asks before it takes a splice out of service, by its reading or by it
   tab.click("Yes, take out of service")
   expect tab.is_visible(if is_route_last { "Slot 2: Redo" } else { "Slot 2: To splice" })
 }
+
+test "a strand that's only in service isn't shown as marked, but Find and the diagram call it live" {
+  tab = open_half_ring()
+  mark_live(tab, "Njoro trunk", "17")
+  tab.click("Cables")
+  expect tab.has_text(css("[aria-label='Ngata spur']"), "None marked live")
+  expect tab.attribute("Ngata spur #1 (blue tube, blue strand)", "data-tip")
+    == "Blue strand, in a splice"
+  tab.click("Find")
+  tab.type("Strand number", "1")
+  expect tab.texts(css(".verdict"))[2] == "Live. Don't cut it."
+  tab.click("Diagram")
+  expect tab.is_visible("Ngata spur: 1") and tab.is_visible("Nakuru feeder: 1–4, 17, 21–22")
+}

@@ -1,7 +1,7 @@
 // How long Both are dark counts for, on a phone that sleeps.
 import test_tabs { BrowserTab, css, open_tab, role, wait }
 import ./answer { WallClock }
-import ./steps { enter_existing, in_hand, mark_live, record }
+import ./steps { choose, enter_existing, in_hand, mark_live, press_all, record }
 
 with test_tabs, WallClock = JumpingClock {}
 
@@ -127,4 +127,16 @@ test "a clock that's set back doesn't make an answer last longer" {
   wait(1s)
   sleep_for(tab, 10m)
   expect asks_for_a_test(tab)
+}
+
+test "an answer outlasts a refused change, a canceled Undo and a save to a file" {
+  tab = come_to(:first_try)
+  press_all(tab, ["Both are dark", "Cables", "Remove Ngata spur"])
+  expect tab.is_visible("That can't be removed while it has splices or live strands.")
+  press_all(tab, ["Undo", "Cancel"])
+  choose(tab, "Save to a file")
+  tab.click("Splice")
+  expect tab.downloads().size == 1 and tab.is_visible("Measured loss")
+  record(tab, ["0.03"])
+  expect tab.is_visible("Slot 1: In service")
 }

@@ -120,3 +120,14 @@ test "a phone scrolls to the warning when it appears, and after each reading" {
   record(tab, ["0.03"])
   expect is_in_sight(tab)
 }
+
+test "the warning offers a file only once the joint has a cable" {
+  tab = open_tab("/")
+  tab.set_storage_full(true)
+  tab.click("Start your own joint")
+  expect warns(tab) and tab.is_disabled("Save to a file")
+  tab.click("Add a cable")
+  tab.type("Name", "West")
+  tab.click("Save")
+  expect warns(tab) and tab.is_enabled("Save to a file")
+}
