@@ -87,7 +87,7 @@ test "an S12 cable of one tube gets S12's second tube when its size is corrected
   tab = open_cables()
   tab.click("Add a cable")
   fill(tab, [("Name", "Farm drop"), ("Strands", "12")])
-  for press in ["S12", "Save", "Edit Farm drop"] { tab.click(press) }
+  press_all(tab, ["S12", "Save", "Edit Farm drop"])
   tab.type("Strands", "24")
   tab.click("Save")
   expect tab.texts(css("[aria-label='Farm drop'] .tube-name")) == ["Red tube", "Blue tube"]
@@ -100,7 +100,7 @@ test "a cable of any standard and shape keeps that standard when it grows" {
   tab = open_cables()
   tab.click("Add a cable")
   fill(tab, [("Name", "Farm drop"), ("Strands", count), ("Strands per tube", tube_size)])
-  for press in [standard.label, "Save", "Edit Farm drop"] { tab.click(press) }
+  press_all(tab, [standard.label, "Save", "Edit Farm drop"])
   fill(tab, [("Strands", "576"), ("Strands per tube", "24")])
   order = List.filled_by(24, at => "{at + 1}. {standard.colors()[at].label}")
   expect tab.texts(css(".choice")) == order + order

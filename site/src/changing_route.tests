@@ -1,8 +1,8 @@
 // Giving splices another route on Plan.
 import test_tabs { BrowserTab, css, open_tab }
 import ./steps {
-  change_route, choose_route, enter_existing, in_hand, mark_live, open_file, plan_row, record,
-  save_unheard, sheet,
+  change_route, choose, choose_route, enter_existing, in_hand, mark_live, open_file, plan_row,
+  press_all, record, save_unheard, sheet,
 }
 
 with test_tabs
@@ -25,7 +25,7 @@ test "Change route waits for a selection, which it clears unless it's canceled" 
   expect tab.is_visible("2 splices are selected, now on Njoro exchange and Egerton ring.")
   tab.click("Cancel")
   expect tab.is_disabled("Undo")
-  for press in ["Change route", "Save"] { tab.click(press) }
+  press_all(tab, ["Change route", "Save"])
   expect tab.is_visible("Put 2 splices on Njoro exchange.") and tab.is_disabled("Change route")
 }
 
@@ -41,10 +41,7 @@ test "planned splices change route with no history, and one Undo puts them back"
     "1,12,Ngata cabinet,Nakuru feeder,16,Orange,Brown,Njoro trunk,16,Green,Violet,,To splice,No,",
   ]
 
-  for press in ["Plan", "Select Tray 1, slot 11", "Select Tray 1, slot 12", "Remove selected"] {
-    tab.click(press)
-  }
-
+  press_all(tab, ["Plan", "Select Tray 1, slot 11", "Select Tray 1, slot 12", "Remove selected"])
   expect progress(tab) == "4 of 10 spliced, 0 of 2 spliced, 0 of 4 spliced"
   tab.click("Undo")
   expect sheet(tab) == after
@@ -71,7 +68,7 @@ test "a finished splice is judged by its new route, and its history has each cha
   tab.set_printing(false)
 
   change_route(tab, 1, [5], exchange)
-  for press in ["Splice", "Slot 5: Done"] { tab.click(press) }
+  press_all(tab, ["Splice", "Slot 5: Done"])
   expect history(tab) == logged + ["Route changed from Ngata cabinet to Njoro exchange"]
 }
 
@@ -98,7 +95,7 @@ test "a kept splice is left alone on its own route, and is judged afresh on anot
   expect plan_row(tab, "Tray 1, slot 5").ends_with(" Kept anyway") and sheet(tab) == before
   change_route(tab, 1, [5], cabinet)
   expect plan_row(tab, "Tray 1, slot 5").ends_with(" Redo")
-  for press in ["Splice", "Keep it anyway"] { tab.click(press) }
+  press_all(tab, ["Splice", "Keep it anyway"])
   expect tab.is_visible("Slot 5: Kept anyway")
 }
 
@@ -117,19 +114,18 @@ test "on a phone, a history still names a route that's been removed, as does its
   set_time_limit(2m)
   tab = open_tab("/")
   tab.resize(390, 800)
-  for press in ["Tray 2 0/6", "Slot 3: To splice"] { tab.click(press) }
+  press_all(tab, ["Tray 2 0/6", "Slot 3: To splice"])
   record(tab, ["0.03"])
   change_route(tab, 2, [3, 4, 5, 6], exchange)
   expect progress(tab) == "5 of 16 spliced, 0 of 2 spliced, 0 of 0 spliced"
   expect tab.bounding_box("Change route").y == tab.bounding_box("Remove selected").y
-  for press in ["Remove Ngata cabinet", "Splice", "Slot 3: Done"] { tab.click(press) }
+  press_all(tab, ["Remove Ngata cabinet", "Splice", "Slot 3: Done"])
   logged: List<Text> = ["Spliced at 0.03 dB", "Route changed from Ngata cabinet to Njoro exchange"]
   expect history(tab) == logged
   rows = sheet(tab)
   expect rows[15].starts_with("2,3,Njoro exchange,") and rows[15].ends_with(logged.join(". "))
 
-  tab.click("Menu")
-  tab.click("Save to a file")
+  choose(tab, "Save to a file")
   other = open_tab("/", browser: "phone")
   open_file(other, (tab.downloads().last() else panic("it's downloaded")).body)
   expect sheet(other) == rows
@@ -140,14 +136,14 @@ test "a long name fits a phone's form and history, which keeps it once the route
   long_name = "Ngata_cabinet_by_way_of_Egerton_University_and_Mau_Narok"
   tab = open_tab("/")
   tab.resize(390, 800)
-  for press in ["Plan", "Edit Njoro exchange"] { tab.click(press) }
+  press_all(tab, ["Plan", "Edit Njoro exchange"])
   tab.type("Name", long_name)
   tab.click("Save")
   choose_route(tab, 1, [1], cabinet)
   expect not tab.overflows_horizontally(css(".form-dialog"))
-  for press in ["Save", "Edit {long_name}"] { tab.click(press) }
+  press_all(tab, ["Save", "Edit {long_name}"])
   tab.type("Name", "Njoro")
-  for press in ["Save", "Splice", "Slot 1: Done"] { tab.click(press) }
+  press_all(tab, ["Save", "Splice", "Slot 1: Done"])
   expect history(tab)[1] == "Route changed from {long_name} to Ngata cabinet"
   expect not tab.overflows_horizontally(css("html"))
 }
@@ -168,7 +164,7 @@ test "a joined splice that goes to a lit ring is in service, so Undo asks first"
   mark_live(tab, "Njoro trunk", "17")
   change_route(tab, 1, [1], ring)
   expect plan_row(tab, "Tray 1, slot 1").ends_with(" In service")
-  for press in ["Undo", "Yes, take out of service"] { tab.click(press) }
+  press_all(tab, ["Undo", "Yes, take out of service"])
   expect plan_row(tab, "Tray 1, slot 1").ends_with(" Done")
 }
 
@@ -210,7 +206,7 @@ test "nothing is changed if another tab has removed one of the splices, or the n
   if each(true, false) {
     other.click("Remove Egerton ring")
   } else {
-    for press in ["Select Tray 1, slot 6", "Remove selected"] { other.click(press) }
+    press_all(other, ["Select Tray 1, slot 6", "Remove selected"])
   }
 
   saved = tab.stored(:unsent, "job")

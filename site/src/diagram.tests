@@ -1,5 +1,5 @@
 import test_tabs { css, open_tab, wait }
-import ./steps { enter_existing, record, report_break }
+import ./steps { enter_existing, press_all, record, report_break }
 
 with test_tabs
 
@@ -112,7 +112,7 @@ test "a tall tray is whole on any screen, and in pieces on paper, with no notice
   set_time_limit(2m)
   tab = open_tab("/")
   tab.resize(each(1280, 390), 800)
-  for press in ["Plan", "Joint settings"] { tab.click(press) }
+  press_all(tab, ["Plan", "Joint settings"])
   tab.type("Splices per tray", "24")
   tab.click("Save")
   enter_existing(tab, 30, 30, 1, 13, count: 4)

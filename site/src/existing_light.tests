@@ -1,6 +1,6 @@
 // An existing splice's strands are live or dark together.
 import test_tabs { css, open_tab }
-import ./steps { enter_existing, mark_live, plan_row }
+import ./steps { enter_existing, mark_live, plan_row, press_all }
 
 with test_tabs
 
@@ -10,7 +10,7 @@ test "a mark on either strand of an existing splice goes for both, and neither i
   enter_existing(tab, 30, 18, 3, 12, count: 2)
   expect plan_row(tab, "Tray 3, slot 12").ends_with("Njoro trunk #18 Blue / Green In service")
   expect plan_row(tab, "Tray 4, slot 1").ends_with("Njoro trunk #19 Blue / Blue Existing")
-  for press in ["Splice", "It's live: Njoro trunk #9"] { tab.click(press) }
+  press_all(tab, ["Splice", "It's live: Njoro trunk #9"])
   expect tab.texts(css("option"))[0] == "#20: blue tube, yellow strand"
 
   mark_live(tab, "Njoro trunk", "19")

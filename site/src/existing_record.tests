@@ -1,6 +1,8 @@
 // Existing splices in the trays, the diagram and the sheet.
 import test_tabs { BrowserTab, css, open_tab }
-import ./steps { choose, enter_existing, fill, in_hand, open_file, record, save_and_reopen, sheet }
+import ./steps {
+  choose, enter_existing, fill, in_hand, open_file, press_all, record, save_and_reopen, sheet,
+}
 
 with test_tabs
 
@@ -24,7 +26,7 @@ test "the diagram draws existing splices, and leaves them out of its totals" {
 test "the trays show existing splices, which count toward no progress and offer no cut" {
   tab = open_tab("/")
   enter_existing(tab, 22, 22, 2, 12, count: 2)
-  for press in ["Splice", "Tray 2 0/6"] { tab.click(press) }
+  press_all(tab, ["Splice", "Tray 2 0/6"])
   expect tab.texts(css("aside [role=tab]")) == ["Tray 1 4/12", "Tray 2 0/6", "Tray 3"]
   expect tab.is_visible("4 of 18 splices finished") and in_hand(tab) == "Tray 2, slot 1: To splice"
   expect tab.texts(css(".sleeve.existing")) == ["In service"]
@@ -51,7 +53,7 @@ test "a joint that has only existing splices needs no route, and is drawn" {
 
   enter_existing(tab, 1, 2, 1, 1)
   expect tab.texts(css(".badge.existing")) == ["Existing"]
-  for press in ["Select Tray 1, slot 1", "Change route", "Save"] { tab.click(press) }
+  press_all(tab, ["Select Tray 1, slot 1", "Change route", "Save"])
   expect tab.has_text(css(".problem"), "is an existing one, so it has no route to change.")
   tab.click("Cancel")
   tab.click("Splice")
@@ -79,7 +81,7 @@ test "an opened splice is in the diagram, the print and the sheet, and its slot 
   expect sheet(tab)[13].ends_with(",,Open first,No,") and tab.count(css(".openings")) == 0
   expect tab.texts(css(".tray-rows li"))[18]
     == "Slot 1 Existing splice Existing Nakuru feeder #17 Orange tube Slate strand Njoro trunk #17 Blue tube Red strand"
-  for press in ["Splice", "Tray 2 0/6", "Both are dark", "Opened"] { tab.click(press) }
+  press_all(tab, ["Splice", "Tray 2 0/6", "Both are dark", "Opened"])
   record(tab, ["0.03", "0.04"])
   tab.click("Diagram")
   expect tab.texts(css(".openings li")) == [opened_line] and tab.count(css(third_tray)) == 0
@@ -95,11 +97,11 @@ test "an opened splice is in the diagram, the print and the sheet, and its slot 
 }
 
 fn expect_trunk_keeps(tab: BrowserTab, problem: Str, verdict: Str) {
-  for press in ["Cables", "Edit Njoro trunk"] { tab.click(press) }
+  press_all(tab, ["Cables", "Edit Njoro trunk"])
   tab.type("Strands", "39")
   tab.click("Save")
   expect tab.texts(css(".problem")) == [problem]
-  for press in ["Cancel", "Find"] { tab.click(press) }
+  press_all(tab, ["Cancel", "Find"])
   tab.type("Strand number", "40")
   expect tab.texts(css(".verdict"))[1] == verdict
 }
@@ -116,10 +118,7 @@ test "the far strand is a spare only once it's opened, stays in its cable, and i
     "Njoro trunk #40 belongs to the existing splice in tray 3, slot 1.",
     "Belongs to the existing splice in tray 3, slot 1.",
   )
-  for press in ["Splice", "Tray 2 0/7", "Slot 7: Open first", "Both are dark", "Opened"] {
-    tab.click(press)
-  }
-
+  press_all(tab, ["Splice", "Tray 2 0/7", "Slot 7: Open first", "Both are dark", "Opened"])
   expect_trunk_keeps(
     tab,
     "Njoro trunk #40 (white tube, violet strand) is live or has been cut, so it has to keep its colors.",

@@ -28,7 +28,7 @@ test "an opening's answer lapses while the phone sleeps" {
   expect tab.is_visible("Opened")
   sleep_for(tab, 31m)
   expect asks_for_a_test(tab)
-  for press in ["Both are dark", "Opened"] { tab.click(press) }
+  press_all(tab, ["Both are dark", "Opened"])
   expect in_hand(tab) == "Tray 1, slot 5: To splice"
 }
 
@@ -44,7 +44,7 @@ fn come_to(cut: Cut) -> BrowserTab {
     mark_live(tab, "Njoro trunk", "17")
   }
 
-  for press in ["Splice", "Tray 2 0/6"] { tab.click(press) }
+  press_all(tab, ["Splice", "Tray 2 0/6"])
   if cut == :redo {
     tab.click("Both are dark")
     record(tab, ["0.9"])
@@ -71,7 +71,7 @@ fn take_step(tab: BrowserTab, step: Step) -> Duration {
   match step {
     :other_slot => for position in [2, 1] { choose_slot(tab, position) }
     :same_slot => choose_slot(tab, 1)
-    :other_screen => for press in ["Find", "Splice"] { tab.click(press) }
+    :other_screen => press_all(tab, ["Find", "Splice"])
     :asleep => sleep_for(tab, 14m)
     :asleep_unannounced => {
       WallClock.jumped += 17m - 1s

@@ -6,7 +6,7 @@ import ./rules/guide { next_slot, status_of }
 import ./rules/joint { Joint, Run, Settings }
 import ./rules/joint_file { read_joint }
 import ./rules/route { Layout, Route }
-import ./steps { enter_existing, record }
+import ./steps { enter_existing, press_all, record }
 
 with test_tabs
 
@@ -56,7 +56,7 @@ test "a long route that's put in series by mistake doesn't hang the page" {
   var joint = largest_joint(:parallel)
   for slot in joint.slots() { joint.fuse(slot, 0.06) }
   tab = open_with(joint)
-  for press in ["Plan", "Edit Backbone"] { tab.click(press) }
+  press_all(tab, ["Plan", "Edit Backbone"])
   tab.type("Its splices are", "series")
   tab.click("Save")
   tab.click("Splice")
@@ -113,7 +113,7 @@ test "the largest plan gives way to as many existing splices, and then waits for
   set_time_limit(2m)
   tab = open_with(largest_joint(each(Layout.parallel, Layout.series)))
   enter_existing(tab, 1, 1, 1, 1, count: 576)
-  for press in ["Splice", "Both are dark", "Opened"] { tab.click(press) }
+  press_all(tab, ["Splice", "Both are dark", "Opened"])
   record(tab, ["0.03"])
   expect tab.is_visible("Tray 49, slot 2") and tab.is_visible("1 of 576 splices finished")
 }
@@ -125,10 +125,7 @@ test "all of the largest joint's splices change route at once, and stay in servi
   for slot in joint.slots() { joint.fuse(slot, 0.02) }
   joint.mark_live(east(576))
   tab = open_with(joint)
-  for press in ["Plan", "Select all rows shown", "Select all 576", "Change route"] {
-    tab.click(press)
-  }
-
+  press_all(tab, ["Plan", "Select all rows shown", "Select all 576", "Change route"])
   tab.type("New route", "{other}")
   tab.click("Save")
   expect tab.texts(css(".route small")) == ["0 of 0 spliced", "576 of 576 spliced"]

@@ -1,6 +1,8 @@
 // A ring that has a live strand may have light in any of the others.
 import test_tabs { BrowserTab, css, open_tab, wait }
-import ./steps { in_hand, mark_live, record, report_break, save_and_reopen, save_unheard }
+import ./steps {
+  in_hand, mark_live, press_all, record, report_break, save_and_reopen, save_unheard,
+}
 
 with test_tabs
 
@@ -48,7 +50,7 @@ test "a redo is still due after a reload and in a file, until the splice is kept
   tab.reload()
   save_and_reopen(tab)
   expect in_hand(tab) == "Tray 2, slot 2: Redo" and asks_for_a_test(tab)
-  for press in ["Keep it anyway", "Slot 2: In service"] { tab.click(press) }
+  press_all(tab, ["Keep it anyway", "Slot 2: In service"])
   expect tab.is_visible("0.93 of 0.20 dB used by 2 splices in series")
 }
 
@@ -62,9 +64,9 @@ test "a wider allowance puts the splice in service, and a tighter one doesn't ta
   tab = open_lit_ring()
   test_and_record(tab, "0.9")
   for allowance in ["1", "0.20"] {
-    for press in ["Plan", "Edit Egerton ring"] { tab.click(press) }
+    press_all(tab, ["Plan", "Edit Egerton ring"])
     tab.type("Allowance, in dB", allowance)
-    for press in ["Save", "Splice"] { tab.click(press) }
+    press_all(tab, ["Save", "Splice"])
     expect_in_service(tab)
   }
 }
@@ -83,7 +85,7 @@ test "a reading is corrected without a test, and Undo asks before it ends the se
   tab.type("Corrected loss", "0.09")
   tab.click("Correct")
   expect tab.is_visible("Slot 2: In service")
-  for press in ["Undo", "Yes, take out of service"] { tab.click(press) }
+  press_all(tab, ["Undo", "Yes, take out of service"])
   expect in_hand(tab) == "Tray 2, slot 2: Redo" and asks_for_a_test(tab)
 }
 
@@ -91,13 +93,13 @@ test "a splice that isn't called for a redo is tested too, before it's spliced a
   tab = open_tab("/")
   tab.click("Tray 2 0/6")
   mark_live(tab, "Ngata spur", "10")
-  for press in ["Plan", "Edit Ngata cabinet"] { tab.click(press) }
+  press_all(tab, ["Plan", "Edit Ngata cabinet"])
   tab.type("Its splices are", "series")
-  for press in ["Save", "Splice", "Slot 3: To splice"] { tab.click(press) }
+  press_all(tab, ["Save", "Splice", "Slot 3: To splice"])
   test_and_record(tab, "0.9")
   tab.click("Slot 4: To splice")
   test_and_record(tab, "0.3")
-  for press in ["Slot 4: Done", "Splice it again"] { tab.click(press) }
+  press_all(tab, ["Slot 4: Done", "Splice it again"])
   expect asks_for_a_test(tab)
   test_and_record(tab, "0.01")
   expect tab.is_visible("Slot 4: In service")
@@ -136,9 +138,9 @@ fn let_happen(tab: BrowserTab, meanwhile: Meanwhile) {
     :mark_elsewhere => mark_live(tab, "Njoro trunk", "40")
     :undone_mark => {
       mark_live(tab, "Njoro trunk", "40")
-      for press in ["Undo", "Yes, mark dark"] { tab.click(press) }
+      press_all(tab, ["Undo", "Yes, mark dark"])
     }
-    :undo_and_restore => for press in ["Undo", "Yes, mark dark", "Restore"] { tab.click(press) }
+    :undo_and_restore => press_all(tab, ["Undo", "Yes, mark dark", "Restore"])
     :other_tab => mark_live(open_tab("/"), "Njoro trunk", "40")
     :other_tab_undoes => let_happen(open_tab("/"), :undone_mark)
     :same_joint_opened => {
@@ -161,12 +163,9 @@ test "whatever happens after an answer, a lit ring isn't offered for cutting wit
 test "an answer is for its own splice, and lapses at a look at another" {
   tab = open_tab("/")
   mark_live(tab, "Ngata spur", "7")
-  for press in ["Plan", "Edit Ngata cabinet"] { tab.click(press) }
+  press_all(tab, ["Plan", "Edit Ngata cabinet"])
   tab.type("Its splices are", "series")
-  for press in ["Save", "Splice", "Tray 2 0/6", "Slot 4: To splice", "Both are dark"] {
-    tab.click(press)
-  }
-
+  press_all(tab, ["Save", "Splice", "Tray 2 0/6", "Slot 4: To splice", "Both are dark"])
   expect tab.is_focused("Measured loss")
   tab.click("Slot 5: To splice")
   expect asks_for_a_test(tab)
@@ -183,13 +182,13 @@ test "an answer lapses at another slot and after 30 minutes, but not at another 
   set_time_limit(2m)
   tab = open_tab("/")
   mark_live(tab, "Njoro trunk", "17")
-  for press in ["Tray 2 0/6", "Both are dark", "Tray 1 4/12"] { tab.click(press) }
+  press_all(tab, ["Tray 2 0/6", "Both are dark", "Tray 1 4/12"])
   expect in_hand(tab) == "Tray 1, slot 5: To splice"
   tab.click("Tray 2 0/6")
   expect asks_for_a_test(tab)
 
   saved = tab.stored(:unsent, "job")
-  for press in ["Both are dark", "Find"] { tab.click(press) }
+  press_all(tab, ["Both are dark", "Find"])
   wait(29m)
   tab.click("Splice")
   expect tab.is_visible("Measured loss")

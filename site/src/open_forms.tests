@@ -1,15 +1,13 @@
 // A form may stay open while another tab changes what it's about.
 import test_tabs { BrowserTab, css, open_tab }
-import ./steps { record, save_unheard }
+import ./steps { press_all, record, save_unheard }
 
 with test_tabs
 
 test "a form that's left open doesn't undo another tab's edit, and shows it" {
   first = open_tab("/")
   second = open_tab("/")
-  for tab in [first, second] {
-    for press in ["Plan", "Edit Egerton ring"] { tab.click(press) }
-  }
+  for tab in [first, second] { press_all(tab, ["Plan", "Edit Egerton ring"]) }
 
   second.type("Allowance, in dB", "0.12")
   second.click("Save")
@@ -31,9 +29,7 @@ table Form | presses: List<Text>           | entries: List<(Text, Text)> {
   settings | ["Plan", "Joint settings"]    | [("Name", "Joint 15"), ("Splices per tray", "24"), ("Usual loss, in dB", "0.035"), ("Each try takes, in cm", "3"), ("Least length, in cm", "50")]
 }
 
-fn open_form(tab: BrowserTab, form: Form) {
-  for press in form.presses { tab.click(press) }
-}
+fn open_form(tab: BrowserTab, form: Form) { press_all(tab, form.presses) }
 
 fn save_entry(tab: BrowserTab, form: Form, label: Str, text: Str) {
   open_form(tab, form)
@@ -68,7 +64,7 @@ test "a cable's form shows the color orders that another tab has given it" {
   tab = open_tab("/")
   other = open_tab("/")
   for it in [tab, other] { open_form(it, :cable) }
-  for press in ["ABNT", "Save"] { other.click(press) }
+  press_all(other, ["ABNT", "Save"])
   for _ in 0..2 { tab.click("Save") }
   expect tab.is_visible("Ngata spur #8 (yellow tube, yellow strand)")
 }
@@ -79,9 +75,9 @@ test "a change to anything else doesn't stop a form" {
   open_form(tab, form)
   tab.type("Name", "Mine")
   other = open_tab("/")
-  for press in ["Tray 2 0/6", "It's live: Ngata spur #1", "Move to #3"] { other.click(press) }
+  press_all(other, ["Tray 2 0/6", "It's live: Ngata spur #1", "Move to #3"])
   record(other, ["0.03"])
-  for press in ["Plan", "Edit Ngata cabinet"] { other.click(press) }
+  press_all(other, ["Plan", "Edit Ngata cabinet"])
   other.type("Name", "Cabinet")
   other.click("Save")
   tab.click("Save")
@@ -91,11 +87,11 @@ test "a change to anything else doesn't stop a form" {
 
 test "a form whose route has been removed says so, and doesn't bring it back" {
   tab = open_tab("/")
-  for press in ["Plan", "Add a route"] { tab.click(press) }
+  press_all(tab, ["Plan", "Add a route"])
   tab.type("Name", "Clinic")
-  for press in ["Save", "Edit Clinic"] { tab.click(press) }
+  press_all(tab, ["Save", "Edit Clinic"])
   other = open_tab("/")
-  for press in ["Plan", "Remove Clinic"] { other.click(press) }
+  press_all(other, ["Plan", "Remove Clinic"])
   tab.click("Save")
   expect tab.texts(css(".problem")) == ["That has been removed."]
     and other.count(css(".route")) == 3

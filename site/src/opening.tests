@@ -1,7 +1,8 @@
 // Opening an existing splice, for a planned one that waits for it.
 import test_tabs { BrowserTab, css, in_row, open_blank_tab, open_tab, role, wait }
 import ./steps {
-  enter_existing, fill, in_hand, mark_live, plan_row, record, save_and_reopen, save_unheard,
+  enter_existing, fill, in_hand, mark_live, plan_row, press_all, record, save_and_reopen,
+  save_unheard,
 }
 
 with test_tabs
@@ -9,7 +10,7 @@ with test_tabs
 // Both of the ring's splices wait for the existing one in tray 3, slot 1, and the first is in hand.
 fn begin_spur(tab: BrowserTab) -> BrowserTab {
   enter_existing(tab, 17, 17, 3, 1)
-  for press in ["Splice", "Tray 2 0/6"] { tab.click(press) }
+  press_all(tab, ["Splice", "Tray 2 0/6"])
   tab
 }
 
@@ -83,10 +84,10 @@ test "each opening takes its own answer, and so does the try that follows on a l
   ])
   tab.click("Save")
   mark_live(tab, "Ngata spur", "1")
-  for press in ["Tray 2 0/6", "Slot 2: Open first"] { tab.click(press) }
+  press_all(tab, ["Tray 2 0/6", "Slot 2: Open first"])
   for place in ["tray 3, slot 2", "tray 3, slot 1"] {
     expect tab.is_visible("It waits for the existing splice in {place}") and asks_for_a_test(tab)
-    for press in ["Both are dark", "Opened"] { tab.click(press) }
+    press_all(tab, ["Both are dark", "Opened"])
 
     // A second Enter mustn't answer the next test.
     tab.press("enter")
@@ -104,7 +105,7 @@ test "whatever happens after an answer, an existing splice isn't opened without 
   expect offers_a_cut(tab)
   match each(Meanwhile.all) {
     :reload => tab.reload()
-    :undone_opening => for press in ["Opened", "Undo"] { tab.click(press) }
+    :undone_opening => press_all(tab, ["Opened", "Undo"])
     :mark_elsewhere => mark_live(tab, "Njoro trunk", "40")
     :other_tab => open_tab("/").click("Slot 2: Open first")
     :same_joint_opened => {
@@ -160,10 +161,7 @@ test "the plan, the guide and the diagram follow as another tab displaces, opens
   before = tab.screen().cut_text("[Find]").1
   enter_existing(other, 17, 17, 2, 1)
   expect tab.screen().cut_text("[Find]").1 != before
-  for press in ["Splice", "Slot 7: Open first", "Both are dark", "Opened", "Undo", "Undo"] {
-    other.click(press)
-  }
-
+  press_all(other, ["Splice", "Slot 7: Open first", "Both are dark", "Opened", "Undo", "Undo"])
   expect tab.screen().cut_text("[Find]").1 == before
 }
 

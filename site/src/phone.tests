@@ -1,6 +1,6 @@
 // The page on a phone that's 390 px wide.
 import test_tabs { BrowserTab, css, open_blank_tab, wait }
-import ./steps { mark_live, record }
+import ./steps { mark_live, press_all, record }
 
 with test_tabs
 
@@ -75,9 +75,9 @@ test "the diagram can be read without zooming, and its lists have the full width
 test "at any width, with the longest names, the trays are legible and nothing is cut off" {
   set_time_limit(2m)
   tab = open_phone()
-  for press in ["Cables", "Edit Njoro trunk"] { tab.click(press) }
+  press_all(tab, ["Cables", "Edit Njoro trunk"])
   tab.type("Name", "Njoro_trunk_by_way_of_Egerton_University_and_Mau_Narok")
-  for press in ["Save", "Diagram"] { tab.click(press) }
+  press_all(tab, ["Save", "Diagram"])
   for width in [320, 390, 600, 800, 895, 896, 1280] {
     tab.resize(width, 800)
     wait(100ms)
@@ -93,9 +93,7 @@ test "a phone's rows give each splice's slot, route, strands, loss and moves" {
   set_time_limit(2m)
   tab = open_phone()
   record(tab, ["0.2"])
-  for press in ["Keep it anyway", "It's live: Njoro trunk #10", "Move to #18", "Diagram"] {
-    tab.click(press)
-  }
+  press_all(tab, ["Keep it anyway", "It's live: Njoro trunk #10", "Move to #18", "Diagram"])
 
   rows = tab.texts(css(".tray-rows li"))
   expect rows.size == 18

@@ -1,5 +1,5 @@
 import test_tabs { css, open_blank_tab, open_tab }
-import ./steps { in_hand, record }
+import ./steps { in_hand, press_all, record }
 
 with test_tabs
 
@@ -56,7 +56,7 @@ test "a decimal comma is taken as a point, but two aren't" {
   tab.click("Tray 2 0/6")
   record(tab, ["0,03"])
   expect tab.texts(css(".slot .sleeve"))[0] == "0.03"
-  for press in ["It's live: Ngata spur #2", "Slot 3: To splice"] { tab.click(press) }
+  press_all(tab, ["It's live: Ngata spur #2", "Slot 3: To splice"])
   record(tab, ["0,0,3"])
   expect in_hand(tab) == "Tray 2, slot 3: To splice"
 }
@@ -76,7 +76,7 @@ test "every field for decibels takes either mark, in any language, and never as 
   tab = open_blank_tab()
   tab.set_language(language)
   tab.visit("/")
-  for press in field.presses { tab.click(press) }
+  press_all(tab, field.presses)
   tab.type(field.label, typed)
   tab.click(field.verb)
   expect tab.stored(:unsent, "job")?.contains(":1.275") == true
@@ -86,7 +86,7 @@ test "every field for decibels says what it accepts when it refuses a loss" {
   set_time_limit(2m)
   field = each(LossField.all)
   tab = open_tab("/")
-  for press in field.presses { tab.click(press) }
+  press_all(tab, field.presses)
   tab.type(field.label, each("0,0,3", "0.0301", "100"))
   expect tab.count(css(".problem")) == 0
   tab.click(field.verb)

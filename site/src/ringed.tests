@@ -1,13 +1,13 @@
 // A cable may have a ringed color however few strands or tubes it has.
 import test_tabs { BrowserTab, css, open_tab }
 import ./rules/color { Color }
-import ./steps { fill }
+import ./steps { fill, press_all }
 
 with test_tabs
 
 fn open_new_cable() -> BrowserTab {
   tab = open_tab("/")
-  for press in ["Cables", "Add a cable"] { tab.click(press) }
+  press_all(tab, ["Cables", "Add a cable"])
   fill(tab, [("Name", "Farm drop"), ("Strands", "12"), ("Strands per tube", "6")])
   tab
 }
@@ -29,7 +29,7 @@ test "a tube of six can have a ringed strand, which Find names both ways and its
   expect choices(tab, "Strand order").size == 12
   tab.click("Show all 24 colors: Strand order")
   bring_forward(tab, "Strand order", "Ringed blue", 7)
-  for press in ["Save", "Find"] { tab.click(press) }
+  press_all(tab, ["Save", "Find"])
   tab.type("Strand number", "12")
   expect tab.value("Tube in Farm drop") == "orange"
   expect tab.value("Strand in Farm drop") == "ringed_blue"
@@ -41,7 +41,7 @@ test "a tube of six can have a ringed strand, which Find names both ways and its
   expect tab.value("Strand number") == "12"
 
   saved = tab.stored(:unsent, "job")
-  for press in ["Cables", "Edit Farm drop"] { tab.click(press) }
+  press_all(tab, ["Cables", "Edit Farm drop"])
   expect choices(tab, "Strand order")[4..7] == ["5. Slate", "6. Ringed blue", "White"]
   tab.click("Save")
   expect tab.stored(:unsent, "job") == saved and tab.count(css(".form-dialog")) == 0
@@ -59,6 +59,6 @@ test "an order of any length offers every color, and can begin with the last of 
   expect Color.all.all(color => offered.any(choice => choice.ends_with(color.label)))
 
   bring_forward(tab, order, "Ringed aqua", 23)
-  for press in ["Save", "Edit Farm drop"] { tab.click(press) }
+  press_all(tab, ["Save", "Edit Farm drop"])
   expect choices(tab, order)[0] == "1. Ringed aqua"
 }

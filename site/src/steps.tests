@@ -44,7 +44,7 @@ pub fn save_unheard(tab: BrowserTab, steps: fn(BrowserTab)) {
 
 // Fills in the form for existing splices from the example's feeder to its trunk.
 pub fn type_existing(tab: BrowserTab, from: Int, to: Int, tray: Int, slot: Int, count: Int = 1) {
-  for press in ["Plan", "Add existing splices"] { tab.click(press) }
+  press_all(tab, ["Plan", "Add existing splices"])
   fill(tab, [
     ("From strand number", "{from}"),
     ("To strand number", "{to}"),
@@ -78,7 +78,7 @@ pub fn change_route(tab: BrowserTab, tray: Int, slots: [Int], route: Int) {
 }
 
 pub fn sheet(tab: BrowserTab) -> List<Text> {
-  for press in ["Diagram", "Download CSV"] { tab.click(press) }
+  press_all(tab, ["Diagram", "Download CSV"])
   (tab.downloads().last() else panic("it's downloaded")).text()
     .replace(`"`, "")
     .lines()

@@ -1,6 +1,6 @@
 // A phone freezes a tab that's out of sight, which then misses what another tab saves.
 import test_tabs { BrowserTab, css, open_tab }
-import ./steps { fill, in_hand, mark_live, record, save_unheard }
+import ./steps { fill, in_hand, mark_live, press_all, record, save_unheard }
 
 with test_tabs
 
@@ -45,7 +45,7 @@ test "no control saves over work that its tab hasn't shown" {
   set_time_limit(2m)
   presses = each(Control.all).presses
   tab = open_tab("/")
-  for press in presses[..presses.size - 1] { tab.click(press) }
+  press_all(tab, presses[..presses.size - 1])
   miss_a_live_mark(tab)
   saved = tab.stored(:unsent, "job")
   tab.click(presses[presses.size - 1])
@@ -65,7 +65,7 @@ test "a reading that's refused for a missed save says so, and the tab then goes 
 
 test "a form that's refused for a missed save stays filled in" {
   tab = open_tab("/")
-  for press in ["Plan", "Add splices"] { tab.click(press) }
+  press_all(tab, ["Plan", "Add splices"])
   fill(tab, [("From strand number", "35"), ("To strand number", "24")])
   miss_a_live_mark(tab)
   tab.click("Add to the plan")
@@ -93,7 +93,7 @@ test "a yes to closing one joint doesn't close another that's been opened meanwh
   second = open_tab("/")
   record(first, ["0.01"])
   first.click("Start your own joint")
-  for press in ["Start your own joint", "Close it", "Add a cable"] { second.click(press) }
+  press_all(second, ["Start your own joint", "Close it", "Add a cable"])
   second.type("Name", "Farm drop")
   second.click("Save")
   first.click("Close it")
@@ -111,8 +111,8 @@ test "a yes counts only for the joint that it was asked about" {
   first = open_tab("/")
   second = open_tab("/")
   record(first, ["0.01"])
-  for press in question.presses { first.click(press) }
-  for press in ["Menu", "Open the example", "Close it"] { second.click(press) }
+  press_all(first, question.presses)
+  press_all(second, ["Menu", "Open the example", "Close it"])
   saved = second.stored(:unsent, "job")
   first.click(question.yes)
   expect second.stored(:unsent, "job") == saved
@@ -144,7 +144,7 @@ test "no control saves over work that its tab hasn't shown, even after a save ha
   tab = open_tab("/")
   tab.set_storage_full(true)
   mark_live(tab, "Njoro trunk", "40")
-  for press in presses[..presses.size - 1] { tab.click(press) }
+  press_all(tab, presses[..presses.size - 1])
   tab.set_storage_full(false)
   if each(true, false) {
     miss_a_live_mark(tab)
@@ -162,7 +162,7 @@ test "another tab's look at a slot ends an answer, but doesn't keep unsaved work
   tab = open_tab("/")
   tab.set_storage_full(true)
   mark_live(tab, "Njoro trunk", "17")
-  for press in ["Tray 2 0/6", "Both are dark"] { tab.click(press) }
+  press_all(tab, ["Tray 2 0/6", "Both are dark"])
   tab.set_storage_full(false)
   tab.hide()
   if each(true, false) {

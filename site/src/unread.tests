@@ -1,6 +1,6 @@
 // A saved joint that can't be read may hold the only copy of a day's readings.
 import test_tabs { BrowserTab, css, open_tab }
-import ./steps { record }
+import ./steps { press_all, record }
 
 with test_tabs
 
@@ -30,9 +30,9 @@ test "an unreadable joint can be downloaded until it's discarded, which takes a 
   tab.click("Start your own joint")
   expect tab.has_text(css("body"), "can't be read") and offered(tab) == [cut_short]
 
-  for press in ["Discard it", "Cancel"] { tab.click(press) }
+  press_all(tab, ["Discard it", "Cancel"])
   expect offered(tab) == [cut_short]
-  for press in ["Discard it", "Yes, discard it"] { tab.click(press) }
+  press_all(tab, ["Discard it", "Yes, discard it"])
   expect not tab.has_text(css("body"), "can't be read")
   tab.reload()
   expect offered(tab) == [] and tab.texts(css("h1")) == ["New joint"]
@@ -114,6 +114,6 @@ test "a discard doesn't drop work that a full browser couldn't save" {
   tab.set_storage_full(true)
   record(tab, ["0.01"])
   tab.set_storage_full(false)
-  for press in ["Discard it", "Yes, discard it"] { tab.click(press) }
+  press_all(tab, ["Discard it", "Yes, discard it"])
   expect offered(tab) == [] and tab.is_visible("Slot 5: Done")
 }

@@ -1,7 +1,8 @@
 // A browser that's full can't keep the work.
 import test_tabs { BrowserTab, css, open_blank_tab, open_tab, role, wait }
 import ./steps {
-  change_route, choose, enter_existing, in_hand, mark_live, open_file, record, report_break, sheet,
+  change_route, choose, enter_existing, in_hand, mark_live, open_file, press_all, record,
+  report_break, sheet,
 }
 
 with test_tabs
@@ -56,7 +57,7 @@ fn make(tab: BrowserTab, change: Change) {
     :snap => report_break(tab, "Nakuru feeder #10", 20)
     :mark => mark_live(tab, "Njoro trunk", "12")
     :form => {
-      for press in ["Plan", "Edit Egerton ring"] { tab.click(press) }
+      press_all(tab, ["Plan", "Edit Egerton ring"])
       tab.type("Name", "Loop")
       tab.click("Save")
     }
@@ -114,7 +115,7 @@ test "a phone scrolls to the warning when it appears, and after each reading" {
   tab.visit("/")
   tab.resize(390, 600)
   tab.set_storage_full(true)
-  for press in ["Cables", "Ngata spur #12 (orange tube, white strand)"] { tab.click(press) }
+  press_all(tab, ["Cables", "Ngata spur #12 (orange tube, white strand)"])
   expect is_in_sight(tab)
   tab.click("Splice")
   record(tab, ["0.03"])

@@ -1,5 +1,5 @@
 import test_tabs { css, open_tab }
-import ./steps { choose, fill, in_hand, open_file, record }
+import ./steps { choose, fill, in_hand, open_file, record, sheet }
 
 with test_tabs
 
@@ -97,9 +97,7 @@ test "the page says so when what it saved can't be read" {
 test "the sheet has a row for each splice, with its colors and history" {
   tab = open_tab("/")
   record(tab, ["0.4"])
-  tab.click("Diagram")
-  tab.click("Download CSV")
-  rows = tab.downloads()[0].text().replace(`"`, "").lines()
+  rows = sheet(tab)
   expect rows.size == 19
   expect rows[3].starts_with(
     "1,3,Njoro exchange,Nakuru feeder,18,Orange,White,Njoro trunk,7,Red,Brown,0.04,Done,No,"
