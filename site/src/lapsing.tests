@@ -1,137 +1,79 @@
-// How long Both are dark counts for, on a phone that sleeps.
-import test_tabs { BrowserTab, css, open_tab, role, wait }
-import ./answer { WallClock }
-import ./steps { choose, enter_existing, in_hand, mark_live, press_all, record }
-
-with test_tabs, WallClock = JumpingClock {}
-
-shared type JumpingClock { jumped: Duration = 0s }
-
-JumpingClock is WallClock {
-  fn now(self) -> Moment { Clock.now() + @jumped }
+// When an answer of Both are dark lapses, on a lit ring and at an opening. The tests that make
+// the date jump are in lapsing_asleep.tests.
+import test_tabs { BrowserTab, css, open_tab, wait }
+import ./steps {
+  asks_for_a_test, begin_spur, choose, in_hand, mark_live, offers_a_cut, open_lit_ring, press_all,
+  record, report_break, save_and_reopen, save_unheard, test_and_record,
 }
 
-fn offers_a_cut(tab: BrowserTab) -> Bool {
-  tab.count(css("#loss, .electrodes, .cut")) > 0 or tab.is_visible(role(:button, "Opened"))
-}
+with test_tabs
 
-fn asks_for_a_test(tab: BrowserTab) -> Bool {
-  not offers_a_cut(tab) and tab.is_enabled("Both are dark")
-}
+type Meanwhile =
+  | reload
+  | bad_try
+  | undone_try
+  | undone_opening
+  | snap
+  | mark_elsewhere
+  | undone_mark
+  | undo_and_restore
+  | other_tab_marks
+  | other_tab_looks
+  | other_tab_undoes
+  | same_joint_opened
 
-test "an opening's answer lapses while the phone sleeps" {
-  tab = open_tab("/")
-  enter_existing(tab, 9, 40, 3, 1)
-  tab.click("Splice")
-  expect in_hand(tab) == "Tray 1, slot 5: Open first"
-  tab.click("Both are dark")
-  expect tab.is_visible("Opened")
-  sleep_for(tab, 31m)
-  expect asks_for_a_test(tab)
-  press_all(tab, ["Both are dark", "Opened"])
-  expect in_hand(tab) == "Tray 1, slot 5: To splice"
-}
-
-// Each of these waits for an answer in tray 2, slot 1. Both of the ring's splices wait for the one
-// opening.
-type Cut = first_try | redo | opening
-
-fn come_to(cut: Cut) -> BrowserTab {
-  tab = open_tab("/")
-  if cut == :opening {
-    enter_existing(tab, 17, 17, 3, 1)
-  } else {
-    mark_live(tab, "Njoro trunk", "17")
-  }
-
-  press_all(tab, ["Splice", "Tray 2 0/6"])
-  if cut == :redo {
-    tab.click("Both are dark")
-    record(tab, ["0.9"])
-  }
-
-  tab
-}
-
-fn choose_slot(tab: BrowserTab, position: Int) {
-  tab.click(css("[aria-label^='Slot {position}:']"))
-}
-
-// While a phone sleeps, its date moves on and its timers don't.
-fn sleep_for(tab: BrowserTab, time: Duration) {
-  tab.hide()
-  WallClock.jumped += time
-  tab.show()
-}
-
-type Step = other_slot | same_slot | other_screen | asleep | asleep_unannounced
-
-// Takes a step, and returns how much of the answer's time that should use up.
-fn take_step(tab: BrowserTab, step: Step) -> Duration {
-  match step {
-    :other_slot => for position in [2, 1] { choose_slot(tab, position) }
-    :same_slot => choose_slot(tab, 1)
-    :other_screen => press_all(tab, ["Find", "Splice"])
-    :asleep => sleep_for(tab, 14m)
-    :asleep_unannounced => {
-      WallClock.jumped += 17m - 1s
-      wait(1s)
+fn let_happen(tab: BrowserTab, meanwhile: Meanwhile) {
+  match meanwhile {
+    :reload => tab.reload()
+    :bad_try => record(tab, ["0.9"])
+    :undone_try => {
+      record(tab, ["0.9"])
+      tab.click("Undo")
+    }
+    :undone_opening => press_all(tab, ["Opened", "Undo"])
+    :snap => report_break(tab, "Ngata spur #2", 100)
+    :mark_elsewhere => mark_live(tab, "Njoro trunk", "40")
+    :undone_mark => {
+      mark_live(tab, "Njoro trunk", "40")
+      press_all(tab, ["Undo", "Yes, mark dark"])
+    }
+    :undo_and_restore => press_all(tab, ["Undo", "Yes, mark dark", "Restore"])
+    :other_tab_marks => mark_live(open_tab("/"), "Njoro trunk", "40")
+    :other_tab_looks => open_tab("/").click("Slot 2: Open first")
+    :other_tab_undoes => let_happen(open_tab("/"), :undone_mark)
+    :same_joint_opened => {
+      save_and_reopen(tab)
+      tab.click(css("aside [role=tab]:nth-child(2)"))
     }
   }
-
-  match step {
-    :other_slot => 30m
-    :same_slot | :other_screen => 0s
-    :asleep => 14m
-    :asleep_unannounced => 17m
-  }
 }
 
-test "a cut is offered for just as long as its answer is fresh, and the guide has stayed" {
+test "whatever happens after an answer, a lit ring isn't offered for cutting without a fresh one" {
   set_time_limit(2m)
-  tab = come_to(each(Cut.all))
-  first = each(Step.all)
-  for second in Step.all {
-    tab.click("Both are dark")
-    var left = 30m
-    for step in [first, second] {
-      left -= take_step(tab, step)
-      expect if left > 0s { offers_a_cut(tab) } else { asks_for_a_test(tab) }
-    }
-
-    if left <= 0s { continue }
-    sleep_for(tab, left - 1s)
-    expect offers_a_cut(tab)
-    sleep_for(tab, 1s)
-    expect asks_for_a_test(tab)
-  }
-}
-
-test "a press that comes before the page has seen the time isn't taken as tested" {
-  cut = each(Cut.all)
-  tab = come_to(cut)
+  tab = open_lit_ring()
+  expect not offers_a_cut(tab)
   tab.click("Both are dark")
-  saved = tab.stored(:unsent, "job")
-  if cut != :opening { tab.type(css("#loss"), "0.03") }
-  WallClock.jumped += 30m
-  tab.click(if cut == :opening { "Opened" } else { "Record" })
-  expect tab.stored(:unsent, "job") == saved and asks_for_a_test(tab)
-}
-
-test "a clock that's set back doesn't make an answer last longer" {
-  tab = come_to(:first_try)
-  tab.click("Both are dark")
-  sleep_for(tab, 20m)
   expect offers_a_cut(tab)
-  WallClock.jumped += each(-15m, -24h)
-  wait(1s)
-  sleep_for(tab, 10m)
-  expect asks_for_a_test(tab)
+  let_happen(tab, each(Meanwhile.all.filter(it => it is not :undone_opening | :other_tab_looks)))
+  expect tab.is_visible("Tray 2, slot 2") and asks_for_a_test(tab)
+}
+
+test "whatever happens after an answer, an existing splice isn't opened without a fresh one" {
+  set_time_limit(2m)
+  tab = begin_spur(open_tab("/"))
+  tab.click("Both are dark")
+  expect offers_a_cut(tab)
+  let_happen(
+    tab,
+    each(Meanwhile.reload, :undone_opening, :mark_elsewhere, :other_tab_looks, :same_joint_opened),
+  )
+  expect in_hand(tab).ends_with("Open first") and asks_for_a_test(tab)
 }
 
 test "an answer outlasts a refused change, a canceled Undo and a save to a file" {
-  tab = come_to(:first_try)
-  press_all(tab, ["Both are dark", "Cables", "Remove Ngata spur"])
+  tab = open_tab("/")
+  mark_live(tab, "Njoro trunk", "17")
+  press_all(tab, ["Tray 2 0/6", "Both are dark", "Cables", "Remove Ngata spur"])
   expect tab.is_visible("That can't be removed while it has splices or live strands.")
   press_all(tab, ["Undo", "Cancel"])
   choose(tab, "Save to a file")
@@ -139,4 +81,56 @@ test "an answer outlasts a refused change, a canceled Undo and a save to a file"
   expect tab.downloads().size == 1 and tab.is_visible("Measured loss")
   record(tab, ["0.03"])
   expect tab.is_visible("Slot 1: In service")
+}
+
+test "an answer doesn't count if the tab has missed a live mark" {
+  tab = open_lit_ring()
+  save_unheard(tab, other => other.click("It's live: Njoro trunk #17"))
+  tab.click("Both are dark")
+  expect in_hand(tab) == "Tray 2, slot 2: Needs a spare" and not offers_a_cut(tab)
+}
+
+test "an opening isn't recorded if the tab has missed a live mark" {
+  tab = begin_spur(open_tab("/"))
+  tab.click("Both are dark")
+  save_unheard(tab, other => other.click("It's live: Njoro trunk #17"))
+  tab.click("Opened")
+  expect in_hand(tab) == "Tray 2, slot 1: Needs a spare" and tab.is_visible("Tray 3")
+}
+
+test "an answer is for its own splice, and lapses at a look at another" {
+  tab = open_tab("/")
+  mark_live(tab, "Ngata spur", "7")
+  press_all(tab, ["Plan", "Edit Ngata cabinet"])
+  tab.type("Its splices are", "series")
+  press_all(tab, ["Save", "Splice", "Tray 2 0/6", "Slot 4: To splice", "Both are dark"])
+  expect tab.is_focused("Measured loss")
+  tab.click("Slot 5: To splice")
+  expect asks_for_a_test(tab)
+  tab.click("Slot 4: To splice")
+  expect asks_for_a_test(tab)
+  test_and_record(tab, "0.01")
+
+  // A second Enter mustn't answer for the next splice.
+  tab.press("enter")
+  expect in_hand(tab) == "Tray 2, slot 5: To splice" and asks_for_a_test(tab)
+}
+
+test "an answer lapses at another slot and after 30 minutes, but not at another screen" {
+  set_time_limit(2m)
+  tab = open_tab("/")
+  mark_live(tab, "Njoro trunk", "17")
+  press_all(tab, ["Tray 2 0/6", "Both are dark", "Tray 1 4/12"])
+  expect in_hand(tab) == "Tray 1, slot 5: To splice"
+  tab.click("Tray 2 0/6")
+  expect asks_for_a_test(tab)
+
+  saved = tab.stored(:unsent, "job")
+  press_all(tab, ["Both are dark", "Find"])
+  wait(29m)
+  tab.click("Splice")
+  expect tab.is_visible("Measured loss")
+  wait(2m)
+  expect in_hand(tab) == "Tray 2, slot 1: To splice" and asks_for_a_test(tab)
+  expect tab.stored(:unsent, "job") == saved
 }

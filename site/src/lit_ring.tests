@@ -1,30 +1,11 @@
 // A ring that has a live strand may have light in any of the others.
-import test_tabs { BrowserTab, css, open_tab, wait }
+import test_tabs { BrowserTab, css, open_tab }
 import ./steps {
-  in_hand, mark_live, press_all, record, report_break, save_and_reopen, save_unheard,
+  asks_for_a_test, in_hand, mark_live, offers_a_cut, open_lit_ring, press_all, save_and_reopen,
+  test_and_record,
 }
 
 with test_tabs
-
-// The example, with the ring's first splice in service and its second in hand.
-fn open_lit_ring() -> BrowserTab {
-  tab = open_tab("/")
-  tab.click("Tray 2 0/6")
-  record(tab, ["0.03"])
-  mark_live(tab, "Nakuru feeder", "17")
-  tab
-}
-
-fn offers_a_cut(tab: BrowserTab) -> Bool { tab.count(css("#loss, .electrodes")) > 0 }
-
-fn asks_for_a_test(tab: BrowserTab) -> Bool {
-  not offers_a_cut(tab) and tab.is_visible("Both are dark")
-}
-
-fn test_and_record(tab: BrowserTab, loss: Str) {
-  tab.click("Both are dark")
-  record(tab, [loss])
-}
 
 test "each try on a lit ring waits for a test for light, and a bad one gets a redo" {
   tab = open_lit_ring()
@@ -112,94 +93,4 @@ test "a joint that an earlier version saved opens with its bad splice still in s
   tab.store(:unsent, "job", saved.replace(`,"provisional":[{"tray":2,"position":2}]`, ""))
   tab.reload()
   expect_in_service(tab)
-}
-
-type Meanwhile =
-  | reload
-  | bad_try
-  | undone_try
-  | snap
-  | mark_elsewhere
-  | undone_mark
-  | undo_and_restore
-  | other_tab
-  | other_tab_undoes
-  | same_joint_opened
-
-fn let_happen(tab: BrowserTab, meanwhile: Meanwhile) {
-  match meanwhile {
-    :reload => tab.reload()
-    :bad_try => record(tab, ["0.9"])
-    :undone_try => {
-      record(tab, ["0.9"])
-      tab.click("Undo")
-    }
-    :snap => report_break(tab, "Ngata spur #2", 100)
-    :mark_elsewhere => mark_live(tab, "Njoro trunk", "40")
-    :undone_mark => {
-      mark_live(tab, "Njoro trunk", "40")
-      press_all(tab, ["Undo", "Yes, mark dark"])
-    }
-    :undo_and_restore => press_all(tab, ["Undo", "Yes, mark dark", "Restore"])
-    :other_tab => mark_live(open_tab("/"), "Njoro trunk", "40")
-    :other_tab_undoes => let_happen(open_tab("/"), :undone_mark)
-    :same_joint_opened => {
-      save_and_reopen(tab)
-      tab.click("Tray 2 1/6")
-    }
-  }
-}
-
-test "whatever happens after an answer, a lit ring isn't offered for cutting without a fresh one" {
-  set_time_limit(2m)
-  tab = open_lit_ring()
-  expect not offers_a_cut(tab)
-  tab.click("Both are dark")
-  expect offers_a_cut(tab)
-  let_happen(tab, each(Meanwhile.all))
-  expect tab.is_visible("Tray 2, slot 2") and asks_for_a_test(tab)
-}
-
-test "an answer is for its own splice, and lapses at a look at another" {
-  tab = open_tab("/")
-  mark_live(tab, "Ngata spur", "7")
-  press_all(tab, ["Plan", "Edit Ngata cabinet"])
-  tab.type("Its splices are", "series")
-  press_all(tab, ["Save", "Splice", "Tray 2 0/6", "Slot 4: To splice", "Both are dark"])
-  expect tab.is_focused("Measured loss")
-  tab.click("Slot 5: To splice")
-  expect asks_for_a_test(tab)
-  tab.click("Slot 4: To splice")
-  expect asks_for_a_test(tab)
-  test_and_record(tab, "0.01")
-
-  // A second Enter mustn't answer for the next splice.
-  tab.press("enter")
-  expect in_hand(tab) == "Tray 2, slot 5: To splice" and asks_for_a_test(tab)
-}
-
-test "an answer lapses at another slot and after 30 minutes, but not at another screen" {
-  set_time_limit(2m)
-  tab = open_tab("/")
-  mark_live(tab, "Njoro trunk", "17")
-  press_all(tab, ["Tray 2 0/6", "Both are dark", "Tray 1 4/12"])
-  expect in_hand(tab) == "Tray 1, slot 5: To splice"
-  tab.click("Tray 2 0/6")
-  expect asks_for_a_test(tab)
-
-  saved = tab.stored(:unsent, "job")
-  press_all(tab, ["Both are dark", "Find"])
-  wait(29m)
-  tab.click("Splice")
-  expect tab.is_visible("Measured loss")
-  wait(2m)
-  expect in_hand(tab) == "Tray 2, slot 1: To splice" and asks_for_a_test(tab)
-  expect tab.stored(:unsent, "job") == saved
-}
-
-test "an answer doesn't count if the tab has missed a live mark" {
-  tab = open_lit_ring()
-  save_unheard(tab, other => other.click("It's live: Njoro trunk #17"))
-  tab.click("Both are dark")
-  expect in_hand(tab) == "Tray 2, slot 2: Needs a spare" and not offers_a_cut(tab)
 }

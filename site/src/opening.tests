@@ -1,26 +1,11 @@
 // Opening an existing splice, for a planned one that waits for it.
-import test_tabs { BrowserTab, css, in_row, open_blank_tab, open_tab, role, wait }
+import test_tabs { css, in_row, open_tab, wait }
 import ./steps {
-  enter_existing, fill, in_hand, mark_live, plan_row, press_all, record, save_and_reopen,
-  save_unheard,
+  asks_for_a_test, begin_spur, enter_existing, fill, in_hand, mark_live, offers_a_cut, open_phone,
+  plan_row, press_all, record,
 }
 
 with test_tabs
-
-// Both of the ring's splices wait for the existing one in tray 3, slot 1, and the first is in hand.
-fn begin_spur(tab: BrowserTab) -> BrowserTab {
-  enter_existing(tab, 17, 17, 3, 1)
-  press_all(tab, ["Splice", "Tray 2 0/6"])
-  tab
-}
-
-fn offers_a_cut(tab: BrowserTab) -> Bool {
-  tab.count(css("#loss, .electrodes, .cut")) > 0 or tab.is_visible(role(:button, "Opened"))
-}
-
-fn asks_for_a_test(tab: BrowserTab) -> Bool {
-  not offers_a_cut(tab) and tab.is_enabled("Both are dark")
-}
 
 test "the guide leads through a test and an opening, and then through the splices that waited" {
   tab = begin_spur(open_tab("/"))
@@ -96,35 +81,6 @@ test "each opening takes its own answer, and so does the try that follows on a l
   expect in_hand(tab) == "Tray 2, slot 2: To splice" and asks_for_a_test(tab)
 }
 
-type Meanwhile = reload | undone_opening | mark_elsewhere | other_tab | same_joint_opened
-
-test "whatever happens after an answer, an existing splice isn't opened without a fresh one" {
-  set_time_limit(2m)
-  tab = begin_spur(open_tab("/"))
-  tab.click("Both are dark")
-  expect offers_a_cut(tab)
-  match each(Meanwhile.all) {
-    :reload => tab.reload()
-    :undone_opening => press_all(tab, ["Opened", "Undo"])
-    :mark_elsewhere => mark_live(tab, "Njoro trunk", "40")
-    :other_tab => open_tab("/").click("Slot 2: Open first")
-    :same_joint_opened => {
-      save_and_reopen(tab)
-      tab.click("Tray 2 0/6")
-    }
-  }
-
-  expect in_hand(tab).ends_with("Open first") and asks_for_a_test(tab)
-}
-
-test "an opening isn't recorded if the tab has missed a live mark" {
-  tab = begin_spur(open_tab("/"))
-  tab.click("Both are dark")
-  save_unheard(tab, other => other.click("It's live: Njoro trunk #17"))
-  tab.click("Opened")
-  expect in_hand(tab) == "Tray 2, slot 1: Needs a spare" and tab.is_visible("Tray 3")
-}
-
 test "a splice can be planned on an existing one's strand, and the form says that it will wait" {
   tab = open_tab("/")
   enter_existing(tab, 40, 40, 3, 1)
@@ -137,11 +93,7 @@ test "a splice can be planned on an existing one's strand, and the form says tha
 
 test "on a phone, the opening fits, and its two buttons are apart and clear of the notice" {
   set_time_limit(2m)
-  tab = open_blank_tab()
-  tab.add_touch_screen()
-  tab.visit("/")
-  tab.resize(390, 800)
-  _ = begin_spur(tab)
+  tab = begin_spur(open_phone())
   wait(500ms)
   answer = tab.bounding_box("Both are dark")
   tab.tap("Both are dark")

@@ -1,16 +1,8 @@
 // The page on a phone that's 390 px wide.
-import test_tabs { BrowserTab, css, open_blank_tab, wait }
-import ./steps { mark_live, press_all, record }
+import test_tabs { BrowserTab, css, wait }
+import ./steps { mark_live, open_phone, press_all, record }
 
 with test_tabs
-
-fn open_phone(has_touch: Bool = true) -> BrowserTab {
-  tab = open_blank_tab()
-  if has_touch { tab.add_touch_screen() }
-  tab.visit("/")
-  tab.resize(390, 800)
-  tab
-}
 
 fn is_covered(tab: BrowserTab, target: Str) -> Bool {
   notices = tab.bounding_boxes(css(".toast"))

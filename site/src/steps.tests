@@ -1,5 +1,5 @@
 // Steps that the page tests share.
-import test_tabs { BrowserTab, css, open_tab }
+import test_tabs { BrowserTab, css, open_blank_tab, open_tab, role }
 
 pub fn record(tab: BrowserTab, losses: [Str]) {
   for loss in losses {
@@ -11,6 +11,19 @@ pub fn record(tab: BrowserTab, losses: [Str]) {
 // The place and the status of the splice in hand.
 pub fn in_hand(tab: BrowserTab) -> Text {
   tab.texts(css("#splice h2, #splice header .badge")).join(": ")
+}
+
+pub fn offers_a_cut(tab: BrowserTab) -> Bool {
+  tab.count(css("#loss, .electrodes, .cut")) > 0 or tab.is_visible(role(:button, "Opened"))
+}
+
+pub fn asks_for_a_test(tab: BrowserTab) -> Bool {
+  not offers_a_cut(tab) and tab.is_visible("Both are dark") and tab.is_enabled("Both are dark")
+}
+
+pub fn test_and_record(tab: BrowserTab, loss: Str) {
+  tab.click("Both are dark")
+  record(tab, [loss])
 }
 
 pub fn report_break(tab: BrowserTab, strand: Str, length: Int) {
@@ -100,4 +113,28 @@ pub fn open_file(tab: BrowserTab, contents: [u8]) {
   tab.add_file("joint.json", "application/json", contents)
   choose(tab, "Open a file")
   tab.drop_files(css(".drop-zone"), ["joint.json"])
+}
+
+// The example, with the ring's first splice in service and its second in hand.
+pub fn open_lit_ring() -> BrowserTab {
+  tab = open_tab("/")
+  tab.click("Tray 2 0/6")
+  record(tab, ["0.03"])
+  mark_live(tab, "Nakuru feeder", "17")
+  tab
+}
+
+// Both of the ring's splices wait for the existing one in tray 3, slot 1, and the first is in hand.
+pub fn begin_spur(tab: BrowserTab) -> BrowserTab {
+  enter_existing(tab, 17, 17, 3, 1)
+  press_all(tab, ["Splice", "Tray 2 0/6"])
+  tab
+}
+
+pub fn open_phone(has_touch: Bool = true, height: Int = 800) -> BrowserTab {
+  tab = open_blank_tab()
+  if has_touch { tab.add_touch_screen() }
+  tab.visit("/")
+  tab.resize(390, height)
+  tab
 }

@@ -1,8 +1,8 @@
 // A browser that's full can't keep the work.
-import test_tabs { BrowserTab, css, open_blank_tab, open_tab, role, wait }
+import test_tabs { BrowserTab, css, open_tab, role, wait }
 import ./steps {
-  change_route, choose, enter_existing, in_hand, mark_live, open_file, press_all, record,
-  report_break, sheet,
+  change_route, choose, enter_existing, in_hand, mark_live, open_file, open_phone, press_all,
+  record, report_break, sheet,
 }
 
 with test_tabs
@@ -110,10 +110,7 @@ fn is_in_sight(tab: BrowserTab) -> Bool {
 
 test "a phone scrolls to the warning when it appears, and after each reading" {
   set_time_limit(2m)
-  tab = open_blank_tab()
-  tab.add_touch_screen()
-  tab.visit("/")
-  tab.resize(390, 600)
+  tab = open_phone(height: 600)
   tab.set_storage_full(true)
   press_all(tab, ["Cables", "Ngata spur #12 (orange tube, white strand)"])
   expect is_in_sight(tab)

@@ -2,6 +2,7 @@
 import ./cable { Cable, Centimeters, End }
 import ./color { Standard }
 import ./color_code { ColorCode }
+import ./guide { Status, status_of }
 import ./joint { ExistingRun, Joint }
 import ./route { Route }
 import ./splice { Slot, TrayNumber, TraySize }
@@ -35,3 +36,5 @@ pub fn small_joint() -> Joint {
   joint.mark_live(west(12)) catch _ { panic("it's there") }
   joint
 }
+
+pub fn statuses(joint: Joint) -> List<Status> { joint.slots().map(slot => status_of(joint, slot)) }

@@ -1,5 +1,5 @@
 import ./budget { budget_of, highest_passing }
-import ./fixtures { east, ring, slot_at, small_joint, trunk, west }
+import ./fixtures { east, ring, slot_at, small_joint, statuses, trunk, west }
 import ./joint { Run }
 
 fn planned(route: Int, count: Size) -> Joint {
@@ -7,8 +7,6 @@ fn planned(route: Int, count: Size) -> Joint {
   joint.plan_run(Run { route, left: west(1), right: east(1), count })
   joint
 }
-
-fn statuses(joint: Joint) -> List<Status> { joint.slots().map(slot => status_of(joint, slot)) }
 
 test "each parallel strand has the whole allowance, to the last thousandth" {
   var joint = planned(trunk, 3)

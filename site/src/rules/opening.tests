@@ -1,9 +1,9 @@
 // Planned splices that wait for existing ones.
-import ./fixtures { cable_of, east, in_tray, ring, run_of, slot_at, small_joint, trunk, west }
-import ./guide { Status, next_slot, status_of }
+import ./fixtures {
+  cable_of, east, in_tray, ring, run_of, slot_at, small_joint, statuses, trunk, west,
+}
+import ./guide { next_slot, status_of }
 import ./joint { Joint, Run, Settings }
-
-fn statuses(joint: Joint) -> List<Status> { joint.slots().map(slot => status_of(joint, slot)) }
 
 // The second of three planned splices has west #2, which is joined to east #9 in tray 2, slot 1.
 fn waiting_joint(route: Int = trunk, is_planned_first: Bool = true) -> Joint {

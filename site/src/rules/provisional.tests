@@ -1,5 +1,5 @@
-import ./fixtures { east, ring, slot_at, small_joint, trunk, west }
-import ./guide { Status, status_of }
+import ./fixtures { east, ring, slot_at, small_joint, statuses, trunk, west }
+import ./guide { status_of }
 import ./joint { Joint, Run, Settings }
 import ./route { Loss, Route }
 
@@ -12,35 +12,31 @@ fn lit_ring(losses: [Loss]) -> Joint {
   joint
 }
 
-fn statuses(joint: Joint) -> List<Status> {
-  [1, 2, 3].map(position => status_of(joint, slot_at(position)))
-}
-
 test "a try goes into service at once if it passes, or is within the reserve" {
-  expect statuses(lit_ring([0.15])) == [:in_service, :to_splice, :to_splice]
-  expect statuses(lit_ring([0.151, 0.05, 0.051])) == [:redo, :in_service, :done]
+  expect statuses(lit_ring([0.15])) == [:in_service, :to_splice, :to_splice, :needs_spare]
+  expect statuses(lit_ring([0.151, 0.05, 0.051])) == [:redo, :in_service, :done, :needs_spare]
 }
 
 test "the redo goes to the worst splice that isn't in service, and then to the next" {
   var joint = lit_ring([0.15, 0.1, 0.12])
-  expect statuses(joint) == [:in_service, :done, :redo]
+  expect statuses(joint) == [:in_service, :done, :redo, :needs_spare]
   joint.fuse(slot_at(3), 0.04, is_tested: true)
-  expect statuses(joint) == [:in_service, :redo, :in_service]
+  expect statuses(joint) == [:in_service, :redo, :in_service, :needs_spare]
   expect joint.fuse(slot_at(2), 0.01) fails :needs_light_test(_)
 }
 
 test "a redo that ends the threat puts the route's other splices in service too" {
   var joint = lit_ring([0.2, 0.12, 0.12])
-  expect statuses(joint) == [:redo, :done, :done]
+  expect statuses(joint) == [:redo, :done, :done, :needs_spare]
   joint.fuse(slot_at(1), 0.01, is_tested: true)
-  expect statuses(joint) == [:in_service; 3]
+  expect statuses(joint) == [:in_service, :in_service, :in_service, :needs_spare]
 }
 
 type Relief = correction | usual_loss | removal | snap
 
 test "whatever ends the threat puts a splice in service, and it stays when the threat returns" {
   var joint = lit_ring([0.16, 0.06])
-  expect statuses(joint)[..2] == [:redo, :done]
+  expect statuses(joint) == [:redo, :done, :to_splice, :needs_spare]
   match each(Relief.all) {
     :correction => joint.correct(slot_at(1), 0.14)
     :usual_loss => joint.change_settings(Settings { usual_loss: 0.04 })
