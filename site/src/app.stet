@@ -5,10 +5,13 @@ import widgets/tabs
 import widgets/toasts
 import widgets/tooltips
 import ./answer { DeviceClock, WallClock }
+import ./changes
 import ./files
 import ./job
+import ./questions
 import ./rules/joint { Joint }
 import ./screens { Screen }
+import ./undoing
 import ./unread
 import ./views/break_dialog { BreakDialog }
 import ./views/cables_screen { CablesScreen }
@@ -28,7 +31,7 @@ with WallClock = DeviceClock {}
 const config = site.Config { base: "./", offline: site.Offline { files: ["icon.svg"] } }
 
 // On every screen, it takes a yes about those very strands to mark them dark.
-claim before Joint.mark_dark(_, ends) { job.confirm_dark(ends) returned true }
+claim before Joint.mark_dark(_, ends) { questions.confirm_dark(ends) returned true }
 
 // A try counts as tested for light only if the answer for its own splice still stands.
 claim before Joint.fuse(_, slot, _, is_tested) {
@@ -44,16 +47,16 @@ claim before Joint.open_existing(_, slot, is_tested) {
 claim never uses Joint.plan except [Joint.plan_run]
 
 // Another joint never takes this one's place without the check for work that would be lost.
-claim before job.open(_, _) { files.confirm_close returned true }
+claim before changes.open(_, _) { files.confirm_close returned true }
 
 // Every question is asked by the function that sees whether the joint has changed meanwhile.
-claim never uses dialog.confirm except [job.confirm]
+claim never uses dialog.confirm except [questions.confirm]
 
 // The joint is saved only by the function that looks for a newer one first.
 claim never uses Storage.set except [job.write, screens.show, unread.discard]
 
 // It takes a yes to discard a joint that can't be read.
-claim before unread.discard(_) { job.confirm returned true }
+claim before unread.discard(_) { questions.confirm returned true }
 
 view Page() {
   <div class="page">
@@ -67,8 +70,8 @@ view Page() {
         class="ghost icon"
         aria-label="Undo"
         data-tip="Undo"
-        disabled={not job.can_undo}
-        on.click={job.travel(:back)}
+        disabled={not undoing.can_undo}
+        on.click={undoing.travel(:back)}
       >
         <Icon name={icons.undo_2}/>
       </button>
@@ -77,8 +80,8 @@ view Page() {
         class="ghost icon"
         aria-label="Restore"
         data-tip="Restore what was undone"
-        disabled={not job.can_redo}
-        on.click={job.travel(:forward)}
+        disabled={not undoing.can_redo}
+        on.click={undoing.travel(:forward)}
       >
         <Icon name={icons.redo_2}/>
       </button>

@@ -3,8 +3,10 @@ import browser
 import csv
 import json
 import widgets/toasts
+import ./changes
 import ./example { example_joint }
 import ./job
+import ./questions
 import ./rules/budget { budget_of }
 import ./rules/cable { End }
 import ./rules/joint { Joint }
@@ -16,7 +18,7 @@ import ./words
 fn confirm_close() -> Bool {
   if job.joint == Joint() or job.joint == example_joint() { return true }
   detail = "This browser keeps one joint at a time. To keep this one, save it to a file first."
-  await job.confirm("Close {words.title(job.joint)}?", detail, "Close it")
+  await questions.confirm("Close {words.title(job.joint)}?", detail, "Close it")
 }
 
 pub action open_joint(joint: Joint, is_example: Bool = false) {
@@ -24,7 +26,7 @@ pub action open_joint(joint: Joint, is_example: Bool = false) {
 
   if not await confirm_close() { return }
   screens.show(if joint.splices.is_empty() { :cables } else { :splice })
-  job.open(joint, is_example: is_example)
+  changes.open(joint, is_example: is_example)
 }
 
 pub action open_file(file: File) {

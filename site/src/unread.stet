@@ -2,6 +2,7 @@
 import browser
 import storage
 import ./job
+import ./questions
 
 // An unreadable joint stays under "job" until the next save. The slot then moves it to
 // "job.unread", or to "job.unread.2" and so on.
@@ -26,7 +27,7 @@ pub action ask_to_discard(text: Text) {
   skip if running
 
   detail = "It may be the only copy of its readings. To keep them, download it first."
-  if await job.confirm("Discard the joint that can't be read?", detail, "Yes, discard it") {
+  if await questions.confirm("Discard the joint that can't be read?", detail, "Yes, discard it") {
     discard(text)
   }
 }

@@ -149,3 +149,6 @@ pub fn existing_status(joint: Joint, slot: Slot) -> Str {
 pub fn existing_tone(joint: Joint, slot: Slot) -> Literal {
   if joint.is_existing_in_service(slot) { tone(:in_service) } else { "plain" }
 }
+
+pub const changed_elsewhere =
+  "Another tab has changed the joint, so that wasn't done. Check it, and try again."

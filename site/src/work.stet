@@ -1,11 +1,20 @@
 // What the technician can do to the splice in hand.
-import ./job
+import ./changes
+import ./job { Job }
+import ./notices
 import ./rules/cable { Centimeters, End }
 import ./rules/joint { Joint }
 import ./rules/refusal { Refusal }
 import ./rules/route { Loss }
 import ./rules/splice { Side, Slot }
 import ./words { decibels, numbered, place }
+
+// Choosing a slot is saved, but it isn't a step for Undo.
+pub fn hold(slot: Slot) {
+  notices.warn(job.write(Job { ..job.whole, place: slot, is_held: true }))
+}
+
+pub fn move_on() { notices.warn(job.write(Job { ..job.whole, is_held: false })) }
 
 pub fn report_dark(slot: Slot) {
   job.report_dark(slot)
@@ -50,7 +59,7 @@ pub fn move_to_spare(slot: Slot, side: Side, spare: End) {
 fn is_on_phone() -> Bool { Window.matches_media("(pointer: coarse)") }
 
 fn apply(slot: Slot, summary: Str, change: fn(edit Joint) fails Refusal) {
-  job.work_on(slot, summary, change)
+  changes.work_on(slot, summary, change)
 
   // The warning is just above the card, so scrolling to the card would put it out of sight.
   if is_on_phone() {

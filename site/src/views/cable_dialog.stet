@@ -1,6 +1,7 @@
 // Adds a cable or corrects one, with the order of its colors.
 import unicode
 import extra/sortable { Sortable }
+import ../changes
 import ../job
 import ../rules/cable { Cable, Centimeters }
 import ../rules/color { Color, Standard }
@@ -93,7 +94,7 @@ fn save_cable(id: Int?, cable: Cable) -> Text? {
     return "Another cable has that name."
   }
 
-  job.change("Saved {cable.name}", joint => {
+  changes.make("Saved {cable.name}", joint => {
     if id is some(known) { joint.change_cable(known, cable) } else { joint.add_cable(cable) }
   })
 }

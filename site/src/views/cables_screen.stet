@@ -1,5 +1,6 @@
 // The cables, with a map of each one's strands on which the live ones are marked.
 import icons { Icon }
+import ../changes
 import ../job
 import ../rules/cable { Cable, End }
 import ../rules/ranges
@@ -45,7 +46,7 @@ view CableCard(id: Int, cable: Cable) {
       <button
         class="ghost icon"
         aria-label="Remove {cable.name}"
-        on.click={job.change_or_warn("Removed {cable.name}", it => it.remove_cable(id))}
+        on.click={changes.make_or_warn("Removed {cable.name}", it => it.remove_cable(id))}
       >
         <Icon name={icons.trash_2}/>
       </button>

@@ -1,4 +1,5 @@
 // Enters a run of splices that the joint already holds, and shows first what would give way.
+import ../changes
 import ../job
 import ../rules/cable { End }
 import ../rules/color_code { StrandCount }
@@ -33,7 +34,7 @@ pub view ExistingDialog(on.close) {
     wanted = @run else return
     summary = "Entered {wanted.count.with_noun("existing splice", "existing splices")}"
     if @trial is some(:refused(_)) { return }
-    @unsaved = job.change(summary, it => { it.enter_existing(wanted) })
+    @unsaved = changes.make(summary, it => { it.enter_existing(wanted) })
     if @unsaved is none { on.close() }
   }
 

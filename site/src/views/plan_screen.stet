@@ -1,5 +1,6 @@
 // What's to be joined, and what each route may lose.
 import icons { Icon }
+import ../changes
 import ../job
 import ./existing_dialog { ExistingDialog }
 import ./route_dialog { RouteDialog }
@@ -41,7 +42,7 @@ pub view PlanScreen() {
           <button
             class="ghost icon"
             aria-label="Remove {name}"
-            on.click={job.change_or_warn("Removed {name}", it => it.remove_route(id))}
+            on.click={changes.make_or_warn("Removed {name}", it => it.remove_route(id))}
           >
             <Icon name={icons.trash_2}/>
           </button>

@@ -1,5 +1,6 @@
 // Gives the splices that were selected another route.
 import locale
+import ../changes
 import ../job
 import ../rules/splice { Slot }
 import ./form_dialog { FormDialog, save_unless_changed }
@@ -17,7 +18,7 @@ pub view RerouteDialog(slots: [Slot], on.change, on.close) {
     @problem = save_unless_changed(
       copy @opened,
       () => @splices,
-      () => job.change(summary, it => it.reroute(slots, @route)),
+      () => changes.make(summary, it => it.reroute(slots, @route)),
       newer => @opened = newer,
     )
     if @problem is none { on.change() }

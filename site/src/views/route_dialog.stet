@@ -1,5 +1,6 @@
 // Adds a route, or changes one.
 import unicode
+import ../changes
 import ../job
 import ../rules/route { Layout, Route }
 import ../typed_loss { loss_in, what_is_accepted }
@@ -69,7 +70,7 @@ fn save_route(id: Int?, route: Route) -> Text? {
     return "Another route has that name."
   }
 
-  job.change("Saved {route.name}", joint => {
+  changes.make("Saved {route.name}", joint => {
     if id is some(known) { joint.change_route(known, route) } else { joint.add_route(route) }
   })
 }

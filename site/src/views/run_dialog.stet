@@ -1,4 +1,5 @@
 // Plans a run of splices, and shows where it would begin and end before it's added.
+import ../changes
 import ../job
 import ../rules/cable { End }
 import ../rules/color_code { StrandCount }
@@ -32,7 +33,7 @@ pub view RunDialog(on.close) {
     wanted = @run else return
     summary = "Planned {wanted.count.with_noun("splice", "splices")}"
     if @trial is some(:refused(_)) { return }
-    @unsaved = job.change(summary, it => { it.plan_run(wanted) })
+    @unsaved = changes.make(summary, it => { it.plan_run(wanted) })
     if @unsaved is none { on.close() }
   }
 

@@ -1,5 +1,6 @@
 // The joint's name, and the figures that depend on its closure and the technician's tools.
 import unicode
+import ../changes
 import ../job
 import ../rules/cable { Centimeters }
 import ../rules/joint { Settings }
@@ -40,7 +41,7 @@ pub view SettingsDialog(on.close) {
     @problem = save_unless_changed(
       some(@opened),
       () => job.joint.settings,
-      () => job.change("Saved the settings", it => it.change_settings(settings)),
+      () => changes.make("Saved the settings", it => it.change_settings(settings)),
       newer => show(newer),
     )
     if @problem is none { on.close() }

@@ -48,7 +48,7 @@ pub view SpliceCard(slot: Slot) {
     }
     <Allowance slot={slot}/>
     if status.is_finished or (status == :no_spare and not splice.is_joined()) {
-      <button class="primary" on.click={job.move_on()}>"Go on with the work"</button>
+      <button class="primary" on.click={work.move_on()}>"Go on with the work"</button>
     }
     if splice.is_begun() { <History slot={slot}/> }
   </section>
@@ -77,7 +77,7 @@ pub view ExistingCard(slot: Slot) {
         "Leave it as it is. If a planned splice needs it opened, the guide says so in that one's turn."
       </p>
     }
-    <button class="primary" on.click={job.move_on()}>"Go on with the work"</button>
+    <button class="primary" on.click={work.move_on()}>"Go on with the work"</button>
   </section>
 }
 

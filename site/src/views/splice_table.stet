@@ -1,6 +1,7 @@
 // Every splice, in a table where they can be selected, and then removed or given another route.
 import fields
 import extra/data_table { DataTable, column }
+import ../changes
 import ../job
 import ../rules/splice { Slot }
 import ../words
@@ -55,7 +56,7 @@ pub view SpliceTable() {
     if not job.is_up_to_date() { return }
     slots = selected_slots()
     summary = "Removed {slots.size.with_noun("splice", "splices")}"
-    job.change_or_warn(summary, joint => {
+    changes.make_or_warn(summary, joint => {
       for slot in slots {
         if joint.existing.has(slot) { joint.remove_existing(slot) } else { joint.unplan(slot) }
       }

@@ -1,6 +1,8 @@
 // Every strand of a cable, tube by tube. Pressing one marks it live, or dark again.
 import icons { Icon }
+import ../changes
 import ../job
+import ../questions
 import ../rules/cable { End }
 import ../rules/color { Color }
 import ../rules/color_code { ColorCode }
@@ -77,7 +79,7 @@ fn name_of(ends: [End]) -> Text {
 }
 
 pub fn mark_live(ends: [End]) {
-  job.change_or_warn("Marked {name_of(ends)} live", joint => {
+  changes.make_or_warn("Marked {name_of(ends)} live", joint => {
     for end in ends { joint.mark_live(end) }
   })
 }
@@ -86,6 +88,6 @@ pub action mark_dark(ends: List<End>) {
   skip if running
 
   lit = job.joint.with_partners(ends).keys().filter(end => job.joint.live_ends.has(end))
-  if lit.is_empty() or not await job.confirm_dark(lit) { return }
-  job.change_or_warn("Marked {name_of(lit)} dark", it => it.mark_dark(lit))
+  if lit.is_empty() or not await questions.confirm_dark(lit) { return }
+  changes.make_or_warn("Marked {name_of(lit)} dark", it => it.mark_dark(lit))
 }

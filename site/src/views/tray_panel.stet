@@ -3,6 +3,7 @@ import widgets/tabs
 import ../job
 import ../rules/splice { Slot }
 import ../words
+import ../work
 import ./lead { Lead }
 
 pub view TrayPanel() {
@@ -51,7 +52,7 @@ fn planned_in(tray: Int) -> List<Slot> {
 fn open_tray(tray: Int) {
   slots = planned_in(tray)
   first = slots.first() else job.joint.slots_in(tray)[0]
-  job.hold(slots.first_where(slot => not job.statuses[slot].is_finished) else first)
+  work.hold(slots.first_where(slot => not job.statuses[slot].is_finished) else first)
 }
 
 view PlannedRow(slot: Slot) {
@@ -85,7 +86,7 @@ view SlotRow(slot: Slot, status: Str, tone: Literal, children: view()) {
     aria-label="Slot {slot.position}: {status}"
     aria-current={if job.current == slot { "step" }}
     on.click={
-      job.hold(slot)
+      work.hold(slot)
       Window.scroll_into_view("splice")
     }
   >
