@@ -4,10 +4,11 @@ import widgets/dialog
 import widgets/tabs
 import widgets/toasts
 import widgets/tooltips
-import ./answer { DeviceClock, WallClock }
 import ./changes
 import ./files
 import ./job
+import ./light_test { DeviceClock, WallClock }
+import ./other_tabs
 import ./questions
 import ./rules/joint { Joint }
 import ./screens { Screen }
@@ -35,12 +36,12 @@ claim before Joint.mark_dark(_, ends) { questions.confirm_dark(ends) returned tr
 
 // A try counts as tested for light only if the answer for its own splice still stands.
 claim before Joint.fuse(_, slot, _, is_tested) {
-  if is_tested { job.is_tested(slot) returned true }
+  if is_tested { light_test.is_tested(slot) returned true }
 }
 
 // So does the opening of an existing splice.
 claim before Joint.open_existing(_, slot, is_tested) {
-  if is_tested { job.is_tested(slot) returned true }
+  if is_tested { light_test.is_tested(slot) returned true }
 }
 
 // A plan is changed a whole run at a time, which is when provisional splices are settled.
@@ -53,10 +54,10 @@ claim before changes.open(_, _) { files.confirm_close returned true }
 claim never uses dialog.confirm except [questions.confirm]
 
 // The joint is saved only by the function that looks for a newer one first.
-claim never uses Storage.set except [job.write, screens.show, unread.discard]
+claim never uses Storage.set except [other_tabs.save_unless_behind, screens.show, unread.discard]
 
 // It takes a yes to discard a joint that can't be read.
-claim before unread.discard(_) { questions.confirm returned true }
+claim before unread.discard(_, _) { questions.confirm returned true }
 
 view Page() {
   <div class="page">

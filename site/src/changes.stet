@@ -1,7 +1,7 @@
 // Makes a change to the joint: saves it, announces it, and gives Undo a step for it.
-import ./answer
 import ./job { Job }
 import ./notices
+import ./other_tabs
 import ./rules/guide { status_of }
 import ./rules/joint { Joint }
 import ./rules/refusal { Refusal }
@@ -36,12 +36,11 @@ pub fn open(take joint: Joint, is_example: Bool = false) {
   summary = "Opened {words.title(joint)}"
   notices.warn(commit(summary, Job { joint, is_example, serial: job.serial + 1 }))
   undoing.forget_all()
-  answer.forget()
 }
 
 fn commit(summary: Str, take changed: Job) -> Text? {
   earlier = copy job.whole
-  if job.write(changed) is some(problem) { return problem }
+  if other_tabs.save_unless_behind(changed) is some(problem) { return problem }
   undoing.remember(earlier, summary)
   notices.announce("{summary}.", 3s)
   none

@@ -1,7 +1,7 @@
 // How long Both are dark counts for, on a phone that sleeps. These are apart from lapsing.tests
 // since the fake clock goes for a whole file, and a tab that has it can't be reloaded.
 import test_tabs { BrowserTab, css, open_tab, wait }
-import ./answer { WallClock }
+import ./light_test { WallClock }
 import ./steps {
   asks_for_a_test, enter_existing, in_hand, mark_live, offers_a_cut, press_all, test_and_record,
 }

@@ -2,6 +2,7 @@
 import extra/undo
 import ./job { Job }
 import ./notices
+import ./other_tabs
 import ./questions
 
 // `summary` describes the change that led to this version.
@@ -50,7 +51,7 @@ pub action travel(direction: Direction) {
 
   // Another tab may have chosen a slot meanwhile, which leaves no step to take.
   if not step(direction, edit version) { return }
-  if job.write(version.job) is some(problem) { return notices.warn(problem) }
+  if other_tabs.save_unless_behind(version.job) is some(problem) { return notices.warn(problem) }
   notice = if direction == :back {
     "Undone: {@last_summary}."
   } else {

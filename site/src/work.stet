@@ -1,7 +1,9 @@
 // What the technician can do to the splice in hand.
 import ./changes
 import ./job { Job }
+import ./light_test
 import ./notices
+import ./other_tabs
 import ./rules/cable { Centimeters, End }
 import ./rules/joint { Joint }
 import ./rules/refusal { Refusal }
@@ -11,26 +13,28 @@ import ./words { decibels, numbered, place }
 
 // Choosing a slot is saved, but it isn't a step for Undo.
 pub fn hold(slot: Slot) {
-  notices.warn(job.write(Job { ..job.whole, place: slot, is_held: true }))
+  notices.warn(other_tabs.save_unless_behind(Job { ..job.whole, place: slot, is_held: true }))
 }
 
-pub fn move_on() { notices.warn(job.write(Job { ..job.whole, is_held: false })) }
+pub fn move_on() {
+  notices.warn(other_tabs.save_unless_behind(Job { ..job.whole, is_held: false }))
+}
 
 pub fn report_dark(slot: Slot) {
-  job.report_dark(slot)
+  light_test.report_dark(slot)
   if is_on_phone() { return }
   Window.focus(if job.joint.existing.has(slot) { "splice" } else { "loss" })
 }
 
 // Opens the existing splice in `held`, for the planned one in `slot`.
 pub fn open_existing(slot: Slot, held: Slot) {
-  is_tested = job.is_tested(held)
+  is_tested = light_test.is_tested(held)
   apply(slot, "Opened the splice in {place(held)}", it => it.open_existing(held, is_tested))
 }
 
 pub fn record(slot: Slot, loss: Loss) {
   summary = "Recorded {decibels(loss)} in {place(slot)}"
-  is_tested = job.is_tested(slot)
+  is_tested = light_test.is_tested(slot)
   apply(slot, summary, it => it.fuse(slot, loss, is_tested: is_tested))
 }
 
@@ -68,6 +72,6 @@ fn apply(slot: Slot, summary: Str, change: fn(edit Joint) fails Refusal) {
 
   wants_reading = job.current is some(next)
     and job.statuses.get(next) is some(:to_splice) | some(:redo)
-    and job.light_to_test_for(next) is none
+    and light_test.needed_for(next) is none
   Window.focus(if wants_reading { "loss" } else { "splice" })
 }

@@ -1,5 +1,6 @@
 // A picture of the splice in hand: two opened tubes, with one strand of each led to the splicer.
 import ../job
+import ../light_test
 import ../rules/cable { End }
 import ../rules/splice { Slot, Splice }
 import ../words
@@ -14,7 +15,7 @@ const fan_end = 190
 pub view Bench(slot: Slot, splice: Splice) {
   live label = "{words.strand(job.joint, splice.left)} to {words.strand(job.joint, splice.right)}"
   live is_led =
-    splice.is_joined() or (job.joint.can_cut(slot) and job.light_to_test_for(slot) is none)
+    splice.is_joined() or (job.joint.can_cut(slot) and light_test.needed_for(slot) is none)
 
   <svg class="bench" viewBox="0 0 {width} {height}" role="img" aria-label={@label}>
     <g class="left"><OpenTube end={splice.left} is_led={@is_led}/></g>

@@ -1,6 +1,7 @@
 // The It broke form. The page draws it, and not the splice's card, which goes when another tab
 // moves the guide on.
 import ../job
+import ../other_tabs
 import ../rules/cable { Centimeters }
 import ../rules/splice { Side, Slot, Splice }
 import ../words
@@ -30,7 +31,7 @@ view BreakForm(choice: Choice, on.close) {
     job.serial == choice.serial and job.joint.splices.get(choice.slot) == choice.splice
 
   fn enter() {
-    job.catch_up()
+    other_tabs.catch_up()
     if not @is_unchanged { return }
     work.snap(choice.slot, choice.side, @length else return)
     on.close()

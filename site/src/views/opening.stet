@@ -1,6 +1,6 @@
 // Leads through opening the existing splice that a planned one waits for.
-import ../answer
 import ../job
+import ../light_test
 import ../rules/splice { Side, Slot, Splice }
 import ../words
 import ../work
@@ -9,7 +9,7 @@ import ./end_panel { EndPanel }
 pub view Opening(slot: Slot, splice: Splice) {
   held = job.joint.awaited_by(splice) else return
   existing = job.joint.existing[held]
-  is_answered = answer.slot == held
+  is_answered = light_test.is_answered(held)
 
   <div class="opening">
     <h3>"It waits for the existing splice in {words.place(held)}"</h3>

@@ -1,5 +1,6 @@
 // The splice in hand, and what to do about it.
 import ../job
+import ../light_test
 import ../rules/budget { budget_of }
 import ../rules/guide { blocked_sides }
 import ../rules/splice { Side, Slot }
@@ -89,7 +90,7 @@ view InService() {
 
 // Every cut is offered here, so that none on a lit ring comes before its test for light.
 view NextTry(slot: Slot, label: Str) {
-  if job.light_to_test_for(slot) is some(end) {
+  if light_test.needed_for(slot) is some(end) {
     <div class="call light-test tone-warning">
       <p role="alert">
         <strong>"Test both strands for light. "</strong>

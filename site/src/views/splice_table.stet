@@ -3,6 +3,7 @@ import fields
 import extra/data_table { DataTable, column }
 import ../changes
 import ../job
+import ../other_tabs
 import ../rules/splice { Slot }
 import ../words
 import ./reroute_dialog { RerouteDialog }
@@ -53,7 +54,7 @@ pub view SpliceTable() {
   }
 
   fn remove_selected() {
-    if not job.is_up_to_date() { return }
+    if not other_tabs.is_up_to_date() { return }
     slots = selected_slots()
     summary = "Removed {slots.size.with_noun("splice", "splices")}"
     changes.make_or_warn(summary, joint => {

@@ -1,4 +1,7 @@
 // A notice for each saved joint that can't be read.
+import ../job
+import ../other_tabs
+import ../questions
 import ../unread
 
 pub view UnreadNotices() {
@@ -9,7 +12,17 @@ pub view UnreadNotices() {
         "Its text is kept until you discard it."
       </p>
       <button on.click={unread.download(text)}>"Download it"</button>
-      <button on.click={unread.ask_to_discard(text)}>"Discard it"</button>
+      <button on.click={ask_to_discard(text)}>"Discard it"</button>
     </div>
+  }
+}
+
+action ask_to_discard(text: Text) {
+  skip if running
+
+  detail = "It may be the only copy of its readings. To keep them, download it first."
+  if await questions.confirm("Discard the joint that can't be read?", detail, "Yes, discard it") {
+    unread.discard(text, job.is_unreadable)
+    other_tabs.catch_up()
   }
 }

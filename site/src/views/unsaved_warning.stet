@@ -1,6 +1,7 @@
 // It's part of the page, where a toast could be dismissed or would cover a control.
 import ../files
 import ../job
+import ../other_tabs
 
 pub view UnsavedWarning() {
   task come_into_sight { Window.scroll_into_view("unsaved") }
@@ -9,7 +10,7 @@ pub view UnsavedWarning() {
     <p role="alert">
       <strong>"This browser hasn't saved the latest change. "</strong>
       "Reloading or closing the page will lose work."
-      if job.is_overtaken {
+      if other_tabs.is_overtaken {
         " Another tab has changed the joint since, and this one can't show that or save over it. Check its live marks there."
       }
     </p>
