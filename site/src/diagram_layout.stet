@@ -2,10 +2,10 @@
 import ./rules/cable { End }
 import ./rules/color { Color }
 import ./rules/joint { Joint }
-import ./rules/splice { Existing, Move, Side, Slot, Splice }
+import ./rules/splice { Move, Side, Slot }
 
 // A strand that was given up has a line of its own, just above the splice that it was in.
-pub type Line = splice(Slot, Splice) | existing(Slot, Existing) | given_up(Move)
+pub type Line = splice(Slot, left: End, right: End) | given_up(Move)
 
 pub data Strand { line: Int, number: Int, color: Color }
 
@@ -37,14 +37,14 @@ pub fn pieces_of(joint: Joint, tray: Int) -> List<List<Line>> {
 }
 
 fn lines_for(joint: Joint, slot: Slot) -> List<Line> {
-  splice = joint.splices.get(slot) else return [Line.existing(slot, joint.existing[slot])]
-  splice.moves().map(move => Line.given_up(move)) + [Line.splice(slot, splice)]
+  (left, right) = joint.ends_in(slot) else panic("the slot is filled")
+  moves = joint.splices.get(slot)?.moves() else []
+  moves.map(move => Line.given_up(move)) + [Line.splice(slot, left, right)]
 }
 
 fn Line.end(self, side: Side) -> End? {
   match self {
-    :splice(_, splice) => splice.end(side)
-    :existing(_, splice) => splice.end(side)
+    :splice(_, left, right) => if side == :left { left } else { right }
     :given_up(move) => if move.side == side { move.from } else { none }
   }
 }

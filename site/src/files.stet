@@ -7,12 +7,11 @@ import ./changes
 import ./example { example_joint }
 import ./job
 import ./questions
-import ./rules/budget { budget_of }
 import ./rules/cable { End }
 import ./rules/joint { Joint }
 import ./rules/joint_file { read_joint }
-import ./rules/splice { Existing, Slot }
 import ./screens
+import ./slot_summary { Summary, summaries, summary_of_opened }
 import ./words
 
 fn confirm_close() -> Bool {
@@ -61,39 +60,23 @@ const headings: List<Text> = [
 pub fn download_sheet() {
   var sheet = csv.Writer.for_people(',')
   sheet.write_row(headings)
-  for slot in job.joint.filled_slots() {
-    sheet.write_row(match job.joint.existing.get(slot) {
-      some(splice) => existing_cells(slot, splice, words.existing_status(job.joint, slot))
-      none => splice_cells(slot)
-    })
-  }
-
-  for record in job.joint.opened {
-    sheet.write_row(existing_cells(record.slot, record.splice, "Opened"))
-  }
+  for summary in summaries() { sheet.write_row(cells_of(summary)) }
+  for record in job.joint.opened { sheet.write_row(cells_of(summary_of_opened(record))) }
 
   // The mark at the start tells Excel that the file is UTF-8.
   Files.download(File(["\u{feff}{sheet.take_text()}"], "{words.title(job.joint)}.csv"))
 }
 
-fn splice_cells(slot: Slot) -> List<Text> {
-  splice = job.joint.splices[slot]
-  place: List<Text> = ["{slot.tray}", "{slot.position}", job.joint.routes[splice.route].name]
+fn cells_of(summary: Summary) -> List<Text> {
+  place: List<Text> = ["{summary.slot.tray}", "{summary.slot.position}", summary.route else ""]
   outcome: List<Text> = [
-    splice.loss.map(loss => words.figure(loss)) else "",
-    job.statuses[slot].label,
-    if budget_of(job.joint, slot).is_over() { "Yes" } else { "No" },
-    splice.log.map(entry => words.event(job.joint, entry)).join(". "),
+    summary.loss.map(loss => words.figure(loss)) else "",
+    summary.label,
+    summary.is_over().map(is_over => if is_over { "Yes" } else { "No" }) else "",
+    summary.history().map(entry => words.event(job.joint, entry)).join(". "),
   ]
 
-  place + end_cells(splice.left) + end_cells(splice.right) + outcome
-}
-
-// It has no route, loss, allowance or history.
-fn existing_cells(slot: Slot, splice: Existing, status: Str) -> List<Text> {
-  place: List<Text> = ["{slot.tray}", "{slot.position}", ""]
-  outcome: List<Text> = ["", status, "", ""]
-  place + end_cells(splice.left) + end_cells(splice.right) + outcome
+  place + end_cells(summary.left) + end_cells(summary.right) + outcome
 }
 
 fn end_cells(end: End) -> List<Text> {

@@ -4,7 +4,6 @@ import ./rules/cable { End }
 import ./rules/color_code { Pair }
 import ./rules/joint { Joint }
 import ./rules/joint_file { Flaw }
-import ./rules/guide { Status }
 import ./rules/ranges
 import ./rules/refusal { Refusal }
 import ./rules/route { Decibels }
@@ -130,24 +129,6 @@ pub fn unopened(found: Flaw) -> Text {
   }
 
   "That file wasn't opened, since {flaw(found)}."
-}
-
-pub table tone(status: Status) -> Literal {
-  :to_splice                           => "plain"
-  :done                                => "success"
-  :kept or :open_first or :needs_spare => "warning"
-  :redo or :no_spare or :in_service    => "danger"
-}
-
-// This stands where one of today's splices has its route.
-pub const existing_caption = "Existing splice"
-
-pub fn existing_status(joint: Joint, slot: Slot) -> Str {
-  if joint.is_existing_in_service(slot) { Status.in_service.label } else { "Existing" }
-}
-
-pub fn existing_tone(joint: Joint, slot: Slot) -> Literal {
-  if joint.is_existing_in_service(slot) { tone(:in_service) } else { "plain" }
 }
 
 pub const changed_elsewhere =

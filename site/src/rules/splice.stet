@@ -98,9 +98,5 @@ pub fn Existing.shares_an_end(self, other: Existing) -> Bool {
 
 pub fn Existing.has_cable(self, id: Int) -> Bool { @left.cable == id or @right.cable == id }
 
-pub fn Existing.end(self, side: Side) -> End {
-  if side == :left { @left } else { @right }
-}
-
 // An existing splice that's been cut out, and the slot that it was in.
 pub data Opened { slot: Slot, splice: Existing }

@@ -2,6 +2,7 @@
 import icons { Icon }
 import ../changes
 import ../job
+import ../marks
 import ../rules/cable { Cable, End }
 import ../rules/ranges
 import ./cable_dialog { CableDialog }
@@ -76,13 +77,13 @@ view RangeForm(id: Int, cable: Cable) {
     (try numbers).map(number => End { cable: id, number })
   }
 
-  <form class="by-number" on.submit={strand_map.mark_live(take_ends() else return)}>
+  <form class="by-number" on.submit={marks.mark_live(take_ends() else return)}>
     <input aria-label="Strand numbers in {cable.name}" placeholder="1-4, 9" value={edit @typed}/>
     <button aria-label="Mark live in {cable.name}">"Mark live"</button>
     <button
       type="button"
       aria-label="Mark dark in {cable.name}"
-      on.click={strand_map.mark_dark(take_ends() else return)}
+      on.click={marks.mark_dark(take_ends() else return)}
     >
       "Mark dark"
     </button>

@@ -1,4 +1,4 @@
-// Names one end of the splice in hand.
+// Names the ends of the splice in hand.
 import icons { Icon }
 import locale
 import ../job
@@ -8,6 +8,13 @@ import ../rules/splice { Side, Slot }
 import ../words
 import ../work
 import ./break_dialog { report_break }
+
+pub view Ends(slot: Slot, left: End, right: End) {
+  <div class="ends">
+    <EndPanel slot={slot} end={left} side={:left}/>
+    <EndPanel slot={slot} end={right} side={:right}/>
+  </div>
+}
 
 pub view EndPanel(slot: Slot, end: End, side: Side) {
   pair = job.joint.colors_of(end) else return

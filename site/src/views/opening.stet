@@ -4,7 +4,7 @@ import ../light_test
 import ../rules/splice { Side, Slot, Splice }
 import ../words
 import ../work
-import ./end_panel { EndPanel }
+import ./end_panel { EndPanel, Ends }
 
 pub view Opening(slot: Slot, splice: Splice) {
   held = job.joint.awaited_by(splice) else return
@@ -13,11 +13,7 @@ pub view Opening(slot: Slot, splice: Splice) {
 
   <div class="opening">
     <h3>"It waits for the existing splice in {words.place(held)}"</h3>
-    <div class="ends">
-      for side in Side.all {
-        <EndPanel slot={slot} end={existing.end(side)} side={side}/>
-      }
-    </div>
+    <Ends slot={slot} left={existing.left} right={existing.right}/>
     // The test stays in its place once it's answered, so that a double tap can't press both
     // buttons.
     <div class="call light-test tone-warning">

@@ -3,83 +3,80 @@ import ../job
 import ../light_test
 import ../rules/budget { budget_of }
 import ../rules/guide { blocked_sides }
-import ../rules/splice { Side, Slot }
+import ../rules/splice { Slot }
+import ../slot_summary { summary_of }
 import ../words
 import ../work
 import ./allowance { Allowance }
 import ./bench { Bench }
-import ./end_panel { EndPanel }
+import ./end_panel { Ends }
 import ./loss_form { LossForm }
 import ./opening { Opening }
 import ./spare_call { SpareCall }
-import ./splice_table { ExistingBadge }
+import ./status_badge { StatusBadge }
 
 pub view SpliceCard(slot: Slot) {
-  splice = job.joint.splices.get(slot) else return
-  status = job.statuses[slot]
+  summary = summary_of(slot) else return
 
   <section id="splice" tabindex="-1" class="splice-card card stack">
     <header class="row">
       <hgroup>
         <h2>"Tray {slot.tray}, slot {slot.position}"</h2>
-        <p>{job.joint.routes[splice.route].name}</p>
+        <p>{summary.caption()}</p>
       </hgroup>
-      <span class="badge {words.tone(status)}">{status.label}</span>
+      <StatusBadge summary={summary}/>
     </header>
-    if status == :open_first {
-      <Opening slot={slot} splice={splice}/>
+    if summary.kind == :existing {
+      <ExistingAdvice slot={slot}/>
     } else {
-      <Bench slot={slot} splice={splice}/>
-      <div class="ends">
-        for side in Side.all {
-          <EndPanel slot={slot} end={splice.end(side)} side={side}/>
-        }
-      </div>
+      <PlannedWork slot={slot}/>
     }
-    if splice.is_joined() and not status.is_finished { <RedoCall slot={slot}/> }
-    if status is :needs_spare | :no_spare {
-      for side in blocked_sides(job.joint, splice) { <SpareCall slot={slot} side={side}/> }
-    }
-    if status == :in_service { <InService/> }
-    if status is :to_splice | :redo {
-      <NextTry
-        slot={slot}
-        label={if status == :redo { "Loss after the redo" } else { "Measured loss" }}
-      />
-    }
-    <Allowance slot={slot}/>
-    if status.is_finished or (status == :no_spare and not splice.is_joined()) {
-      <button class="primary" on.click={work.move_on()}>"Go on with the work"</button>
-    }
-    if splice.is_begun() { <History slot={slot}/> }
   </section>
 }
 
+view PlannedWork(slot: Slot) {
+  splice = job.joint.splices.get(slot) else return
+  status = job.statuses[slot]
+
+  if status == :open_first {
+    <Opening slot={slot} splice={splice}/>
+  } else {
+    <Bench slot={slot} splice={splice}/>
+    <Ends slot={slot} left={splice.left} right={splice.right}/>
+  }
+  if splice.is_joined() and not status.is_finished { <RedoCall slot={slot}/> }
+  if status is :needs_spare | :no_spare {
+    for side in blocked_sides(job.joint, splice) { <SpareCall slot={slot} side={side}/> }
+  }
+  if status == :in_service { <InService/> }
+  if status is :to_splice | :redo {
+    <NextTry
+      slot={slot}
+      label={if status == :redo { "Loss after the redo" } else { "Measured loss" }}
+    />
+  }
+  <Allowance slot={slot}/>
+  if status.is_finished or (status == :no_spare and not splice.is_joined()) { <GoOn/> }
+  if splice.is_begun() { <History slot={slot}/> }
+}
+
 // An existing splice that's been chosen in its tray. It's opened from a splice that waits for it.
-pub view ExistingCard(slot: Slot) {
+view ExistingAdvice(slot: Slot) {
   splice = job.joint.existing.get(slot) else return
 
-  <section id="splice" tabindex="-1" class="splice-card card stack">
-    <header class="row">
-      <hgroup>
-        <h2>"Tray {slot.tray}, slot {slot.position}"</h2><p>{words.existing_caption}</p>
-      </hgroup>
-      <ExistingBadge slot={slot}/>
-    </header>
-    <div class="ends">
-      for side in Side.all {
-        <EndPanel slot={slot} end={splice.end(side)} side={side}/>
-      }
-    </div>
-    if job.joint.is_existing_in_service(slot) {
-      <InService/>
-    } else {
-      <p>
-        "Leave it as it is. If a planned splice needs it opened, the guide says so in that one's turn."
-      </p>
-    }
-    <button class="primary" on.click={work.move_on()}>"Go on with the work"</button>
-  </section>
+  <Ends slot={slot} left={splice.left} right={splice.right}/>
+  if job.joint.is_existing_in_service(slot) {
+    <InService/>
+  } else {
+    <p>
+      "Leave it as it is. If a planned splice needs it opened, the guide says so in that one's turn."
+    </p>
+  }
+  <GoOn/>
+}
+
+view GoOn() {
+  <button class="primary" on.click={work.move_on()}>"Go on with the work"</button>
 }
 
 view InService() {

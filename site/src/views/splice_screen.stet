@@ -4,13 +4,12 @@ import ../job
 import ../rules/budget { budget_of }
 import ../screens
 import ./not_ready { NotReady }
-import ./splice_card { ExistingCard, SpliceCard }
+import ./splice_card { SpliceCard }
 import ./tray_panel { TrayPanel }
 
 pub view SpliceScreen() {
   <div class="workbench">
     match job.current {
-      some(slot) if job.joint.existing.has(slot) => <ExistingCard slot={slot}/>
       some(slot) => <SpliceCard slot={slot} key={slot}/>
       none if job.joint.splices.is_empty() => <NotReady/>
       none => <Finished/>

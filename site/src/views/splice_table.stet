@@ -5,32 +5,28 @@ import ../changes
 import ../job
 import ../other_tabs
 import ../rules/splice { Slot }
+import ../slot_summary { Summary, summaries, summary_of }
 import ../words
 import ./reroute_dialog { RerouteDialog }
+import ./status_badge { StatusBadge }
 import ./strand_name { StrandName }
 
 // A tick goes by the `id`, so it's dropped when its splice leaves the slot or changes a strand.
-data Line { id: Text, slot: Slot, place: Text, route: Text, from: Text, to: Text, status: Text }
-Line is fields.Fields
+data Row { id: Text, slot: Slot, place: Text, route: Text, from: Text, to: Text, status: Text }
+Row is fields.Fields
 
-fn line_for(slot: Slot) -> Line {
-  (route, status): (Text, Text) = if job.joint.splices.get(slot) is some(splice) {
-    (job.joint.routes[splice.route].name, job.statuses[slot].label)
-  } else {
-    (words.existing_caption, words.existing_status(job.joint, slot))
-  }
-
-  (left, right) = job.joint.ends_in(slot) else panic("the slot is filled")
+fn row_for(summary: Summary) -> Row {
+  Summary { slot, left, right, .. } = summary
   place = "Tray {slot.tray}, slot {slot.position}"
-  kind = if job.joint.existing.has(slot) { "existing" } else { "planned" }
-  Line {
+  kind = if summary.kind == :existing { "existing" } else { "planned" }
+  Row {
     id: "{job.serial} {place} {kind} {left.cable}#{left.number} {right.cable}#{right.number}",
     slot,
     place,
-    route,
+    route: summary.caption(),
     from: words.strand(job.joint, left),
     to: words.strand(job.joint, right),
-    status,
+    status: summary.label,
   }
 }
 
@@ -42,11 +38,11 @@ pub view SpliceTable() {
     column("to", "To (tube / strand)", sortable: false, cell_class: "wrap"),
     column("status", "Status", filter: true, cell_class: "card-top"),
   ]
-  live lines = job.joint.filled_slots().map(slot => line_for(slot))
-  live table = data_table.table(@lines, line => line.id, @columns, selectable: true)
+  live rows = summaries().map(summary => row_for(summary))
+  live table = data_table.table(@rows, row => row.id, @columns, selectable: true)
   var rerouting: List<Slot>? = none
 
-  fn selected_slots() -> List<Slot> { @table.selected_rows().map(line => line.slot) }
+  fn selected_slots() -> List<Slot> { @table.selected_rows().map(row => row.slot) }
 
   fn finish_rerouting() {
     @rerouting = none
@@ -78,24 +74,17 @@ pub view SpliceTable() {
       </div>
     }
 
-    view cell(line, field) {
-      (left, right) = job.joint.ends_in(line.slot) else return
+    view cell(row, field) {
+      summary = summary_of(row.slot) else return
       match field {
-        "from" => <StrandName end={left}/>
-        "to" => <StrandName end={right}/>
-        "status" if job.joint.existing.has(line.slot) => <ExistingBadge slot={line.slot}/>
-        "status" => <span class="badge {words.tone(job.statuses[line.slot])}">{line.status}</span>
-        else => "{@table.cell_text(line, field)}"
+        "from" => <StrandName end={summary.left}/>
+        "to" => <StrandName end={summary.right}/>
+        "status" => <StatusBadge summary={summary}/>
+        else => "{@table.cell_text(row, field)}"
       }
     }
   </DataTable>
   if @rerouting is some(slots) {
     <RerouteDialog slots={slots} on.change={finish_rerouting()} on.close={@rerouting = none}/>
   }
-}
-
-pub view ExistingBadge(slot: Slot) {
-  <span class="badge existing tone-{words.existing_tone(job.joint, slot)}">
-    {words.existing_status(job.joint, slot)}
-  </span>
 }

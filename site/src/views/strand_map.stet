@@ -1,8 +1,7 @@
 // Every strand of a cable, tube by tube. Pressing one marks it live, or dark again.
 import icons { Icon }
-import ../changes
 import ../job
-import ../questions
+import ../marks
 import ../rules/cable { End }
 import ../rules/color { Color }
 import ../rules/color_code { ColorCode }
@@ -49,7 +48,7 @@ view Strand(end: End, color: Color) {
     aria-label={words.strand(job.joint, end)}
     aria-pressed={@use == :lit}
     data-tip="{color.label} strand, {@use.label}"
-    on.click={if @use == :lit { mark_dark([end]) } else { mark_live([end]) }}
+    on.click={if @use == :lit { marks.mark_dark([end]) } else { marks.mark_live([end]) }}
   >
     "{end.number}"
     <Mark use={@use}/>
@@ -71,23 +70,4 @@ pub view Legend() {
   <div class="legend row">
     for use in Use.all if use != :spare { <span><Mark use={use}/>{use.label}</span> }
   </div>
-}
-
-fn name_of(ends: [End]) -> Text {
-  marked = job.joint.with_partners(ends).keys()
-  if marked is [only] { words.numbered(job.joint, only) } else { "{marked.size} strands" }
-}
-
-pub fn mark_live(ends: [End]) {
-  changes.make_or_warn("Marked {name_of(ends)} live", joint => {
-    for end in ends { joint.mark_live(end) }
-  })
-}
-
-pub action mark_dark(ends: List<End>) {
-  skip if running
-
-  lit = job.joint.with_partners(ends).keys().filter(end => job.joint.live_ends.has(end))
-  if lit.is_empty() or not await questions.confirm_dark(lit) { return }
-  changes.make_or_warn("Marked {name_of(lit)} dark", it => it.mark_dark(lit))
 }

@@ -1,8 +1,8 @@
 // One tray as it was built, or a piece of one. The right side is the mirror image of the left.
 import ../diagram_layout { Bundle, Line, bundles }
 import ../job
-import ../rules/budget { budget_of }
 import ../rules/splice { Move, Side, Slot }
+import ../slot_summary { summary_of }
 import ../words
 import ./paint { Fiber, bend }
 
@@ -40,7 +40,7 @@ pub view TrayDiagram(label: Str, lines: [Line]) {
     for at, line in lines key at {
       <g transform="translate(0 {y_of(at)})">
         match line {
-          :splice(slot, _) | :existing(slot, _) => <Sleeve slot={slot}/>
+          :splice(slot, _, _) => <Sleeve slot={slot}/>
           :given_up(move) => <GivenUp move={move}/>
         }
       </g>
@@ -83,59 +83,28 @@ view Tube(bundle: Bundle, side: Side, lines: [Line]) {
   </g>
 }
 
-pub type Kind = unmade | joined | existing
-
-// What a splice's sleeve says, how it's drawn, and the route that's written beside it.
-pub data Outcome { text: Text, tone: Literal, kind: Kind, route: Text }
-
-pub fn outcome_of(slot: Slot) -> Outcome {
-  splice = job.joint.splices.get(slot) else return Outcome {
-    text: words.existing_status(job.joint, slot),
-    tone: words.existing_tone(job.joint, slot),
-    kind: :existing,
-    route: words.existing_caption,
-  }
-
-  status = job.statuses[slot]
-  route = job.joint.routes[splice.route].name
-  loss = splice.loss
-    else return Outcome { text: "Not spliced", tone: words.tone(status), kind: :unmade, route }
-  text = words.decibels(loss)
-  if budget_of(job.joint, slot).is_over() {
-    return Outcome { text: "{text}, over", tone: "danger", kind: :joined, route }
-  }
-
-  Outcome {
-    text,
-    tone: if status.is_finished { "success" } else { words.tone(status) },
-    kind: :joined,
-    route,
-  }
-}
-
 view Sleeve(slot: Slot) {
-  if job.joint.ends_in(slot) is none { return }
-
-  outcome = outcome_of(slot)
-  route = outcome.route
+  summary = summary_of(slot) else return
+  outcome = summary.in_diagram()
+  caption = summary.caption()
 
   <text class="slot" x={sleeve_start - 8} y="-8">"Slot {slot.position}"</text>
   <text
     class="route"
     x={width - sleeve_start + 8}
     y="-8"
-    textLength={squeezed(route, 135)}
+    textLength={squeezed(caption, 135)}
     lengthAdjust="spacingAndGlyphs"
   >
-    {route}
+    {caption}
   </text>
-  <g class="sleeve tone-{outcome.tone} {outcome.kind.name}">
+  <g class="sleeve tone-{outcome.tone} {summary.kind.name}">
     <rect
       x={sleeve_start}
       y="-12"
       width={width - 2 * sleeve_start}
       height="24"
-      rx={if outcome.kind == :existing { 0 } else { 12 }}
+      rx={if summary.kind == :existing { 0 } else { 12 }}
     />
     <text x={center} y="4">{outcome.text}</text>
   </g>

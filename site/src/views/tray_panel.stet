@@ -2,7 +2,7 @@
 import widgets/tabs
 import ../job
 import ../rules/splice { Slot }
-import ../words
+import ../slot_summary { summary_of }
 import ../work
 import ./lead { Lead }
 
@@ -32,13 +32,7 @@ pub view TrayPanel() {
       }
     </tabs.Tabs>
     <tabs.Panel id="trays" class="tray">
-      for slot in job.joint.slots_in(open) key slot {
-        if job.joint.existing.has(slot) {
-          <ExistingRow slot={slot}/>
-        } else {
-          <PlannedRow slot={slot}/>
-        }
-      }
+      for slot in job.joint.slots_in(open) key slot { <SlotRow slot={slot}/> }
     </tabs.Panel>
   </aside>
 }
@@ -55,35 +49,12 @@ fn open_tray(tray: Int) {
   work.hold(slots.first_where(slot => not job.statuses[slot].is_finished) else first)
 }
 
-view PlannedRow(slot: Slot) {
-  splice = job.joint.splices.get(slot) else return
-  status = job.statuses[slot]
-
-  <SlotRow slot={slot} status={status.label} tone={words.tone(status)}>
-    <span class="sleeve" class.joined={splice.is_joined()}>
-      if status is :done | :kept and splice.loss is some(loss) {
-        {words.figure(loss)}
-      } else {
-        {status.label}
-      }
-    </span>
-  </SlotRow>
-}
-
-view ExistingRow(slot: Slot) {
-  status = words.existing_status(job.joint, slot)
-
-  <SlotRow slot={slot} status={status} tone={words.existing_tone(job.joint, slot)}>
-    <span class="sleeve existing">{status}</span>
-  </SlotRow>
-}
-
-view SlotRow(slot: Slot, status: Str, tone: Literal, children: view()) {
-  (left, right) = job.joint.ends_in(slot) else return
+view SlotRow(slot: Slot) {
+  summary = summary_of(slot) else return
 
   <button
-    class="slot plain tone-{tone}"
-    aria-label="Slot {slot.position}: {status}"
+    class="slot plain tone-{summary.tone}"
+    aria-label="Slot {slot.position}: {summary.label}"
     aria-current={if job.current == slot { "step" }}
     on.click={
       work.hold(slot)
@@ -91,8 +62,8 @@ view SlotRow(slot: Slot, status: Str, tone: Literal, children: view()) {
     }
   >
     <span class="position">"{slot.position}"</span>
-    <Lead end={left}/>
-    children()
-    <Lead end={right} is_right/>
+    <Lead end={summary.left}/>
+    <span class="sleeve {summary.kind.name}">{summary.in_tray()}</span>
+    <Lead end={summary.right} is_right/>
   </button>
 }

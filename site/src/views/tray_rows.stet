@@ -2,9 +2,9 @@
 import ../job
 import ../rules/cable { End }
 import ../rules/splice { Slot }
+import ../slot_summary { summary_of }
 import ../words
 import ./lead { Lead }
-import ./tray_diagram { outcome_of }
 
 pub view TrayRows(tray: Int) {
   <ol class="tray-rows" aria-label="The splices of tray {tray}, in rows">
@@ -13,22 +13,22 @@ pub view TrayRows(tray: Int) {
 }
 
 view SpliceRow(slot: Slot) {
-  (left, right) = job.joint.ends_in(slot) else return
+  summary = summary_of(slot) else return
   moves = job.joint.splices.get(slot)?.moves() else []
-  outcome = outcome_of(slot)
+  outcome = summary.in_diagram()
 
   <li>
     <p>
       <strong class="slot">"Slot {slot.position}"</strong>" "
-      <span class="muted">{outcome.route}</span>
+      <span class="muted">{summary.caption()}</span>
     </p>
     <div class="line">
-      <Lead end={left}/>
-      <span class="sleeve tone-{outcome.tone} {outcome.kind.name}">{outcome.text}</span>
-      <Lead end={right} is_right/>
+      <Lead end={summary.left}/>
+      <span class="sleeve tone-{outcome.tone} {summary.kind.name}">{outcome.text}</span>
+      <Lead end={summary.right} is_right/>
     </div>
     <div class="ends">
-      <Strand end={left}/><Strand end={right}/>
+      <Strand end={summary.left}/><Strand end={summary.right}/>
     </div>
     for at, move in moves key at {
       <p class="given-up {move.side.name}">
