@@ -1,6 +1,6 @@
 // Entering existing splices on Plan, and removing them.
 import test_tabs { css, in_row, open_tab }
-import ./steps { enter_existing, fill, plan_row, save_unheard, type_existing }
+import ./steps { enter_existing, fill, plan_row, press_all, save_unheard, type_existing }
 
 with test_tabs
 
@@ -108,4 +108,16 @@ test "a new run starts from the last tray and route of the plan, and an existing
     and tab.value("First slot") == ""
   tab.click("Save")
   expect tab.count(css(".form-dialog")) == 1 and tab.stored(:unsent, "job") == saved
+}
+
+test "what would give way follows as another tab changes the plan" {
+  tab = open_tab("/")
+  type_existing(tab, 40, 40, 1, 5)
+  other = open_tab("/")
+  press_all(other, ["Plan", "Select Tray 1, slot 5", "Remove selected", "Add splices"])
+  expect tab.count(css(".shifts")) == 0 and tab.count(css(".preview")) == 1
+  fill(other, [("From strand number", "35"), ("To strand number", "24"), ("Starting in tray", "1")])
+  other.click("Add to the plan")
+  expect tab.texts(css(".shifts p"))[1]
+    == "Nakuru feeder #35 to Njoro trunk #24 goes from tray 1, slot 5 to tray 2, slot 7."
 }
