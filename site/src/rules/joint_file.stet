@@ -1,8 +1,8 @@
 // Reads a joint from a file, which is trusted no more than the forms are.
 import json
-import unicode
 import ./cable { End }
 import ./joint { Joint, fits_its_trays, is_settled, records_real_strands }
+import ./names { Names }
 import ./splice { Event, Side, Slot, Splice }
 
 pub type Flaw =
@@ -93,11 +93,11 @@ fn has_same_parts(given: json.Node, full: json.Node) -> Bool {
   true
 }
 
-fn check_names(names: [Text]) {
-  var keys = Set<Text>()
-  for name in names {
-    if unicode.trim(name).is_empty() { fail Flaw.unnamed }
-    if not keys.add(unicode.name_key(name)) { fail Flaw.same_name(name) }
+fn check_names(given: [Text]) {
+  var seen = Names()
+  for name in given {
+    fault = seen.add(name) else continue
+    fail if fault == :blank { Flaw.unnamed } else { Flaw.same_name(name) }
   }
 }
 

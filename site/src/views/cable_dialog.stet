@@ -6,7 +6,7 @@ import ../job
 import ../rules/cable { Cable, Centimeters }
 import ../rules/color { Color, Standard }
 import ../rules/color_code { ColorCode, StrandCount }
-import ./form_dialog { FormDialog, save_unless_changed }
+import ./form_dialog { FormDialog, name_problem, save_unless_changed }
 import ./paint { Swatch }
 
 type TubeSize = Int where 1 <= it <= 24, "Enter from 1 to 24."
@@ -84,16 +84,9 @@ pub view CableDialog(id: Int?, on.close) {
   </FormDialog>
 }
 
-// The guide tells cables apart by name, so no two may share one.
 fn save_cable(id: Int?, cable: Cable) -> Text? {
-  if cable.name.is_empty() { return "Give the cable a name." }
-  key = unicode.name_key(cable.name)
-  if job.joint.cables.any(
-    (other_id, other) => id != other_id and unicode.name_key(other.name) == key
-  ) {
-    return "Another cable has that name."
-  }
-
+  others = job.joint.cables.filter_map((at, other) => if id == at { none } else { other.name })
+  if name_problem("cable", cable.name, others) is some(problem) { return problem }
   changes.make("Saved {cable.name}", joint => {
     if id is some(known) { joint.change_cable(known, cable) } else { joint.add_cable(cable) }
   })

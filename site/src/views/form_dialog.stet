@@ -1,4 +1,5 @@
 import widgets/dialog
+import ../rules/names { Names }
 
 // A press outside doesn't close it, since a slip of the thumb would lose a half-filled form.
 pub view FormDialog(
@@ -39,4 +40,13 @@ pub fn save_unless_changed<T: Equal + Copy + Owned>(
 
   show(try current())
   "Another tab has changed this since you opened it, so nothing was saved. These are the newer values."
+}
+
+// Why a cable or a route can't have this name, given those of the `others` of its kind.
+pub fn name_problem(noun: Str, name: Str, others: [Str]) -> Text? {
+  var taken = Names(others)
+  match try taken.add(name) {
+    :blank => "Give the {noun} a name."
+    :taken => "Another {noun} has that name."
+  }
 }

@@ -5,7 +5,7 @@ import ../job
 import ../rules/route { Layout, Route }
 import ../typed_loss { loss_in, what_is_accepted }
 import ../words { figure }
-import ./form_dialog { FormDialog, save_unless_changed }
+import ./form_dialog { FormDialog, name_problem, save_unless_changed }
 
 pub view RouteDialog(id: Int?, on.close) {
   live saved: Route? = if id is some(known) { job.joint.routes.get(known) } else { none }
@@ -62,14 +62,8 @@ pub view RouteDialog(id: Int?, on.close) {
 }
 
 fn save_route(id: Int?, route: Route) -> Text? {
-  if route.name.is_empty() { return "Give the route a name." }
-  key = unicode.name_key(route.name)
-  if job.joint.routes.any(
-    (other_id, other) => id != other_id and unicode.name_key(other.name) == key
-  ) {
-    return "Another route has that name."
-  }
-
+  others = job.joint.routes.filter_map((at, other) => if id == at { none } else { other.name })
+  if name_problem("route", route.name, others) is some(problem) { return problem }
   changes.make("Saved {route.name}", joint => {
     if id is some(known) { joint.change_route(known, route) } else { joint.add_route(route) }
   })
