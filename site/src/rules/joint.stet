@@ -11,8 +11,8 @@ import ./splice {
   Event, Existing, Move, Obstacle, Opened, Side, Slot, Splice, TrayNumber, TraySize,
 }
 
-part joint/cables, joint/plan, joint/work, joint/spares, joint/provisional, joint/promises
-part joint/existing, joint/opening, joint/rerouting
+part joint/cables, joint/plan, joint/service, joint/cutting, joint/tries, joint/spares
+part joint/provisional, joint/existing, joint/opening, joint/rerouting, joint/promises
 
 pub data Settings {
   name: Text = "",

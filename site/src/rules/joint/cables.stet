@@ -211,31 +211,6 @@ pub fn Joint.mark_dark(edit self, ends: [End]) {
   @live_ends = left_live
 }
 
-// The colors of the live strands in this strand's tube.
-pub fn Joint.live_colors_beside(self, end: End) -> List<Color> {
-  code = (@cables.get(end.cable) else return []).code
-  code.numbers_in(code.tube_of(end.number))
-    .filter(number => @carries_light(End { ..end, number }))
-    .filter_map(number => code.pair_of(number)?.strand)
-}
-
 pub fn Joint.marked_numbers(self, cable: Int) -> List<Int> {
   @live_ends.keys().filter(end => end.cable == cable).map(end => end.number)
-}
-
-// The strands of a cable that mustn't be cut, whether they're marked or only in service.
-pub fn Joint.lit_numbers(self, cable: Int) -> List<Int> {
-  claim every number: Int { result.has(number) == @carries_light(End { cable, number }) }
-
-  code = (@cables.get(cable) else return []).code
-  var numbers = List<Int>()
-  for next in 1..=code.count {
-    invariant every number: Int {
-      numbers.has(number) == (1 <= number < next and @carries_light(End { cable, number }))
-    }
-
-    if @carries_light(End { cable, number: next }) { numbers.push(next) }
-  }
-
-  numbers
 }

@@ -19,13 +19,6 @@ fn slot_holding(existing: Map<Slot, Existing>, end: End) -> Slot? {
   none
 }
 
-pub fn Joint.is_existing_in_service(self, slot: Slot) -> Bool {
-  claim result
-    == (@existing.get(slot) is some(it) and (@live_ends.has(it.left) or @live_ends.has(it.right)))
-
-  @existing.get(slot) is some(splice) and @live_ends.has(splice.left)
-}
-
 // Strands that are joined one for one, counting up from `left` and `right`, in the slots from
 // `first` on.
 pub data ExistingRun { left: End, right: End, count: Size = 1, first: Slot }

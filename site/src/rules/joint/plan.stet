@@ -33,30 +33,6 @@ pub fn Joint.remove_route(edit self, id: Int) {
   @routes.retain((other, _) => other != id)
 }
 
-// Why a strand isn't a spare.
-pub fn Joint.why_unusable(self, end: End) -> Refusal? {
-  claim (result is none) == is_spare(self, end)
-  claim (result is some(:is_live(_))) == @live_ends.has(end)
-
-  if not @live_ends.has(end) and @existing_slot_of(end) is some(slot) {
-    return :in_existing(end, slot)
-  }
-
-  @why_unplannable(end)
-}
-
-// Why no splice can be planned on a strand. One can on a dark strand of an existing splice.
-fn Joint.why_unplannable(self, end: End) -> Refusal? {
-  claim (result is none) == is_plannable(self, end)
-  claim (result is some(:is_live(_))) == @live_ends.has(end)
-
-  if not has_strand(@cables, end) { return :no_such_strand(end) }
-  if @live_ends.has(end) { return :is_live(end) }
-  if @slot_of(end) is some(slot) { return :is_taken(end, slot) }
-  if @is_short(end) { return :too_short(end) }
-  none
-}
-
 spec fn is_free(joint: Joint, slot: Slot, from_tray: TrayNumber) -> Bool {
   slot.tray >= from_tray
     and slot.position <= joint.settings.tray_size
@@ -206,31 +182,4 @@ pub fn Joint.unplan(edit self, slot: Slot) {
   }
 
   @settle()
-}
-
-// Whether this is the one splice of its route that has a live strand.
-fn Joint.is_only_light(self, slot: Slot, splice: Splice) -> Bool {
-  @has_live_end(splice)
-    and @splices.all(
-      (at, other) => at == slot or other.route != splice.route or not @has_live_end(other)
-    )
-}
-
-// Refuses unless each of the route's joined splices is provisional, or has a live strand of its
-// own.
-fn Joint.check_each_is_lit(self, route: Int) {
-  claim succeeds == every slot, splice in @splices {
-    if splice.route == route and splice.is_joined() {
-      @has_live_end(splice) or @provisional.has(slot)
-    }
-  }
-
-  for slot, splice in @splices {
-    if splice.route == route
-        and splice.is_joined()
-        and not @has_live_end(splice)
-        and not @provisional.has(slot) {
-      fail Refusal.would_end_service(slot)
-    }
-  }
 }

@@ -1,6 +1,6 @@
 part of joint
 
-// What a change to a joint has to keep. These are claimed of every method, below the type.
+// What a change to a joint has to keep. Most of these are claimed of every method, below the type.
 
 spec fn is_left_alone(earlier: Joint, later: Joint, end: End) -> Bool {
   later.wear.get(end) == earlier.wear.get(end) and later.colors_of(end) == earlier.colors_of(end)
@@ -30,6 +30,18 @@ spec fn keeps_in_service(earlier: Joint, later: Joint) -> Bool {
         and is_left_alone(earlier, later, was.left)
         and is_left_alone(earlier, later, was.right)
     }
+  }
+}
+
+// What a customer relies on: a live strand stays marked, gets no shorter, and stays joined to
+// whatever it was joined to.
+spec fn protects_customers(earlier: Joint, later: Joint) -> Bool {
+  every end in earlier.live_ends {
+    later.live_ends.has(end)
+      and later.length_of(end) == earlier.length_of(end)
+      and every slot, splice in earlier.splices {
+        if splice.has_end(end) and splice.loss is not none { later.splices.get(slot) == splice }
+      }
   }
 }
 

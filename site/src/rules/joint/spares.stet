@@ -1,11 +1,6 @@
 part of joint
 
-// Moving a splice off a strand that can't be cut, and onto a spare.
-
-pub spec fn is_cuttable(joint: Joint, end: End) -> Bool {
-  not joint.live_ends.has(end)
-    and joint.length_of(end) >= joint.settings.least_length + joint.settings.cut_length
-}
+// What a spare is, and moving a splice onto one from a strand that can't be cut.
 
 spec fn is_plannable(joint: Joint, end: End) -> Bool {
   has_strand(joint.cables, end)
@@ -15,6 +10,30 @@ spec fn is_plannable(joint: Joint, end: End) -> Bool {
 
 pub spec fn is_spare(joint: Joint, end: End) -> Bool {
   is_plannable(joint, end) and not is_in_existing(joint, end)
+}
+
+// Why a strand isn't a spare.
+pub fn Joint.why_unusable(self, end: End) -> Refusal? {
+  claim (result is none) == is_spare(self, end)
+  claim (result is some(:is_live(_))) == @live_ends.has(end)
+
+  if not @live_ends.has(end) and @existing_slot_of(end) is some(slot) {
+    return :in_existing(end, slot)
+  }
+
+  @why_unplannable(end)
+}
+
+// Why no splice can be planned on a strand. One can on a dark strand of an existing splice.
+fn Joint.why_unplannable(self, end: End) -> Refusal? {
+  claim (result is none) == is_plannable(self, end)
+  claim (result is some(:is_live(_))) == @live_ends.has(end)
+
+  if not has_strand(@cables, end) { return :no_such_strand(end) }
+  if @live_ends.has(end) { return :is_live(end) }
+  if @slot_of(end) is some(slot) { return :is_taken(end, slot) }
+  if @is_short(end) { return :too_short(end) }
+  none
 }
 
 // The strands of the same cable that could take this one's place. Those in its own tube come first,
