@@ -15,13 +15,14 @@ test "a mark on either strand of an existing splice goes for both, and neither i
 
   mark_live(tab, "Njoro trunk", "19")
   tab.click("Cables")
-  expect tab.texts(css("p.lit"))[..2] == ["Live: 1–4, 21–22, 30–31", "Live: 1–4, 9, 18–19, 21–22"]
+  expect tab.texts(css("p.marked"))[..2]
+    == ["Live: 1–4, 21–22, 30–31", "Live: 1–4, 9, 18–19, 21–22"]
   tab.click("Nakuru feeder #30 (green tube, white strand)")
   expect tab.is_visible(
     "Mark Nakuru feeder #30 (green tube, white strand) and Njoro trunk #18 (blue tube, green strand) dark?"
   )
   tab.click("Yes, mark dark")
-  expect tab.texts(css("p.lit"))[..2] == ["Live: 1–4, 21–22, 31", "Live: 1–4, 9, 19, 21–22"]
+  expect tab.texts(css("p.marked"))[..2] == ["Live: 1–4, 21–22, 31", "Live: 1–4, 9, 19, 21–22"]
 }
 
 test "the question about a range names the strands that go dark with it" {
@@ -33,7 +34,7 @@ test "the question about a range names the strands that go dark with it" {
   expect tab.is_visible("Mark 7 live strands dark?")
   expect tab.has_text(css("body"), "so that covers Nakuru feeder #2–4 and Njoro trunk #2–4.")
   tab.click("Yes, mark dark")
-  expect tab.texts(css("p.lit"))[..2] == ["Live: 1, 21–22", "Live: 1, 22"]
+  expect tab.texts(css("p.marked"))[..2] == ["Live: 1, 21–22", "Live: 1, 22"]
 }
 
 test "Undo asks before it takes back the mark that entering a splice made" {

@@ -47,7 +47,7 @@ test "moving a ring off its one live strand leaves its joined splice in service"
   tab.click("Slot 1: In service")
   expect tab.count(css("#loss")) == 0
   tab.click("Cables")
-  expect tab.texts(css("p.lit")) == ["Live: 1–4, 17, 21–22", "Live: 1–4, 21–22", "Live: 1–2"]
+  expect tab.texts(css("p.marked")) == ["Live: 1–4, 17, 21–22", "Live: 1–4, 21–22", "Live: 1–2"]
 }
 
 test "Undo asks before it takes a splice out of service, by its reading or by its route" {

@@ -146,7 +146,7 @@ test "the largest joint's existing splices are all marked live, and then dark" {
 
   expect tab.is_visible("Mark 1152 live strands dark?")
   tab.click("Yes, mark dark")
-  expect tab.texts(css("p.lit")) == ["None marked live", "None marked live"]
+  expect tab.texts(css("p.marked")) == ["None marked live", "None marked live"]
 }
 
 test "the largest joint is read back from its file with half of its existing splices opened" {

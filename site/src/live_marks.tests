@@ -7,7 +7,7 @@ test "the map shows which strands are live, planned and used up" {
   tab = open_tab("/")
   tab.click("Cables")
   expect tab.is_visible("48 strands in 6 tubes of 8, with 96 cm of slack")
-  expect tab.texts(css("[aria-label='Njoro trunk'] .strand.lit"))
+  expect tab.texts(css("[aria-label='Njoro trunk'] .strand.marked"))
     == ["1", "2", "3", "4", "21", "22"]
   expect tab.texts(css("[aria-label='Ngata spur'] .strand.planned"))
     == ["1", "2", "7", "8", "9", "10"]
@@ -22,12 +22,12 @@ test "one press marks a strand live, but it takes a yes to mark it dark" {
   tab.click(strand)
   tab.click(strand)
   tab.click("Cancel")
-  expect tab.texts(css("p.lit")) == ["Live: 1–4, 21–22", "Live: 1–4, 21–22", "Live: 12"]
+  expect tab.texts(css("p.marked")) == ["Live: 1–4, 21–22", "Live: 1–4, 21–22", "Live: 12"]
   tab.type("Strand numbers in Njoro trunk", "3-21")
   tab.click("Mark dark in Njoro trunk")
   expect tab.is_visible("Mark 3 live strands dark?")
   tab.click("Yes, mark dark")
-  expect tab.texts(css("p.lit"))[1] == "Live: 1–2, 22"
+  expect tab.texts(css("p.marked"))[1] == "Live: 1–2, 22"
 }
 
 test "a range that runs off the cable marks nothing" {
@@ -59,5 +59,5 @@ test "a yes doesn't darken a strand that another tab marked live while the quest
   first.click("Mark dark in Njoro trunk")
   second.click("It's live: Njoro trunk #9")
   first.click("Yes, mark dark")
-  expect first.texts(css("p.lit"))[1] == "Live: 1–4, 9, 21–22"
+  expect first.texts(css("p.marked"))[1] == "Live: 1–4, 9, 21–22"
 }

@@ -18,7 +18,7 @@ test "a look at a slot doesn't erase a live mark that the tab has missed" {
   tab.click("Slot 2: Done")
   tab.reload()
   tab.click("Cables")
-  expect tab.texts(css("p.lit"))[1] == "Live: 1–4, 9, 21–22"
+  expect tab.texts(css("p.marked"))[1] == "Live: 1–4, 9, 21–22"
 }
 
 test "a tab that wakes doesn't offer a strand that was marked live while it slept" {

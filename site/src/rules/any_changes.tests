@@ -19,7 +19,7 @@ type Change =
   | mark_live(Id, Number)
   | mark_dark(Id, Number)
   | add_route(Layout)
-  | change_route(Id, Layout)
+  | edit_route(Id, Layout)
   | remove_route(Id)
   | plan(route: Id, left: Number, cable: Id, right: Number)
   | unplan(Id)
@@ -44,7 +44,7 @@ fn make(edit joint: Joint, change: Change, name: Str) {
     :mark_dark(cable, number) =>
       joint.mark_dark(joint.with_partners([End { cable, number }]).keys())
     :add_route(layout) => joint.add_route(Route { name, allowance: 0.1, layout })
-    :change_route(id, layout) => joint.change_route(id, Route { name, allowance: 0.1, layout })
+    :edit_route(id, layout) => joint.edit_route(id, Route { name, allowance: 0.1, layout })
     :remove_route(id) => joint.remove_route(id)
     :plan(route, left, cable, number) =>
       joint.plan_run(Run { route, left: west(left), right: End { cable, number } })

@@ -81,8 +81,8 @@ test "a strand that its redos use up is moved to a spare, which is tested too" {
 test "a provisional splice doesn't stop its route being made parallel, but isn't one after that" {
   var joint = lit_ring([0.9])
   series = copy joint.routes[ring]
-  joint.change_route(ring, Route { ..series, layout: :parallel })
+  joint.edit_route(ring, Route { ..series, layout: :parallel })
   expect status_of(joint, slot_at(1)) == :redo
-  joint.change_route(ring, series)
+  joint.edit_route(ring, series)
   expect status_of(joint, slot_at(1)) == :in_service
 }

@@ -93,12 +93,12 @@ test "a lit ring can be edited, and made parallel once each joined splice has a 
   for position in [1, 2] { joint.fuse(slot_at(position), 0.9) }
   joint.mark_live(west(1))
   parallel = Route { ..joint.routes[ring], layout: :parallel }
-  expect joint.change_route(ring, parallel) fails :would_end_service(_)
+  expect joint.edit_route(ring, parallel) fails :would_end_service(_)
 
-  joint.change_route(ring, Route { name: "Loop", allowance: 0.1, layout: :series })
-  joint.change_route(trunk, Route { name: "Main", allowance: 0.1, layout: :parallel })
+  joint.edit_route(ring, Route { name: "Loop", allowance: 0.1, layout: :series })
+  joint.edit_route(trunk, Route { name: "Main", allowance: 0.1, layout: :parallel })
   joint.mark_live(east(2))
-  joint.change_route(ring, parallel)
+  joint.edit_route(ring, parallel)
   expect joint.routes[ring] == parallel and not joint.can_cut(slot_at(2))
 }
 
@@ -109,7 +109,7 @@ test "a parallel route can be edited while only some of its splices are in servi
   }
 
   joint.mark_live(west(1))
-  expect joint.change_route(trunk, Route { ..joint.routes[trunk], allowance: 0.1 }) succeeds
+  expect joint.edit_route(trunk, Route { ..joint.routes[trunk], allowance: 0.1 }) succeeds
 }
 
 test "neither a splice in service nor the last one that shows it to be lit can be removed" {

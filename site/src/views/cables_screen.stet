@@ -33,7 +33,7 @@ pub view CablesScreen() {
 view CableCard(id: Int, cable: Cable) {
   var is_editing = false
   live tubes = cable.code.tubes.colors.size.with_noun("tube", "tubes")
-  live lit = job.joint.marked_numbers(id)
+  live marked = job.joint.marked_numbers(id)
 
   <section class="cable card stack" aria-label={cable.name}>
     <header class="row">
@@ -58,8 +58,8 @@ view CableCard(id: Int, cable: Cable) {
       <div class="face"><CrossSection code={cable.code}/></div>
     </div>
     <footer class="row">
-      <p class="lit" class.danger={not @lit.is_empty()}>
-        if @lit.is_empty() { "None marked live" } else { "Live: {ranges.write(@lit)}" }
+      <p class="marked" class.danger={not @marked.is_empty()}>
+        if @marked.is_empty() { "None marked live" } else { "Live: {ranges.write(@marked)}" }
       </p>
       <RangeForm id={id} cable={cable}/>
     </footer>

@@ -121,7 +121,7 @@ view LiveStrands() {
     <h2>"Live strands"</h2>
     <ul class="list">
       for id, cable in job.joint.cables {
-        numbers = job.joint.lit_numbers(id)
+        numbers = job.joint.numbers_carrying_light(id)
         <li>
           "{cable.name}: {if numbers.is_empty() { "none marked" } else { ranges.write(numbers) }}"
         </li>

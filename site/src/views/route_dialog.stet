@@ -65,6 +65,6 @@ fn save_route(id: Int?, route: Route) -> Text? {
   others = job.joint.routes.filter_map((at, other) => if id == at { none } else { other.name })
   if name_problem("route", route.name, others) is some(problem) { return problem }
   changes.make("Saved {route.name}", joint => {
-    if id is some(known) { joint.change_route(known, route) } else { joint.add_route(route) }
+    if id is some(known) { joint.edit_route(known, route) } else { joint.add_route(route) }
   })
 }

@@ -17,7 +17,7 @@
 }
 
 .strand.ringed { box-shadow: inset 0 0 0 3px var(--ink), inset 0 0 0 5px var(--on-ink); }
-.strand.lit::before { content: ""; position: absolute; inset: -5px; border: 2px solid var(--bad); border-radius: 50%; }
+.strand.marked::before { content: ""; position: absolute; inset: -5px; border: 2px solid var(--bad); border-radius: 50%; }
 
 .mark {
   display: grid;
@@ -31,6 +31,6 @@
 }
 
 .mark :global(svg) { width: 0.75rem; height: 0.75rem; }
-.mark.lit { border-color: #fff; background: #c01621; color: #fff; }
+.mark.marked { border-color: #fff; background: #c01621; color: #fff; }
 .strand .mark { position: absolute; top: -0.3rem; right: -0.3rem; }
 .legend > span { display: flex; gap: 0.3rem; align-items: center; }

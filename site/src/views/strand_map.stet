@@ -9,7 +9,7 @@ import ../words
 import ./paint { Swatch }
 
 table Use | label: Str {
-  lit     | "live"
+  marked     | "live"
   planned | "in a splice"
   short   | "too short"
   spare   | "spare"
@@ -18,7 +18,7 @@ table Use | label: Str {
 fn use_of(end: End) -> Use {
   match job.joint.why_unusable(end) {
     none => :spare
-    some(:is_live(_)) => :lit
+    some(:is_live(_)) => :marked
     some(:is_taken(_, _)) | some(:in_existing(_, _)) => :planned
     else => :short
   }
@@ -46,9 +46,9 @@ view Strand(end: End, color: Color) {
     class="strand plain ink-{color.name} {@use.name}"
     class.ringed={color.is_ringed}
     aria-label={words.strand(job.joint, end)}
-    aria-pressed={@use == :lit}
+    aria-pressed={@use == :marked}
     data-tip="{color.label} strand, {@use.label}"
-    on.click={if @use == :lit { marks.mark_dark([end]) } else { marks.mark_live([end]) }}
+    on.click={if @use == :marked { marks.mark_dark([end]) } else { marks.mark_live([end]) }}
   >
     "{end.number}"
     <Mark use={@use}/>
@@ -57,7 +57,7 @@ view Strand(end: End, color: Color) {
 
 view Mark(use: Use) {
   icon = match use {
-    :lit => icons.zap
+    :marked => icons.zap
     :planned => icons.link_2
     :short => icons.scissors
     :spare => return

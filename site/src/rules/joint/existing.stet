@@ -82,7 +82,7 @@ pub fn Joint.enter_existing(edit self, run: ExistingRun) -> ignorable List<Slot>
   slots = @slots_for(run)
   existing = @existing_with(run, slots)
   @splices = @splices_clear_of(existing, slots)
-  @add_marks(lit_ends(existing, @live_ends))
+  @add_marks(live_pairs(existing, @live_ends))
   @existing = existing
   @settle()
   slots
@@ -220,7 +220,7 @@ fn Joint.splices_clear_of(self, existing: Map<Slot, Existing>, slots: [Slot]) ->
 }
 
 // Both strands of each splice that has a live one.
-fn lit_ends(existing: Map<Slot, Existing>, live_ends: Set<End>) -> Set<End> {
+fn live_pairs(existing: Map<Slot, Existing>, live_ends: Set<End>) -> Set<End> {
   claim every end: End {
     result.has(end) == any _, splice in existing {
       splice.has_end(end) and (live_ends.has(splice.left) or live_ends.has(splice.right))

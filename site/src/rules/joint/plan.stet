@@ -8,8 +8,9 @@ pub fn Joint.add_route(edit self, route: Route) -> ignorable Int {
   id
 }
 
+// Saves a route's name, allowance and layout. It's `reroute` that gives splices another route.
 // In parallel, only a live strand of its own keeps a splice in service.
-pub fn Joint.change_route(edit self, id: Int, route: Route) {
+pub fn Joint.edit_route(edit self, id: Int, route: Route) {
   claim if fails { identical(self, old self) } else { @routes.get(id) == route }
   claim if fails and @routes.has(id) {
     route.layout == :parallel and any slot, splice in @splices {
@@ -23,7 +24,7 @@ pub fn Joint.change_route(edit self, id: Int, route: Route) {
 
   was = @routes.get(id) else fail Refusal.gone
   leaves_series = was.layout == :series and route.layout == :parallel
-  if leaves_series and @is_route_lit(id) { @check_each_is_lit(id) }
+  if leaves_series and @is_route_lit(id) { @check_none_relies_on_ring(id) }
   @routes[id] = route
   @settle()
 }
@@ -173,7 +174,7 @@ pub fn Joint.unplan(edit self, slot: Slot) {
 
   splice = @splices.get(slot) else fail Refusal.gone
   if splice.is_begun() { fail Refusal.already_begun }
-  if @is_in_series(splice) and @is_only_light(slot, splice) { @check_each_is_lit(splice.route) }
+  if @is_in_series(splice) and @is_only_light(slot, splice) { @check_none_relies_on_ring(splice.route) }
   @splices.swap_remove(slot)
   prove every at, other in old @splices {
     if at != slot and @has_live_end(other) {

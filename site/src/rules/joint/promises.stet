@@ -74,7 +74,7 @@ spec fn keeps_existing(earlier: Joint, later: Joint) -> Bool {
   every slot, was in earlier.existing { later.existing.get(slot) == was }
 }
 
-// A splice counts as kept only until its next try, correction, break or move.
+// A splice counts as kept only until its next try, correction, break, move or change of route.
 spec fn overrules_no_redo(earlier: Joint, later: Joint) -> Bool {
   every slot, now in later.splices {
     if now.is_kept() { earlier.splices.get(slot) == now }

@@ -68,7 +68,8 @@ pub fn Joint.is_existing_in_service(self, slot: Slot) -> Bool {
   @existing.get(slot) is some(splice) and @live_ends.has(splice.left)
 }
 
-// Whether a strand is marked live, or is joined to one that is.
+// Whether a strand is marked live, or is in a splice that's in service. That may be through the
+// splice's other strand, or through its lit ring.
 pub fn Joint.carries_light(self, end: End) -> Bool {
   claim result
     == (@live_ends.has(end) or any slot, splice in @splices {
@@ -87,7 +88,7 @@ pub fn Joint.live_colors_beside(self, end: End) -> List<Color> {
 }
 
 // The strands of a cable that mustn't be cut, whether they're marked or only in service.
-pub fn Joint.lit_numbers(self, cable: Int) -> List<Int> {
+pub fn Joint.numbers_carrying_light(self, cable: Int) -> List<Int> {
   claim every number: Int { result.has(number) == @carries_light(End { cable, number }) }
 
   code = (@cables.get(cable) else return []).code
@@ -128,7 +129,7 @@ fn Joint.is_only_light(self, slot: Slot, splice: Splice) -> Bool {
 
 // Refuses unless each of the route's joined splices is provisional, or has a live strand of its
 // own.
-fn Joint.check_each_is_lit(self, route: Int) {
+fn Joint.check_none_relies_on_ring(self, route: Int) {
   claim succeeds == every slot, splice in @splices {
     if splice.route == route and splice.is_joined() {
       @has_live_end(splice) or @provisional.has(slot)
