@@ -28,8 +28,8 @@ pub fn TypedStrands.new() -> TypedStrands {
 // If the run fits, this has the joint as it would then be, and the run's slots.
 type Trial = fits(Joint, List<Slot>) | refused(Text)
 
-// `entered` gives the run once the `fields` are all filled in. `add` puts it in a joint, and returns
-// its slots. `remarks` says what else would follow from that.
+// `entered` gives the run once the `fields` are all filled in. `add` puts it in a joint, and
+// returns its slots. `remarks` says what else would follow from that.
 pub view RunForm<R: Copy + Equal + Owned>(
   title: Str,
   verb: Str = "Save",

@@ -9,7 +9,7 @@ import ../words
 import ./paint { Swatch }
 
 table Use | label: Str {
-  marked     | "live"
+  marked  | "live"
   planned | "in a splice"
   short   | "too short"
   spare   | "spare"

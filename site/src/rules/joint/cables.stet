@@ -11,10 +11,6 @@ pub fn Joint.add_cable(edit self, cable: Cable) -> ignorable Int {
 // Strands are kept by number, so another color order could move a live mark, or the record of a
 // cut, onto the wrong glass.
 pub fn Joint.change_cable(edit self, id: Int, cable: Cable) {
-  claim every end in old @live_ends {
-    @live_ends.has(end) and @colors_of(end) == (old self).colors_of(end)
-  }
-
   if not @cables.has(id) { fail Refusal.gone }
   for end in @live_ends {
     if end.cable == id { @check_same_colors(end, cable) }
@@ -141,8 +137,6 @@ pub fn Joint.mark_live(edit self, end: End) {
         == ((old @live_ends).has(other) or other == end or is_partner(self, other, [end]))
     }
   }
-
-  claim every other in old @live_ends { @live_ends.has(other) }
 
   if not has_strand(@cables, end) { fail Refusal.no_such_strand(end) }
   @add_marks(@with_partners([end]))

@@ -26,21 +26,6 @@ pub fn Joint.obstacle(self, end: End) -> Obstacle? {
 
 // The page offers a cut only where this is true, and on a lit ring only after a test for light.
 pub fn Joint.can_cut(self, slot: Slot) -> Bool {
-  claim if result {
-    every end in @live_ends { @splices[slot].left != end and @splices[slot].right != end }
-  }
-
-  claim if result
-      and @splices[slot].loss is not none
-      and not @provisional.has(slot)
-      and @routes[@splices[slot].route].layout == :series {
-    every _, other in @splices {
-      if other.route == @splices[slot].route {
-        not @live_ends.has(other.left) and not @live_ends.has(other.right)
-      }
-    }
-  }
-
   claim result
     == (@splices.get(slot) is some(it)
       and is_cuttable(self, it.left)

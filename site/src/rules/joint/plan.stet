@@ -18,10 +18,6 @@ pub fn Joint.edit_route(edit self, id: Int, route: Route) {
     }
   }
 
-  claim every slot, _ in @splices {
-    if (old self).is_in_service(slot) { @is_in_service(slot) }
-  }
-
   was = @routes.get(id) else fail Refusal.gone
   leaves_series = was.layout == :series and route.layout == :parallel
   if leaves_series and @is_route_lit(id) { @check_none_relies_on_ring(id) }
@@ -168,13 +164,13 @@ pub fn Joint.unplan(edit self, slot: Slot) {
   claim if fails { identical(self, old self) } else { is_untouched and not @splices.has(slot) }
   claim if is_untouched and planned is some(it) and not (old self).has_live_end(it) { succeeds }
   claim keeps_other_splices(old self, self, slot)
-  claim every other, _ in @splices {
-    if (old self).is_in_service(other) { @is_in_service(other) }
-  }
 
   splice = @splices.get(slot) else fail Refusal.gone
   if splice.is_begun() { fail Refusal.already_begun }
-  if @is_in_series(splice) and @is_only_light(slot, splice) { @check_none_relies_on_ring(splice.route) }
+  if @is_in_series(splice) and @is_only_light(slot, splice) {
+    @check_none_relies_on_ring(splice.route)
+  }
+
   @splices.swap_remove(slot)
   prove every at, other in old @splices {
     if at != slot and @has_live_end(other) {

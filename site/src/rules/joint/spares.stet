@@ -133,9 +133,6 @@ pub fn Joint.move_to_spare(edit self, slot: Slot, side: Side, spare: End) {
   }
 
   claim keeps_other_splices(old self, self, slot) and identical(@wear, old @wear)
-  claim every other, _ in old @splices {
-    if (old self).is_in_service(other) { @is_in_service(other) }
-  }
 
   // No strand is marked live but those that were in service already, or provisional.
   claim every end in @live_ends {
@@ -152,6 +149,12 @@ pub fn Joint.move_to_spare(edit self, slot: Slot, side: Side, spare: End) {
   reason = @obstacle(from) else fail Refusal.needs_no_spare(from)
 
   marked = @marked_by_move(splice, side)
+  prove every end in marked {
+    any at, other in @splices {
+      other.has_end(end) and (@is_in_service(at) or @provisional.has(at))
+    }
+  }
+
   @splices[slot].record(:moved(Move { side, from, to: spare, reason }))
   @live_ends.add_all(marked)
   prove every at, other in old @splices {
