@@ -10,7 +10,12 @@ import ./tray_panel { TrayPanel }
 pub view SpliceScreen() {
   <div class="workbench">
     match job.current {
-      some(slot) => <SpliceCard slot={slot} key={slot}/>
+      // Each planned splice gets a fresh card, so that nothing that's been typed passes to the
+      // next.
+      some(slot) => <SpliceCard
+        slot={slot}
+        key={if job.joint.splices.has(slot) { slot } else { none }}
+      />
       none if job.joint.splices.is_empty() => <NotReady/>
       none => <Finished/>
     }
