@@ -134,3 +134,33 @@ test "saving a joint that an earlier version left with a lost strand warns that 
   choose(tab, "Save to a file")
   expect tab.has_text(css("body"), "won't open again") and tab.downloads().size == 1
 }
+
+test "the example in README.md runs as it's shown" {
+  tab = open_tab("/")
+  expect in_hand(tab) == "Tray 1, slot 5: To splice" and tab.is_visible("Up to 0.15 dB passes")
+  for (label, loss, then, length) in [
+    ("Measured loss", "0.03", "To splice", 72),
+    ("Measured loss", "0.3", "Redo", 68),
+    ("Loss after the redo", "0.3", "Redo", 64),
+    ("Loss after the redo", "0.3", "Needs a spare", 60),
+  ] {
+    tab.type(label, loss)
+    tab.click("Record")
+    expect in_hand(tab) == "Tray 1, slot 6: {then}"
+    expect tab.texts(css(".end-panel h3, .length"))[..2]
+      == ["Nakuru feeder #10", "{length} cm left"]
+    expect tab.has_text(css("#splice"), "This splice needs a redo.") == (loss == "0.3")
+  }
+
+  expect tab.is_visible("Nakuru feeder #10 is too short. Another try needs 64 cm.")
+  tab.click("Move to #19")
+  expect tab.texts(css(".end-panel h3, .tile"))[..3]
+    == ["Nakuru feeder #19", "Orange tube", "Red strand"]
+  record(tab, ["0.04"])
+  expect in_hand(tab) == "Tray 1, slot 7: To splice" and tab.is_visible("6 of 18 splices finished")
+  tab.click("Diagram")
+  expect tab.has_text(
+    css(".moves"),
+    "In tray 1, slot 6, Nakuru feeder #10 (blue tube, violet strand) was too short, and was replaced by Nakuru feeder #19 (orange tube, red strand).",
+  )
+}
